@@ -1,0 +1,40 @@
+# Notes
+
+## Open questions about the spec
+- **When is a twist "obvious"?** The spec doesn't say. Here it's the first chapter by which more than half of the readers who reacted to that chapter had guessed it.
+- **May someone who gave up come back?** Here they may not, since giving up is a reaction, and reactions are final.
+- **May the author change a chapter that has been read?** Here she may revise its text, and the reactions from before that are labeled. She can't move it or delete it.
+- **One person can make two accounts,** read ahead with one and guess with the other. The app can't tell, so the author sees who has joined, and can remove anyone.
+
+## Rules that must always hold
+
+### Who may see and do what
+- Anyone may make an account. The same person may write some books and read others.
+- **An author** sees everything about her own books. Only she can change a book, its chapters, its twist or its invitation link, mark its guesses, remove its readers or delete it. She can't be one of its readers.
+- **A reader** sees a book's title, blurb, author and number of chapters, the chapters that they have opened, and their own reactions. They never see a chapter that they haven't opened, not even its title. They never see the author's note on the twist, which chapter she says reveals it, how a guess was marked, or anything about another reader.
+- **Someone with the invitation link** sees the title, blurb, author and number of chapters, and may join as a reader.
+- **Anyone else** sees nothing of a book. That includes staff and admins, who only look after accounts.
+
+### Reading
+- I can't open a chapter until I've reacted to the one before it.
+- Nobody can react, open a chapter or give up in my name.
+- I can only react to the last chapter that I opened, so no reaction is colored by a later chapter.
+- Nobody can edit my reaction, not even me. It only goes if the whole book is deleted.
+- Once I've given up, that's final, and I can't open or react to anything more.
+- A chapter that anyone has opened keeps its place in the book.
+
+### Results
+- I count as having quit only if I said that I was giving up, however long I take.
+- I count as having foreseen the twist only if the author marked as right a guess that I made before I opened the twist's chapter.
+
+## Other rules that a user would notice
+- Interest is rated from 1 to 5. A guess is required, except after the last chapter of a book that the author has marked as complete. A note to the author is optional.
+- A reader who has reacted to every chapter has *finished* if the book is marked as complete, and is otherwise *caught up*. If a chapter is added, they're reading again.
+- A reader can give up once they've opened a chapter, unless they've finished. They quit *at* the last chapter that they opened, and can still reread up to there.
+- The *biggest drop* in interest compares each chapter with the one before, among just the readers who rated both, so that slower readers don't distort it. A tie goes to the earlier chapter.
+- A reader who has guessed the twist counts as knowing it from then on, whatever they guess later. A guess that isn't marked yet doesn't count as right.
+- The author can change her marks, and which chapter has the twist, at any time. The results follow. If she deletes the twist's chapter, her note on the twist goes with it.
+- A reader who is removed can't see the book, or get back in by the link, until the author lets them back in. Their reactions stay in the results, and being removed isn't quitting.
+- Making a new invitation link, or turning it off, stops the old one and keeps the readers who have joined.
+- A book has at most 200 chapters, each of up to 200,000 characters.
+- In a chapter, each line is a paragraph, `*stars*` make italics, and a line such as `***` is a scene break.
