@@ -1,0 +1,44 @@
+// An author's books.
+import calls { Edit }
+import server/backend { Tx, User }
+import ./access { Author }
+import ./rows { Book, Note, Title }
+import ./state { State }
+
+// What readers are told of a book before they begin.
+pub data Details { title: Title, blurb: Note }
+
+pub data OwnBook { key id: Text, details: Details }
+
+fn Details.new(book: Book) -> Details { Details { title: book.title, blurb: book.blurb } }
+
+fn OwnBook.new(author: Author) -> OwnBook {
+  OwnBook { id: author.book_id, details: Details(author.book) }
+}
+
+export query mine(user: User, db: State) -> List<OwnBook> {
+  access.books_written(db, user).map(id => OwnBook(access.author(db, user, id)))
+}
+
+export query one(user: User, db: State, book_id: Text) -> OwnBook {
+  OwnBook(access.author(db, user, book_id))
+}
+
+// Returns the new book's id.
+export mutation add(user: User, edit db: State, edit tx: Tx, details: Details) -> Text {
+  id = tx.new_id()
+  db.books.insert(id, Book { author_id: user.id, title: details.title, blurb: details.blurb })
+  id
+}
+
+export mutation update(
+  user: User,
+  edit db: State,
+  book_id: Text,
+  change: Edit<Details>,
+) -> Details {
+  book = access.author(db, user, book_id).book
+  details = change.over(Details(book))
+  db.books.put(book_id, Book { ..book, title: details.title, blurb: details.blurb })
+  details
+}
