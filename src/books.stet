@@ -8,12 +8,17 @@ import ./state { State }
 // What readers are told of a book before they begin.
 pub data Details { title: Title, blurb: Note }
 
-pub data OwnBook { key id: Text, details: Details }
+pub data OwnBook { key id: Text, details: Details, chapter_count: Int, is_complete: Bool }
 
 fn Details.new(book: Book) -> Details { Details { title: book.title, blurb: book.blurb } }
 
 fn OwnBook.new(author: Author) -> OwnBook {
-  OwnBook { id: author.book_id, details: Details(author.book) }
+  OwnBook {
+    id: author.book_id,
+    details: Details(author.book),
+    chapter_count: author.book.chapter_ids.size,
+    is_complete: author.book.is_complete,
+  }
 }
 
 export query mine(user: User, db: State) -> List<OwnBook> {
@@ -41,4 +46,10 @@ export mutation update(
   details = change.over(Details(book))
   db.books.put(book_id, Book { ..book, title: details.title, blurb: details.blurb })
   details
+}
+
+// Says whether the book's last chapter is its ending, so that those who react to it have finished.
+export mutation set_complete(user: User, edit db: State, book_id: Text, is_complete: Bool) {
+  book = access.author(db, user, book_id).book
+  db.books.put(book_id, Book { ..book, is_complete })
 }

@@ -6,10 +6,37 @@ pub type Title = Text
 
 pub type Note = Text where it.char_count() <= 2_000, "Keep this to 2,000 characters."
 
-pub data Book { author_id: Text, title: Title, blurb: Note }
+// A chapter may have no title.
+pub type ChapterTitle = Text where it.char_count() <= 120, "Keep the title to 120 characters."
+
+pub type Prose = Text
+  where not it.is_blank() and it.char_count() <= 200_000,
+    "Enter the chapter's text, of up to 200,000 characters."
+
+// A chapter's number is its place in `chapter_ids`, counting from 1.
+pub data Book {
+  author_id: Text,
+  title: Title,
+  blurb: Note,
+  chapter_ids: List<Text> = [],
+  is_complete: Bool = false,  // whether its last chapter is the ending
+}
+
+pub fn Book.chapter_number(self, chapter_id: Str) -> Int? {
+  claim if result is some(number) {
+    1 <= number <= @chapter_ids.size and @chapter_ids[number - 1] == chapter_id
+  } else {
+    every id in @chapter_ids { id != chapter_id }
+  }
+
+  (try @chapter_ids.find_where(id => id == chapter_id)) + 1
+}
 
 pub data BookIndexes { author: store.Index<Text> }
 
 pub BookIndexes is store.Indexes<Text, Book> {
   fn add_keys(edit self, _id: Text, book: Book) { @author.add(book.author_id) }
 }
+
+// `written_at` is when its text was last changed.
+pub data Chapter { title: ChapterTitle, text: Prose, word_count: Int, written_at: Moment }

@@ -6,3 +6,11 @@ pub fn only_authors_change_books(before: State, after: State, user_id: Str) -> B
   after.books.all_old_rows(before.books, book => book.author_id == user_id)
     and after.books.all_new_values(before.books, book => book.author_id, id => id == user_id)
 }
+
+pub fn only_authors_change_contents(before: State, after: State, user_id: Str) -> Bool {
+  after.chapters.all_changes(before.chapters, (key, _, _) => is_author(before, key.0, user_id))
+}
+
+fn is_author(db: State, book_id: Str, user_id: Str) -> Bool {
+  db.books.get(book_id)?.author_id == user_id
+}

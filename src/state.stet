@@ -1,22 +1,27 @@
 // What the server saves, and the rules that it follows. Rows are held in memory, and each change is
 // synced to a log on disk before the reply is sent.
 import server/members
+import server/private_rows { Private }
 import server/saved_state
 import server/store
 import ./roles { Role }
-import ./rows { Book, BookIndexes }
+import ./rows { Book, BookIndexes, Chapter }
 import ./rules
 
 // A form shows the message that follows each `where`.
 pub type UserName = Text
   where not it.is_blank() and it.char_count() <= 100, "Enter a name of up to 100 characters."
 
+// Each Private row's owner is its book's id, and only access.stet can look inside one.
 pub type State {
   // By user id. Show these to others, and not email addresses.
   pub names: store.Table<Text, UserName> = store.Table(),
 
   // By book id.
   pub books: store.Table<Text, Book, store.InMemory, BookIndexes> = store.Table(),
+
+  // By book id and chapter id.
+  pub chapters: store.Table<(Text, Text), Private<Chapter>> = store.Table(),
 }
 
 pub State is store.Tables
@@ -43,7 +48,7 @@ pub State is saved_state.Stored {
   // nothing is saved. Each `proved require` has `stet prove` show that no mutation breaks one.
   fn rules(before: State, after: State, edit tx: saved_state.Tx) {
     // A new table won't compile until it's listed here, so that it isn't left without a rule.
-    State { names, books: _ } = after
+    State { names, books: _, chapters: _ } = after
 
     only_own_name = names.all_changes(before.names, (member_id, _, _) => member_id == tx.user_id)
     tx.guard_rule(
@@ -56,5 +61,11 @@ pub State is saved_state.Stored {
       rules.only_authors_change_books(before, after, tx.user_id),
     )
     proved require kept_authorship
+
+    kept_contents = tx.keeps_rule(
+      "only its author can change what's in a book",
+      rules.only_authors_change_contents(before, after, tx.user_id),
+    )
+    proved require kept_contents
   }
 }

@@ -31,3 +31,10 @@ test "only its author can change a book" {
   expect not is_allowed(each("ann", "bo"), db => db.books.put("b", book_by("bo")))
   expect not is_allowed("bo", db => db.books.remove("b"))
 }
+
+test "only its author can change what's in a book" {
+  user_id = each("ann", "bo")
+  chapter = Chapter { title: "", text: "Rain.", word_count: 1, written_at: Moment.epoch() }
+  expect is_allowed(user_id, db => db.chapters.put(("b", "1"), Private("b", chapter)))
+    == (user_id == "ann")
+}

@@ -1,0 +1,122 @@
+// An author's chapters. Readers get theirs from reading.stet.
+import calls { Edit, Seen }
+import unicode
+import server/backend { Tx, User }
+import server/private_rows { Private }
+import ./access { Author }
+import ./rows { Book, Chapter, ChapterTitle, Prose }
+import ./state { State }
+
+const max_chapters = 200
+
+// What the author types.
+pub data Writing { title: ChapterTitle, text: Prose }
+
+// A chapter as she saw it when she chose to delete it.
+pub data Heading { id: Text, title: Text, word_count: Int, written_at: Moment }
+
+pub data ListedChapter { number: Int, heading: Heading }
+pub data WholeChapter { number: Int, writing: Writing }
+
+fn Writing.new(chapter: Chapter) -> Writing { Writing { title: chapter.title, text: chapter.text } }
+
+fn Writing.as_chapter(self, written_at: Moment) -> Chapter {
+  Chapter { title: @title, text: @text, word_count: count_words(@text), written_at }
+}
+
+// A dash or a scene break isn't a word.
+fn count_words(text: Str) -> Int {
+  var count = 0
+  for word in text.words() {
+    if word.chars.any(char => unicode.is_word_char(char)) { count += 1 }
+  }
+
+  count
+}
+
+pub fn heading(db: State, author: Author, id: Str) -> Heading {
+  author.chapter(db, id, chapter => Heading {
+    id,
+    title: chapter.title,
+    word_count: chapter.word_count,
+    written_at: chapter.written_at,
+  })
+}
+
+fn number_of(book: Book, chapter_id: Str) -> Int {
+  book.chapter_number(chapter_id) else fail calls.not_found("That chapter has been deleted.")
+}
+
+export query list(user: User, db: State, book_id: Text) -> List<ListedChapter> {
+  author = access.author(db, user, book_id)
+  var listed = List<ListedChapter>()
+  for index, id in author.book.chapter_ids {
+    listed.push(ListedChapter { number: index + 1, heading: heading(db, author, id) })
+  }
+
+  listed
+}
+
+export query one(user: User, db: State, book_id: Text, chapter_id: Text) -> WholeChapter {
+  author = access.author(db, user, book_id)
+  WholeChapter {
+    number: number_of(author.book, chapter_id),
+    writing: author.chapter(db, chapter_id, chapter => Writing(chapter)),
+  }
+}
+
+// Adds chapters at the end of the book.
+export mutation add(
+  user: User,
+  edit db: State,
+  edit tx: Tx,
+  book_id: Text,
+  writings: List<Writing>,
+) {
+  var book = copy access.author(db, user, book_id).book
+  if book.chapter_ids.size + writings.size > max_chapters {
+    fail calls.invalid("A book can have at most {max_chapters} chapters.")
+  }
+
+  for writing in writings {
+    id = tx.new_id()
+    db.chapters.insert((book_id, id), Private(book_id, writing.as_chapter(tx.now)))
+    book.chapter_ids.push(id)
+  }
+
+  db.books.put(book_id, book)
+}
+
+export mutation update(
+  user: User,
+  edit db: State,
+  edit tx: Tx,
+  book_id: Text,
+  chapter_id: Text,
+  change: Edit<Writing>,
+) -> Writing {
+  saved = access.author(db, user, book_id).chapter(db, chapter_id, chapter => copy chapter)
+  writing = change.over(Writing(saved))
+  written_at = if writing.text == saved.text { saved.written_at } else { tx.now }
+  db.chapters.put((book_id, chapter_id), Private(book_id, writing.as_chapter(written_at)))
+  writing
+}
+
+// Puts a chapter just ahead of the one that `before` names, or else at the end.
+export mutation move(user: User, edit db: State, book_id: Text, chapter_id: Text, before: Text?) {
+  var book = copy access.author(db, user, book_id).book
+  if before == chapter_id { return }
+  _ = book.chapter_ids.remove(number_of(book, chapter_id) - 1)
+  place = if before is some(id) { number_of(book, id) - 1 } else { book.chapter_ids.size }
+  book.chapter_ids.insert(place, chapter_id)
+  db.books.put(book_id, book)
+}
+
+export mutation delete(user: User, edit db: State, book_id: Text, seen: Seen<Heading>) {
+  (author, chapter_id) = (access.author(db, user, book_id), seen.value.id)
+  seen.check_unchanged(heading(db, author, chapter_id))
+  var book = copy author.book
+  _ = book.chapter_ids.remove(number_of(book, chapter_id) - 1)
+  db.chapters.remove((book_id, chapter_id))
+  db.books.put(book_id, book)
+}

@@ -1,0 +1,80 @@
+import server/scenarios { TestClient }
+import ./account { joined }
+import ./books { add_book }
+import ./main { play }
+
+with scenarios
+
+// Adds a book whose chapters are called "Part 1" and so on, and returns its id.
+pub fn book_with_chapters(author: TestClient, count: Int) -> Text {
+  book = add_book(author)
+  writings = List.filled_by(count, i => Writing { title: "Part {i + 1}", text: "Text of {i + 1}." })
+  author.send(Server.chapters.add(book, writings))
+  book
+}
+
+pub fn heading_of(author: TestClient, book: Str, number: Int) -> Heading {
+  copy author.send(Server.chapters.list(book))[number - 1].heading
+}
+
+fn titles(author: TestClient, book: Str) -> List<Text> {
+  author.send(Server.chapters.list(book)).map(chapter => copy chapter.heading.title)
+}
+
+expect count_words("She left — again.\n\n* * *\nCafé  closed") == 5
+
+test "chapters can be moved and deleted" {
+  play(() => {
+    ann = joined("ann")
+    book = book_with_chapters(ann, 3)
+    (first, last) = (heading_of(ann, book, 1), heading_of(ann, book, 3))
+    ann.send(Server.chapters.move(book, last.id, first.id))
+    expect titles(ann, book) == ["Part 3", "Part 1", "Part 2"]
+    ann.send(Server.chapters.move(book, first.id, none))
+    ann.send(Server.chapters.move(book, first.id, first.id))
+    expect titles(ann, book) == ["Part 3", "Part 2", "Part 1"]
+
+    ann.send(Server.chapters.delete(book, Seen.of(last)))
+    expect ann.send(Server.chapters.move(book, first.id, last.id)) fails e
+      and e.message == "That chapter has been deleted."
+    expect titles(ann, book) == ["Part 2", "Part 1"]
+  })
+}
+
+test "a chapter that was rewritten elsewhere isn't overwritten or deleted unseen" {
+  play(() => {
+    ann = joined("ann")
+    book = book_with_chapters(ann, 1)
+    seen = heading_of(ann, book, 1)
+    was = ann.send(Server.chapters.one(book, seen.id)).writing
+    _ = ann.send(Server.chapters.update(book, seen.id, Edit.of(was, Writing {
+      ..was,
+      text: "New",
+    })))
+
+    late = Edit.of(was, Writing { ..was, text: "Other" })
+    expect ann.send(Server.chapters.update(book, seen.id, late)) fails e
+      and e.code == "changed_elsewhere"
+    expect ann.send(Server.chapters.delete(book, Seen.of(seen))) fails e
+      and e.code == "changed_elsewhere"
+  })
+}
+
+test "a book holds 200 chapters and no more" {
+  play(() => {
+    ann = joined("ann")
+    book = book_with_chapters(ann, 200)
+    expect ann.send(Server.chapters.add(book, [Writing { title: "", text: "More" }])) fails e
+      and e.message == "A book can have at most 200 chapters."
+  })
+}
+
+test "an author can't reach someone else's chapter through a book of her own" {
+  play(() => {
+    (ann, mal) = (joined("ann"), joined("mal"))
+    (anns, mals) = (book_with_chapters(ann, 1), book_with_chapters(mal, 1))
+    (book, chapter) = (each(anns, mals), heading_of(ann, anns, 1))
+    expect mal.send(Server.chapters.one(book, chapter.id)) fails e and e.kind is :not_found
+    expect mal.send(Server.chapters.delete(book, Seen.of(chapter))) fails e and e.kind is :not_found
+  })
+}
