@@ -16,6 +16,8 @@ h2 { font-size: 1.35rem }
 .brand svg { color: var(--primary-text) }
 .account { text-decoration: none }
 .short-form { max-width: 40rem }
+.editor { max-width: 50rem }
+.manuscript { min-height: 22rem; max-height: 60vh; font: 1.1rem / 1.6 var(--font-heading) }
 .dead-end { justify-items: center; padding-top: 20vh; text-align: center }
 .dead-end h1 { font-size: 1.6rem }
 

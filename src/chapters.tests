@@ -1,3 +1,4 @@
+import test_tabs { css }
 import server/scenarios { TestClient }
 import ./account { joined }
 import ./books { add_book }
@@ -76,5 +77,56 @@ test "an author can't reach someone else's chapter through a book of her own" {
     (book, chapter) = (each(anns, mals), heading_of(ann, anns, 1))
     expect mal.send(Server.chapters.one(book, chapter.id)) fails e and e.kind is :not_found
     expect mal.send(Server.chapters.delete(book, Seen.of(chapter))) fails e and e.kind is :not_found
+  })
+}
+
+// ## Through the page
+
+test "an author writes a chapter, revises it, and deletes it" with test_tabs {
+  play(() => {
+    ann = joined("ann")
+    tab = ann.open_tab("/books/{book_with_chapters(ann, 1)}/chapters")
+    tab.click("Add a chapter")
+    tab.click("Add chapter")
+    expect tab.has_text(css("form"), "Enter the chapter's text")
+    tab.type("Text", "It rained all week.")
+    tab.click("Add chapter")
+    expect tab.texts(css(".chapter a")) == ["Chapter 1: Part 1", "Chapter 2"]
+    expect tab.texts(css(".totals")) == ["2 chapters, 7 words"]
+
+    tab.click("Chapter 2")
+    tab.type("Title (optional)", "Rain")
+    tab.type("Text", "Rain.")
+    tab.click("Save")
+    expect tab.texts(css(".chapter small")) == ["3 words", "1 word"]
+
+    tab.click("Delete chapter 1")
+    tab.click("Delete")
+    expect tab.texts(css(".chapter a")) == ["Chapter 1: Rain"]
+  })
+}
+
+test "a chapter that's half written survives a reload" with test_tabs {
+  play(() => {
+    ann = joined("ann")
+    tab = ann.open_tab("/books/{add_book(ann)}/chapters/new")
+    tab.type("Text", "It rained")
+    tab.reload()
+    expect tab.value("Text") == "It rained"
+  })
+}
+
+test "an author moves a chapter with the keys, and marks the book as complete" with test_tabs {
+  play(() => {
+    ann = joined("ann")
+    book = book_with_chapters(ann, 3)
+    tab = ann.open_tab("/books/{book}/chapters")
+    tab.focus("Move Chapter 1: Part 1")
+    for key in ["space", "arrowdown", "space"] { tab.press(key) }
+    expect titles(ann, book) == ["Part 2", "Part 1", "Part 3"]
+    expect tab.texts(css(".chapter a"))[0] == "Chapter 1: Part 2"
+
+    tab.click("The book is complete")
+    expect ann.send(Server.books.one(book)).is_complete
   })
 }

@@ -1,9 +1,11 @@
 // The page. Each screen is a view with an address, in one of the files that's imported here.
 import calls { CallError }
 import site
-import ./layout { Layout }
 import ./account_screen
+import ./author/chapters_screen
+import ./author/editor_screens
 import ./author/settings_screen
+import ./layout { Layout }
 import ./people_screen
 import ./reset_screens
 import ./shelf_screen

@@ -41,7 +41,7 @@ view NewBookDialog(on.close) {
     <form
       on.submit={
         id = await Server.books.add(form)
-        router.push("/books/{id}/settings")
+        router.push("/books/{id}/chapters")
       }
     >
       <h2>"New book"</h2>

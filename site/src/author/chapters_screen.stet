@@ -1,0 +1,112 @@
+// The author's table of contents.
+import calls
+import icons { Icon }
+import extra/sortable { Sortable }
+import widgets/dialog
+import ../../../src/books { OwnBook }
+import ../../../src/chapters { ListedChapter }
+import ../wording { chapter_name }
+import ./book_layout { BookLayout }
+
+view Chapters(book_id: Text) at "/books/{book_id}/chapters" in BookLayout {
+  live book = await Server.books.one(book_id)
+  live listed = await Server.chapters.list(book_id)
+  live word_count = @listed.sum(chapter => chapter.heading.word_count)
+
+  <header>
+    <hgroup>
+      <h2>"Chapters"</h2>
+      <p class="totals">"{@listed.size.with_noun("chapter", "chapters")}, {words(@word_count)}"</p>
+    </hgroup>
+    <a class="button primary" href="/books/{book_id}/chapters/new">
+      <Icon name={icons.plus}/>
+      "Add a chapter"
+    </a>
+  </header>
+  if @listed.is_empty() {
+    <p class="empty">"There are no chapters yet. Readers can begin as soon as there's one."</p>
+  } else {
+    <div class="card contents">
+      <MovableChapters book_id={book_id} listed={@listed}/>
+    </div>
+    <CompleteSwitch book={@book}/>
+  }
+}
+
+fn words(count: Int) -> Text {
+  if count == 1 { "1 word" } else { "{count.with_commas()} words" }
+}
+
+view MovableChapters(book_id: Text, listed: List<ListedChapter>) {
+  // A chapter stays where it was dropped while the move is being saved.
+  live shown = {
+    var rows = copy listed
+    for call in Server.chapters.move.pending {
+      move_row(edit rows, call.args.chapter_id, call.args.before)
+    }
+
+    rows
+  }
+
+  <Sortable
+    items={@shown}
+    id={chapter => chapter.heading.id}
+    name={chapter => chapter_name(chapter.number, chapter.heading.title)}
+    label="Chapters that can be moved"
+    on.move={Server.chapters.move(book_id, value.id, value.before)}
+  >
+    view row(chapter) { <ChapterRow book_id={book_id} chapter={chapter}/> }
+  </Sortable>
+}
+
+fn move_row(edit rows: List<ListedChapter>, id: Str, before: Text?) {
+  row = rows.remove(rows.find_where(it => it.heading.id == id) else return)
+  rows.insert(rows.find_where(it => before == it.heading.id) else rows.size, row)
+}
+
+view ChapterRow(book_id: Text, chapter: ListedChapter) {
+  live name = chapter_name(chapter.number, chapter.heading.title)
+  live decision = calls.deciding_on(chapter.heading)
+
+  <div class="chapter">
+    <div class="name">
+      <a href="/books/{book_id}/chapters/edit/{chapter.heading.id}">{@name}</a>
+      <small class="muted">{words(chapter.heading.word_count)}</small>
+    </div>
+    <button
+      class="ghost icon"
+      aria-label="Delete chapter {chapter.number}"
+      on.click={
+        if await dialog.confirm("Delete {@name}?", accept: "Delete", is_destructive: true) {
+          await Server.chapters.delete(book_id, @decision.seen)
+        }
+      }
+    >
+      <Icon name={icons.trash_2}/>
+    </button>
+  </div>
+}
+
+view CompleteSwitch(book: OwnBook) {
+  live is_complete =
+    Server.books.set_complete.pending_for(book.id)?.is_complete else book.is_complete
+
+  <div class="complete">
+    <label>
+      <input
+        type="checkbox"
+        role="switch"
+        checked={@is_complete}
+        on.change={Server.books.set_complete(book.id, checked)}
+      />
+      "The book is complete"
+    </label>
+    <small class="muted">
+      if @is_complete {
+        "Readers who react to chapter {book.chapter_count} have finished."
+      } else {
+        "Readers who reach the last chapter are told that there's more to come."
+      }
+    </small>
+  </div>
+}
