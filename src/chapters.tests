@@ -130,3 +130,18 @@ test "an author moves a chapter with the keys, and marks the book as complete" w
     expect ann.send(Server.books.one(book)).is_complete
   })
 }
+
+test "a pasted manuscript is previewed, and added once whatever the network does" with test_tabs {
+  play(() => {
+    ann = joined("ann")
+    book = book_with_chapters(ann, 1)
+    tab = ann.open_tab("/books/{book}/chapters/paste")
+    tab.type("Manuscript", "Chapter 2: Rain\nIt rained.\nChapter 3\nSun.")
+    expect tab.texts(css(".found small")) == ["It rained.", "Sun."]
+    expect tab.has_text(css(".found"), "Chapter 2: Rain")
+    tab.set_network(each(:ok, :lost_reply(1)))
+    tab.click("Add 2 chapters")
+    test_tabs.wait(45s)
+    expect titles(ann, book) == ["Part 1", "Rain", ""]
+  })
+}

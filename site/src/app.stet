@@ -4,6 +4,7 @@ import site
 import ./account_screen
 import ./author/chapters_screen
 import ./author/editor_screens
+import ./author/paste_screen
 import ./author/settings_screen
 import ./layout { Layout }
 import ./people_screen

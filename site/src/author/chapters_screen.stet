@@ -18,6 +18,10 @@ view Chapters(book_id: Text) at "/books/{book_id}/chapters" in BookLayout {
       <h2>"Chapters"</h2>
       <p class="totals">"{@listed.size.with_noun("chapter", "chapters")}, {words(@word_count)}"</p>
     </hgroup>
+    <a class="button" href="/books/{book_id}/chapters/paste">
+      <Icon name={icons.clipboard_paste}/>
+      "Paste a manuscript"
+    </a>
     <a class="button primary" href="/books/{book_id}/chapters/new">
       <Icon name={icons.plus}/>
       "Add a chapter"

@@ -1,0 +1,67 @@
+// Splits a pasted manuscript into chapters, at its headings.
+import unicode
+
+pub data Piece { title: Text = "", text: Text = "" }
+
+const longest_heading = 120
+const separators: [Str] = [":", ".", " - ", "–", "—"]
+
+const number_words = """
+  one two three four five six seven eight nine ten eleven twelve thirteen fourteen fifteen sixteen
+  seventeen eighteen nineteen twenty thirty forty fifty sixty seventy eighty ninety hundred
+  """
+
+// Any text before the first heading is a chapter too, so that none is lost. A heading with no text
+// under it, as in a table of contents, is left out.
+pub fn split(manuscript: Str) -> List<Piece> {
+  var pieces: List<Piece> = [Piece {}]
+  for line in manuscript.lines() {
+    if title_in(line) is some(title) {
+      pieces.push(Piece { title })
+    } else {
+      pieces[pieces.size - 1].text.add("{line}\n")
+    }
+  }
+
+  pieces
+    .map(piece => Piece { ..piece, text: unicode.trim(piece.text) })
+    .filter(piece => not piece.text.is_empty())
+}
+
+// Returns none unless the line is a heading. One such as "Chapter 3" has "" for its title.
+fn title_in(line: Str) -> Text? {
+  heading = unicode.trim(line)
+  if heading.char_count() > longest_heading { return none }
+
+  if (heading.strip_prefix("# ") is some(marked)) and marked.chars.any(unicode.is_word_char) {
+    return after_chapter_number(marked) else Text(marked)
+  }
+
+  if heading.lower_ascii() is "prologue" | "epilogue" { return Text(heading) }
+  after_chapter_number(heading)
+}
+
+// The number has to end the line or be followed by punctuation, since a sentence may begin with
+// "Chapter one".
+fn after_chapter_number(heading: Str) -> Text? {
+  if not heading.lower_ascii().starts_with("chapter ") { return none }
+  rest = heading["chapter ".size..]
+  (number, title) = cut_at_separator(rest)
+  if number.is_blank() or not number.lower_ascii().replace("-", " ").words().all(is_number) {
+    return none
+  }
+
+  Text(unicode.trim(title))
+}
+
+fn cut_at_separator(text: Str) -> (Str, Str) {
+  cuts = separators.map(separator => text.cut_text(separator))
+  (before, after) = cuts.min_by(cut => cut.0.size) else (text, none)
+  (before, after else "")
+}
+
+fn is_number(word: Str) -> Bool {
+  word.parse_digits(10) is not none
+    or word.bytes.all(letter => "ivxlc".has(letter))
+    or number_words.words().any(known => known == word)
+}

@@ -1,0 +1,64 @@
+// Adding many chapters at once, from a pasted manuscript.
+import calls
+import router
+import widgets/toasts
+import ../../../src/books
+import ../../../src/chapters { Writing }
+import ../../../src/rows { ChapterTitle, Prose }
+import ../layout { TextArea }
+import ../wording { chapter_name }
+import ./book_layout { BookLayout }
+import ./manuscript { Piece }
+
+view PasteManuscript(book_id: Text) at "/books/{book_id}/chapters/paste" in BookLayout {
+  live book = await Server.books.one(book_id)
+  var pasted = ""
+  live pieces = manuscript.split(@pasted)
+  live found = @pieces.size.with_noun("chapter", "chapters")
+
+  <form
+    class="card editor"
+    on.submit={
+      news = "{@found} added."
+      await Server.chapters.add(book_id, @pieces.map(as_writing))
+      @pasted = ""
+      toasts.show(news, kind: :success)
+      router.push("/books/{book_id}/chapters")
+    }
+  >
+    <h2>"Paste a manuscript"</h2>
+    <TextArea
+      label="Manuscript"
+      class="manuscript"
+      hint="It's split at lines such as “Chapter 3”, “Chapter Three: The Letter”, “Prologue” or “# The Letter”."
+      value={edit @pasted}
+    />
+    <ol class="list found" aria-label="Chapters found">
+      for index, piece in @pieces key index {
+        <li>
+          <div>
+            {chapter_name(@book.chapter_count + index + 1, piece.title)}
+            <small>{opening_of(piece.text)}</small>
+          </div>
+        </li>
+      }
+    </ol>
+    <footer>
+      <button type="button" on.click={router.push("/books/{book_id}/chapters")}>"Cancel"</button>
+      <button class="primary" disabled={@pieces.is_empty()}>"Add {@found}"</button>
+    </footer>
+  </form>
+}
+
+fn opening_of(text: Str) -> Text {
+  opening = text.first_bytes(90)
+  if opening.size < text.size { "{opening}…" } else { Text(opening) }
+}
+
+fn as_writing(piece: Piece) -> Writing {
+  title = ChapterTitle.of(piece.title) else panic("a heading is no longer than a title may be")
+  text = Prose.of(piece.text)
+    else fail calls.invalid("A chapter is over 200,000 characters. Add a heading to split it.")
+
+  Writing { title, text }
+}
