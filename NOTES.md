@@ -33,7 +33,7 @@
 - A reader can give up once they've opened a chapter, unless they've finished. They quit *at* the last chapter that they opened, and can still reread up to there.
 - The *biggest drop* in interest compares each chapter with the one before, among just the readers who rated both, so that slower readers don't distort it. A tie goes to the earlier chapter.
 - A reader who has guessed the twist counts as knowing it from then on, whatever they guess later. A guess that isn't marked yet doesn't count as right.
-- The author can change her marks, and which chapter has the twist, at any time. The results follow. If she deletes the twist's chapter, her note on the twist goes with it.
+- The author can change her marks, and which chapter has the twist, at any time. The results follow. If she deletes the twist's chapter, her note stays, and she has to choose a chapter again.
 - A reader who is removed can't see the book, or get back in by the link, until the author lets them back in. Their reactions stay in the results, and being removed isn't quitting.
 - Making a new invitation link, or turning it off, stops the old one and keeps the readers who have joined.
 - A book has at most 200 chapters, each of up to 200,000 characters.

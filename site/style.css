@@ -6,6 +6,8 @@
   --font-heading: "Iowan Old Style", "Palatino Linotype", Palatino, Georgia, "Liberation Serif", serif;
   --font-size: 15px;
   --radius: 10px;
+  --twist: light-dark(#8a5a00, #f0bf5e);
+  --twist-wash: color-mix(in srgb, #e8a820 16%, transparent);
   --paper: light-dark(#fbf7f2, #171311);
 }
 
@@ -16,10 +18,18 @@ h2 { font-size: 1.35rem }
 .brand svg { color: var(--primary-text) }
 .account { text-decoration: none }
 .short-form { max-width: 40rem }
+.with-icon { display: flex; gap: .5rem; align-items: center }
+.with-aside { display: grid; grid-template-columns: minmax(0, 1fr); gap: 1.25rem; align-items: start }
+.twist-icon { color: var(--twist) }
+.badge.twist { background: var(--twist-wash); color: var(--twist) }
 .editor { max-width: 50rem }
 .manuscript { min-height: 22rem; max-height: 60vh; font: 1.1rem / 1.6 var(--font-heading) }
 .dead-end { justify-items: center; padding-top: 20vh; text-align: center }
 .dead-end h1 { font-size: 1.6rem }
+
+@media (min-width: 56rem) {
+  .with-aside { grid-template-columns: minmax(0, 1fr) 21rem }
+}
 
 @media (max-width: 30rem) {
   h1 { font-size: 1.7rem }

@@ -3,7 +3,7 @@
 import calls
 import server/backend { User }
 import server/private_rows { Private }
-import ./rows { Book, Chapter }
+import ./rows { Book, Chapter, Twist }
 import ./state { State }
 
 // A stranger gets the same answer whether or not the book exists.
@@ -29,6 +29,11 @@ pub fn books_written(db: State, user: User) -> List<Text> {
 pub fn Author.chapter<T: Owned>(self, db: State, chapter_id: Str, describe: fn(Chapter) -> T) -> T {
   db.chapters.read((@book_id, chapter_id), stored => describe(unseal(stored, @key)))
     else fail calls.not_found("That chapter has been deleted.")
+}
+
+pub fn Author.twist(self, db: State) -> Twist {
+  stored = db.twists.get(@book_id) else return Twist {}
+  copy unseal(stored, @key)
 }
 
 fn unseal<T>(stored: Private<T>, key: private_rows.Reader) -> read T {

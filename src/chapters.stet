@@ -15,7 +15,7 @@ pub data Writing { title: ChapterTitle, text: Prose }
 // A chapter as she saw it when she chose to delete it.
 pub data Heading { id: Text, title: Text, word_count: Int, written_at: Moment }
 
-pub data ListedChapter { number: Int, heading: Heading }
+pub data ListedChapter { number: Int, heading: Heading, has_twist: Bool }
 pub data WholeChapter { number: Int, writing: Writing }
 
 fn Writing.new(chapter: Chapter) -> Writing { Writing { title: chapter.title, text: chapter.text } }
@@ -49,9 +49,14 @@ fn number_of(book: Book, chapter_id: Str) -> Int {
 
 export query list(user: User, db: State, book_id: Text) -> List<ListedChapter> {
   author = access.author(db, user, book_id)
+  twist_id = author.twist(db).chapter_id
   var listed = List<ListedChapter>()
   for index, id in author.book.chapter_ids {
-    listed.push(ListedChapter { number: index + 1, heading: heading(db, author, id) })
+    listed.push(ListedChapter {
+      number: index + 1,
+      heading: heading(db, author, id),
+      has_twist: twist_id == id,
+    })
   }
 
   listed

@@ -40,3 +40,6 @@ pub BookIndexes is store.Indexes<Text, Book> {
 
 // `written_at` is when its text was last changed.
 pub data Chapter { title: ChapterTitle, text: Prose, word_count: Int, written_at: Moment }
+
+// She may describe the twist before she has written its chapter.
+pub data Twist { chapter_id: Text? = none, summary: Note = "" }

@@ -5,7 +5,7 @@ import server/private_rows { Private }
 import server/saved_state
 import server/store
 import ./roles { Role }
-import ./rows { Book, BookIndexes, Chapter }
+import ./rows { Book, BookIndexes, Chapter, Twist }
 import ./rules
 
 // A form shows the message that follows each `where`.
@@ -19,6 +19,7 @@ pub type State {
 
   // By book id.
   pub books: store.Table<Text, Book, store.InMemory, BookIndexes> = store.Table(),
+  pub twists: store.Table<Text, Private<Twist>> = store.Table(),
 
   // By book id and chapter id.
   pub chapters: store.Table<(Text, Text), Private<Chapter>> = store.Table(),
@@ -48,7 +49,7 @@ pub State is saved_state.Stored {
   // nothing is saved. Each `proved require` has `stet prove` show that no mutation breaks one.
   fn rules(before: State, after: State, edit tx: saved_state.Tx) {
     // A new table won't compile until it's listed here, so that it isn't left without a rule.
-    State { names, books: _, chapters: _ } = after
+    State { names, books: _, twists: _, chapters: _ } = after
 
     only_own_name = names.all_changes(before.names, (member_id, _, _) => member_id == tx.user_id)
     tx.guard_rule(

@@ -35,6 +35,7 @@ test "only its author can change a book" {
 test "only its author can change what's in a book" {
   user_id = each("ann", "bo")
   chapter = Chapter { title: "", text: "Rain.", word_count: 1, written_at: Moment.epoch() }
-  expect is_allowed(user_id, db => db.chapters.put(("b", "1"), Private("b", chapter)))
-    == (user_id == "ann")
+  may = user_id == "ann"
+  expect may == is_allowed(user_id, db => db.chapters.put(("b", "1"), Private("b", chapter)))
+  expect may == is_allowed(user_id, db => db.twists.put("b", Private("b", Twist {})))
 }

@@ -7,10 +7,13 @@ import ../../../src/books { OwnBook }
 import ../../../src/chapters { ListedChapter }
 import ../wording { chapter_name }
 import ./book_layout { BookLayout }
+import ./twist_form { TwistForm }
+import ../../../src/twists
 
 view Chapters(book_id: Text) at "/books/{book_id}/chapters" in BookLayout {
   live book = await Server.books.one(book_id)
   live listed = await Server.chapters.list(book_id)
+  live twist = await Server.twists.note(book_id)
   live word_count = @listed.sum(chapter => chapter.heading.word_count)
 
   <header>
@@ -30,10 +33,15 @@ view Chapters(book_id: Text) at "/books/{book_id}/chapters" in BookLayout {
   if @listed.is_empty() {
     <p class="empty">"There are no chapters yet. Readers can begin as soon as there's one."</p>
   } else {
-    <div class="card contents">
-      <MovableChapters book_id={book_id} listed={@listed}/>
+    <div class="with-aside">
+      <div class="card contents">
+        <MovableChapters book_id={book_id} listed={@listed}/>
+      </div>
+      <div class="stack">
+        <TwistForm book_id={book_id} note={@twist} listed={@listed}/>
+        <CompleteSwitch book={@book}/>
+      </div>
     </div>
-    <CompleteSwitch book={@book}/>
   }
 }
 
@@ -77,6 +85,7 @@ view ChapterRow(book_id: Text, chapter: ListedChapter) {
       <a href="/books/{book_id}/chapters/edit/{chapter.heading.id}">{@name}</a>
       <small class="muted">{words(chapter.heading.word_count)}</small>
     </div>
+    if chapter.has_twist { <span class="badge twist">"Twist"</span> }
     <button
       class="ghost icon"
       aria-label="Delete chapter {chapter.number}"
@@ -95,7 +104,7 @@ view CompleteSwitch(book: OwnBook) {
   live is_complete =
     Server.books.set_complete.pending_for(book.id)?.is_complete else book.is_complete
 
-  <div class="complete">
+  <div class="card complete">
     <label>
       <input
         type="checkbox"
