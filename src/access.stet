@@ -1,6 +1,7 @@
 // Who may see and do what. Queries and mutations get their rows from these functions, and don't
 // test the user themselves.
 import calls
+import sha256
 import server/backend { User }
 import server/private_rows { Private }
 import ./rows { Book, Chapter, Twist }
@@ -8,6 +9,8 @@ import ./state { State }
 
 // A stranger gets the same answer whether or not the book exists.
 const no_such_book = "That book isn't on your shelf. It may have been deleted."
+
+// ## Authors
 
 // A user who wrote this book. Only this module can make one, so nothing can skip the check.
 pub check Author { pub readonly book_id: Text, pub readonly book: Book, key: private_rows.Reader }
@@ -35,6 +38,38 @@ pub fn Author.twist(self, db: State) -> Twist {
   stored = db.twists.get(@book_id) else return Twist {}
   copy unseal(stored, @key)
 }
+
+pub fn Author.invitation_code(self, db: State) -> Text? {
+  copy unseal(try db.invitations.get(@book_id), @key)
+}
+
+// ## Invitations
+
+// Returns the book if `code` is the one in its link.
+pub fn invited_to(db: State, book_id: Str, code: Str) -> Book {
+  claim if succeeds {
+    db.invitations.row(book_id) is some(saved) and saved.read(private_rows.read_as(book_id)) == code
+  }
+
+  if db.books.get(book_id) is some(book)
+      and db.invitations.get(book_id) is some(stored)
+      and sha256.constant_time_eq(unseal(stored, private_rows.read_as(book_id)), code) {
+    return book
+  }
+
+  fail calls.not_found("That invitation no longer works. Ask the author for a new one.")
+}
+
+// What someone who has a book's link is to that book.
+pub type Relation = visitor | newcomer | reader | author
+
+pub fn relation(db: State, user: User?, book_id: Str) -> Relation {
+  user_id = user?.id else return :visitor
+  if db.books.get(book_id)?.author_id == user_id { return :author }
+  if db.readings.has((book_id, user_id)) { :reader } else { :newcomer }
+}
+
+// ## Private rows
 
 fn unseal<T>(stored: Private<T>, key: private_rows.Reader) -> read T {
   from stored

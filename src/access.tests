@@ -12,6 +12,10 @@ test "each route keeps users apart" with scenarios {
   access_test.run(play, set_up_users, [
     :shared("/_calls/account/join"),
     :shared("/_calls/reset/*"),
+
+    // A link works for whoever has it. invitations.tests tries the codes that shouldn't.
+    :shared_input("/_calls/invitations/preview /_calls/invitations/join", "book_id"),
+    :shared_input("/_calls/invitations/preview /_calls/invitations/join", "code"),
   ])
 }
 

@@ -5,6 +5,7 @@ import ./account
 import ./account_mail
 import ./books
 import ./chapters
+import ./invitations
 import ./people
 import ./reset
 import ./state { database }
@@ -23,6 +24,7 @@ pub fn add(edit router: backend.Router) {
   account.add_routes(edit router)
   books.add_routes(edit router)
   chapters.add_routes(edit router)
+  invitations.add_routes(edit router)
   people.add_routes(edit router)
   reset.add_routes(edit router)
   twists.add_routes(edit router)

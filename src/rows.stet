@@ -43,3 +43,12 @@ pub data Chapter { title: ChapterTitle, text: Prose, word_count: Int, written_at
 
 // She may describe the twist before she has written its chapter.
 pub data Twist { chapter_id: Text? = none, summary: Note = "" }
+
+// One reader's place in one book. They have opened chapters 1 to `opened`.
+pub data Reading { opened: Size = 0, active_at: Moment }
+
+pub data ReadingIndexes { reader: store.Index<Text> }
+
+pub ReadingIndexes is store.Indexes<(Text, Text), Reading> {
+  fn add_keys(edit self, key: (Text, Text), _reading: Reading) { @reader.add(key.1) }
+}

@@ -10,6 +10,19 @@ pub fn only_authors_change_books(before: State, after: State, user_id: Str) -> B
 pub fn only_authors_change_contents(before: State, after: State, user_id: Str) -> Bool {
   after.chapters.all_changes(before.chapters, (key, _, _) => is_author(before, key.0, user_id))
     and after.twists.all_changes(before.twists, (id, _, _) => is_author(before, id, user_id))
+    and after.invitations.all_changes(
+      before.invitations,
+      (id, _, _) => is_author(before, id, user_id),
+    )
+}
+
+pub fn readers_act_for_themselves(before: State, after: State, user_id: Str) -> Bool {
+  after.readings.all_changes(before.readings, (key, _, _) => may_read(before, key, user_id))
+}
+
+fn may_read(db: State, key: (Text, Text), user_id: Str) -> Bool {
+  (book_id, reader_id) = key
+  reader_id == user_id and db.books.has(book_id) and not is_author(db, book_id, user_id)
 }
 
 fn is_author(db: State, book_id: Str, user_id: Str) -> Bool {

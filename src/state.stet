@@ -5,7 +5,7 @@ import server/private_rows { Private }
 import server/saved_state
 import server/store
 import ./roles { Role }
-import ./rows { Book, BookIndexes, Chapter, Twist }
+import ./rows { Book, BookIndexes, Chapter, Reading, ReadingIndexes, Twist }
 import ./rules
 
 // A form shows the message that follows each `where`.
@@ -20,9 +20,13 @@ pub type State {
   // By book id.
   pub books: store.Table<Text, Book, store.InMemory, BookIndexes> = store.Table(),
   pub twists: store.Table<Text, Private<Twist>> = store.Table(),
+  pub invitations: store.Table<Text, Private<Text>> = store.Table(),  // the code in its link
 
   // By book id and chapter id.
   pub chapters: store.Table<(Text, Text), Private<Chapter>> = store.Table(),
+
+  // By book id and reader id.
+  pub readings: store.Table<(Text, Text), Reading, store.InMemory, ReadingIndexes> = store.Table(),
 }
 
 pub State is store.Tables
@@ -49,7 +53,7 @@ pub State is saved_state.Stored {
   // nothing is saved. Each `proved require` has `stet prove` show that no mutation breaks one.
   fn rules(before: State, after: State, edit tx: saved_state.Tx) {
     // A new table won't compile until it's listed here, so that it isn't left without a rule.
-    State { names, books: _, twists: _, chapters: _ } = after
+    State { names, books: _, twists: _, invitations: _, chapters: _, readings: _ } = after
 
     only_own_name = names.all_changes(before.names, (member_id, _, _) => member_id == tx.user_id)
     tx.guard_rule(
@@ -68,5 +72,11 @@ pub State is saved_state.Stored {
       rules.only_authors_change_contents(before, after, tx.user_id),
     )
     proved require kept_contents
+
+    kept_own_name = tx.keeps_rule(
+      "readers act only for themselves, and never on a book of their own",
+      rules.readers_act_for_themselves(before, after, tx.user_id),
+    )
+    proved require kept_own_name
   }
 }

@@ -38,4 +38,12 @@ test "only its author can change what's in a book" {
   may = user_id == "ann"
   expect may == is_allowed(user_id, db => db.chapters.put(("b", "1"), Private("b", chapter)))
   expect may == is_allowed(user_id, db => db.twists.put("b", Private("b", Twist {})))
+  expect may == is_allowed(user_id, db => db.invitations.put("b", Private("b", "code")))
+}
+
+test "readers act only for themselves, and never on a book of their own" {
+  reading = Reading { active_at: Moment.epoch() }
+  expect is_allowed("di", db => db.readings.put(("b", "di"), reading))
+  expect not is_allowed(each("ann", "bo"), db => db.readings.put(("b", "di"), reading))
+  expect not is_allowed("ann", db => db.readings.put(("b", "ann"), reading))
 }

@@ -1,0 +1,68 @@
+// A book's invitation link, and joining by it.
+import calls
+import codec
+import server/backend { After, Tx, User }
+import server/private_rows { Private }
+import ./access
+import ./account
+import ./rows { Book, Reading }
+import ./state { State }
+
+// What a book's readers, and anyone with its link, are told about it.
+pub data Jacket { title: Text, blurb: Text, author: Text, chapter_count: Int, is_complete: Bool }
+
+pub fn jacket(db: State, book: Book) -> Jacket {
+  Jacket {
+    title: book.title,
+    blurb: book.blurb,
+    author: account.name_of(db, book.author_id),
+    chapter_count: book.chapter_ids.size,
+    is_complete: book.is_complete,
+  }
+}
+
+// ## For the author
+
+// The secret part of the link, or none while it's turned off.
+export query current_code(user: User, db: State, book_id: Text) -> Text? {
+  access.author(db, user, book_id).invitation_code(db)
+}
+
+// Makes a link, in place of any that the book had. A transaction can't draw random numbers, so
+// NewLink's `save` is the transaction.
+export mutation renew(_: User, book_id: Text) -> After<NewLink, ()> {
+  After(NewLink { book_id, code: codec.hex(Random.bytes(16)) })
+}
+
+data NewLink { book_id: Text, code: Text }
+
+NewLink is backend.Change {
+  fn save(self, user: User, edit db: State, edit _tx: Tx) {
+    id = access.author(db, user, @book_id).book_id
+    db.invitations.put(id, Private(id, @code))
+  }
+}
+
+export mutation turn_off(user: User, edit db: State, book_id: Text) {
+  db.invitations.remove(access.author(db, user, book_id).book_id)
+}
+
+// ## For whoever has the link
+
+pub data Invitation { jacket: Jacket, relation: access.Relation }
+
+export query preview(user: User?, db: State, book_id: Text, code: Text) -> Invitation by anyone {
+  book = access.invited_to(db, book_id, code)
+  Invitation { jacket: jacket(db, book), relation: access.relation(db, user, book_id) }
+}
+
+// Joining a second time changes nothing, so nobody can start a book afresh.
+export mutation join(user: User, edit db: State, edit tx: Tx, book_id: Text, code: Text) {
+  if access.invited_to(db, book_id, code).author_id == user.id {
+    fail calls.forbidden("You can't be a test reader of your own book.")
+  }
+
+  if not db.readings.has((book_id, user.id)) {
+    db.readings.insert((book_id, user.id), Reading { active_at: tx.now })
+  }
+}

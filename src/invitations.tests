@@ -1,0 +1,68 @@
+import server/scenarios { TestClient, anonymous }
+import ./account { joined }
+import ./books { add_book }
+import ./main { play }
+
+with scenarios
+
+// Returns the book's code, and first makes a link if there's none.
+pub fn code_of(author: TestClient, book: Str) -> Text {
+  if author.send(Server.invitations.current_code(book)) is some(code) { return code }
+  author.send(Server.invitations.renew(book))
+  code_of(author, book)
+}
+
+// Has someone make an account, and join the book by its link.
+pub fn new_reader(author: TestClient, book: Str, name: Str) -> TestClient {
+  reader = joined(name)
+  reader.send(Server.invitations.join(book, code_of(author, book)))
+  reader
+}
+
+test "the link shows a book's jacket to anyone, and lets in all but its author" {
+  play(() => {
+    ann = joined("ann")
+    book = add_book(ann)
+    code = code_of(ann, book)
+    (preview, join) = (Server.invitations.preview(book, code), Server.invitations.join(book, code))
+    seen = anonymous().send(preview)
+    expect (seen.jacket.title, seen.jacket.author, seen.relation) == ("Tides", "ann", :visitor)
+    expect anonymous().send(join) fails e and e.kind is :signed_out
+    expect ann.send(preview).relation is :author
+    expect ann.send(join) fails e and e.message == "You can't be a test reader of your own book."
+
+    bo = joined("bo")
+    expect bo.send(preview).relation is :newcomer
+    bo.send(join)
+    expect bo.send(preview).relation is :reader
+  })
+}
+
+test "a link that's been replaced or turned off lets nobody in, and nor does another book's" {
+  play(() => {
+    (ann, mal) = (joined("ann"), joined("mal"))
+    book = add_book(ann)
+    first = code_of(ann, book)
+    ann.send(Server.invitations.renew(book))
+    second = code_of(ann, book)
+    for code in [first, code_of(mal, add_book(mal)), ""] {
+      expect mal.send(Server.invitations.preview(book, code)) fails e and e.kind is :not_found
+      expect mal.send(Server.invitations.join(book, code)) fails e and e.kind is :not_found
+    }
+
+    ann.send(Server.invitations.turn_off(book))
+    expect mal.send(Server.invitations.join(book, second)) fails e
+      and e.message.contains("Ask the author for a new one")
+  })
+}
+
+test "a reader can't see, replace or turn off the link" {
+  play(() => {
+    ann = joined("ann")
+    book = add_book(ann)
+    bo = new_reader(ann, book, "bo")
+    expect bo.send(Server.invitations.current_code(book)) fails e and e.kind is :not_found
+    expect bo.send(Server.invitations.renew(book)) fails e and e.kind is :not_found
+    expect bo.send(Server.invitations.turn_off(book)) fails e and e.kind is :not_found
+  })
+}
