@@ -4,7 +4,8 @@ import calls
 import sha256
 import server/backend { User }
 import server/private_rows { Private }
-import ./rows { Book, Chapter, Twist }
+import ./progress { Progress }
+import ./rows { Book, Chapter, Quit, Reaction, Twist }
 import ./state { State }
 
 // A stranger gets the same answer whether or not the book exists.
@@ -41,6 +42,71 @@ pub fn Author.twist(self, db: State) -> Twist {
 
 pub fn Author.invitation_code(self, db: State) -> Text? {
   copy unseal(try db.invitations.get(@book_id), @key)
+}
+
+// ## Readers
+
+// A user who has joined this book. Its key stays in this module, so the methods below are all that
+// a reader can be shown of the book's private rows.
+pub check Reader {
+  pub readonly book_id: Text,
+  pub readonly book: Book,
+  pub readonly progress: Progress,
+  id: Text,
+  key: private_rows.Reader,
+}
+
+pub fn reader(db: State, user: User, book_id: Str) -> Reader {
+  claim if succeeds {
+    result.id == user.id
+      and result.book_id == book_id
+      and db.readings.row((book_id, user.id))?.opened == result.progress.opened
+  }
+
+  book = db.books.get(book_id) else fail calls.not_found(no_such_book)
+  if book.author_id == user.id { fail calls.not_found(no_such_book) }
+  progress = progress_of(db, book_id, user.id) else fail calls.not_found(no_such_book)
+  Reader { book_id, book, progress, id: user.id, key: private_rows.read_as(book_id) }
+}
+
+fn progress_of(db: State, book_id: Str, reader_id: Str) -> Progress? {
+  opened = (try db.readings.get((book_id, reader_id))).opened
+  Progress {
+    opened,
+    has_reacted: db.reactions.has((book_id, reader_id, opened)),
+    has_given_up: db.quits.has((book_id, reader_id)),
+  }
+}
+
+// The ids of the books that the user has joined, newest first.
+pub fn books_joined(db: State, user: User) -> List<Text> {
+  db.readings.all_with_key(it => it.reader, user.id).reversed().keys().map(key => copy key.0)
+}
+
+// Returns what `describe` makes of a chapter that the reader has opened.
+pub fn Reader.chapter<T: Owned>(self, db: State, number: Int, describe: fn(Chapter) -> T) -> T {
+  chapter_id = @opened_chapter_id(number)
+  db.chapters.read((@book_id, chapter_id), stored => describe(unseal(stored, @key)))
+    else panic("a chapter that has been opened is never deleted")
+}
+
+fn Reader.opened_chapter_id(self, number: Int) -> Text {
+  claim succeeds == (1 <= number <= @progress.opened)
+  claim if succeeds { @book.chapter_ids.get(number - 1) == result }
+
+  if not (1 <= number <= @progress.opened) {
+    fail calls.forbidden("You haven't opened chapter {number} yet.")
+  }
+
+  @book.chapter_ids[number - 1]
+}
+
+pub fn Reader.own_reaction(self, db: State, number: Int) -> Reaction? {
+  copy unseal(try db.reactions.get((@book_id, @id, number)), @key)
+}
+
+pub fn Reader.own_quit(self, db: State) -> Quit? {
+  copy unseal(try db.quits.get((@book_id, @id)), @key)
 }
 
 // ## Invitations

@@ -1,9 +1,13 @@
 import server/access_test { Customer }
-import server/scenarios { anonymous }
+import server/scenarios { TestClient, anonymous }
 import server/two_worlds
 import ./account { joined, signed_in }
+import ./books { add_book }
+import ./chapters { Writing }
+import ./invitations { code_of }
 import ./main { play }
 import ./people { invited }
+import ./reading
 
 // This fails if a user can see or change what's another's, or use what's only for staff. It finds
 // each export by itself. If the app is meant to share something, list that here.
@@ -48,6 +52,7 @@ fn set_up_users(name: Str) -> Customer {
   expect signed_out.post("/_calls/sign_out", "").status() == 204
   ((clerk, _), (leaver, leaver_id)) =
     (invited("clerk-{name}", :staff), invited("left-{name}", :staff))
+  set_up_books(user, name)
   Customer {
     people: [user],
     staff: [copy admin, copy clerk],  // They may see every user's data.
@@ -55,4 +60,24 @@ fn set_up_users(name: Str) -> Customer {
     refused: [(signed_out, "/_calls/account/my_name"), (clerk, only_for_admins)],
     leavers: [(leaver, admin.new_call(Server.people.set_disabled(leaver_id, true)))],
   }
+}
+
+// Gives the author a book that the reader is partway through.
+fn start_reading(reader: TestClient, author: TestClient, name: Str) -> Text {
+  book = add_book(author, "Book by {name}")
+  writing = Writing { title: "Title by {name}", text: "Text by {name}" }
+  author.send(Server.chapters.add(book, List.filled(4, writing)))
+  reader.send(Server.invitations.join(book, code_of(author, book)))
+  reader.send(Server.reading.open(book, 1))
+  reader.send(Server.reading.react(book, 1, 4, "Guess for {name}"))
+  reader.send(Server.reading.open(book, 2))
+  book
+}
+
+// The user both writes and reads, so that every export has something to work on.
+fn set_up_books(user: TestClient, name: Str) {
+  friend = joined("friend-{name}")
+  _ = start_reading(friend, user, name)
+  _ = start_reading(user, friend, name)
+  user.send(Server.reading.give_up(start_reading(user, friend, name), 2, :other, "Why for {name}"))
 }

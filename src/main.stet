@@ -19,7 +19,7 @@ import ./state { database }
 
 // Only these functions can look inside a private row, and each has a claim about whom it does that
 // for.
-claim never uses private_rows.read_as except [access.author, access.invited_to]
+claim never uses private_rows.read_as except [access.author, access.invited_to, access.reader]
 
 fn main() {
   system.private_file_modes()  // so that this machine's other users can't read what it saves

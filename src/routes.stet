@@ -7,6 +7,7 @@ import ./books
 import ./chapters
 import ./invitations
 import ./people
+import ./reading
 import ./reset
 import ./state { database }
 import ./twists
@@ -26,6 +27,7 @@ pub fn add(edit router: backend.Router) {
   chapters.add_routes(edit router)
   invitations.add_routes(edit router)
   people.add_routes(edit router)
+  reading.add_routes(edit router)
   reset.add_routes(edit router)
   twists.add_routes(edit router)
   backend.add_sign_out(edit router, database)

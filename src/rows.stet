@@ -1,5 +1,6 @@
 // The rows that the server saves. A form shows the message that follows each `where`.
 import server/store
+import ../share/responses { Interest, QuitReason }
 
 pub type Title = Text
   where not it.is_blank() and it.char_count() <= 120, "Enter a title of up to 120 characters."
@@ -52,3 +53,8 @@ pub data ReadingIndexes { reader: store.Index<Text> }
 pub ReadingIndexes is store.Indexes<(Text, Text), Reading> {
   fn add_keys(edit self, key: (Text, Text), _reading: Reading) { @reader.add(key.1) }
 }
+
+pub data Reaction { interest: Interest, guess: Note, comment: Note, at: Moment }
+
+// A reader's word that they're giving up, at the last chapter that they opened.
+pub data Quit { reason: QuitReason, comment: Note, at: Moment }

@@ -18,6 +18,11 @@ pub fn only_authors_change_contents(before: State, after: State, user_id: Str) -
 
 pub fn readers_act_for_themselves(before: State, after: State, user_id: Str) -> Bool {
   after.readings.all_changes(before.readings, (key, _, _) => may_read(before, key, user_id))
+    and after.quits.all_changes(before.quits, (key, _, _) => may_read(before, key, user_id))
+    and after.reactions.all_changes(
+      before.reactions,
+      (key, _, _) => may_read(before, (key.0, key.1), user_id),
+    )
 }
 
 fn may_read(db: State, key: (Text, Text), user_id: Str) -> Bool {

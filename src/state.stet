@@ -5,7 +5,7 @@ import server/private_rows { Private }
 import server/saved_state
 import server/store
 import ./roles { Role }
-import ./rows { Book, BookIndexes, Chapter, Reading, ReadingIndexes, Twist }
+import ./rows { Book, BookIndexes, Chapter, Quit, Reaction, Reading, ReadingIndexes, Twist }
 import ./rules
 
 // A form shows the message that follows each `where`.
@@ -27,6 +27,10 @@ pub type State {
 
   // By book id and reader id.
   pub readings: store.Table<(Text, Text), Reading, store.InMemory, ReadingIndexes> = store.Table(),
+  pub quits: store.Table<(Text, Text), Private<Quit>> = store.Table(),
+
+  // By book id, reader id and chapter number.
+  pub reactions: store.Table<(Text, Text, Int), Private<Reaction>> = store.Table(),
 }
 
 pub State is store.Tables
@@ -53,7 +57,16 @@ pub State is saved_state.Stored {
   // nothing is saved. Each `proved require` has `stet prove` show that no mutation breaks one.
   fn rules(before: State, after: State, edit tx: saved_state.Tx) {
     // A new table won't compile until it's listed here, so that it isn't left without a rule.
-    State { names, books: _, twists: _, invitations: _, chapters: _, readings: _ } = after
+    State {
+      names,
+      books: _,
+      twists: _,
+      invitations: _,
+      chapters: _,
+      readings: _,
+      quits: _,
+      reactions: _,
+    } = after
 
     only_own_name = names.all_changes(before.names, (member_id, _, _) => member_id == tx.user_id)
     tx.guard_rule(

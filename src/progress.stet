@@ -1,0 +1,66 @@
+// How far a reader has got, and what they may do next.
+import calls
+import ./rows { Book }
+
+// `has_reacted` is about the last chapter that they opened.
+pub data Progress { opened: Size, has_reacted: Bool, has_given_up: Bool }
+
+pub type Standing = not_started | reading | caught_up | finished | gave_up
+
+pub fn Progress.standing(self, book: Book) -> Standing {
+  // Nobody has quit unless they said so.
+  claim (result is :gave_up) == @has_given_up
+  claim if result is :finished { book.is_complete and @opened >= book.chapter_ids.size }
+
+  if @has_given_up { return :gave_up }
+  if @opened == 0 { return :not_started }
+  if not @has_reacted or @opened < book.chapter_ids.size { return :reading }
+  if book.is_complete { :finished } else { :caught_up }
+}
+
+// The rules would all hold if every reader were refused, so these say exactly when one isn't.
+
+pub fn Progress.check_may_open(self, book: Book, number: Int) {
+  claim succeeds
+    == (not @has_given_up
+      and number == @opened + 1
+      and number <= book.chapter_ids.size
+      and (@opened == 0 or @has_reacted))
+
+  @check_still_reading()
+  if not (1 <= number <= book.chapter_ids.size) {
+    fail calls.not_found("There's no chapter {number} yet.")
+  }
+
+  if number - 1 != @opened or (@opened > 0 and not @has_reacted) {
+    fail calls.forbidden("Chapter {number} is locked until you've reacted to the one before it.")
+  }
+}
+
+pub fn Progress.check_may_react(self, number: Int) {
+  claim succeeds == (not @has_given_up and not @has_reacted and number == @opened and number > 0)
+
+  @check_still_reading()
+  if not (1 <= number <= @opened) { fail calls.forbidden("Open chapter {number} first.") }
+  if number < @opened or @has_reacted {
+    fail calls.forbidden("You've already reacted to chapter {number}, and that can't be changed.")
+  }
+}
+
+// `number` is the last chapter that their screen showed as opened.
+pub fn Progress.check_may_give_up(self, book: Book, number: Int) {
+  claim succeeds == (@standing(book) is :reading | :caught_up and number == @opened)
+
+  @check_still_reading()
+  if @opened == 0 { fail calls.forbidden("You haven't started this book yet.") }
+  if @standing(book) is :finished { fail calls.forbidden("You've already finished this book.") }
+  if number != @opened {
+    fail calls.forbidden("You're on chapter {@opened} now. Give up there if you still want to.")
+  }
+}
+
+fn Progress.check_still_reading(self) {
+  if @has_given_up {
+    fail calls.forbidden("You've given up on this book, and that's final.")
+  }
+}

@@ -1,0 +1,104 @@
+// What a reader sees and does.
+import calls
+import server/backend { Tx, User }
+import server/private_rows { Private }
+import ../share/responses { Interest, QuitReason }
+import ./access
+import ./invitations { Jacket }
+import ./progress { Progress, Standing }
+import ./rows { Note, Quit, Reaction, Reading }
+import ./state { State }
+
+// A reader's place in a book.
+pub data Bookmark { key book_id: Text, jacket: Jacket, progress: Progress, standing: Standing }
+
+// What a reader said, as it's shown to them and to the author.
+pub data ShownReaction { interest: Interest, guess: Text, comment: Text }
+pub data ShownQuit { reason: QuitReason, comment: Text }
+
+pub data OpenedChapter { key number: Int, title: Text, reaction: ShownReaction? }
+pub data Journal { bookmark: Bookmark, chapters: List<OpenedChapter>, quit: ShownQuit? }
+
+pub fn ShownReaction.new(saved: Reaction) -> ShownReaction {
+  ShownReaction { interest: saved.interest, guess: saved.guess, comment: saved.comment }
+}
+
+pub fn ShownQuit.new(saved: Quit) -> ShownQuit {
+  ShownQuit { reason: saved.reason, comment: saved.comment }
+}
+
+fn bookmark(db: State, reader: access.Reader) -> Bookmark {
+  Bookmark {
+    book_id: reader.book_id,
+    jacket: invitations.jacket(db, reader.book),
+    progress: reader.progress,
+    standing: reader.progress.standing(reader.book),
+  }
+}
+
+export query shelf(user: User, db: State) -> List<Bookmark> {
+  access.books_joined(db, user).map(id => bookmark(db, access.reader(db, user, id)))
+}
+
+// The chapters that the reader has opened, and what they said about each.
+export query journal(user: User, db: State, book_id: Text) -> Journal {
+  reader = access.reader(db, user, book_id)
+  var chapters = List<OpenedChapter>()
+  for number in 1..=reader.progress.opened {
+    title = reader.chapter(db, number, chapter => Text(chapter.title))
+    reaction = reader.own_reaction(db, number).map(saved => ShownReaction(saved))
+    chapters.push(OpenedChapter { number, title, reaction })
+  }
+
+  quit = reader.own_quit(db).map(saved => ShownQuit(saved))
+  Journal { bookmark: bookmark(db, reader), chapters, quit }
+}
+
+export query chapter_text(user: User, db: State, book_id: Text, number: Int) -> Text {
+  access.reader(db, user, book_id).chapter(db, number, chapter => Text(chapter.text))
+}
+
+// Opening is saved before any text is shown, so the server knows what each guess was made without.
+export mutation open(user: User, edit db: State, edit tx: Tx, book_id: Text, number: Int) {
+  reader = access.reader(db, user, book_id)
+  if 1 <= number <= reader.progress.opened { return }
+  reader.progress.check_may_open(reader.book, number)
+  db.readings.put((book_id, user.id), Reading { opened: number, active_at: tx.now })
+}
+
+export mutation react(
+  user: User,
+  edit db: State,
+  edit tx: Tx,
+  book_id: Text,
+  number: Int,
+  interest: Interest,
+  guess: Note = "",
+  comment: Note = "",
+) {
+  reader = access.reader(db, user, book_id)
+  reader.progress.check_may_react(number)
+  is_ending = reader.book.is_complete and number == reader.book.chapter_ids.size
+  if guess.is_blank() and not is_ending {
+    fail calls.invalid("Make a guess, however wild.", field: "guess")
+  }
+
+  reaction = Reaction { interest, guess, comment, at: tx.now }
+  db.reactions.insert((book_id, user.id, number), Private(book_id, reaction))
+  db.readings.put((book_id, user.id), Reading { opened: number, active_at: tx.now })
+}
+
+export mutation give_up(
+  user: User,
+  edit db: State,
+  edit tx: Tx,
+  book_id: Text,
+  number: Int,
+  reason: QuitReason,
+  comment: Note = "",
+) {
+  reader = access.reader(db, user, book_id)
+  reader.progress.check_may_give_up(reader.book, number)
+  db.quits.insert((book_id, user.id), Private(book_id, Quit { reason, comment, at: tx.now }))
+  db.readings.put((book_id, user.id), Reading { opened: number, active_at: tx.now })
+}
