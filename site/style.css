@@ -18,6 +18,7 @@ h2 { font-size: 1.35rem }
 .brand svg { color: var(--primary-text) }
 .account { text-decoration: none }
 .short-form { max-width: 40rem }
+.eyebrow { color: var(--muted-foreground); font-size: .78rem; font-weight: 600; letter-spacing: .05em; text-transform: uppercase }
 .with-icon { display: flex; gap: .5rem; align-items: center }
 .with-aside { display: grid; grid-template-columns: minmax(0, 1fr); gap: 1.25rem; align-items: start }
 .twist-icon { color: var(--twist) }

@@ -15,8 +15,8 @@ pub data Writing { title: ChapterTitle, text: Prose }
 // A chapter as she saw it when she chose to delete it.
 pub data Heading { id: Text, title: Text, word_count: Int, written_at: Moment }
 
-pub data ListedChapter { number: Int, heading: Heading, has_twist: Bool }
-pub data WholeChapter { number: Int, writing: Writing }
+pub data ListedChapter { number: Int, heading: Heading, has_twist: Bool, is_opened: Bool }
+pub data WholeChapter { number: Int, writing: Writing, is_opened: Bool }
 
 fn Writing.new(chapter: Chapter) -> Writing { Writing { title: chapter.title, text: chapter.text } }
 
@@ -47,15 +47,26 @@ fn number_of(book: Book, chapter_id: Str) -> Int {
   book.chapter_number(chapter_id) else fail calls.not_found("That chapter has been deleted.")
 }
 
+// Returns a chapter's index, unless anyone has opened it.
+fn unopened_index(book: Book, chapter_id: Str, furthest_opened: Int) -> Int {
+  number = number_of(book, chapter_id)
+  if number <= furthest_opened {
+    fail calls.forbidden("A reader has opened chapter {number}, so it has to stay where it is.")
+  }
+
+  number - 1
+}
+
 export query list(user: User, db: State, book_id: Text) -> List<ListedChapter> {
   author = access.author(db, user, book_id)
-  twist_id = author.twist(db).chapter_id
+  (twist_id, furthest_opened) = (author.twist(db).chapter_id, db.furthest_opened(book_id))
   var listed = List<ListedChapter>()
   for index, id in author.book.chapter_ids {
     listed.push(ListedChapter {
       number: index + 1,
       heading: heading(db, author, id),
       has_twist: twist_id == id,
+      is_opened: index < furthest_opened,
     })
   }
 
@@ -64,8 +75,10 @@ export query list(user: User, db: State, book_id: Text) -> List<ListedChapter> {
 
 export query one(user: User, db: State, book_id: Text, chapter_id: Text) -> WholeChapter {
   author = access.author(db, user, book_id)
+  number = number_of(author.book, chapter_id)
   WholeChapter {
-    number: number_of(author.book, chapter_id),
+    number,
+    is_opened: number <= db.furthest_opened(book_id),
     writing: author.chapter(db, chapter_id, chapter => Writing(chapter)),
   }
 }
@@ -111,8 +124,13 @@ export mutation update(
 export mutation move(user: User, edit db: State, book_id: Text, chapter_id: Text, before: Text?) {
   var book = copy access.author(db, user, book_id).book
   if before == chapter_id { return }
-  _ = book.chapter_ids.remove(number_of(book, chapter_id) - 1)
-  place = if before is some(id) { number_of(book, id) - 1 } else { book.chapter_ids.size }
+  furthest_opened = db.furthest_opened(book_id)
+  _ = book.chapter_ids.remove(unopened_index(book, chapter_id, furthest_opened))
+  place = match before {
+    some(id) => unopened_index(book, id, furthest_opened)
+    none => book.chapter_ids.size
+  }
+
   book.chapter_ids.insert(place, chapter_id)
   db.books.put(book_id, book)
 }
@@ -121,7 +139,7 @@ export mutation delete(user: User, edit db: State, book_id: Text, seen: Seen<Hea
   (author, chapter_id) = (access.author(db, user, book_id), seen.value.id)
   seen.check_unchanged(heading(db, author, chapter_id))
   var book = copy author.book
-  _ = book.chapter_ids.remove(number_of(book, chapter_id) - 1)
+  _ = book.chapter_ids.remove(unopened_index(book, chapter_id, db.furthest_opened(book_id)))
   db.chapters.remove((book_id, chapter_id))
   db.books.put(book_id, book)
 }

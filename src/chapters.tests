@@ -3,6 +3,7 @@ import server/scenarios { TestClient }
 import ./account { joined }
 import ./books { add_book }
 import ./main { play }
+import ./reading { ann_and_bo, read_on }
 
 with scenarios
 
@@ -58,6 +59,25 @@ test "a chapter that was rewritten elsewhere isn't overwritten or deleted unseen
       and e.code == "changed_elsewhere"
     expect ann.send(Server.chapters.delete(book, Seen.of(seen))) fails e
       and e.code == "changed_elsewhere"
+  })
+}
+
+test "a chapter that anyone has opened can't be moved, deleted or pushed along" {
+  play(() => {
+    (ann, book, bo) = ann_and_bo()
+    (second, third) = (heading_of(ann, book, 2), heading_of(ann, book, 3))
+    read_on(bo, book, [3])
+    bo.send(Server.reading.open(book, 2))
+    for call in [
+      Server.chapters.move(book, second.id, none),
+      Server.chapters.move(book, third.id, second.id),
+      Server.chapters.delete(book, Seen.of(second)),
+    ] {
+      expect ann.send(call) fails e
+        and e.message == "A reader has opened chapter 2, so it has to stay where it is."
+    }
+
+    ann.send(Server.chapters.delete(book, Seen.of(third)))
   })
 }
 

@@ -25,6 +25,58 @@ pub fn readers_act_for_themselves(before: State, after: State, user_id: Str) -> 
     )
 }
 
+// This also stops a reader's place from going back, or being forgotten.
+pub fn chapters_open_in_order(before: State, after: State) -> Bool {
+  after.readings.all_changes(before.readings, (key, old_reading, new_reading) => {
+    (book_id, reader_id) = key
+    was = old_reading?.opened else 0
+    now = new_reading?.opened else return false
+    now == was
+      or (now == was + 1
+        and (was == 0 or before.reactions.has((book_id, reader_id, was)))
+        and after.books.get(book_id) is some(book)
+        and now <= book.chapter_ids.size)
+  })
+}
+
+// So a guess that's saved under one chapter was made before any later one was opened.
+pub fn reactions_are_first_impressions(before: State, after: State) -> Bool {
+  after.reactions.all_changes(before.reactions, (key, _, reaction) => {
+    (book_id, reader_id, number) = key
+    reaction is none
+      or (number >= 1 and before.readings.get((book_id, reader_id))?.opened == number)
+  })
+}
+
+pub fn reactions_are_final(before: State, after: State) -> Bool {
+  after.reactions.all_changes(before.reactions, (_, old_reaction, _) => old_reaction is none)
+}
+
+pub fn giving_up_is_final(before: State, after: State) -> Bool {
+  after.quits.all_changes(before.quits, (_, old_quit, _) => old_quit is none)
+    and after.readings.all_changes(before.readings, (key, was, now) => {
+      not before.quits.has(key) or (now?.opened else 0) == (was?.opened else 0)
+    })
+    and after.reactions.all_changes(
+      before.reactions,
+      (key, _, _) => not before.quits.has((key.0, key.1)),
+    )
+}
+
+// Reactions are saved by chapter number, so this keeps each with the chapter that it was about.
+pub fn opened_chapters_keep_their_place(before: State, after: State) -> Bool {
+  after.books.all_changes(before.books, (id, old_book, new_book) => {
+    (some(was), some(now)) = (old_book, new_book) else return true
+    begin_alike(was.chapter_ids, now.chapter_ids, before.furthest_opened(id))
+  })
+}
+
+// Whether `now` still has the first `count` of the chapters in `was`.
+fn begin_alike(was: [Text], now: [Text], count: Size) -> Bool {
+  kept = min(count, was.size)
+  now.size >= kept and now[..kept] == was[..kept]
+}
+
 fn may_read(db: State, key: (Text, Text), user_id: Str) -> Bool {
   (book_id, reader_id) = key
   reader_id == user_id and db.books.has(book_id) and not is_author(db, book_id, user_id)

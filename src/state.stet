@@ -91,5 +91,35 @@ pub State is saved_state.Stored {
       rules.readers_act_for_themselves(before, after, tx.user_id),
     )
     proved require kept_own_name
+
+    kept_order = tx.keeps_rule(
+      "a chapter is only opened after a reaction to the one before it",
+      rules.chapters_open_in_order(before, after),
+    )
+    proved require kept_order
+
+    kept_impressions = tx.keeps_rule(
+      "a reaction is to the last chapter that its reader opened",
+      rules.reactions_are_first_impressions(before, after),
+    )
+    proved require kept_impressions
+
+    kept_reactions =
+      tx.keeps_rule("a reaction is never edited", rules.reactions_are_final(before, after))
+    proved require kept_reactions
+
+    kept_quits = tx.keeps_rule("giving up is final", rules.giving_up_is_final(before, after))
+    proved require kept_quits
+
+    kept_places = tx.keeps_rule(
+      "a chapter that has been opened keeps its place",
+      rules.opened_chapters_keep_their_place(before, after),
+    )
+    proved require kept_places
   }
+}
+
+// How many of a book's chapters have been opened by anyone. They're always its first ones.
+pub fn State.furthest_opened(self, book_id: Str) -> Size {
+  @readings.all().under(book_id).values().map(reading => reading.opened).max() else 0
 }

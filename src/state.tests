@@ -1,11 +1,35 @@
 // These tests break each rule in `State.rules` on purpose. The mutations never do, so nothing else
 // would notice if a rule were weakened or removed.
 
-// Ann has written the book "b".
+// Ann's book "b" has four chapters. Bo has reacted to the first, and Cy has also opened the second.
+// Quinn gave up during the first, and Rae after reacting to it.
 fn sample_state() -> State {
   var sample = State {}
-  sample.books.insert("b", book_by("ann"))
+  set_chapters(edit sample, ["1", "2", "3", "4"])
+  for reader_id in ["bo", "cy", "rae"] { react(edit sample, reader_id, 1) }
+  for (reader_id, opened) in [("bo", 1), ("cy", 2), ("quinn", 1), ("rae", 1)] {
+    open(edit sample, reader_id, opened)
+  }
+
+  for reader_id in ["quinn", "rae"] { give_up(edit sample, reader_id) }
   sample
+}
+
+fn set_chapters(edit db: State, chapter_ids: List<Text>) {
+  db.books.put("b", Book { ..book_by("ann"), chapter_ids })
+}
+
+fn open(edit db: State, reader_id: Str, opened: Size) {
+  db.readings.put(("b", reader_id), Reading { opened, active_at: Moment.epoch() })
+}
+
+fn react(edit db: State, reader_id: Str, number: Int, guess: rows.Note = "Rain") {
+  reaction = Reaction { interest: 3, guess, comment: "", at: Moment.epoch() }
+  db.reactions.put(("b", reader_id, number), Private("b", reaction))
+}
+
+fn give_up(edit db: State, reader_id: Str, comment: rows.Note = "") {
+  db.quits.put(("b", reader_id), Private("b", Quit { reason: :other, comment, at: Moment.epoch() }))
 }
 
 fn book_by(author_id: Str) -> Book { Book { author_id, title: "Tides", blurb: "" } }
@@ -42,8 +66,40 @@ test "only its author can change what's in a book" {
 }
 
 test "readers act only for themselves, and never on a book of their own" {
-  reading = Reading { active_at: Moment.epoch() }
-  expect is_allowed("di", db => db.readings.put(("b", "di"), reading))
-  expect not is_allowed(each("ann", "bo"), db => db.readings.put(("b", "di"), reading))
-  expect not is_allowed("ann", db => db.readings.put(("b", "ann"), reading))
+  user_id = each("ann", "bo", "cy")
+  expect (user_id == "bo") == is_allowed(user_id, db => open(edit db, "bo", 2))
+  expect (user_id == "cy") == is_allowed(user_id, db => react(edit db, "cy", 2))
+  expect (user_id == "cy") == is_allowed(user_id, db => give_up(edit db, "cy"))
+  expect not is_allowed("ann", db => open(edit db, "ann", 0))
+}
+
+test "a chapter is only opened after a reaction to the one before it" {
+  expect is_allowed("di", db => open(edit db, "di", each(0, 1)))
+  expect not is_allowed("di", db => open(edit db, "di", 2))
+  expect not is_allowed("bo", db => open(edit db, "bo", each(0, 3)))
+  expect not is_allowed("cy", db => open(edit db, "cy", each(1, 3)))
+  expect not is_allowed("cy", db => db.readings.remove(("b", "cy")))
+}
+
+test "a reaction is to the last chapter that its reader opened" {
+  expect not is_allowed("bo", db => react(edit db, "bo", each(0, 2)))
+  expect not is_allowed("di", db => react(edit db, "di", 1))
+}
+
+test "a reaction is never edited" {
+  expect not is_allowed(each("ann", "bo"), db => react(edit db, "bo", 1, "Hindsight"))
+  expect not is_allowed(each("ann", "bo"), db => db.reactions.remove(("b", "bo", 1)))
+}
+
+test "giving up is final" {
+  expect not is_allowed("rae", db => open(edit db, "rae", 2))
+  expect not is_allowed("quinn", db => react(edit db, "quinn", 1))
+  expect not is_allowed("quinn", db => give_up(edit db, "quinn", "On second thought"))
+  expect not is_allowed(each("ann", "quinn"), db => db.quits.remove(("b", "quinn")))
+}
+
+test "a chapter that has been opened keeps its place" {
+  expect is_allowed("ann", db => set_chapters(edit db, ["1", "2", "4"]))
+  expect not is_allowed("ann", db => set_chapters(edit db, ["1", "3", "2", "4"]))
+  expect not is_allowed("ann", db => set_chapters(edit db, ["1"]))
 }

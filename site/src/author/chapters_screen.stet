@@ -14,6 +14,8 @@ view Chapters(book_id: Text) at "/books/{book_id}/chapters" in BookLayout {
   live book = await Server.books.one(book_id)
   live listed = await Server.chapters.list(book_id)
   live twist = await Server.twists.note(book_id)
+  live opened = @listed.filter(chapter => chapter.is_opened)
+  live unopened = @listed.filter(chapter => not chapter.is_opened)
   live word_count = @listed.sum(chapter => chapter.heading.word_count)
 
   <header>
@@ -35,7 +37,21 @@ view Chapters(book_id: Text) at "/books/{book_id}/chapters" in BookLayout {
   } else {
     <div class="with-aside">
       <div class="card contents">
-        <MovableChapters book_id={book_id} listed={@listed}/>
+        if not @opened.is_empty() {
+          <p class="eyebrow">"Opened by readers, so they keep their place"</p>
+          <ol class="opened">
+            for chapter in @opened key chapter.heading.id {
+              <li>
+                <Icon name={icons.book_open}/>
+                <ChapterRow book_id={book_id} chapter={chapter}/>
+              </li>
+            }
+          </ol>
+        }
+        if not @unopened.is_empty() {
+          <p class="eyebrow">"Not opened yet, so you can drag them into order"</p>
+          <MovableChapters book_id={book_id} listed={@unopened}/>
+        }
       </div>
       <div class="stack">
         <TwistForm book_id={book_id} note={@twist} listed={@listed}/>
@@ -86,17 +102,19 @@ view ChapterRow(book_id: Text, chapter: ListedChapter) {
       <small class="muted">{words(chapter.heading.word_count)}</small>
     </div>
     if chapter.has_twist { <span class="badge twist">"Twist"</span> }
-    <button
-      class="ghost icon"
-      aria-label="Delete chapter {chapter.number}"
-      on.click={
-        if await dialog.confirm("Delete {@name}?", accept: "Delete", is_destructive: true) {
-          await Server.chapters.delete(book_id, @decision.seen)
+    if not chapter.is_opened {
+      <button
+        class="ghost icon"
+        aria-label="Delete chapter {chapter.number}"
+        on.click={
+          if await dialog.confirm("Delete {@name}?", accept: "Delete", is_destructive: true) {
+            await Server.chapters.delete(book_id, @decision.seen)
+          }
         }
-      }
-    >
-      <Icon name={icons.trash_2}/>
-    </button>
+      >
+        <Icon name={icons.trash_2}/>
+      </button>
+    }
   </div>
 }
 

@@ -59,6 +59,11 @@ view EditChapter(
     }
   >
     <h2>"Chapter {@chapter.number}"</h2>
+    if @chapter.is_opened {
+      <p class="alert">
+        "Readers have opened this chapter. If you change its text, their reactions stay, labeled as being to an earlier draft."
+      </p>
+    }
     <WritingFields writing={edit @draft}/>
     <drafts.Autosave name="chapter"/>
     <footer>
