@@ -18,6 +18,7 @@ h2 { font-size: 1.35rem }
 .brand svg { color: var(--primary-text) }
 .account { text-decoration: none }
 .short-form { max-width: 40rem }
+.with-icon > svg { flex: none }
 .eyebrow { color: var(--muted-foreground); font-size: .78rem; font-weight: 600; letter-spacing: .05em; text-transform: uppercase }
 .with-icon { display: flex; gap: .5rem; align-items: center }
 .with-aside { display: grid; grid-template-columns: minmax(0, 1fr); gap: 1.25rem; align-items: start }
@@ -36,6 +37,14 @@ h2 { font-size: 1.35rem }
   h1 { font-size: 1.7rem }
   .shell .brand span { display: none }
 }
+
+/* A rating, which is deeper in color the higher it is. */
+.score { display: inline-grid; place-items: center; width: 1.5rem; height: 1.5rem; border-radius: 6px; font-size: .8rem; font-weight: 600 }
+.heat-1 { background: light-dark(#e3e6ea, #30353b); color: var(--foreground) }
+.heat-2 { background: light-dark(#f1dfe3, #4a3540); color: var(--foreground) }
+.heat-3 { background: light-dark(#eeb1c3, #7c3553); color: var(--foreground) }
+.heat-4 { background: light-dark(#c2446f, #d9799b); color: light-dark(#fff, #1d0b12) }
+.heat-5 { background: light-dark(#7d173c, #ffb7cf); color: light-dark(#fff, #1d0b12) }
 
 /* Signing in */
 .welcome {

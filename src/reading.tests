@@ -1,5 +1,6 @@
 import tasks
-import server/scenarios { TestClient, kill, start }
+import test_tabs { BrowserTab, css }
+import server/scenarios { TestClient, becomes_true, kill, start, wait }
 import ./account { joined }
 import ./chapters { book_with_chapters }
 import ./invitations { code_of, new_reader }
@@ -139,5 +140,96 @@ test "a reaction that's sent again is saved, even if the server crashes or its d
     _ = simulate(() => same_call.post_call(reacting))
     same_call.send(reacting)
     expect journal_of(bo, book).chapters[0].reaction?.guess == "Rain"
+  })
+}
+
+// ## Through the page
+
+fn react_by_form(tab: BrowserTab, rating: Str, guess: Str) {
+  tab.click(rating)
+  tab.type("What do you think is coming?", guess)
+  tab.click("Seal my reaction")
+}
+
+test "a reader works through a book, and their journal has what they said" with test_tabs {
+  play(() => {
+    (ann, book, bo) = ann_and_bo()
+    ann.send(Server.books.set_complete(book, true))
+    tab = bo.open_tab("/read/{book}")
+    expect tab.is_visible("3 unopened chapters") and not tab.screen().contains("Part 1")
+    tab.click("Open chapter 1")
+    expect tab.is_visible("Text of 1.") and not tab.is_visible("Open chapter 2")
+    react_by_form(tab, "Eager", " ")
+    expect tab.is_visible("Make a guess, however wild.")
+    react_by_form(tab, "Eager", "A wedding")
+    expect not tab.is_visible("Seal my reaction")
+
+    tab.click("Open chapter 2")
+    expect tab.value("What do you think is coming?") == ""
+    react_by_form(tab, "Drifting", "A funeral")
+    tab.click("Open chapter 3")
+    expect not tab.is_visible("What do you think is coming?")
+    tab.click("Hooked")
+    tab.type("A note to ann (optional)", "I cried.")
+    tab.click("Seal my reaction")
+    expect tab.is_visible("You've finished the book. Thank you for reading it.")
+    expect not tab.is_visible("I'm giving up")
+
+    tab.click("Tides")
+    expect tab.texts(css(".rating")) == ["4 Eager", "2 Drifting", "5 Hooked"]
+    expect tab.texts(css(".guess")) == ["A wedding", "A funeral"]
+      and tab.is_visible("Note: I cried.")
+  })
+}
+
+test "typing a locked chapter's address shows none of it" with test_tabs {
+  play(() => {
+    (_, book, bo) = ann_and_bo()
+    read_on(bo, book, [3])
+    tab = bo.open_tab("/read/{book}/1")
+    tab.visit("/read/{book}/2")
+    expect tab.is_visible("You haven't opened chapter 2 yet.")
+    expect not tab.received_text().contains("Part 2") and not tab.received_text().contains("of 2.")
+  })
+}
+
+test "a reader gives up partway through a chapter" with test_tabs {
+  play(() => {
+    (_, book, bo) = ann_and_bo()
+    tab = bo.open_tab("/read/{book}")
+    tab.click("Open chapter 1")
+    tab.click("Give up here")
+    tab.click("It's too slow")
+    tab.click("Give up for good")
+    expect tab.is_visible("You gave up at chapter 1. Thank you for being honest.")
+    expect not tab.is_visible("Seal my reaction")
+    tab.click("Tides")
+    expect tab.texts(css(".guess")) == ["It's too slow"]
+  })
+}
+
+test "a second device's reaction is refused, and it shows the one that was sealed" with test_tabs {
+  play(() => {
+    (_, book, bo) = ann_and_bo()
+    bo.send(Server.reading.open(book, 1))
+    (laptop, phone) =
+      (bo.open_tab("/read/{book}/1"), bo.open_tab("/read/{book}/1", browser: "phone"))
+    phone.set_network(:late_request(2s))
+    react_by_form(phone, "Bored", "Second")
+    react_by_form(laptop, "Hooked", "First")
+    expect becomes_true(10s, () => phone.screen().contains("You've already reacted to chapter 1"))
+    expect phone.texts(css(".sealed .guess")) == ["First"]
+  })
+}
+
+test "a reaction whose reply is lost is sealed without a complaint" with test_tabs {
+  play(() => {
+    (_, book, bo) = ann_and_bo()
+    tab = bo.open_tab("/read/{book}")
+    tab.click("Open chapter 1")
+    tab.set_network(each(:lost_request(1), :lost_reply(1), :repeat(5s)))
+    react_by_form(tab, "Curious", "Rain")
+    wait(45s)
+    expect tab.is_visible("Open chapter 2") and not tab.screen().contains("already reacted")
   })
 }

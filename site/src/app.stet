@@ -8,6 +8,8 @@ import ./author/paste_screen
 import ./author/settings_screen
 import ./layout { Layout }
 import ./people_screen
+import ./reader/chapter_screen
+import ./reader/journal_screen
 import ./reset_screens
 import ./shelf_screen
 import ./welcome { Welcome }
