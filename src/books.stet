@@ -8,25 +8,32 @@ import ./state { State }
 // What readers are told of a book before they begin.
 pub data Details { title: Title, blurb: Note }
 
-pub data OwnBook { key id: Text, details: Details, chapter_count: Int, is_complete: Bool }
+pub data OwnBook {
+  key id: Text,
+  details: Details,
+  chapter_count: Int,
+  is_complete: Bool,
+  reader_count: Int,
+}
 
 fn Details.new(book: Book) -> Details { Details { title: book.title, blurb: book.blurb } }
 
-fn OwnBook.new(author: Author) -> OwnBook {
+fn OwnBook.new(db: State, author: Author) -> OwnBook {
   OwnBook {
     id: author.book_id,
     details: Details(author.book),
     chapter_count: author.book.chapter_ids.size,
     is_complete: author.book.is_complete,
+    reader_count: db.readings.count_under(author.book_id),
   }
 }
 
 export query mine(user: User, db: State) -> List<OwnBook> {
-  access.books_written(db, user).map(id => OwnBook(access.author(db, user, id)))
+  access.books_written(db, user).map(id => OwnBook(db, access.author(db, user, id)))
 }
 
 export query one(user: User, db: State, book_id: Text) -> OwnBook {
-  OwnBook(access.author(db, user, book_id))
+  OwnBook(db, access.author(db, user, book_id))
 }
 
 // Returns the new book's id.

@@ -1,6 +1,8 @@
+import test_tabs { css, open_tab }
 import server/scenarios { TestClient, anonymous }
-import ./account { joined }
+import ./account { join_by_form, joined }
 import ./books { add_book }
+import ./chapters { book_with_chapters }
 import ./main { play }
 
 with scenarios
@@ -64,5 +66,40 @@ test "a reader can't see, replace or turn off the link" {
     expect bo.send(Server.invitations.current_code(book)) fails e and e.kind is :not_found
     expect bo.send(Server.invitations.renew(book)) fails e and e.kind is :not_found
     expect bo.send(Server.invitations.turn_off(book)) fails e and e.kind is :not_found
+  })
+}
+
+test "a visitor follows a copied link, makes an account, and starts the book" with test_tabs {
+  play(() => {
+    ann = joined("ann")
+    book = book_with_chapters(ann, 3)
+    desk = ann.open_tab("/books/{book}/readers")
+    desk.click("Make an invitation link")
+    desk.click("Copy link")
+    path = "/join/{book}/{code_of(ann, book)}"
+    expect desk.copied() is some(link) and link.starts_with("http") and link.ends_with(path)
+
+    tab = open_tab(path, browser: "phone")
+    expect tab.is_visible("by ann · 3 chapters so far")
+    join_by_form(tab, "bo")
+    tab.click("Join as a reader")
+    tab.click("Open chapter 1")
+    tab.click("Shelf")
+    expect tab.texts(css(".facts > *")) == ["Reading", "1 of 3 opened"]
+    desk.visit("/")
+    expect desk.texts(css(".facts")) == ["3 chapters · 1 reader"]
+  })
+}
+
+test "a link that was turned off while its page was open says so" with test_tabs {
+  play(() => {
+    ann = joined("ann")
+    book = add_book(ann)
+    tab = joined("bo").open_tab("/join/{book}/{code_of(ann, book)}")
+    desk = ann.open_tab("/books/{book}/readers")
+    desk.click("Turn off")
+    desk.click("Turn it off")
+    tab.click("Join as a reader")
+    expect tab.screen().contains("That invitation no longer works.")
   })
 }

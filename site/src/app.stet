@@ -5,10 +5,12 @@ import ./account_screen
 import ./author/chapters_screen
 import ./author/editor_screens
 import ./author/paste_screen
+import ./author/readers_screen
 import ./author/settings_screen
 import ./layout { Layout }
 import ./people_screen
 import ./reader/chapter_screen
+import ./reader/invitation_screen
 import ./reader/journal_screen
 import ./reset_screens
 import ./shelf_screen

@@ -8,7 +8,8 @@
 
 .book-card { position: relative; display: flex; gap: 1.25rem; align-items: center; margin: 0 }
 .book-card:hover { border-color: var(--primary) }
-.book-card > div { display: grid; gap: .4rem; justify-items: start; flex: 1; min-width: 0 }
+progress { width: 100% }
+.about { display: grid; gap: .4rem; justify-items: start; flex: 1; min-width: 0 }
 h3 { font-size: 1.25rem; overflow-wrap: anywhere }
 h3 a { color: inherit; text-decoration: none }
 

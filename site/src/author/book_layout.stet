@@ -11,6 +11,7 @@ pub view BookLayout(book_id: Text, children: view()) at "/books/{book_id}" in Sh
     <h1>{@book.details.title}</h1>
     <nav aria-label="This book">
       <SectionLink to="/books/{book_id}/chapters" section="chapters">"Chapters"</SectionLink>
+      <SectionLink to="/books/{book_id}/readers" section="readers">"Readers"</SectionLink>
       <SectionLink to="/books/{book_id}/settings" section="settings">"Settings"</SectionLink>
     </nav>
   </div>

@@ -1,0 +1,21 @@
+// Where a reader stands, in a word or two.
+import ../../src/progress { Standing }
+
+pub table standing_label(standing: Standing) -> Str {
+  :not_started => "Not started"
+  :reading     => "Reading"
+  :caught_up   => "Caught up"
+  :finished    => "Finished"
+  :gave_up     => "Gave up"
+}
+
+table tone(standing: Standing) -> Literal {
+  :reading or :caught_up => "hue-1"
+  :finished              => "success"
+  :gave_up               => "danger"
+  else                   => ""
+}
+
+pub view StandingBadge(standing: Standing) {
+  <span class="badge {tone(standing)}">{standing_label(standing)}</span>
+}
