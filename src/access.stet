@@ -4,8 +4,9 @@ import calls
 import sha256
 import server/backend { User }
 import server/private_rows { Private }
+import ./journey { Answer, Journey }
 import ./progress { Progress }
-import ./rows { Book, Chapter, Quit, Reaction, Twist }
+import ./rows { Book, Chapter, Quit, Reaction, Reading, Twist }
 import ./state { State }
 
 // A stranger gets the same answer whether or not the book exists.
@@ -44,6 +45,28 @@ pub fn Author.invitation_code(self, db: State) -> Text? {
   copy unseal(try db.invitations.get(@book_id), @key)
 }
 
+pub fn Author.reaction(self, db: State, reader_id: Str, number: Int) -> Reaction? {
+  copy unseal(try db.reactions.get((@book_id, reader_id, number)), @key)
+}
+
+// One for each of the book's readers, in the order that their accounts were made.
+pub fn Author.journeys(self, db: State) -> List<Journey> {
+  db.readings.all().under(@book_id).to_list().map(((key, reading)) => Journey {
+    reader_id: key.1,
+    progress: progress_of(db, @book_id, key.1, reading),
+    active_at: reading.active_at,
+    answers: @answers(db, key.1),
+    quit: db.quits.get(key).map(stored => copy unseal(stored, @key)),
+  })
+}
+
+fn Author.answers(self, db: State, reader_id: Str) -> List<Answer> {
+  db.reactions.all().under((@book_id, reader_id)).to_list().map(((key, stored)) => Answer {
+    reaction: unseal(stored, @key),
+    mark: db.marks.get(key).map(mark => copy unseal(mark, @key)),
+  })
+}
+
 // ## Readers
 
 // A user who has joined this book. Its key stays in this module, so the methods below are all that
@@ -65,15 +88,15 @@ pub fn reader(db: State, user: User, book_id: Str) -> Reader {
 
   book = db.books.get(book_id) else fail calls.not_found(no_such_book)
   if book.author_id == user.id { fail calls.not_found(no_such_book) }
-  progress = progress_of(db, book_id, user.id) else fail calls.not_found(no_such_book)
+  reading = db.readings.get((book_id, user.id)) else fail calls.not_found(no_such_book)
+  progress = progress_of(db, book_id, user.id, reading)
   Reader { book_id, book, progress, id: user.id, key: private_rows.read_as(book_id) }
 }
 
-fn progress_of(db: State, book_id: Str, reader_id: Str) -> Progress? {
-  opened = (try db.readings.get((book_id, reader_id))).opened
+fn progress_of(db: State, book_id: Str, reader_id: Str, reading: Reading) -> Progress {
   Progress {
-    opened,
-    has_reacted: db.reactions.has((book_id, reader_id, opened)),
+    opened: reading.opened,
+    has_reacted: db.reactions.has((book_id, reader_id, reading.opened)),
     has_given_up: db.quits.has((book_id, reader_id)),
   }
 }

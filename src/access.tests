@@ -4,6 +4,7 @@ import server/two_worlds
 import ./account { joined, signed_in }
 import ./books { add_book }
 import ./chapters { Writing }
+import ./feedback { mark_right }
 import ./invitations { code_of }
 import ./main { play }
 import ./people { invited }
@@ -52,9 +53,10 @@ fn set_up_users(name: Str) -> Customer {
   expect signed_out.post("/_calls/sign_out", "").status() == 204
   ((clerk, _), (leaver, leaver_id)) =
     (invited("clerk-{name}", :staff), invited("left-{name}", :staff))
-  set_up_books(user, name)
+  friend = joined("friend-{name}")
+  set_up_books(user, friend, name)
   Customer {
-    people: [user],
+    people: [user, friend],
     staff: [copy admin, copy clerk],  // They may see every user's data.
     staff_only: ["/_calls/people/*"],
     refused: [(signed_out, "/_calls/account/my_name"), (clerk, only_for_admins)],
@@ -75,9 +77,8 @@ fn start_reading(reader: TestClient, author: TestClient, name: Str) -> Text {
 }
 
 // The user both writes and reads, so that every export has something to work on.
-fn set_up_books(user: TestClient, name: Str) {
-  friend = joined("friend-{name}")
-  _ = start_reading(friend, user, name)
+fn set_up_books(user: TestClient, friend: TestClient, name: Str) {
+  mark_right(user, start_reading(friend, user, name), "friend-{name}", 1)
   _ = start_reading(user, friend, name)
   user.send(Server.reading.give_up(start_reading(user, friend, name), 2, :other, "Why for {name}"))
 }

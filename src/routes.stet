@@ -5,6 +5,7 @@ import ./account
 import ./account_mail
 import ./books
 import ./chapters
+import ./feedback
 import ./invitations
 import ./people
 import ./reading
@@ -25,6 +26,7 @@ pub fn add(edit router: backend.Router) {
   account.add_routes(edit router)
   books.add_routes(edit router)
   chapters.add_routes(edit router)
+  feedback.add_routes(edit router)
   invitations.add_routes(edit router)
   people.add_routes(edit router)
   reading.add_routes(edit router)

@@ -58,3 +58,6 @@ pub data Reaction { interest: Interest, guess: Note, comment: Note, at: Moment }
 
 // A reader's word that they're giving up, at the last chapter that they opened.
 pub data Quit { reason: QuitReason, comment: Note, at: Moment }
+
+// What the author made of a guess.
+pub type Mark = right | wrong

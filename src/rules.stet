@@ -9,6 +9,7 @@ pub fn only_authors_change_books(before: State, after: State, user_id: Str) -> B
 
 pub fn only_authors_change_contents(before: State, after: State, user_id: Str) -> Bool {
   after.chapters.all_changes(before.chapters, (key, _, _) => is_author(before, key.0, user_id))
+    and after.marks.all_changes(before.marks, (key, _, _) => is_author(before, key.0, user_id))
     and after.twists.all_changes(before.twists, (id, _, _) => is_author(before, id, user_id))
     and after.invitations.all_changes(
       before.invitations,

@@ -5,7 +5,7 @@ import server/private_rows { Private }
 import server/saved_state
 import server/store
 import ./roles { Role }
-import ./rows { Book, BookIndexes, Chapter, Quit, Reaction, Reading, ReadingIndexes, Twist }
+import ./rows { Book, BookIndexes, Chapter, Mark, Quit, Reaction, Reading, ReadingIndexes, Twist }
 import ./rules
 
 // A form shows the message that follows each `where`.
@@ -31,6 +31,7 @@ pub type State {
 
   // By book id, reader id and chapter number.
   pub reactions: store.Table<(Text, Text, Int), Private<Reaction>> = store.Table(),
+  pub marks: store.Table<(Text, Text, Int), Private<Mark>> = store.Table(),
 }
 
 pub State is store.Tables
@@ -66,6 +67,7 @@ pub State is saved_state.Stored {
       readings: _,
       quits: _,
       reactions: _,
+      marks: _,
     } = after
 
     only_own_name = names.all_changes(before.names, (member_id, _, _) => member_id == tx.user_id)

@@ -63,6 +63,7 @@ test "only its author can change what's in a book" {
   expect may == is_allowed(user_id, db => db.chapters.put(("b", "1"), Private("b", chapter)))
   expect may == is_allowed(user_id, db => db.twists.put("b", Private("b", Twist {})))
   expect may == is_allowed(user_id, db => db.invitations.put("b", Private("b", "code")))
+  expect may == is_allowed(user_id, db => db.marks.put(("b", "bo", 1), Private("b", Mark.right)))
 }
 
 test "readers act only for themselves, and never on a book of their own" {

@@ -1,0 +1,95 @@
+// Readers' reactions as the author reads them, and her marks on their guesses.
+import calls
+import server/backend { User }
+import server/private_rows { Private }
+import ./access { Author }
+import ./account
+import ./chapters
+import ./journey { Journey }
+import ./reading { ShownQuit, ShownReaction }
+import ./rows { Mark }
+import ./state { State }
+import ./twists
+
+pub data Response {
+  key reader_id: Text,
+  reader: Text,
+  reaction: ShownReaction,
+  mark: Mark?,
+  is_to_earlier_draft: Bool,
+}
+
+pub data Farewell { key reader_id: Text, reader: Text, quit: ShownQuit }
+
+// `is_too_late` says that guesses after this chapter can't count as foreseeing the twist.
+pub data ChapterFeedback {
+  key number: Int,
+  title: Text,
+  is_too_late: Bool,
+  responses: List<Response> = [],
+  farewells: List<Farewell> = [],
+}
+
+export query by_chapter(user: User, db: State, book_id: Text) -> List<ChapterFeedback> {
+  author = access.author(db, user, book_id)
+  journeys = author.journeys(db)
+  List.filled_by(
+    author.book.chapter_ids.size,
+    index => feedback_on(db, author, journeys, index + 1),
+  )
+}
+
+fn feedback_on(db: State, author: Author, journeys: [Journey], number: Int) -> ChapterFeedback {
+  heading = chapters.heading(db, author, author.book.chapter_ids[number - 1])
+  is_too_late =
+    twists.chapter_number(db, author) is some(twist) and not journey.is_before_twist(number, twist)
+  var feedback = ChapterFeedback { number, title: heading.title, is_too_late }
+  for Journey { reader_id, progress, answers, quit, .. } in journeys {
+    reader = account.name_of(db, reader_id)
+    if answers.get(number - 1) is some(answer) {
+      feedback.responses.push(Response {
+        reader_id,
+        reader,
+        reaction: ShownReaction(answer.reaction),
+        mark: answer.mark,
+        is_to_earlier_draft: answer.reaction.at < heading.written_at,
+      })
+    }
+
+    if quit is some(saved) and progress.opened == number {
+      feedback.farewells.push(Farewell { reader_id, reader, quit: ShownQuit(saved) })
+    }
+  }
+
+  feedback
+}
+
+pub data GuessId { reader_id: Text, number: Int }
+
+// A guess never changes, so its id is enough to say what she was looking at.
+export mutation set_mark(user: User, edit db: State, guess: GuessId, book_id: Text, mark: Mark?) {
+  check_guess_exists(db, access.author(db, user, book_id), guess)
+  key = (book_id, guess.reader_id, guess.number)
+  if mark is some(chosen) {
+    db.marks.put(key, Private(book_id, chosen))
+  } else {
+    db.marks.remove(key)
+  }
+}
+
+// This takes the guesses that she was shown, so one that has only just come isn't marked unread.
+// Any that she has marked meanwhile keep their marks.
+export mutation mark_rest_wrong(user: User, edit db: State, book_id: Text, guesses: List<GuessId>) {
+  author = access.author(db, user, book_id)
+  for guess in guesses {
+    check_guess_exists(db, author, guess)
+    key = (book_id, guess.reader_id, guess.number)
+    if not db.marks.has(key) { db.marks.put(key, Private(book_id, Mark.wrong)) }
+  }
+}
+
+fn check_guess_exists(db: State, author: Author, guess: GuessId) {
+  if author.reaction(db, guess.reader_id, guess.number)?.guess.is_blank() != false {
+    fail calls.not_found("There's no such guess to mark.")
+  }
+}

@@ -1,0 +1,78 @@
+import calls { Edit }
+import server/scenarios { TestClient, wait }
+import ./chapters { Writing, heading_of }
+import ./invitations { new_reader }
+import ./main { play }
+import ./reading { ann_and_bo, read_on }
+import ./twists { set_twist }
+import ./books
+
+with scenarios
+
+pub fn guess_of(author: TestClient, book: Str, reader: Str, number: Int) -> GuessId {
+  responses = author.send(Server.feedback.by_chapter(book))[number - 1].responses
+  response = responses.first_where(it => it.reader == reader) else panic("they haven't reacted")
+  GuessId { reader_id: response.reader_id, number }
+}
+
+pub fn mark_right(author: TestClient, book: Str, reader: Str, number: Int) {
+  author.send(Server.feedback.set_mark(guess_of(author, book, reader, number), book, :right))
+}
+
+fn marks_on(author: TestClient, book: Str, number: Int) -> List<Mark?> {
+  author.send(Server.feedback.by_chapter(book))[number - 1].responses.map(it => it.mark)
+}
+
+test "only the author can read reactions or mark them, and only real guesses" {
+  play(() => {
+    (ann, book, bo) = ann_and_bo()
+    read_on(bo, book, [3, 3])
+    guess = guess_of(ann, book, "bo", 1)
+    expect bo.send(Server.feedback.by_chapter(book)) fails e and e.kind is :not_found
+    expect bo.send(Server.feedback.set_mark(guess, book, :right)) fails e and e.kind is :not_found
+    expect bo.send(Server.feedback.mark_rest_wrong(book, [guess])) fails e and e.kind is :not_found
+
+    marking_last = Server.feedback.set_mark(GuessId { ..guess, number: 3 }, book, :right)
+    expect ann.send(marking_last) fails e and e.message == "There's no such guess to mark."
+    ann.send(Server.books.set_complete(book, true))
+    bo.send(Server.reading.open(book, 3))
+    bo.send(Server.reading.react(book, 3, 5))
+    expect ann.send(marking_last) fails e and e.message == "There's no such guess to mark."
+  })
+}
+
+test "marking the rest as wrong leaves a guess that's just been marked, or has just come" {
+  play(() => {
+    (ann, book, bo) = ann_and_bo()
+    for reader in [bo, new_reader(ann, book, "cy")] { read_on(reader, book, [3]) }
+    shown = [guess_of(ann, book, "bo", 1), guess_of(ann, book, "cy", 1)]
+    mark_right(ann, book, "bo", 1)
+    read_on(new_reader(ann, book, "di"), book, [3])
+    ann.send(Server.feedback.mark_rest_wrong(book, shown))
+    expect marks_on(ann, book, 1) == [some(:right), some(:wrong), none]
+  })
+}
+
+test "a reaction is to an earlier draft once the text has changed, but not the title" {
+  play(() => {
+    (ann, book, bo) = ann_and_bo()
+    read_on(bo, book, [3])
+    wait(1m)
+    id = heading_of(ann, book, 1).id
+    was = ann.send(Server.chapters.one(book, id)).writing
+    now = Writing { title: "New", text: each(was.text, "Rewritten") }
+    _ = ann.send(Server.chapters.update(book, id, Edit.of(was, now)))
+    read_on(new_reader(ann, book, "cy"), book, [3])
+    responses = ann.send(Server.feedback.by_chapter(book))[0].responses
+    expect responses.map(it => it.is_to_earlier_draft) == [now.text != was.text, false]
+  })
+}
+
+test "guesses are too late from the twist's own chapter on" {
+  play(() => {
+    (ann, book, _) = ann_and_bo()
+    set_twist(ann, book, 2)
+    expect ann.send(Server.feedback.by_chapter(book)).map(it => it.is_too_late)
+      == [false, true, true]
+  })
+}

@@ -1,0 +1,32 @@
+// All that one reader has said about one book, with the author's marks.
+import ./progress { Progress }
+import ./rows { Mark, Quit, Reaction }
+
+pub data Answer { reaction: Reaction, mark: Mark? }
+
+// The answer to chapter 1 is `answers[0]`, and so on.
+pub data Journey {
+  reader_id: Text,
+  progress: Progress,
+  active_at: Moment,
+  answers: List<Answer>,
+  quit: Quit?,
+}
+
+// Whether a guess that was made after chapter `number` came before the twist's chapter was opened.
+// A reader can only react to the last chapter that they opened, so the numbers are enough.
+pub fn is_before_twist(number: Int, twist: Int) -> Bool { number < twist }
+
+// The chapter after which the reader first guessed the twist, if they foresaw it.
+pub fn Journey.foresaw_after(self, twist: Int) -> Int? {
+  claim if result is some(number) {
+    1 <= number < twist and @answers.get(number - 1)?.mark == :right
+  }
+
+  claim every index, answer in @answers {
+    if answer.mark == :right and index + 1 < twist { result is some(first) and first <= index + 1 }
+  }
+
+  number = (try @answers.find_where(answer => answer.mark == :right)) + 1
+  if is_before_twist(number, twist) { number } else { none }
+}
