@@ -1,5 +1,6 @@
 import calls { Edit }
-import server/scenarios { TestClient, wait }
+import test_tabs { css, role }
+import server/scenarios { TestClient, becomes_true, wait }
 import ./chapters { Writing, heading_of }
 import ./invitations { new_reader }
 import ./main { play }
@@ -74,5 +75,45 @@ test "guesses are too late from the twist's own chapter on" {
     set_twist(ann, book, 2)
     expect ann.send(Server.feedback.by_chapter(book)).map(it => it.is_too_late)
       == [false, true, true]
+  })
+}
+
+// ## Through the page
+
+test "the author marks guesses, and narrows them by mark, chapter and reader" with test_tabs {
+  play(() => {
+    (ann, book, bo) = ann_and_bo()
+    cy = new_reader(ann, book, "cy")
+    set_twist(ann, book, 3)
+    read_on(bo, book, [4, 5, 1])
+    read_on(cy, book, [2])
+    cy.send(Server.reading.give_up(book, 1, :confusing))
+    tab = ann.open_tab("/books/{book}/reactions")
+    expect tab.texts(role(:tab)) == ["All (5)", "To mark (3)", "Right (0)"]
+    expect tab.texts(css(".rating")) == ["4 Eager", "2 Drifting", "5 Hooked", "1 Bored"]
+    expect tab.texts(css(".group:has(.twist) h2")) == ["Chapter 3: Part 3"]
+
+    tab.click("bo was right after chapter 1")
+    tab.click("Mark the rest wrong in chapter 1")
+    expect marks_on(ann, book, 1) == [some(:right), some(:wrong)]
+    expect tab.texts(role(:tab)) == ["All (5)", "To mark (1)", "Right (1)"]
+    tab.click("cy was wrong after chapter 1")
+    tab.click("To mark (2)")
+    expect tab.texts(css(".said strong")) == ["cy", "bo"]
+
+    tab.click("All (5)")
+    tab.type("Reader", "cy")
+    expect tab.texts(css(".guess")) == ["Guess 1", "I'm lost"]
+    tab.type("Chapter", "Chapter 2: Part 2")
+    expect tab.is_visible("There are no reactions here yet.")
+  })
+}
+
+test "a reaction appears on the author's screen as it's sealed" with test_tabs {
+  play(() => {
+    (ann, book, bo) = ann_and_bo()
+    tab = ann.open_tab("/books/{book}/reactions")
+    read_on(bo, book, [4])
+    expect becomes_true(5s, () => tab.texts(css(".guess")) == ["Guess 1"])
   })
 }

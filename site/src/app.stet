@@ -5,6 +5,7 @@ import ./account_screen
 import ./author/chapters_screen
 import ./author/editor_screens
 import ./author/paste_screen
+import ./author/reactions_screen
 import ./author/readers_screen
 import ./author/settings_screen
 import ./layout { Layout }

@@ -1,0 +1,98 @@
+// One chapter's reactions, with buttons to mark each guess.
+import avatar { Avatar }
+import icons { Icon }
+import ../../../src/feedback { ChapterFeedback, GuessId, Response }
+import ../../../src/rows { Mark }
+import ../reaction_parts { QuitText, Rating, ReactionText }
+import ../wording { chapter_name }
+
+// Whether marking this guess could change the results.
+pub fn needs_mark(feedback: ChapterFeedback, response: Response) -> Bool {
+  response.mark is none and not feedback.is_too_late and not response.reaction.guess.is_blank()
+}
+
+pub view ChapterReactions(book_id: Text, feedback: ChapterFeedback) {
+  live number = feedback.number
+  live unmarked = feedback.responses
+    .filter(it => needs_mark(feedback, it))
+    .map(it => GuessId { reader_id: it.reader_id, number: @number })
+
+  <div class="card group">
+    <div class="row">
+      <h2>{chapter_name(@number, feedback.title)}</h2>
+      if feedback.is_too_late {
+        <span class="badge twist end">"Twist is out, so these guesses don't count"</span>
+      } else if not @unmarked.is_empty() {
+        <button
+          class="ghost small end"
+          aria-label="Mark the rest wrong in chapter {@number}"
+          on.click={await Server.feedback.mark_rest_wrong(book_id, @unmarked)}
+        >
+          "Mark the rest wrong"
+        </button>
+      }
+    </div>
+    <ul>
+      for response in feedback.responses {
+        <ResponseRow book_id={book_id} number={@number} response={response}/>
+      }
+      for farewell in feedback.farewells {
+        <li>
+          <Avatar name={farewell.reader}/>
+          <div class="said">
+            <p class="row">
+              <strong>{farewell.reader}</strong><span class="badge danger">"Gave up here"</span>
+            </p>
+            <QuitText quit={farewell.quit}/>
+          </div>
+        </li>
+      }
+    </ul>
+  </div>
+}
+
+view ResponseRow(book_id: Text, number: Int, response: Response) {
+  <li>
+    <Avatar name={response.reader}/>
+    <div class="said">
+      <p class="row">
+        <strong>{response.reader}</strong>
+        <Rating interest={response.reaction.interest}/>
+        if response.is_to_earlier_draft { <span class="badge">"Earlier draft"</span> }
+      </p>
+      <ReactionText reaction={response.reaction}/>
+    </div>
+    if not response.reaction.guess.is_blank() {
+      <MarkButtons book_id={book_id} number={number} response={response}/>
+    }
+  </li>
+}
+
+// Pressing the chosen one again takes the mark away.
+view MarkButtons(book_id: Text, number: Int, response: Response) {
+  live guess = GuessId { reader_id: response.reader_id, number }
+  live shown = match Server.feedback.set_mark.pending_for(@guess) {
+    some(saving) => saving.mark
+    none => response.mark
+  }
+
+  fn toggle(mark: Mark) {
+    Server.feedback.set_mark(@guess, book_id, if @shown == mark { none } else { mark })
+  }
+
+  <div class="marks">
+    for mark in Mark.all {
+      <button
+        class="small mark-{mark.name}"
+        aria-label="{response.reader} was {mark.name} after chapter {number}"
+        aria-pressed={@shown == mark}
+        on.click={toggle(mark)}
+      >
+        match mark {
+          :right => { <Icon name={icons.check}/> "Right" }
+          :wrong => { <Icon name={icons.x}/> "Wrong" }
+        }
+      </button>
+    }
+  </div>
+}

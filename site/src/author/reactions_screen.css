@@ -1,0 +1,11 @@
+aside { order: -1 }
+.reminder { --gap: .5rem; border-color: transparent; background: var(--twist-wash) }
+.reminder h2 { font-size: 1.1rem }
+.reminder .muted { font-size: .88rem }
+.summary { font: 1.1rem / 1.45 var(--font-heading); white-space: pre-line; overflow-wrap: anywhere }
+.filters { display: grid; grid-template-columns: repeat(2, minmax(0, 1fr)); gap: .75rem }
+
+@media (min-width: 56rem) {
+  aside { order: 0; position: sticky; top: 5rem }
+  .filters { grid-template-columns: minmax(0, 1fr) }
+}
