@@ -31,7 +31,7 @@
 - Interest is rated from 1 to 5. A guess is required, except after the last chapter of a book that the author has marked as complete. A note to the author is optional.
 - A reader who has reacted to every chapter has *finished* if the book is marked as complete, and is otherwise *caught up*. If a chapter is added, they're reading again.
 - A reader can give up once they've opened a chapter, unless they've finished. They quit *at* the last chapter that they opened, and can still reread up to there.
-- The *biggest drop* in interest compares each chapter with the one before, among just the readers who rated both, so that slower readers don't distort it. A tie goes to the earlier chapter.
+- The *biggest drop* in interest is at the chapter that lost the most points against the one before, added up over just the readers who rated both. So neither slower readers nor one who's far ahead distort it. A tie goes to the earlier chapter.
 - A reader who has guessed the twist counts as knowing it from then on, whatever they guess later. A guess that isn't marked yet doesn't count as right.
 - The author can change her marks, and which chapter has the twist, at any time. The results follow. If she deletes the twist's chapter, her note stays, and she has to choose a chapter again.
 - A reader who is removed can't see the book, or get back in by the link, until the author lets them back in. Their reactions stay in the results, and being removed isn't quitting.

@@ -13,6 +13,16 @@ pub data Journey {
   quit: Quit?,
 }
 
+pub fn Journey.rating(self, number: Int) -> Int? {
+  Int((try @answers.get(number - 1)).reaction.interest)
+}
+
+// How much lower they rated this chapter than the one before, or 0 unless they rated both.
+pub fn Journey.points_lost(self, number: Int) -> Int {
+  (some(earlier), some(later)) = (@rating(number - 1), @rating(number)) else return 0
+  earlier - later
+}
+
 // Whether a guess that was made after chapter `number` came before the twist's chapter was opened.
 // A reader can only react to the last chapter that they opened, so the numbers are enough.
 pub fn is_before_twist(number: Int, twist: Int) -> Bool { number < twist }

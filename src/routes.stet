@@ -10,6 +10,7 @@ import ./invitations
 import ./people
 import ./reading
 import ./reset
+import ./results
 import ./state { database }
 import ./twists
 
@@ -31,6 +32,7 @@ pub fn add(edit router: backend.Router) {
   people.add_routes(edit router)
   reading.add_routes(edit router)
   reset.add_routes(edit router)
+  results.add_routes(edit router)
   twists.add_routes(edit router)
   backend.add_sign_out(edit router, database)
   router.background(() => account_mail.send_codes(database))

@@ -1,0 +1,135 @@
+// The arithmetic behind the charts. Chapters are given by their numbers.
+import ./journey { Journey }
+import ./rows { Book }
+
+// ## Interest
+
+// Every rating that the chapter has been given.
+pub fn ratings(journeys: [Journey], number: Int) -> List<Int> {
+  journeys.filter_map(it => it.rating(number))
+}
+
+// How many points lower a chapter was rated than the one before, added up over those who rated
+// both. Comparing the two averages would blame it for the opinions of readers who haven't got
+// there.
+pub fn points_lost(journeys: [Journey], number: Int) -> Int {
+  journeys.sum(it => it.points_lost(number))
+}
+
+// The chapter that lost the most points, if any lost some.
+pub fn biggest_drop(journeys: [Journey], chapter_count: Size) -> Int? {
+  claim every number in 1..=chapter_count {
+    points_lost(journeys, number)
+      <= if result is some(worst) { points_lost(journeys, worst) } else { 0 }
+  }
+
+  claim if result is some(worst) {
+    1 <= worst <= chapter_count and points_lost(journeys, worst) > 0
+  }
+
+  var worst: Int? = none, most = 0
+  for number in 1..=chapter_count {
+    invariant every earlier in 1..number { points_lost(journeys, earlier) <= most }
+    invariant if worst is some(it) {
+      1 <= it < number and most == points_lost(journeys, it) > 0
+    } else {
+      most == 0
+    }
+
+    lost = points_lost(journeys, number)
+    if lost > most { (worst, most) = (some(number), lost) }
+  }
+
+  worst
+}
+
+// ## Quitting
+
+pub fn quit_at(journeys: [Journey], book: Book, number: Int) -> Int {
+  claim result == journeys.count(it => it.progress.has_given_up and it.progress.opened == number)
+
+  journeys.count(it => it.progress.standing(book) is :gave_up and it.progress.opened == number)
+}
+
+// The readers whose last opened chapter is this one, and who may yet go on.
+pub fn resting_at(journeys: [Journey], book: Book, number: Int) -> Int {
+  journeys.count(
+    it => it.progress.standing(book) is :reading | :caught_up and it.progress.opened == number
+  )
+}
+
+// The readers who opened a later chapter, or finished the book with this one.
+pub fn read_past(journeys: [Journey], book: Book, number: Int) -> Int {
+  journeys.count(it => {
+    it.progress.opened > number
+      or (it.progress.opened == number and it.progress.standing(book) is :finished)
+  })
+}
+
+// One more reader who hasn't said that they're giving up adds to no chapter's count of quitters,
+// wherever they are and however long ago they were last seen.
+pub proof fn slow_readers_are_not_quitters(journeys: [Journey], book: Book, number: Int) {
+  require journeys.last() is some(slow) and not slow.progress.has_given_up
+  claim quit_at(journeys, book, number) == quit_at(journeys[..journeys.size - 1], book, number)
+}
+
+// ## The twist
+
+// Of those who reacted to this chapter, how many had foreseen the twist by then.
+pub fn knew_by(journeys: [Journey], twist: Int, number: Int) -> Int {
+  claim result <= reacted_to(journeys, number)
+
+  journeys.count(
+    it => it.answers.size >= number and it.foresaw_after(twist) is some(first) and first <= number
+  )
+}
+
+pub fn reacted_to(journeys: [Journey], number: Int) -> Int {
+  journeys.count(it => it.answers.size >= number)
+}
+
+// The first chapter by which more than half of those who reacted to it had foreseen the twist.
+pub fn obvious_by(journeys: [Journey], twist: Size) -> Int? {
+  claim if result is some(first) {
+    1 <= first < twist and 2 * knew_by(journeys, twist, first) > reacted_to(journeys, first)
+  }
+
+  claim every number in 1..(result else twist) {
+    2 * knew_by(journeys, twist, number) <= reacted_to(journeys, number)
+  }
+
+  for number in 1..twist {
+    if 2 * knew_by(journeys, twist, number) > reacted_to(journeys, number) { return number }
+  }
+
+  none
+}
+
+pub fn foresaw(journeys: [Journey], twist: Int) -> Int {
+  // Guesses from the twist's chapter on are hindsight, and no mark on them makes anyone count.
+  claim result == journeys.count(it => has_early_right_guess(it, twist))
+
+  journeys.count(it => it.foresaw_after(twist) is not none)
+}
+
+spec fn has_early_right_guess(reader: Journey, twist: Int) -> Bool {
+  any index, answer in reader.answers { index + 1 < twist and answer.mark == :right }
+}
+
+// The readers who opened the twist's chapter without having guessed it.
+pub fn surprised(journeys: [Journey], twist: Int) -> Int {
+  journeys.count(it => it.progress.opened >= twist and it.foresaw_after(twist) is none)
+}
+
+// The guesses that could still turn out to have foreseen the twist.
+pub fn unmarked(journeys: [Journey], twist: Int?) -> Int {
+  var count = 0
+  for reader in journeys {
+    for index, answer in reader.answers {
+      is_in_time = twist.map(it => journey.is_before_twist(index + 1, it)) else true
+      if is_in_time and answer.mark is none and not answer.reaction.guess.is_blank() { count += 1 }
+    }
+  }
+
+  count
+}
