@@ -1,10 +1,11 @@
-import server/scenarios { TestClient, wait }
+import test_tabs { BrowserTab, css }
+import server/scenarios { TestClient, becomes_true, wait }
 import ./account { joined, signed_in }
 import ./chapters { book_with_chapters }
 import ./feedback { mark_right }
 import ./invitations { new_reader }
 import ./main { play }
-import ./reading { read_on }
+import ./reading { ann_and_bo, read_on }
 import ./twists { set_twist }
 import ./books
 
@@ -70,5 +71,65 @@ test "readers who go quiet for weeks still haven't quit" {
     before = ann.send(Server.results.summary(book))
     wait(24h * 45)
     expect signed_in("ann").send(Server.results.summary(book)) == before
+  })
+}
+
+// ## Through the page
+
+// The inline style of a mark in one chapter's column, without its spaces.
+fn style_of(tab: BrowserTab, chart: Str, number: Int, mark: Str) -> Text {
+  style = tab.attribute(css("{chart} a:nth-of-type({number}) {mark}"), "style") else ""
+  style.replace(" ", "").replace(";", "")
+}
+
+test "the charts draw the figures that were worked out by hand" with test_tabs {
+  play(() => {
+    (ann, book) = tested_book()
+    tab = ann.open_tab("/books/{book}")
+    expect tab.texts(css(".stats dd")) == ["2", "2", "1", "1"]
+    expect tab.texts(css(".panel h2")) == [
+      "Interest faded most in chapter 3",
+      "1 reader gave up at chapter 3",
+      "The twist was obvious by chapter 3",
+    ]
+    expect tab.is_visible("The 3 readers who rated it gave it 2.0 less than chapter 2, on average.")
+    expect tab.is_visible(
+      "3 readers guessed it before opening chapter 4, and 1 got there without guessing it."
+    )
+    expect tab.has_text(css(".alert"), "9 guesses still to mark")
+
+    expect tab.texts(css(".average")) == ["4.2", "3.8", "2.3", "4.7", "4.5"]
+    expect tab.attribute(css("polyline"), "points") == "0.5,20.0 1.5,31.3 2.5,66.7 3.5,8.3 4.5,12.5"
+    expect style_of(tab, ".interest", 3, ".average.drop") == "bottom:33.3%"
+    expect tab.texts(css(".interest .reveals .tick")) == ["4"]
+
+    expect tab.texts(css("b.read-past")) == ["4", "4", "3", "3", "2"]
+    expect style_of(tab, ".quitting", 3, ".read-past") == "height:50%"
+    expect style_of(tab, ".quitting", 3, ".quit") == "height:16%" and tab.count(css("b.quit")) == 1
+    expect tab.is_visible("Chapter 1: Part 1. 4 read on, 1 still here, 0 gave up.")
+
+    expect tab.texts(css("b.knew")) == ["1/5", "1/4", "2/3"]
+    expect style_of(tab, ".foresight", 3, ".obvious") == "height:66%"
+    tab.click("Chapter 3: Part 3. Rated 2.3 by 3 readers.")
+    expect tab.texts(css(".said strong")) == ["bo", "cy", "di", "ed"]
+  })
+}
+
+test "the results start as a list of steps, and follow the first reader" with test_tabs {
+  play(() => {
+    (ann, book, bo) = ann_and_bo()
+    tab = ann.open_tab("/books/{book}")
+    expect tab.texts(css("li:has(.success) a")) == ["Add your chapters", "Invite your readers"]
+
+    bo.send(Server.reading.open(book, 1))
+    expect becomes_true(5s, () => tab.is_visible("It's too early to say where interest fades"))
+    read_on(bo, book, [3, 3])
+    set_twist(ann, book, 3)
+    headlines: List<Text> = [
+      "Interest hasn't faded",
+      "Nobody has given up",
+      "Nobody has foreseen the twist",
+    ]
+    expect becomes_true(5s, () => tab.texts(css(".panel h2")) == headlines)
   })
 }

@@ -10,6 +10,7 @@ pub view BookLayout(book_id: Text, children: view()) at "/books/{book_id}" in Sh
   <div class="book-header">
     <h1>{@book.details.title}</h1>
     <nav aria-label="This book">
+      <SectionLink to="/books/{book_id}" section="">"Results"</SectionLink>
       <SectionLink to="/books/{book_id}/reactions" section="reactions">"Reactions"</SectionLink>
       <SectionLink to="/books/{book_id}/chapters" section="chapters">"Chapters"</SectionLink>
       <SectionLink to="/books/{book_id}/readers" section="readers">"Readers"</SectionLink>

@@ -1,0 +1,21 @@
+.chart { --top: 1.6rem; --bottom: 2.25rem; display: flex; gap: .6rem; color: var(--muted-foreground); font-size: .8rem }
+.scale, .backdrop { display: flex; flex-direction: column; justify-content: space-between }
+.scale { flex: none; width: 3.6rem; padding-block: var(--top) var(--bottom); text-align: end }
+.scale span { height: 0; line-height: 0 }
+.scroller { flex: 1; min-width: 0; overflow-x: auto }
+.plot { position: relative; display: grid; grid-auto-columns: minmax(1.6rem, 1fr); grid-auto-flow: column; width: max-content; min-width: 100% }
+.backdrop { position: absolute; inset: var(--top) 0 var(--bottom) }
+.backdrop i { border-top: 1px solid var(--border) }
+
+a { position: relative; padding-top: var(--top); border-radius: 6px; color: inherit; text-decoration: none; outline-offset: -2px }
+a:hover { background: color-mix(in srgb, var(--foreground) 5%, transparent) }
+a.reveals { background: var(--twist-wash) }
+.values { position: relative; height: var(--chart-height, 8rem) }
+.tick { display: flex; gap: .1rem; align-items: center; justify-content: center; height: var(--bottom); padding-top: .6rem }
+.tick :global(svg) { width: .7rem; height: .7rem }
+.reveals .tick { color: var(--twist); font-weight: 700 }
+
+@media (max-width: 30rem) {
+  .chart { gap: .3rem; font-size: .7rem }
+  .scale { width: 2.8rem }
+}

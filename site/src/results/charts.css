@@ -1,0 +1,27 @@
+.interest { --chart-height: 13rem }
+svg { position: absolute; inset: 0; width: 100%; height: 100%; overflow: visible }
+polyline { fill: none; stroke: var(--primary-text); stroke-width: 2.5; stroke-linejoin: round; vector-effect: non-scaling-stroke }
+
+.spread, .average { position: absolute; left: 50%; aspect-ratio: 1; border-radius: 50%; translate: -50% 50% }
+.spread, .key-spread { background: color-mix(in srgb, var(--primary-text) 17%, transparent) }
+.average { width: 11px; box-shadow: 0 0 0 2px var(--card) }
+.average, .key-average { background: var(--primary-text) }
+.average.drop { box-shadow: 0 0 0 3px var(--card), 0 0 0 5px var(--primary-text) }
+.average span, .knew span { position: absolute; bottom: calc(100% + .15rem); left: 50%; color: var(--foreground); font-weight: 600; line-height: 1.2; translate: -50% }
+.average span { padding-inline: .15rem; border-radius: 4px; background: color-mix(in srgb, var(--card) 75%, transparent) }
+.average.drop span { bottom: calc(100% + .4rem) }
+
+.bar { display: flex; flex-direction: column-reverse; width: min(2.6rem, 76%); height: 100%; margin-inline: auto }
+.bar b { position: relative; display: grid; place-content: center; min-height: 2px; border-radius: 3px; font-weight: 600; line-height: 1 }
+.quitting { --chart-height: 10rem }
+.quitting b { overflow: hidden; box-shadow: 0 -1px var(--card) inset }
+.read-past { background: light-dark(#e4dcd6, #443c38); color: var(--foreground) }
+.resting { background: light-dark(#a9cbe8, #2f5878); color: var(--foreground) }
+.quit { background: light-dark(#b3261e, #f08b84); color: var(--card) }
+.knew { background: light-dark(#ecce8c, #7a5f2a) }
+.knew.obvious { background: light-dark(#b97a09, #f0bf5e) }
+
+.legend { display: flex; flex-wrap: wrap; gap: .25rem 1.25rem; justify-content: center; margin: .5rem 0 0; padding: 0; color: var(--muted-foreground); font-size: .82rem; list-style: none }
+.legend li { display: flex; gap: .4rem; align-items: center; margin: 0 }
+.legend i { flex: none; width: .75rem; height: .75rem; border-radius: 3px }
+.interest .legend i { border-radius: 50% }

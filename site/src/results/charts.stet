@@ -1,0 +1,120 @@
+// The three charts: interest, quitting and foresight.
+import ../../../src/results { ChapterResult, Results }
+import ./chart { Chart }
+import ./findings { average, readers }
+
+fn percent(part: Int, whole: Int) -> Int { part * 100 / max(1, whole) }
+
+// How far up the chart a rating goes, from 0 to 100.
+fn height_of(rating: F64) -> F64 { (rating - 1.0) * 25.0 }
+
+pub view InterestChart(book_id: Text, results: Results) {
+  live points = results.chapters.filter_map(chapter => {
+    "{F64(chapter.number) - 0.5},{(100.0 - height_of(try average(chapter))).to_fixed(1)}"
+  })
+
+  <div class="interest">
+    <Chart
+      book_id={book_id}
+      results={results}
+      scale={["Hooked", "Eager", "Curious", "Drifting", "Bored"]}
+      describe={chapter => describe_interest(chapter)}
+    >
+      view column(chapter) {
+        <Ratings chapter={chapter} is_drop={results.biggest_drop == chapter.number}/>
+      }
+      <svg viewBox="0 0 {results.chapters.size} 100" preserveAspectRatio="none">
+        <polyline points={@points.join(" ")}/>
+      </svg>
+    </Chart>
+    <ul class="legend">
+      <li><i class="key-average"></i>"Average rating"</li>
+      <li><i class="key-spread"></i>"Each rating given, larger where more readers agree"</li>
+    </ul>
+  </div>
+}
+
+view Ratings(chapter: ChapterResult, is_drop: Bool) {
+  for rating in 1..=5 {
+    count = chapter.ratings.count(it => it == rating)
+    if count == 0 { continue }
+    size = min(26.0, 10.0 * F64(count).sqrt())
+    <i class="spread" style.bottom="{height_of(F64(rating))}%" style.width="{size}px"></i>
+  }
+  if average(chapter) is some(mean) {
+    <b class="average" class.drop={is_drop} style.bottom="{height_of(mean).round_to(1)}%">
+      <span>{mean.to_fixed(1)}</span>
+    </b>
+  }
+}
+
+fn describe_interest(chapter: ChapterResult) -> Text {
+  mean = average(chapter) else return "Nobody has rated it yet."
+  "Rated {mean.to_fixed(1)} by {readers(chapter.ratings.size)}."
+}
+
+pub view QuitChart(book_id: Text, results: Results) {
+  live most = max(1, results.standings.size)
+
+  <div class="quitting">
+    <Chart
+      book_id={book_id}
+      results={results}
+      scale={[readers(@most), "0"]}
+      describe={it => "{it.read_past} read on, {it.resting} still here, {it.quit} gave up."}
+    >
+      view column(chapter) {
+        <div class="bar">
+          <Segment tone="read-past" count={chapter.read_past} most={@most}/>
+          <Segment tone="resting" count={chapter.resting} most={@most}/>
+          <Segment tone="quit" count={chapter.quit} most={@most}/>
+        </div>
+      }
+    </Chart>
+    <ul class="legend">
+      <li><i class="read-past"></i>"Read on"</li>
+      <li><i class="resting"></i>"Still here"</li>
+      <li><i class="quit"></i>"Gave up here"</li>
+    </ul>
+  </div>
+}
+
+view Segment(tone: Literal, count: Int, most: Int) {
+  if count > 0 {
+    <b class={tone} style.height="{percent(count, most)}%">"{count}"</b>
+  }
+}
+
+pub view ForesightChart(book_id: Text, results: Results) {
+  <div class="foresight">
+    <Chart
+      book_id={book_id}
+      results={results}
+      scale={["All", "Half", "None"]}
+      describe={chapter => describe_foresight(chapter)}
+    >
+      view column(chapter) {
+        if chapter.knew_twist is some(knew) and not chapter.ratings.is_empty() {
+          <div class="bar">
+            <b
+              class="knew"
+              class.obvious={2 * knew > chapter.ratings.size}
+              style.height="{percent(knew, chapter.ratings.size)}%"
+            >
+              <span>"{knew}/{chapter.ratings.size}"</span>
+            </b>
+          </div>
+        }
+      }
+    </Chart>
+    <ul class="legend">
+      <li><i class="knew"></i>"Share of its readers who had guessed by then"</li>
+      <li><i class="knew obvious"></i>"More than half, so it's obvious"</li>
+    </ul>
+  </div>
+}
+
+fn describe_foresight(chapter: ChapterResult) -> Text {
+  knew = chapter.knew_twist else return "The twist is out."
+  "{knew} of {readers(chapter.ratings.size)} had guessed the twist."
+}

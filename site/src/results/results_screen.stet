@@ -1,0 +1,71 @@
+// A book's first screen for its author: what her readers' reactions add up to.
+import widgets/tooltips
+import ../../../src/progress { Standing }
+import ../../../src/results { Results }
+import ../author/book_layout { BookLayout }
+import ./charts { ForesightChart, InterestChart, QuitChart }
+import ./findings { Finding }
+import ./getting_started { GettingStarted }
+
+view ResultsScreen(book_id: Text) at "/books/{book_id}" in BookLayout {
+  live summary = await Server.results.summary(book_id)
+
+  if @summary.standings.all(it => it is :not_started) {
+    <GettingStarted book_id={book_id} results={@summary}/>
+    return
+  }
+
+  <ReaderCounts standings={@summary.standings}/>
+  <Panel topic="Interest by chapter" finding={findings.interest(@summary)}>
+    <InterestChart book_id={book_id} results={@summary}/>
+  </Panel>
+  <Panel topic="Where readers quit" finding={findings.quitting(@summary)}>
+    <QuitChart book_id={book_id} results={@summary}/>
+  </Panel>
+  <TwistPanel book_id={book_id} summary={@summary}/>
+  <tooltips.Tooltips/>
+}
+
+view ReaderCounts(standings: List<Standing>) {
+  <dl class="stats">
+    <div><dt>"Finished"</dt><dd>"{standings.count(it => it is :finished)}"</dd></div>
+    <div>
+      <dt>"Still reading"</dt><dd>"{standings.count(it => it is :reading | :caught_up)}"</dd>
+    </div>
+    <div><dt>"Gave up"</dt><dd>"{standings.count(it => it is :gave_up)}"</dd></div>
+    <div><dt>"Not started"</dt><dd>"{standings.count(it => it is :not_started)}"</dd></div>
+  </dl>
+}
+
+view TwistPanel(book_id: Text, summary: Results) {
+  if summary.twist is some(twist) {
+    <Panel topic="When the twist was guessed" finding={findings.foresight(twist)}>
+      if summary.unmarked > 0 {
+        <p class="alert warning">
+          <span>
+            "This may change, with {summary.unmarked.with_noun("guess", "guesses")} still to mark. "
+            <a href="/books/{book_id}/reactions?show=unmarked">"Mark guesses"</a>
+          </span>
+        </p>
+      }
+      <ForesightChart book_id={book_id} results={summary}/>
+    </Panel>
+  } else {
+    <p class="empty">
+      <a href="/books/{book_id}/chapters">
+        "Note which chapter reveals the twist, to see who saw it coming"
+      </a>
+    </p>
+  }
+}
+
+view Panel(topic: Str, finding: Finding, children: view()) {
+  <div class="card stack panel" role="region" aria-label={topic}>
+    <div>
+      <p class="eyebrow">{topic}</p>
+      <h2>{finding.headline}</h2>
+      <p class="muted detail">{finding.detail}</p>
+    </div>
+    children()
+  </div>
+}
