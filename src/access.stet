@@ -83,14 +83,22 @@ pub fn reader(db: State, user: User, book_id: Str) -> Reader {
   claim if succeeds {
     result.id == user.id
       and result.book_id == book_id
+      and db.removals.row((book_id, user.id)) is none
       and db.readings.row((book_id, user.id))?.opened == result.progress.opened
   }
 
   book = db.books.get(book_id) else fail calls.not_found(no_such_book)
   if book.author_id == user.id { fail calls.not_found(no_such_book) }
   reading = db.readings.get((book_id, user.id)) else fail calls.not_found(no_such_book)
+  check_not_removed(db, user, book_id)
   progress = progress_of(db, book_id, user.id, reading)
   Reader { book_id, book, progress, id: user.id, key: private_rows.read_as(book_id) }
+}
+
+fn check_not_removed(db: State, user: User, book_id: Str) {
+  if db.removals.has((book_id, user.id)) {
+    fail calls.forbidden("The author has removed you from this book.")
+  }
 }
 
 fn progress_of(db: State, book_id: Str, reader_id: Str, reading: Reading) -> Progress {
@@ -98,12 +106,14 @@ fn progress_of(db: State, book_id: Str, reader_id: Str, reading: Reading) -> Pro
     opened: reading.opened,
     has_reacted: db.reactions.has((book_id, reader_id, reading.opened)),
     has_given_up: db.quits.has((book_id, reader_id)),
+    is_removed: db.removals.has((book_id, reader_id)),
   }
 }
 
-// The ids of the books that the user has joined, newest first.
+// The ids of the books that the user has joined and can still read, newest first.
 pub fn books_joined(db: State, user: User) -> List<Text> {
-  db.readings.all_with_key(it => it.reader, user.id).reversed().keys().map(key => copy key.0)
+  joined = db.readings.all_with_key(it => it.reader, user.id).reversed().keys()
+  joined.filter(key => not db.removals.has(key)).map(key => copy key.0)
 }
 
 // Returns what `describe` makes of a chapter that the reader has opened.
@@ -147,6 +157,14 @@ pub fn invited_to(db: State, book_id: Str, code: Str) -> Book {
   }
 
   fail calls.not_found("That invitation no longer works. Ask the author for a new one.")
+}
+
+pub fn check_may_join(db: State, user: User, book_id: Str, code: Str) {
+  if invited_to(db, book_id, code).author_id == user.id {
+    fail calls.forbidden("You can't be a test reader of your own book.")
+  }
+
+  check_not_removed(db, user, book_id)
 }
 
 // What someone who has a book's link is to that book.

@@ -1,5 +1,4 @@
 // A book's invitation link, and joining by it.
-import calls
 import codec
 import server/backend { After, Tx, User }
 import server/private_rows { Private }
@@ -58,10 +57,7 @@ export query preview(user: User?, db: State, book_id: Text, code: Text) -> Invit
 
 // Joining a second time changes nothing, so nobody can start a book afresh.
 export mutation join(user: User, edit db: State, edit tx: Tx, book_id: Text, code: Text) {
-  if access.invited_to(db, book_id, code).author_id == user.id {
-    fail calls.forbidden("You can't be a test reader of your own book.")
-  }
-
+  access.check_may_join(db, user, book_id, code)
   if not db.readings.has((book_id, user.id)) {
     db.readings.insert((book_id, user.id), Reading { active_at: tx.now })
   }

@@ -40,3 +40,8 @@ pub fn Journey.foresaw_after(self, twist: Int) -> Int? {
   number = (try @answers.find_where(answer => answer.mark == :right)) + 1
   if is_before_twist(number, twist) { number } else { none }
 }
+
+// Whether they opened the twist's chapter without having guessed it.
+pub fn Journey.is_surprised(self, twist: Int) -> Bool {
+  @progress.opened >= twist and @foresaw_after(twist) is none
+}

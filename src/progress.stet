@@ -3,9 +3,9 @@ import calls
 import ./rows { Book }
 
 // `has_reacted` is about the last chapter that they opened.
-pub data Progress { opened: Size, has_reacted: Bool, has_given_up: Bool }
+pub data Progress { opened: Size, has_reacted: Bool, has_given_up: Bool, is_removed: Bool }
 
-pub type Standing = not_started | reading | caught_up | finished | gave_up
+pub type Standing = not_started | reading | caught_up | finished | gave_up | removed
 
 pub fn Progress.standing(self, book: Book) -> Standing {
   // Nobody has quit unless they said so.
@@ -13,12 +13,15 @@ pub fn Progress.standing(self, book: Book) -> Standing {
   claim if result is :finished { book.is_complete and @opened >= book.chapter_ids.size }
 
   if @has_given_up { return :gave_up }
+  is_at_end = @has_reacted and @opened >= book.chapter_ids.size
+  if is_at_end and book.is_complete { return :finished }
+  if @is_removed { return :removed }
   if @opened == 0 { return :not_started }
-  if not @has_reacted or @opened < book.chapter_ids.size { return :reading }
-  if book.is_complete { :finished } else { :caught_up }
+  if is_at_end { :caught_up } else { :reading }
 }
 
-// The rules would all hold if every reader were refused, so these say exactly when one isn't.
+// The rules would all hold if every reader were refused, so these say exactly when one isn't. A
+// reader who has been removed doesn't get this far, since access.stet turns them away.
 
 pub fn Progress.check_may_open(self, book: Book, number: Int) {
   claim succeeds
@@ -49,7 +52,8 @@ pub fn Progress.check_may_react(self, number: Int) {
 
 // `number` is the last chapter that their screen showed as opened.
 pub fn Progress.check_may_give_up(self, book: Book, number: Int) {
-  claim succeeds == (@standing(book) is :reading | :caught_up and number == @opened)
+  claim succeeds
+    == (@standing(book) is not :gave_up | :finished and number == @opened and number > 0)
 
   @check_still_reading()
   if @opened == 0 { fail calls.forbidden("You haven't started this book yet.") }

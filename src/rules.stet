@@ -10,6 +10,10 @@ pub fn only_authors_change_books(before: State, after: State, user_id: Str) -> B
 pub fn only_authors_change_contents(before: State, after: State, user_id: Str) -> Bool {
   after.chapters.all_changes(before.chapters, (key, _, _) => is_author(before, key.0, user_id))
     and after.marks.all_changes(before.marks, (key, _, _) => is_author(before, key.0, user_id))
+    and after.removals.all_changes(
+      before.removals,
+      (key, _, _) => is_author(before, key.0, user_id),
+    )
     and after.twists.all_changes(before.twists, (id, _, _) => is_author(before, id, user_id))
     and after.invitations.all_changes(
       before.invitations,
@@ -80,7 +84,10 @@ fn begin_alike(was: [Text], now: [Text], count: Size) -> Bool {
 
 fn may_read(db: State, key: (Text, Text), user_id: Str) -> Bool {
   (book_id, reader_id) = key
-  reader_id == user_id and db.books.has(book_id) and not is_author(db, book_id, user_id)
+  reader_id == user_id
+    and db.books.has(book_id)
+    and not is_author(db, book_id, user_id)
+    and not db.removals.has(key)
 }
 
 fn is_author(db: State, book_id: Str, user_id: Str) -> Bool {

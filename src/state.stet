@@ -28,6 +28,7 @@ pub type State {
   // By book id and reader id.
   pub readings: store.Table<(Text, Text), Reading, store.InMemory, ReadingIndexes> = store.Table(),
   pub quits: store.Table<(Text, Text), Private<Quit>> = store.Table(),
+  pub removals: store.Table<(Text, Text), Moment> = store.Table(),  // when the author shut them out
 
   // By book id, reader id and chapter number.
   pub reactions: store.Table<(Text, Text, Int), Private<Reaction>> = store.Table(),
@@ -66,6 +67,7 @@ pub State is saved_state.Stored {
       chapters: _,
       readings: _,
       quits: _,
+      removals: _,
       reactions: _,
       marks: _,
     } = after
@@ -89,7 +91,7 @@ pub State is saved_state.Stored {
     proved require kept_contents
 
     kept_own_name = tx.keeps_rule(
-      "readers act only for themselves, and never on a book of their own",
+      "readers act only for themselves, and not on their own book or one that they're removed from",
       rules.readers_act_for_themselves(before, after, tx.user_id),
     )
     proved require kept_own_name

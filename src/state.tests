@@ -2,7 +2,7 @@
 // would notice if a rule were weakened or removed.
 
 // Ann's book "b" has four chapters. Bo has reacted to the first, and Cy has also opened the second.
-// Quinn gave up during the first, and Rae after reacting to it.
+// Quinn gave up during the first, and Rae after reacting to it. Ann has removed Mal.
 fn sample_state() -> State {
   var sample = State {}
   set_chapters(edit sample, ["1", "2", "3", "4"])
@@ -12,6 +12,7 @@ fn sample_state() -> State {
   }
 
   for reader_id in ["quinn", "rae"] { give_up(edit sample, reader_id) }
+  sample.removals.put(("b", "mal"), Moment.epoch())
   sample
 }
 
@@ -64,14 +65,16 @@ test "only its author can change what's in a book" {
   expect may == is_allowed(user_id, db => db.twists.put("b", Private("b", Twist {})))
   expect may == is_allowed(user_id, db => db.invitations.put("b", Private("b", "code")))
   expect may == is_allowed(user_id, db => db.marks.put(("b", "bo", 1), Private("b", Mark.right)))
+  expect may == is_allowed(user_id, db => db.removals.remove(("b", "mal")))
 }
 
-test "readers act only for themselves, and never on a book of their own" {
+test "readers act only for themselves, and not on their own book or one that they're removed from" {
   user_id = each("ann", "bo", "cy")
   expect (user_id == "bo") == is_allowed(user_id, db => open(edit db, "bo", 2))
   expect (user_id == "cy") == is_allowed(user_id, db => react(edit db, "cy", 2))
   expect (user_id == "cy") == is_allowed(user_id, db => give_up(edit db, "cy"))
   expect not is_allowed("ann", db => open(edit db, "ann", 0))
+  expect not is_allowed("mal", db => open(edit db, "mal", 1))
 }
 
 test "a chapter is only opened after a reaction to the one before it" {

@@ -116,9 +116,8 @@ spec fn has_early_right_guess(reader: Journey, twist: Int) -> Bool {
   any index, answer in reader.answers { index + 1 < twist and answer.mark == :right }
 }
 
-// The readers who opened the twist's chapter without having guessed it.
 pub fn surprised(journeys: [Journey], twist: Int) -> Int {
-  journeys.count(it => it.progress.opened >= twist and it.foresaw_after(twist) is none)
+  journeys.count(it => it.is_surprised(twist))
 }
 
 // The guesses that could still turn out to have foreseen the twist.

@@ -1,12 +1,13 @@
 // Where a reader stands, in a word or two.
 import ../../src/progress { Standing }
 
-pub table standing_label(standing: Standing) -> Str {
+table standing_label(standing: Standing) -> Str {
   :not_started => "Not started"
   :reading     => "Reading"
   :caught_up   => "Caught up"
   :finished    => "Finished"
   :gave_up     => "Gave up"
+  :removed     => "Removed"
 }
 
 table tone(standing: Standing) -> Literal {

@@ -1,10 +1,97 @@
-// Who is reading a book.
+// Who is reading a book, and how far each has got.
+import extra/data_table
+import widgets/dialog
+import widgets/relative_time { RelativeTime }
+import ../../../src/books
 import ../../../src/invitations
+import ../../../src/readers { ListedReader }
+import ../standing_badge { StandingBadge }
 import ./book_layout { BookLayout }
 import ./invitation_card { InvitationCard }
 
+const columns = [
+  data_table.column("name", "Reader"),
+  data_table.column("standing", "Status", cell_class: "standing"),
+  data_table.column("opened", "Chapter"),
+  data_table.column("ratings", "Interest", sortable: false),
+  data_table.column("foresaw_after", "Guessed the twist"),
+  data_table.column("active_at", "Last active"),
+  data_table.actions_column("Access", width: 130),
+]
+
 view Readers(book_id: Text) at "/books/{book_id}/readers" in BookLayout {
+  live book = await Server.books.one(book_id)
   live code = await Server.invitations.current_code(book_id)
+  live listed = await Server.readers.list(book_id)
+  live table =
+    data_table.table(@listed, it => it.id, columns, default_sort: "name", is_paged: false)
 
   <InvitationCard book_id={book_id} code={@code}/>
+  if @listed.is_empty() {
+    <p class="empty">"Nobody has joined yet. Readers are listed here as they do."</p>
+    return
+  }
+
+  <div class="card">
+    <data_table.Table table={@table} label="Readers">
+      view cell(reader, field) {
+        match field {
+          "name" => <a href="/books/{book_id}/reactions?reader={reader.id}">{reader.name}</a>
+          "standing" => <StandingBadge standing={reader.standing}/>
+          "opened" => <span class="place">"{reader.opened} of {@book.chapter_count}"</span>
+          "ratings" => <Ratings reader={reader}/>
+          "foresaw_after" => <Foresight reader={reader}/>
+          "active_at" => <RelativeTime at={reader.active_at} is_past={true}/>
+          else => <RemoveButton book_id={book_id} reader={reader}/>
+        }
+      }
+    </data_table.Table>
+  </div>
+}
+
+view Ratings(reader: ListedReader) {
+  <span class="strip">
+    for index, interest in reader.ratings key index {
+      <span class="score heat-{interest}" title="Chapter {index + 1}">"{interest}"</span>
+    }
+  </span>
+}
+
+view Foresight(reader: ListedReader) {
+  if reader.foresaw_after is some(number) {
+    <span class="foresight badge twist">"After chapter {number}"</span>
+  } else {
+    <span class="foresight muted">
+      {if reader.is_surprised { "Surprised" } else { "–" }}
+    </span>
+  }
+}
+
+view RemoveButton(book_id: Text, reader: ListedReader) {
+  fn remove() {
+    detail =
+      "They won't be able to see the book. Their reactions stay, and it doesn't count as quitting."
+    if await dialog.confirm(
+      "Remove {reader.name}?",
+      detail: detail,
+      accept: "Remove",
+      is_destructive: true,
+    ) {
+      await Server.readers.set_removed(book_id, reader.id, true)
+    }
+  }
+
+  if reader.is_removed {
+    <button
+      class="small"
+      aria-label="Let {reader.name} back in"
+      on.click={await Server.readers.set_removed(book_id, reader.id, false)}
+    >
+      "Let back in"
+    </button>
+  } else {
+    <button class="ghost small" aria-label="Remove {reader.name}" on.click={await remove()}>
+      "Remove"
+    </button>
+  }
 }

@@ -21,6 +21,7 @@ pub view NextStep(bookmark: Bookmark) {
     </a>
     :caught_up => <p class="alert">"You're caught up. {@author} has more to come."</p>
     :finished => <p class="alert success">"You've finished the book. Thank you for reading it."</p>
+    :removed => {}
     :gave_up => <p class="alert">"You gave up at chapter {@opened}. Thank you for being honest."</p>
   }
 }

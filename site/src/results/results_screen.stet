@@ -10,7 +10,7 @@ import ./getting_started { GettingStarted }
 view ResultsScreen(book_id: Text) at "/books/{book_id}" in BookLayout {
   live summary = await Server.results.summary(book_id)
 
-  if @summary.standings.all(it => it is :not_started) {
+  if @summary.chapters.all(it => it.ratings.is_empty() and it.resting + it.quit == 0) {
     <GettingStarted book_id={book_id} results={@summary}/>
     return
   }
@@ -34,6 +34,9 @@ view ReaderCounts(standings: List<Standing>) {
     </div>
     <div><dt>"Gave up"</dt><dd>"{standings.count(it => it is :gave_up)}"</dd></div>
     <div><dt>"Not started"</dt><dd>"{standings.count(it => it is :not_started)}"</dd></div>
+    if standings.has(:removed) {
+      <div><dt>"Removed"</dt><dd>"{standings.count(it => it is :removed)}"</dd></div>
+    }
   </dl>
 }
 

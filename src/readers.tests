@@ -1,0 +1,78 @@
+import test_tabs { css }
+import server/scenarios { TestClient, becomes_true }
+import ./invitations { code_of, new_reader }
+import ./main { play }
+import ./reading { ann_and_bo, journal_of, read_on }
+import ./results { tested_book }
+
+with scenarios
+
+pub fn first_reader_id(author: TestClient, book: Str) -> Text {
+  copy author.send(Server.readers.list(book))[0].id
+}
+
+test "a removed reader is shut out but hasn't quit, and comes back to the same place" {
+  play(() => {
+    (ann, book, bo) = ann_and_bo()
+    read_on(bo, book, [4])
+    bo.send(Server.reading.open(book, 2))
+    ann.send(Server.readers.set_removed(book, first_reader_id(ann, book), true))
+
+    expect bo.send(Server.reading.shelf()).is_empty()
+    expect bo.send(Server.reading.chapter_text(book, 1)) fails e and e.kind is :forbidden
+    for call in [
+      Server.reading.react(book, 2, 3, "Rain"),
+      Server.reading.give_up(book, 2, :other),
+      Server.invitations.join(book, code_of(ann, book)),
+    ] {
+      expect bo.send(call) fails e and e.message == "The author has removed you from this book."
+    }
+
+    results = ann.send(Server.results.summary(book))
+    expect results.standings == [:removed] and results.chapters[0].ratings == [4]
+    expect results.chapters.all(it => it.quit == 0 and it.resting == 0)
+
+    ann.send(Server.readers.set_removed(book, first_reader_id(ann, book), false))
+    expect journal_of(bo, book).chapters.size == 2
+  })
+}
+
+test "a reader can't list the others, remove one, or let themselves back in" {
+  play(() => {
+    (ann, book, bo) = ann_and_bo()
+    (cy, bo_id) = (new_reader(ann, book, "cy"), first_reader_id(ann, book))
+    expect cy.send(Server.readers.list(book)) fails e and e.kind is :not_found
+    expect cy.send(Server.readers.set_removed(book, bo_id, true)) fails e and e.kind is :not_found
+    ann.send(Server.readers.set_removed(book, bo_id, true))
+    expect bo.send(Server.readers.set_removed(book, bo_id, false)) fails e and e.kind is :not_found
+  })
+}
+
+test "the table shows where each reader is, and who saw the twist coming" with test_tabs {
+  play(() => {
+    (ann, book) = tested_book()
+    tab = ann.open_tab("/books/{book}/readers")
+    expect tab.texts(css("tbody a")) == ["bo", "cy", "di", "ed", "flo", "gus"]
+    expect tab.texts(css(".standing .badge"))
+      == ["Finished", "Finished", "Reading", "Gave up", "Reading", "Not started"]
+    expect tab.texts(css(".place")) == ["5 of 5", "5 of 5", "5 of 5", "3 of 5", "1 of 5", "0 of 5"]
+    expect tab.texts(css(".foresight"))
+      == ["After chapter 2", "After chapter 3", "Surprised", "–", "After chapter 1", "–"]
+    expect tab.texts(css("tbody tr:has(.danger) .score")) == ["3", "2"]
+    tab.click("flo")
+    expect tab.texts(css(".said strong")) == ["flo"]
+  })
+}
+
+test "a reader who is removed in the middle of a chapter is told so" with test_tabs {
+  play(() => {
+    (ann, book, bo) = ann_and_bo()
+    read_on(bo, book, [4])
+    (desk, tab) = (ann.open_tab("/books/{book}/readers"), bo.open_tab("/read/{book}/1"))
+    desk.click("Remove bo")
+    desk.click("Remove")
+    expect becomes_true(5s, () => tab.is_visible("The author has removed you from this book."))
+    desk.click("Let bo back in")
+    expect desk.texts(css(".standing .badge")) == ["Reading"]
+  })
+}
