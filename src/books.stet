@@ -1,5 +1,5 @@
 // An author's books.
-import calls { Edit }
+import calls { Edit, Seen }
 import server/backend { Tx, User }
 import ./access { Author }
 import ./rows { Book, Note, Title }
@@ -59,4 +59,19 @@ export mutation update(
 export mutation set_complete(user: User, edit db: State, book_id: Text, is_complete: Bool) {
   book = access.author(db, user, book_id).book
   db.books.put(book_id, Book { ..book, is_complete })
+}
+
+export mutation delete(user: User, edit db: State, seen: Seen<OwnBook>) {
+  author = access.author(db, user, seen.value.id)
+  seen.check_unchanged(OwnBook(db, author))
+  id = author.book_id
+  db.books.remove(id)
+  db.twists.remove(id)
+  db.invitations.remove(id)
+  _ = db.chapters.remove_range(:under(id))
+  _ = db.readings.remove_range(:under(id))
+  _ = db.quits.remove_range(:under(id))
+  _ = db.removals.remove_range(:under(id))
+  _ = db.reactions.remove_range(:under(id))
+  _ = db.marks.remove_range(:under(id))
 }

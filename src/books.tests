@@ -1,7 +1,10 @@
 import test_tabs { css, open_tab }
 import server/scenarios { TestClient, anonymous }
 import ./account { join_by_form, joined, signed_in }
+import ./invitations { code_of, new_reader }
 import ./main { play }
+import ./reading { ann_and_bo }
+import ./results { tested_book }
 
 with scenarios
 
@@ -40,5 +43,32 @@ test "nobody else can see or rename a book, not even an admin" {
     }
 
     expect anonymous().send(Server.books.one(book)) fails e and e.kind is :signed_out
+  })
+}
+
+test "an author deletes a book that has been read, and keeps her other one" with test_tabs {
+  play(() => {
+    (ann, book) = tested_book()
+    _ = add_book(ann, "Winter")
+    code = code_of(ann, book)
+    tab = ann.open_tab("/books/{book}/settings")
+    tab.click("Delete book")
+    tab.click("Delete for good")
+    expect tab.texts(css(".book-card h3")) == ["Winter"]
+
+    bo = signed_in("bo")
+    expect bo.send(Server.reading.shelf()).is_empty()
+    expect bo.send(Server.reading.journal(book)) fails e and e.message.contains("deleted")
+    expect bo.send(Server.invitations.join(book, code)) fails e and e.kind is :not_found
+  })
+}
+
+test "a reader can't delete a book, and nor can an author who hasn't seen its newest reader" {
+  play(() => {
+    (ann, book, bo) = ann_and_bo()
+    deleting = Server.books.delete(Seen.of(ann.send(Server.books.one(book))))
+    expect bo.send(deleting) fails e and e.kind is :not_found
+    _ = new_reader(ann, book, "cy")
+    expect ann.send(deleting) fails e and e.code == "changed_elsewhere"
   })
 }

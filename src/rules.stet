@@ -21,12 +21,19 @@ pub fn only_authors_change_contents(before: State, after: State, user_id: Str) -
     )
 }
 
+// This is about the rows that are added or edited. The rules below say when one may be removed.
 pub fn readers_act_for_themselves(before: State, after: State, user_id: Str) -> Bool {
-  after.readings.all_changes(before.readings, (key, _, _) => may_read(before, key, user_id))
-    and after.quits.all_changes(before.quits, (key, _, _) => may_read(before, key, user_id))
+  after.readings.all_changes(
+    before.readings,
+    (key, _, now) => now is none or may_read(before, key, user_id),
+  )
+    and after.quits.all_changes(
+      before.quits,
+      (key, _, now) => now is none or may_read(before, key, user_id),
+    )
     and after.reactions.all_changes(
       before.reactions,
-      (key, _, _) => may_read(before, (key.0, key.1), user_id),
+      (key, _, now) => now is none or may_read(before, (key.0, key.1), user_id),
     )
 }
 
@@ -35,7 +42,7 @@ pub fn chapters_open_in_order(before: State, after: State) -> Bool {
   after.readings.all_changes(before.readings, (key, old_reading, new_reading) => {
     (book_id, reader_id) = key
     was = old_reading?.opened else 0
-    now = new_reading?.opened else return false
+    now = new_reading?.opened else return is_deleted(after, book_id)
     now == was
       or (now == was + 1
         and (was == 0 or before.reactions.has((book_id, reader_id, was)))
@@ -54,18 +61,54 @@ pub fn reactions_are_first_impressions(before: State, after: State) -> Bool {
 }
 
 pub fn reactions_are_final(before: State, after: State) -> Bool {
-  after.reactions.all_changes(before.reactions, (_, old_reaction, _) => old_reaction is none)
+  after.reactions.all_changes(before.reactions, (key, was, now) => {
+    was is none or (now is none and is_deleted(after, key.0))
+  })
 }
 
 pub fn giving_up_is_final(before: State, after: State) -> Bool {
-  after.quits.all_changes(before.quits, (_, old_quit, _) => old_quit is none)
-    and after.readings.all_changes(before.readings, (key, was, now) => {
-      not before.quits.has(key) or (now?.opened else 0) == (was?.opened else 0)
-    })
-    and after.reactions.all_changes(
-      before.reactions,
-      (key, _, _) => not before.quits.has((key.0, key.1)),
-    )
+  is_kept = after.quits.all_changes(before.quits, (key, was, now) => {
+    was is none or (now is none and is_deleted(after, key.0))
+  })
+
+  opens_no_more = after.readings.all_changes(before.readings, (key, was, now) => {
+    not before.quits.has(key) or (now?.opened else 0) <= (was?.opened else 0)
+  })
+
+  reacts_no_more = after.reactions.all_changes(before.reactions, (key, _, now) => {
+    not before.quits.has((key.0, key.1)) or now is none
+  })
+
+  is_kept and opens_no_more and reacts_no_more
+}
+
+pub fn deleted_books_leave_nothing(before: State, after: State) -> Bool {
+  after.books.all_changes(before.books, (id, _, now) => now is not none or has_no_rows(after, id))
+}
+
+fn has_no_rows(db: State, book_id: Str) -> Bool {
+  // A new table won't compile until it's listed here.
+  State {
+    names: _,
+    books: _,
+    twists,
+    invitations,
+    chapters,
+    readings,
+    quits,
+    removals,
+    reactions,
+    marks,
+  } = db
+
+  not twists.has(book_id)
+    and not invitations.has(book_id)
+    and chapters.count_under(book_id) == 0
+    and readings.count_under(book_id) == 0
+    and quits.count_under(book_id) == 0
+    and removals.count_under(book_id) == 0
+    and reactions.count_under(book_id) == 0
+    and marks.count_under(book_id) == 0
 }
 
 // Reactions are saved by chapter number, so this keeps each with the chapter that it was about.
@@ -93,3 +136,5 @@ fn may_read(db: State, key: (Text, Text), user_id: Str) -> Bool {
 fn is_author(db: State, book_id: Str, user_id: Str) -> Bool {
   db.books.get(book_id)?.author_id == user_id
 }
+
+fn is_deleted(db: State, book_id: Str) -> Bool { not db.books.has(book_id) }

@@ -120,6 +120,12 @@ pub State is saved_state.Stored {
       rules.opened_chapters_keep_their_place(before, after),
     )
     proved require kept_places
+
+    kept_deletions = tx.keeps_rule(
+      "nothing is left of a deleted book",
+      rules.deleted_books_leave_nothing(before, after),
+    )
+    proved require kept_deletions
   }
 }
 

@@ -33,6 +33,14 @@ fn give_up(edit db: State, reader_id: Str, comment: rows.Note = "") {
   db.quits.put(("b", reader_id), Private("b", Quit { reason: :other, comment, at: Moment.epoch() }))
 }
 
+fn delete_book(edit db: State) {
+  db.books.remove("b")
+  _ = db.readings.remove_range(:all)
+  _ = db.reactions.remove_range(:all)
+  _ = db.quits.remove_range(:all)
+  _ = db.removals.remove_range(:all)
+}
+
 fn book_by(author_id: Str) -> Book { Book { author_id, title: "Tides", blurb: "" } }
 
 // Returns whether the rules let `user_id` make this edit to the sample.
@@ -54,7 +62,7 @@ test "only its author can change a book" {
   expect is_allowed("bo", db => db.books.put("new", book_by("bo")))
   expect not is_allowed("bo", db => db.books.put("new", book_by("ann")))
   expect not is_allowed(each("ann", "bo"), db => db.books.put("b", book_by("bo")))
-  expect not is_allowed("bo", db => db.books.remove("b"))
+  expect not is_allowed("bo", db => delete_book(edit db))
 }
 
 test "only its author can change what's in a book" {
@@ -106,4 +114,9 @@ test "a chapter that has been opened keeps its place" {
   expect is_allowed("ann", db => set_chapters(edit db, ["1", "2", "4"]))
   expect not is_allowed("ann", db => set_chapters(edit db, ["1", "3", "2", "4"]))
   expect not is_allowed("ann", db => set_chapters(edit db, ["1"]))
+}
+
+test "nothing is left of a deleted book" {
+  expect is_allowed("ann", db => delete_book(edit db))
+  expect not is_allowed("ann", db => db.books.remove("b"))
 }

@@ -1,5 +1,8 @@
-// A book's title and blurb.
+// A book's title and blurb, and deleting it.
+import calls { Seen }
 import editing { Draft }
+import router
+import widgets/dialog
 import widgets/toasts
 import ../../../src/books { OwnBook }
 import ../layout { Field, TextArea }
@@ -9,6 +12,7 @@ view Settings(book_id: Text) at "/books/{book_id}/settings" in BookLayout {
   live book = await Server.books.one(book_id)
 
   <DetailsForm book={@book}/>
+  <DeleteBook book={@book}/>
 }
 
 view DetailsForm(book: OwnBook) {
@@ -28,4 +32,37 @@ view DetailsForm(book: OwnBook) {
     <TextArea label="Blurb" value={edit @draft.blurb} hint="No spoilers here."/>
     <footer><button class="primary">"Save"</button></footer>
   </form>
+}
+
+view DeleteBook(book: OwnBook) {
+  live decision = calls.deciding_on(book)
+
+  fn ask() {
+    question = "Delete {book.details.title}?"
+    detail = "Its chapters and every reaction go with it. This can't be undone."
+    if await dialog.confirm(
+      question,
+      detail: detail,
+      accept: "Delete for good",
+      is_destructive: true,
+    ) {
+      delete_book(@decision.seen)
+    }
+  }
+
+  <div class="card stack short-form">
+    <hgroup>
+      <h2>"Delete this book"</h2>
+      <p>"It leaves your shelf and your readers' shelves."</p>
+    </hgroup>
+    <div class="row"><button class="danger" on.click={await ask()}>"Delete book"</button></div>
+  </div>
+}
+
+// This screen goes with the book, so the action has to outlive it.
+action delete_book(seen: Seen<OwnBook>) {
+  skip if running
+
+  await Server.books.delete(seen)
+  router.replace("/")
 }
