@@ -131,5 +131,10 @@ pub State is saved_state.Stored {
 
 // How many of a book's chapters have been opened by anyone. They're always its first ones.
 pub fn State.furthest_opened(self, book_id: Str) -> Size {
+  // The rules and the mutations both call this, so only this claim would notice a mistake in it.
+  claim every reader_id: Text {
+    (@readings.row((book_id, reader_id))?.opened else 0) <= result
+  }
+
   @readings.all().under(book_id).values().map(reading => reading.opened).max() else 0
 }
