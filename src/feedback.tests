@@ -117,3 +117,22 @@ test "a reaction appears on the author's screen as it's sealed" with test_tabs {
     expect becomes_true(5s, () => tab.texts(css(".guess")) == ["Guess 1"])
   })
 }
+
+test "the spreadsheet has every reaction, and no cell that would run as a formula" with test_tabs {
+  play(() => {
+    (ann, book, bo) = ann_and_bo()
+    set_twist(ann, book, 2)
+    read_on(bo, book, [4])
+    bo.send(Server.reading.open(book, 2))
+    bo.send(Server.reading.react(book, 2, 2, "=1+1", "Hm"))
+    bo.send(Server.reading.give_up(book, 2, :confusing, "Sorry"))
+    for number in 1..=2 { mark_right(ann, book, "bo", number) }
+    tab = ann.open_tab("/books/{book}/reactions")
+    tab.click("Download as a spreadsheet")
+    expect tab.downloads()[0].text().replace("\"", "").lines()[1..] == [
+      "1,Part 1,bo,4,Guess 1,right,,",
+      "2,Part 2,bo,2,'=1+1,right, but too late,,Hm",
+      "2,Part 2,bo,,,,I'm lost,Sorry",
+    ]
+  })
+}

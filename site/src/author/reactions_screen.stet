@@ -1,11 +1,13 @@
 // Where the author reads her readers' reactions, and marks their guesses.
+import browser
 import icons { Icon }
 import widgets/tabs
-import ../../../src/feedback { ChapterFeedback, Response }
+import ../../../src/feedback { ChapterFeedback }
 import ../../../src/twists { TwistNote }
 import ../wording { chapter_name }
 import ./book_layout { BookLayout }
 import ./chapter_reactions { ChapterReactions, needs_mark }
+import ./spreadsheet
 
 table Showing | label: Str | when_empty: Str {
   everything  | "All"      | "There are no reactions here yet."
@@ -47,8 +49,18 @@ view Reactions(
     <aside class="stack">
       <TwistReminder book_id={book_id} twist={@twist}/>
       <Filters feedback={@feedback} chapter={edit @chapter} reader={edit @reader}/>
+      <div class="row">
+        <button class="ghost" on.click={download(@feedback)}>
+          <Icon name={icons.download}/>
+          "Download as a spreadsheet"
+        </button>
+      </div>
     </aside>
   </div>
+}
+
+fn download(feedback: [ChapterFeedback]) {
+  Files.download(File([spreadsheet.reactions_csv(feedback)], "reactions.csv"))
 }
 
 fn size_of(feedback: ChapterFeedback) -> Int { feedback.responses.size + feedback.farewells.size }

@@ -1,0 +1,36 @@
+// Every reaction to a book, as a file for a spreadsheet.
+import csv
+import ../../../src/feedback { ChapterFeedback, Farewell, Response }
+
+pub fn reactions_csv(feedback: [ChapterFeedback]) -> Text {
+  var sheet = csv.Writer.for_people(',')
+  sheet.write_row([
+    "Chapter", "Title", "Reader", "Interest", "Guess", "Mark", "Gave up because", "Note",
+  ])
+  for ChapterFeedback { number, title, is_too_late, responses, farewells } in feedback {
+    for Response { reader, reaction, mark, .. } in responses {
+      verdict: Text = if mark == :right and is_too_late {
+        "right, but too late"
+      } else {
+        mark?.name else ""
+      }
+
+      sheet.write_row([
+        "{number}",
+        title,
+        reader,
+        "{reaction.interest}",
+        reaction.guess,
+        verdict,
+        "",
+        reaction.comment,
+      ])
+    }
+
+    for Farewell { reader, quit, .. } in farewells {
+      sheet.write_row(["{number}", title, reader, "", "", "", quit.reason.label, quit.comment])
+    }
+  }
+
+  "\u{feff}{sheet.take_text()}"  // Excel needs this mark to read it as UTF-8.
+}
