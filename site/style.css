@@ -13,9 +13,12 @@
 
 body { background: var(--paper) }
 h1 { font-size: 2.1rem; letter-spacing: -.01em }
-h2 { font-size: 1.35rem }
+h2, h3 { font-family: var(--font-heading) }
+h2 { font-size: 1.4rem }
+h3 { font-size: 1.2rem }
+form > footer { margin-top: 0; padding-top: 0; border: 0 }
 .brand { display: flex; gap: .5rem; align-items: center; color: inherit; font: 600 1.2rem var(--font-heading); text-decoration: none }
-.brand svg { color: var(--primary-text) }
+.welcome .brand svg { color: var(--primary-text) }
 .account { text-decoration: none }
 .short-form { max-width: 40rem }
 .with-icon > svg { flex: none }
@@ -53,14 +56,14 @@ h2 { font-size: 1.35rem }
   gap: 3rem;
   place-content: center;
   align-items: center;
-  max-width: 62rem;
+  max-width: 68rem;
   min-height: 100dvh;
   margin-inline: auto;
   padding: 2rem 1.25rem;
 }
 
 .welcome > .stack { --gap: 1.5rem }
-.welcome h1 { font-size: clamp(2rem, 5vw, 3rem); line-height: 1.1 }
+.welcome > .stack > h1 { font-size: clamp(2rem, 5vw, 3rem); line-height: 1.1 }
 .steps { display: grid; gap: 1rem; padding: 0; list-style: none }
 .steps li { display: flex; gap: .9rem; margin: 0 }
 .steps svg { flex: none; width: 1.4rem; height: 1.4rem; color: var(--primary-text) }

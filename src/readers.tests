@@ -57,7 +57,7 @@ test "the table shows where each reader is, and who saw the twist coming" with t
       == ["Finished", "Finished", "Reading", "Gave up", "Reading", "Not started"]
     expect tab.texts(css(".place")) == ["5 of 5", "5 of 5", "5 of 5", "3 of 5", "1 of 5", "0 of 5"]
     expect tab.texts(css(".foresight"))
-      == ["After chapter 2", "After chapter 3", "Surprised", "–", "After chapter 1", "–"]
+      == ["After chapter 2", "After chapter 3", "No right guess", "–", "After chapter 1", "–"]
     expect tab.texts(css("tbody tr:has(.danger) .score")) == ["3", "2"]
     tab.click("flo")
     expect tab.texts(css(".said strong")) == ["flo"]

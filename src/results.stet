@@ -1,5 +1,6 @@
 // What the author learns from her readers, added up.
 import server/backend { User }
+import ../share/responses { QuitReason }
 import ./access
 import ./chapters
 import ./journey { Journey }
@@ -25,7 +26,9 @@ pub data TwistResult { number: Int, foresaw: Int, surprised: Int, obvious_by: In
 pub data Results {
   standings: List<Standing>,  // one for each reader
   chapters: List<ChapterResult>,
+  is_complete: Bool,
   biggest_drop: Int?,
+  quit_reasons: List<QuitReason>,  // one for each reader who gave up
   twist: TwistResult?,
   unmarked: Int,
 }
@@ -39,7 +42,9 @@ export query summary(user: User, db: State, book_id: Text) -> Results {
       title = chapters.heading(db, author, book.chapter_ids[index]).title
       chapter_result(journeys, book, twist, index + 1, title)
     }),
+    is_complete: book.is_complete,
     biggest_drop: tally.biggest_drop(journeys, book.chapter_ids.size),
+    quit_reasons: journeys.filter_map(it => it.quit?.reason),
     twist: twist.map(number => twist_result(journeys, number)),
     unmarked: tally.unmarked(journeys, twist),
   }

@@ -108,6 +108,8 @@ test "the charts draw the figures that were worked out by hand" with test_tabs {
     expect style_of(tab, ".quitting", 3, ".quit") == "height:16%" and tab.count(css("b.quit")) == 1
     expect tab.is_visible("Chapter 1: Part 1. 4 read on, 1 still here, 0 gave up.")
 
+    expect tab.texts(css(".reasons .badge")) == ["It's too slow (1)"]
+
     expect tab.texts(css("b.knew")) == ["1/5", "1/4", "2/3"]
     expect style_of(tab, ".foresight", 3, ".obvious") == "height:66%"
     tab.click("Chapter 3: Part 3. Rated 2.3 by 3 readers.")

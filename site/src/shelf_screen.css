@@ -15,3 +15,6 @@ h3 a { color: inherit; text-decoration: none }
 
 /* The title's link covers the whole card. */
 h3 a::after { content: ""; position: absolute; inset: 0 }
+
+.about > * { margin: 0 }
+section { padding-top: 0; border: 0 }

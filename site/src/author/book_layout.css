@@ -1,4 +1,5 @@
-.book-header { display: grid; gap: .75rem }
+.book-header { display: grid; gap: .5rem; margin-bottom: 1.5rem }
+.book-header > * { margin: 0 }
 h1 { overflow-wrap: anywhere }
 nav { display: flex; gap: clamp(.8rem, 3vw, 1.75rem); overflow-x: auto; box-shadow: inset 0 -1px var(--border) }
 

@@ -7,3 +7,4 @@ li { display: flex; flex-wrap: wrap; gap: .5rem .85rem; align-items: start; marg
 .mark-right[aria-pressed=true] { border-color: var(--twist); background: var(--twist); color: var(--card) }
 .mark-wrong[aria-pressed=true] { border-color: var(--muted-foreground); background: var(--muted); color: var(--foreground) }
 .marks:has([aria-pressed=true]) [aria-pressed=false] { border-color: transparent; box-shadow: none; color: var(--muted-foreground) }
+.said > * { margin: 0 }

@@ -9,3 +9,8 @@ aside { order: -1 }
   aside { order: 0; position: sticky; top: 5rem }
   .filters { grid-template-columns: minmax(0, 1fr) }
 }
+
+/* These tabs are under the book's own, so they're drawn as pills. */
+.stack :global([role=tablist]) { gap: .35rem; border: 0; box-shadow: none }
+.stack :global([role=tab]) { padding: .3rem .9rem; border: 0; border-radius: 2rem; box-shadow: none }
+.stack :global([role=tab][aria-selected=true]) { background: var(--foreground); color: var(--background) }

@@ -3,6 +3,7 @@ import browser
 import icons { Icon }
 import widgets/tabs
 import ../../../src/feedback { ChapterFeedback }
+import ../../../src/readers { ListedReader }
 import ../../../src/twists { TwistNote }
 import ../wording { chapter_name }
 import ./book_layout { BookLayout }
@@ -22,6 +23,7 @@ view Reactions(
   edit reader: Text? = none,
 ) at "/books/{book_id}/reactions" in BookLayout {
   live feedback = await Server.feedback.by_chapter(book_id)
+  live everyone = await Server.readers.list(book_id)
   live twist = await Server.twists.note(book_id)
   live chosen = @feedback
     .filter(it => @chapter is none or @chapter == it.number)
@@ -48,7 +50,12 @@ view Reactions(
     </div>
     <aside class="stack">
       <TwistReminder book_id={book_id} twist={@twist}/>
-      <Filters feedback={@feedback} chapter={edit @chapter} reader={edit @reader}/>
+      <Filters
+        feedback={@feedback}
+        everyone={@everyone}
+        chapter={edit @chapter}
+        reader={edit @reader}
+      />
       <div class="row">
         <button class="ghost" on.click={download(@feedback)}>
           <Icon name={icons.download}/>
@@ -97,17 +104,12 @@ view TwistReminder(book_id: Text, twist: TwistNote) {
   </div>
 }
 
-view Filters(feedback: List<ChapterFeedback>, edit chapter: Int?, edit reader: Text?) {
-  live names = {
-    var found = Map<Text, Text>()
-    for group in feedback {
-      for response in group.responses { found[response.reader_id] = response.reader }
-      for farewell in group.farewells { found[farewell.reader_id] = farewell.reader }
-    }
-
-    found
-  }
-
+view Filters(
+  feedback: List<ChapterFeedback>,
+  everyone: List<ListedReader>,
+  edit chapter: Int?,
+  edit reader: Text?,
+) {
   <div class="filters">
     <label>
       "Chapter"
@@ -122,7 +124,7 @@ view Filters(feedback: List<ChapterFeedback>, edit chapter: Int?, edit reader: T
       "Reader"
       <select value={edit @reader}>
         <option value="">"Every reader"</option>
-        for id, name in @names key id { <option value={id}>{name}</option> }
+        for listed in everyone key listed.id { <option value={listed.id}>{listed.name}</option> }
       </select>
     </label>
   </div>

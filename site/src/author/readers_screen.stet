@@ -11,12 +11,12 @@ import ./invitation_card { InvitationCard }
 
 const columns = [
   data_table.column("name", "Reader"),
-  data_table.column("standing", "Status", cell_class: "standing"),
-  data_table.column("opened", "Chapter"),
-  data_table.column("ratings", "Interest", sortable: false),
-  data_table.column("foresaw_after", "Guessed the twist"),
-  data_table.column("active_at", "Last active"),
-  data_table.actions_column("Access", width: 130),
+  data_table.column("standing", "Status", width: 115, cell_class: "standing"),
+  data_table.column("opened", "Chapter", width: 110),
+  data_table.column("ratings", "Interest", sortable: false, width: 330),
+  data_table.column("foresaw_after", "Guessed twist", width: 160),
+  data_table.column("active_at", "Last active", width: 150),
+  data_table.actions_column("Access", width: 110),
 ]
 
 view Readers(book_id: Text) at "/books/{book_id}/readers" in BookLayout {
@@ -62,7 +62,7 @@ view Foresight(reader: ListedReader) {
     <span class="foresight badge twist">"After chapter {number}"</span>
   } else {
     <span class="foresight muted">
-      {if reader.is_surprised { "Surprised" } else { "–" }}
+      {if reader.is_surprised { "No right guess" } else { "–" }}
     </span>
   }
 }

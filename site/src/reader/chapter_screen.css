@@ -6,3 +6,4 @@ h1 { font-size: 2.4rem; font-weight: 400; overflow-wrap: anywhere }
 .sealed h2 { font-size: 1.1rem }
 .onward { display: grid; justify-items: center }
 .onward:empty { position: absolute }
+.chapter-head > *, .page > * { margin: 0 }

@@ -9,3 +9,4 @@ li::after { content: ""; position: absolute; inset: .45rem auto auto -.35rem; wi
 li.locked::after { background: var(--input) }
 a { color: inherit; font-weight: 600; text-decoration: none }
 a:hover { text-decoration: underline }
+li > * { margin: 0 }

@@ -1,19 +1,19 @@
-.chart { --top: 1.6rem; --bottom: 2.25rem; display: flex; gap: .6rem; color: var(--muted-foreground); font-size: .8rem }
+.chart { --top: 1.6rem; --bottom: 2.9rem; display: flex; gap: .6rem; color: var(--muted-foreground); font-size: .8rem }
 .scale, .backdrop { display: flex; flex-direction: column; justify-content: space-between }
 .scale { flex: none; width: 3.6rem; padding-block: var(--top) var(--bottom); text-align: end }
-.scale span { height: 0; line-height: 0 }
+.scale span { height: 0; line-height: 0; white-space: nowrap }
 .scroller { flex: 1; min-width: 0; overflow-x: auto }
-.plot { position: relative; display: grid; grid-auto-columns: minmax(1.6rem, 1fr); grid-auto-flow: column; width: max-content; min-width: 100% }
+.plot { position: relative; display: grid; grid-auto-columns: minmax(1.45rem, 1fr); grid-auto-flow: column; width: max-content; min-width: 100% }
 .backdrop { position: absolute; inset: var(--top) 0 var(--bottom) }
 .backdrop i { border-top: 1px solid var(--border) }
 
 a { position: relative; padding-top: var(--top); border-radius: 6px; color: inherit; text-decoration: none; outline-offset: -2px }
 a:hover { background: color-mix(in srgb, var(--foreground) 5%, transparent) }
 a.reveals { background: var(--twist-wash) }
-.values { position: relative; height: var(--chart-height, 8rem) }
-.tick { display: flex; gap: .1rem; align-items: center; justify-content: center; height: var(--bottom); padding-top: .6rem }
-.tick :global(svg) { width: .7rem; height: .7rem }
-.reveals .tick { color: var(--twist); font-weight: 700 }
+.values { position: relative; container-type: inline-size; height: var(--chart-height, 8rem) }
+.tick { display: block; height: var(--bottom); padding-top: .75rem; text-align: center }
+.flag { position: absolute; bottom: .1rem; left: 50%; font-size: .65rem; translate: -50% }
+.reveals .tick, .flag { color: var(--twist); font-weight: 700 }
 
 @media (max-width: 30rem) {
   .chart { gap: .3rem; font-size: .7rem }

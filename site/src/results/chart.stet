@@ -1,6 +1,5 @@
 // The frame that the charts share, with a column for each chapter. It's HTML and not a scaled
 // picture, so its labels stay readable on a phone.
-import icons { Icon }
 import ../../../src/results { ChapterResult, Results }
 import ../wording { chapter_name }
 
@@ -34,10 +33,8 @@ pub view Chart(
             data-tip={words}
           >
             <div class="values">column(chapter)</div>
-            <span class="tick">
-              if is_twist { <Icon name={icons.sparkles}/> }
-              "{chapter.number}"
-            </span>
+            <span class="tick">"{chapter.number}"</span>
+            if is_twist { <span class="flag">"Twist"</span> }
           </a>
         }
       </div>

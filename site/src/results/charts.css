@@ -7,7 +7,7 @@ polyline { fill: none; stroke: var(--primary-text); stroke-width: 2.5; stroke-li
 .average { width: 11px; box-shadow: 0 0 0 2px var(--card) }
 .average, .key-average { background: var(--primary-text) }
 .average.drop { box-shadow: 0 0 0 3px var(--card), 0 0 0 5px var(--primary-text) }
-.average span, .knew span { position: absolute; bottom: calc(100% + .15rem); left: 50%; color: var(--foreground); font-weight: 600; line-height: 1.2; translate: -50% }
+.average span, .knew > span { position: absolute; bottom: calc(100% + .15rem); left: 50%; color: var(--foreground); font-weight: 600; line-height: 1.2; translate: -50% }
 .average span { padding-inline: .15rem; border-radius: 4px; background: color-mix(in srgb, var(--card) 75%, transparent) }
 .average.drop span { bottom: calc(100% + .4rem) }
 
@@ -21,6 +21,12 @@ polyline { fill: none; stroke: var(--primary-text); stroke-width: 2.5; stroke-li
 .knew { background: light-dark(#ecce8c, #7a5f2a) }
 .knew.obvious { background: light-dark(#b97a09, #f0bf5e) }
 
+/* A long book's columns only have room for the count. */
+@container (max-width: 2.4rem) {
+  .out-of { display: none }
+}
+
+.key-drop { background: var(--primary-text); box-shadow: 0 0 0 2px var(--card) inset; outline: 2px solid var(--primary-text) }
 .legend { display: flex; flex-wrap: wrap; gap: .25rem 1.25rem; justify-content: center; margin: .5rem 0 0; padding: 0; color: var(--muted-foreground); font-size: .82rem; list-style: none }
 .legend li { display: flex; gap: .4rem; align-items: center; margin: 0 }
 .legend i { flex: none; width: .75rem; height: .75rem; border-radius: 3px }

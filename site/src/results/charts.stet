@@ -30,6 +30,9 @@ pub view InterestChart(book_id: Text, results: Results) {
     <ul class="legend">
       <li><i class="key-average"></i>"Average rating"</li>
       <li><i class="key-spread"></i>"Each rating given, larger where more readers agree"</li>
+      if results.biggest_drop is not none {
+        <li><i class="key-drop"></i>"Most points lost, over all its readers"</li>
+      }
     </ul>
   </div>
 }
@@ -60,7 +63,7 @@ pub view QuitChart(book_id: Text, results: Results) {
     <Chart
       book_id={book_id}
       results={results}
-      scale={[readers(@most), "0"]}
+      scale={["All {@most}", "0"]}
       describe={it => "{it.read_past} read on, {it.resting} still here, {it.quit} gave up."}
     >
       view column(chapter) {
@@ -101,7 +104,7 @@ pub view ForesightChart(book_id: Text, results: Results) {
               class.obvious={2 * knew > chapter.ratings.size}
               style.height="{percent(knew, chapter.ratings.size)}%"
             >
-              <span>"{knew}/{chapter.ratings.size}"</span>
+              <span>"{knew}"<span class="out-of">"/{chapter.ratings.size}"</span></span>
             </b>
           </div>
         }

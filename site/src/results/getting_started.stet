@@ -15,6 +15,9 @@ pub view GettingStarted(book_id: Text, results: Results) {
       <Step to="/books/{book_id}/chapters" is_done={results.twist is not none}>
         "Note which one reveals the twist"
       </Step>
+      <Step to="/books/{book_id}/chapters" is_done={results.is_complete}>
+        "Mark the book as complete, once its ending is in"
+      </Step>
       <Step to="/books/{book_id}/readers" is_done={not results.standings.is_empty()}>
         "Invite your readers"
       </Step>

@@ -1,5 +1,6 @@
 // A book's first screen for its author: what her readers' reactions add up to.
 import widgets/tooltips
+import ../../../share/responses { QuitReason }
 import ../../../src/progress { Standing }
 import ../../../src/results { Results }
 import ../author/book_layout { BookLayout }
@@ -21,6 +22,7 @@ view ResultsScreen(book_id: Text) at "/books/{book_id}" in BookLayout {
   </Panel>
   <Panel topic="Where readers quit" finding={findings.quitting(@summary)}>
     <QuitChart book_id={book_id} results={@summary}/>
+    if not @summary.quit_reasons.is_empty() { <QuitReasons given={@summary.quit_reasons}/> }
   </Panel>
   <TwistPanel book_id={book_id} summary={@summary}/>
   <tooltips.Tooltips/>
@@ -38,6 +40,19 @@ view ReaderCounts(standings: List<Standing>) {
       <div><dt>"Removed"</dt><dd>"{standings.count(it => it is :removed)}"</dd></div>
     }
   </dl>
+}
+
+view QuitReasons(given: List<QuitReason>) {
+  live commonest_first = QuitReason.all
+    .filter(reason => given.has(reason))
+    .sorted_by(reason => -given.count(it => it == reason))
+
+  <div class="row reasons">
+    <span class="muted">"They said:"</span>
+    for reason in @commonest_first {
+      <span class="badge danger">"{reason.label} ({given.count(it => it == reason)})"</span>
+    }
+  </div>
 }
 
 view TwistPanel(book_id: Text, summary: Results) {
