@@ -19,6 +19,7 @@ pub data ChapterResult {
   resting: Int,
   quit: Int,
   knew_twist: Int?,  // It's none from the twist's chapter on.
+  is_obvious: Bool,
 }
 
 pub data TwistResult { number: Int, foresaw: Int, surprised: Int, obvious_by: Int? }
@@ -57,6 +58,7 @@ fn chapter_result(
   number: Int,
   title: Str,
 ) -> ChapterResult {
+  twist_ahead = if twist is some(it) and journey.is_before_twist(number, it) { twist } else { none }
   ChapterResult {
     number,
     title,
@@ -65,11 +67,8 @@ fn chapter_result(
     read_past: tally.read_past(journeys, book, number),
     resting: tally.resting_at(journeys, book, number),
     quit: tally.quit_at(journeys, book, number),
-    knew_twist: match twist {
-      some(revealed_in) if journey.is_before_twist(number, revealed_in) =>
-        tally.knew_by(journeys, revealed_in, number)
-      else => none
-    },
+    knew_twist: twist_ahead.map(it => tally.knew_by(journeys, it, number)),
+    is_obvious: twist_ahead is some(it) and tally.is_obvious_at(journeys, it, number),
   }
 }
 

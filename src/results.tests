@@ -111,6 +111,7 @@ test "the charts draw the figures that were worked out by hand" with test_tabs {
     expect tab.texts(css(".reasons .badge")) == ["It's too slow (1)"]
 
     expect tab.texts(css("b.knew")) == ["1/5", "1/4", "2/3"]
+    expect tab.texts(css("b.obvious")) == ["2/3"]
     expect style_of(tab, ".foresight", 3, ".obvious") == "height:66%"
     tab.click("Chapter 3: Part 3. Rated 2.3 by 3 readers.")
     expect tab.texts(css(".said strong")) == ["bo", "cy", "di", "ed"]

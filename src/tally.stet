@@ -84,22 +84,25 @@ pub fn knew_by(journeys: [Journey], twist: Int, number: Int) -> Int {
   )
 }
 
-pub fn reacted_to(journeys: [Journey], number: Int) -> Int {
+fn reacted_to(journeys: [Journey], number: Int) -> Int {
   journeys.count(it => it.answers.size >= number)
 }
 
-// The first chapter by which more than half of those who reacted to it had foreseen the twist.
-pub fn obvious_by(journeys: [Journey], twist: Size) -> Int? {
-  claim if result is some(first) {
-    1 <= first < twist and 2 * knew_by(journeys, twist, first) > reacted_to(journeys, first)
-  }
+// Whether most of those who reacted to this chapter had foreseen the twist by then.
+pub fn is_obvious_at(journeys: [Journey], twist: Int, number: Int) -> Bool {
+  // One sharp reader, who's further on than the rest, doesn't make a twist obvious.
+  claim if result { foresaw(journeys, twist) >= 2 }
 
-  claim every number in 1..(result else twist) {
-    2 * knew_by(journeys, twist, number) <= reacted_to(journeys, number)
-  }
+  knew = knew_by(journeys, twist, number)
+  knew >= 2 and 2 * knew > reacted_to(journeys, number)
+}
+
+pub fn obvious_by(journeys: [Journey], twist: Size) -> Int? {
+  claim if result is some(first) { 1 <= first < twist and is_obvious_at(journeys, twist, first) }
+  claim every number in 1..(result else twist) { not is_obvious_at(journeys, twist, number) }
 
   for number in 1..twist {
-    if 2 * knew_by(journeys, twist, number) > reacted_to(journeys, number) { return number }
+    if is_obvious_at(journeys, twist, number) { return number }
   }
 
   none

@@ -54,4 +54,9 @@ test "a twist is obvious once more than half of a chapter's readers have guessed
   expect obvious_by([early, late], 3) == 2
   expect obvious_by([early, late], 2) is none
   expect obvious_by([reader([3], right: [1]), reader([3, 3])], 3) is none
+  expect obvious_by([early, late, reader([3, 3]), reader([3, 3])], 3) is none
+}
+
+test "one reader who's ahead of the rest doesn't make a twist obvious" {
+  expect obvious_by([reader([3, 3], right: [2]), reader([3]), reader([3])], 3) is none
 }

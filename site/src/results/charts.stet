@@ -101,7 +101,7 @@ pub view ForesightChart(book_id: Text, results: Results) {
           <div class="bar">
             <b
               class="knew"
-              class.obvious={2 * knew > chapter.ratings.size}
+              class.obvious={chapter.is_obvious}
               style.height="{percent(knew, chapter.ratings.size)}%"
             >
               <span>"{knew}"<span class="out-of">"/{chapter.ratings.size}"</span></span>
@@ -112,7 +112,7 @@ pub view ForesightChart(book_id: Text, results: Results) {
     </Chart>
     <ul class="legend">
       <li><i class="knew"></i>"Share of its readers who had guessed by then"</li>
-      <li><i class="knew obvious"></i>"More than half, so it's obvious"</li>
+      <li><i class="knew obvious"></i>"Obvious: more than half, and at least two"</li>
     </ul>
   </div>
 }
