@@ -1,3 +1,4 @@
+import tasks
 import test_tabs { css }
 import server/scenarios { TestClient }
 import ./account { joined }
@@ -78,6 +79,22 @@ test "a chapter that anyone has opened can't be moved, deleted or pushed along" 
     }
 
     ann.send(Server.chapters.delete(book, Seen.of(third)))
+  })
+}
+
+test "if a chapter is deleted just as a reader opens it, one of them is refused" {
+  play(() => {
+    simulate(only: [], () => {
+      (ann, book, bo) = ann_and_bo()
+      read_on(bo, book, [3, 3])
+      deleting = Server.chapters.delete(book, Seen.of(heading_of(ann, book, 3)))
+      replies = tasks.map_index(2, i => {
+        if i == 0 { ann.post_call(deleting) } else { bo.post_call(Server.reading.open(book, 3)) }
+      })
+
+      statuses = (replies[0].status(), replies[1].status())
+      expect statuses == if titles(ann, book).size == 2 { (200, 404) } else { (403, 200) }
+    })
   })
 }
 

@@ -2,10 +2,10 @@ import tasks
 import test_tabs { BrowserTab, css }
 import server/scenarios { TestClient, becomes_true, kill, start, wait }
 import ./account { joined }
-import ./chapters { book_with_chapters }
+import ./chapters { Writing, book_with_chapters }
 import ./invitations { code_of, new_reader }
 import ./main { play }
-import ./books
+import ./books { add_book }
 
 with scenarios
 
@@ -231,5 +231,18 @@ test "a reaction whose reply is lost is sealed without a complaint" with test_ta
     react_by_form(tab, "Curious", "Rain")
     wait(45s)
     expect tab.is_visible("Open chapter 2") and not tab.screen().contains("already reacted")
+  })
+}
+
+test "a chapter is set in paragraphs, with its italics and scene breaks" with test_tabs {
+  play(() => {
+    ann = joined("ann")
+    book = add_book(ann)
+    text = "She *knew* it.\n\n<b>Rain.</b>\n***\nSun."
+    ann.send(Server.chapters.add(book, [Writing { title: "", text }]))
+    tab = new_reader(ann, book, "bo").open_tab("/read/{book}")
+    tab.click("Open chapter 1")
+    expect tab.texts(css(".prose p")) == ["She knew it.", "<b>Rain.</b>", "Sun."]
+    expect tab.texts(css(".prose em")) == ["knew"] and tab.count(css(".prose hr")) == 1
   })
 }

@@ -1,0 +1,111 @@
+#!/usr/bin/env python3
+"""Runs the largest book that's allowed through the built server, and through a restart."""
+
+import http.client
+import json
+import os
+import re
+import subprocess
+import tempfile
+import time
+import uuid
+from contextlib import contextmanager
+from pathlib import Path
+
+CHAPTERS = 200
+CHAPTERS_PER_CALL = 25
+TEXT = ("She read the letter again. " * 8_000)[:200_000]
+GUESS = "?" * 2_000
+PORT = int(os.environ["PORT"])
+
+
+def wait_for(find):
+    """Returns the first thing that `find` finds within a minute."""
+    for _ in range(600):
+        if found := find():
+            return found
+        time.sleep(0.1)
+    raise TimeoutError(find.__name__)
+
+
+def is_serving():
+    try:
+        connection = http.client.HTTPConnection("127.0.0.1", PORT, timeout=5)
+        connection.request("GET", "/healthz")
+        return connection.getresponse().status == 200
+    except OSError:
+        return False
+
+
+@contextmanager
+def server(folder):
+    """Starts it with its mail going to the log, and kills it at the end."""
+    settings = {**os.environ, "SMTP": "log"}
+    with open(folder / "log", "a") as log:
+        process = subprocess.Popen(
+            [os.environ["PROGRAM"]], cwd=folder, env=settings, stdout=log, stderr=log
+        )
+        try:
+            wait_for(is_serving)
+            yield
+        finally:
+            process.kill()
+            process.wait()
+
+
+class Person:
+    def __init__(self, name, folder):
+        self.cookie = ""
+        log = folder / "log"
+        already_logged = len(log.read_text())
+        details = {"name": name, "email": f"{name}@example.com", "password": "a-long-password"}
+        self.call("account/join", **details, code=None)
+
+        def mailed_code():
+            return re.search(r"mail: +(\w+-\w+-\w+)\n", log.read_text()[already_logged:])
+
+        self.call("account/join", **details, code=wait_for(mailed_code)[1])
+
+    def call(self, export, **arguments):
+        headers = {"Content-Type": "application/json", "Idempotency-Key": str(uuid.uuid4())}
+        if self.cookie:
+            headers["Cookie"] = self.cookie
+        connection = http.client.HTTPConnection("127.0.0.1", PORT, timeout=60)
+        connection.request("POST", f"/_calls/{export}", json.dumps(arguments), headers)
+        reply = connection.getresponse()
+        body = reply.read()
+        assert reply.status == 200, (export, reply.status, body[:300])
+        self.cookie = reply.getheader("Set-Cookie", self.cookie).split(";")[0]
+        return json.loads(body)
+
+
+def write_book(author):
+    book = author.call("books/add", details={"title": "Long", "blurb": ""})
+    for _ in range(CHAPTERS // CHAPTERS_PER_CALL):
+        writings = [{"title": "", "text": TEXT}] * CHAPTERS_PER_CALL
+        author.call("chapters/add", book_id=book, writings=writings)
+    author.call("books/set_complete", book_id=book, is_complete=True)
+    author.call("invitations/renew", book_id=book)
+    return book
+
+
+def read_book(reader, book, code):
+    reader.call("invitations/join", book_id=book, code=code)
+    for number in range(1, CHAPTERS + 1):
+        reader.call("reading/open", book_id=book, number=number)
+        interest = 5 if number < 150 else 2
+        reader.call("reading/react", book_id=book, number=number, interest=interest, guess=GUESS)
+
+
+with tempfile.TemporaryDirectory() as name:
+    folder = Path(name)
+    with server(folder):
+        ann, bo = Person("ann", folder), Person("bo", folder)
+        book = write_book(ann)
+        read_book(bo, book, ann.call("invitations/current_code", book_id=book))
+
+    with server(folder):
+        assert bo.call("reading/chapter_text", book_id=book, number=CHAPTERS) == TEXT
+        results = ann.call("results/summary", book_id=book)
+        assert (results["standings"], results["biggest_drop"]) == (["finished"], 150)
+        assert len(ann.call("feedback/by_chapter", book_id=book)) == CHAPTERS
