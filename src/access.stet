@@ -19,6 +19,7 @@ pub check Author { pub readonly book_id: Text, pub readonly book: Book, key: pri
 
 pub fn author(db: State, user: User, book_id: Str) -> Author {
   claim succeeds == (db.books.row(book_id)?.author_id == user.id)
+  claim if succeeds { result.book_id == book_id and result.key.owner == book_id }
 
   book = db.books.get(book_id) else fail calls.not_found(no_such_book)
   if book.author_id != user.id { fail calls.not_found(no_such_book) }
@@ -83,6 +84,8 @@ pub fn reader(db: State, user: User, book_id: Str) -> Reader {
   claim if succeeds {
     result.id == user.id
       and result.book_id == book_id
+      and result.key.owner == book_id
+      and db.books.row(book_id) == result.book
       and db.removals.row((book_id, user.id)) is none
       and db.readings.row((book_id, user.id))?.opened == result.progress.opened
   }
