@@ -204,7 +204,7 @@ test "a reader gives up partway through a chapter" with test_tabs {
     expect tab.is_visible("You gave up at chapter 1. Thank you for being honest.")
     expect not tab.is_visible("Seal my reaction")
     tab.click("Tides")
-    expect tab.texts(css(".guess")) == ["It's too slow"]
+    expect tab.texts(css(".guess")) == ["It's too slow"] and tab.is_visible("2 unopened chapters")
   })
 }
 

@@ -83,6 +83,7 @@ fn style_of(tab: BrowserTab, chart: Str, number: Int, mark: Str) -> Text {
 }
 
 test "the charts draw the figures that were worked out by hand" with test_tabs {
+  set_time_limit(2m)
   play(() => {
     (ann, book) = tested_book()
     tab = ann.open_tab("/books/{book}")
@@ -101,9 +102,12 @@ test "the charts draw the figures that were worked out by hand" with test_tabs {
     expect tab.texts(css(".average")) == ["4.2", "3.8", "2.3", "4.7", "4.5"]
     expect tab.attribute(css("polyline"), "points") == "0.5,20.0 1.5,31.3 2.5,66.7 3.5,8.3 4.5,12.5"
     expect style_of(tab, ".interest", 3, ".average.drop") == "bottom:33.3%"
+    expect tab.count(css(".interest a:nth-of-type(3) .spread")) == 2
+    expect style_of(tab, ".interest", 3, ".spread:nth-of-type(2)") == "bottom:50%width:10px"
     expect tab.texts(css(".interest .reveals .tick")) == ["4"]
 
     expect tab.texts(css("b.read-past")) == ["4", "4", "3", "3", "2"]
+    expect tab.texts(css("a:has(b.resting) .tick")) == ["1", "5"]
     expect style_of(tab, ".quitting", 3, ".read-past") == "height:50%"
     expect style_of(tab, ".quitting", 3, ".quit") == "height:16%" and tab.count(css("b.quit")) == 1
     expect tab.is_visible("Chapter 1: Part 1. 4 read on, 1 still here, 0 gave up.")

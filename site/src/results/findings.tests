@@ -1,0 +1,37 @@
+import messages
+
+// Results for a book whose chapters lost this many readers each.
+fn with_quits(quits: [Int]) -> Results {
+  chapters = List.filled_by(quits.size, index => ChapterResult {
+    number: index + 1,
+    title: "",
+    ratings: [],
+    points_lost: 0,
+    read_past: 0,
+    resting: 0,
+    quit: quits[index],
+    knew_twist: none,
+    is_obvious: false,
+  })
+
+  Results {
+    standings: [],
+    chapters,
+    is_complete: true,
+    biggest_drop: none,
+    quit_reasons: [],
+    twist: none,
+    unmarked: 0,
+  }
+}
+
+test "the headline counts everyone who gave up, and names each place"
+    with Intl = messages.English {} {
+  expect quitting(with_quits([0, 3])).headline == "3 readers gave up at chapter 2"
+  expect quitting(with_quits([2, 0, 1])).headline == "3 readers gave up, at chapters 1 and 3"
+}
+
+test "a twist that only some have guessed is neither obvious nor unforeseen" {
+  twist = TwistResult { number: 9, foresaw: 1, surprised: 4, obvious_by: none }
+  expect foresight(twist).headline == "The twist was guessed, but isn't obvious"
+}
