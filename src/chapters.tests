@@ -84,10 +84,10 @@ test "a chapter that anyone has opened can't be moved, deleted or pushed along" 
 
 test "if a chapter is deleted just as a reader opens it, one of them is refused" {
   play(() => {
+    (ann, book, bo) = ann_and_bo()
+    read_on(bo, book, [3, 3])
+    deleting = Server.chapters.delete(book, Seen.of(heading_of(ann, book, 3)))
     simulate(only: [], () => {
-      (ann, book, bo) = ann_and_bo()
-      read_on(bo, book, [3, 3])
-      deleting = Server.chapters.delete(book, Seen.of(heading_of(ann, book, 3)))
       replies = tasks.map_index(2, i => {
         if i == 0 { ann.post_call(deleting) } else { bo.post_call(Server.reading.open(book, 3)) }
       })

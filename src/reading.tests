@@ -120,9 +120,9 @@ test "neither the author nor a stranger can read as a reader" {
 
 test "of five reactions that are sent at once, just one is saved" {
   play(() => {
+    (_, book, bo) = ann_and_bo()
+    bo.send(Server.reading.open(book, 1))
     simulate(only: [], () => {
-      (_, book, bo) = ann_and_bo()
-      bo.send(Server.reading.open(book, 1))
       replies = tasks.map_index(5, i => bo.post_call(Server.reading.react(book, 1, 3, "{i}")))
       expect replies.count(reply => reply.status() == 200) == 1
       winner = replies.find_where(reply => reply.status() == 200) else never
