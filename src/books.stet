@@ -70,7 +70,7 @@ export mutation delete(user: User, edit db: State, seen: Seen<OwnBook>) {
   db.invitations.remove(id)
   _ = db.chapters.remove_range(:under(id))
   _ = db.readings.remove_range(:under(id))
-  _ = db.quits.remove_range(:under(id))
+  db.remove_quits(id)
   _ = db.removals.remove_range(:under(id))
   _ = db.reactions.remove_range(:under(id))
   _ = db.marks.remove_range(:under(id))

@@ -14,12 +14,17 @@ import server/private_rows
 import server/saved_state
 import ./access
 import ./people
+import ./reading
 import ./routes
 import ./state { database }
 
 // Only these functions can look inside a private row, and each has a claim about whom it does that
 // for.
 claim never uses private_rows.read_as except [access.author, access.invited_to, access.reader]
+
+// Only `give_up` saves a quit, and no other module calls that on a reader's behalf.
+claim never uses state.State.add_quit except [reading.give_up]
+claim never uses reading.give_up except [reading.add_routes]
 
 fn main() {
   system.private_file_modes()  // so that this machine's other users can't read what it saves

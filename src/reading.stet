@@ -99,6 +99,6 @@ export mutation give_up(
 ) {
   reader = access.reader(db, user, book_id)
   reader.progress.check_may_give_up(reader.book, number)
-  db.quits.insert((book_id, user.id), Private(book_id, Quit { reason, comment, at: tx.now }))
+  db.add_quit(book_id, user.id, Quit { reason, comment, at: tx.now })
   db.readings.put((book_id, user.id), Reading { opened: number, active_at: tx.now })
 }

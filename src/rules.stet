@@ -82,6 +82,22 @@ pub fn giving_up_is_final(before: State, after: State) -> Bool {
   is_kept and opens_no_more and reacts_no_more
 }
 
+// This looks at both ends of the change, so nobody can start or finish in the one that quits.
+pub fn quits_come_partway(before: State, after: State) -> Bool {
+  after.quits.all_changes(before.quits, (key, _, now) => {
+    now is none or (is_partway(before, key) and is_partway(after, key))
+  })
+}
+
+fn is_partway(db: State, key: (Text, Text)) -> Bool {
+  (book_id, reader_id) = key
+  (some(book), some(reading)) = (db.books.get(book_id), db.readings.get(key)) else return false
+  has_finished = book.is_complete
+    and reading.opened >= book.chapter_ids.size
+    and db.reactions.has((book_id, reader_id, reading.opened))
+  reading.opened >= 1 and not has_finished
+}
+
 pub fn deleted_books_leave_nothing(before: State, after: State) -> Bool {
   after.books.all_changes(before.books, (id, _, now) => now is not none or has_no_rows(after, id))
 }

@@ -27,7 +27,7 @@ pub type State {
 
   // By book id and reader id.
   pub readings: store.Table<(Text, Text), Reading, store.InMemory, ReadingIndexes> = store.Table(),
-  pub quits: store.Table<(Text, Text), Private<Quit>> = store.Table(),
+  pub readonly quits: store.Table<(Text, Text), Private<Quit>> = store.Table(),  // see `add_quit`
   pub removals: store.Table<(Text, Text), Moment> = store.Table(),  // when the author shut them out
 
   // By book id, reader id and chapter number.
@@ -115,6 +115,12 @@ pub State is saved_state.Stored {
     kept_quits = tx.keeps_rule("giving up is final", rules.giving_up_is_final(before, after))
     proved require kept_quits
 
+    kept_partway = tx.keeps_rule(
+      "a reader only gives up after starting, and before finishing",
+      rules.quits_come_partway(before, after),
+    )
+    proved require kept_partway
+
     kept_places = tx.keeps_rule(
       "a chapter that has been opened keeps its place",
       rules.opened_chapters_keep_their_place(before, after),
@@ -128,6 +134,13 @@ pub State is saved_state.Stored {
     proved require kept_deletions
   }
 }
+
+// This is the only way to save a quit, and main.stet claims that only `reading.give_up` calls it.
+pub fn State.add_quit(edit self, book_id: Str, reader_id: Str, quit: Quit) {
+  @quits.insert((book_id, reader_id), Private(book_id, quit))
+}
+
+pub fn State.remove_quits(edit self, book_id: Str) { _ = @quits.remove_range(:under(book_id)) }
 
 // How many of a book's chapters have been opened by anyone. They're always its first ones.
 pub fn State.furthest_opened(self, book_id: Str) -> Size {

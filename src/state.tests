@@ -45,7 +45,10 @@ fn book_by(author_id: Str) -> Book { Book { author_id, title: "Tides", blurb: ""
 
 // Returns whether the rules let `user_id` make this edit to the sample.
 fn is_allowed(user_id: Str, role: Int = 0, make_edit: fn(edit State)) -> Bool {
-  before = sample_state()
+  is_allowed_from(sample_state(), user_id, role, make_edit)
+}
+
+fn is_allowed_from(before: State, user_id: Str, role: Int = 0, make_edit: fn(edit State)) -> Bool {
   var after = copy before, tx = saved_state.fake_tx(user_id, Moment.epoch(), role)
   make_edit(edit after)
   saved_state.run_rules(before, after, edit tx)
@@ -108,6 +111,31 @@ test "giving up is final" {
   expect not is_allowed("quinn", db => react(edit db, "quinn", 1))
   expect not is_allowed("quinn", db => give_up(edit db, "quinn", "On second thought"))
   expect not is_allowed(each("ann", "quinn"), db => db.quits.remove(("b", "quinn")))
+}
+
+test "a reader only gives up after starting" {
+  var joined = sample_state()
+  open(edit joined, "di", 0)
+  expect not is_allowed("di", db => give_up(edit db, "di"))
+  expect not is_allowed_from(joined, "di", db => give_up(edit db, "di"))
+  expect not is_allowed_from(joined, "di", db => {
+    open(edit db, "di", 1)
+    give_up(edit db, "di")
+  })
+}
+
+test "a reader who's caught up may give up, but not one who has finished" {
+  is_complete = each(false, true)
+  var at_end = sample_state()
+  at_end.books.put("b", Book { ..book_by("ann"), chapter_ids: ["1", "2"], is_complete })
+  expect is_allowed_from(at_end, "cy", db => give_up(edit db, "cy"))
+  expect is_complete != is_allowed_from(at_end, "cy", db => {
+    react(edit db, "cy", 2)
+    give_up(edit db, "cy")
+  })
+
+  react(edit at_end, "cy", 2)
+  expect is_complete != is_allowed_from(at_end, "cy", db => give_up(edit db, "cy"))
 }
 
 test "a chapter that has been opened keeps its place" {
