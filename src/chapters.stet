@@ -4,6 +4,7 @@ import unicode
 import server/backend { Tx, User }
 import server/private_rows { Private }
 import ./access { Author }
+import ./invariants
 import ./rows { Book, Chapter, ChapterTitle, Prose }
 import ./state { State }
 
@@ -97,6 +98,11 @@ export mutation add(
   }
 
   for writing in writings {
+    invariant if invariants.hold(old db) {
+      book.chapter_ids.all_distinct(id => id)
+        and every id in book.chapter_ids { db.chapters.row((book_id, id)) is not none }
+    }
+
     id = tx.new_id()
     db.chapters.insert((book_id, id), Private(book_id, writing.as_chapter(tx.now)))
     book.chapter_ids.push(id)

@@ -4,6 +4,7 @@ import server/members
 import server/private_rows { Private }
 import server/saved_state
 import server/store
+import ./invariants
 import ./roles { Role }
 import ./rows { Book, BookIndexes, Chapter, Mark, Quit, Reaction, Reading, ReadingIndexes, Twist }
 import ./rules
@@ -133,7 +134,19 @@ pub State is saved_state.Stored {
     )
     proved require kept_deletions
   }
+
+  // A new release runs this on the rows that it starts with, as a change from an empty State. That
+  // is when they're tested. For the mutations, the proof is enough.
+  fn invariants(before: State, after: State, edit checks: saved_state.Checks) {
+    rows_agree = before.books.size() > 0 or invariants.are_met(after)
+    checks.guard_rule("the saved rows agree with one another", rows_agree)
+    proved require if invariants.hold(before) and rows_agree and checks.have_passed() {
+      invariants.hold(after)
+    }
+  }
 }
+
+pub proof fn a_new_server_keeps_the_invariants() { claim invariants.hold(State {}) }
 
 // This is the only way to save a quit, and main.stet claims that only `reading.give_up` calls it.
 pub fn State.add_quit(edit self, book_id: Str, reader_id: Str, quit: Quit) {

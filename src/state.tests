@@ -1,11 +1,14 @@
 // These tests break each rule in `State.rules` on purpose. The mutations never do, so nothing else
 // would notice if a rule were weakened or removed.
 
+const chapter = Chapter { title: "", text: "Rain.", word_count: 1, written_at: Moment.epoch() }
+
 // Ann's book "b" has four chapters. Bo has reacted to the first, and Cy has also opened the second.
 // Quinn gave up during the first, and Rae after reacting to it. Ann has removed Mal.
 fn sample_state() -> State {
   var sample = State {}
   set_chapters(edit sample, ["1", "2", "3", "4"])
+  for id in ["1", "2", "3", "4"] { sample.chapters.put(("b", id), Private("b", chapter)) }
   for reader_id in ["bo", "cy", "rae"] { react(edit sample, reader_id, 1) }
   for (reader_id, opened) in [("bo", 1), ("cy", 2), ("quinn", 1), ("rae", 1)] {
     open(edit sample, reader_id, opened)
@@ -35,6 +38,7 @@ fn give_up(edit db: State, reader_id: Str, comment: rows.Note = "") {
 
 fn delete_book(edit db: State) {
   db.books.remove("b")
+  _ = db.chapters.remove_range(:all)
   _ = db.readings.remove_range(:all)
   _ = db.reactions.remove_range(:all)
   _ = db.quits.remove_range(:all)
@@ -70,9 +74,8 @@ test "only its author can change a book" {
 
 test "only its author can change what's in a book" {
   user_id = each("ann", "bo")
-  chapter = Chapter { title: "", text: "Rain.", word_count: 1, written_at: Moment.epoch() }
   may = user_id == "ann"
-  expect may == is_allowed(user_id, db => db.chapters.put(("b", "1"), Private("b", chapter)))
+  expect may == is_allowed(user_id, db => db.chapters.put(("b", "5"), Private("b", chapter)))
   expect may == is_allowed(user_id, db => db.twists.put("b", Private("b", Twist {})))
   expect may == is_allowed(user_id, db => db.invitations.put("b", Private("b", "code")))
   expect may == is_allowed(user_id, db => db.marks.put(("b", "bo", 1), Private("b", Mark.right)))
@@ -147,4 +150,33 @@ test "a chapter that has been opened keeps its place" {
 test "nothing is left of a deleted book" {
   expect is_allowed("ann", db => delete_book(edit db))
   expect not is_allowed("ann", db => db.books.remove("b"))
+}
+
+// ## Invariants
+
+// Returns whether the sample's rows still agree with one another after this edit.
+fn agree_after(make_edit: fn(edit State)) -> Bool {
+  var db = sample_state()
+  make_edit(edit db)
+  invariants.are_met(db)
+}
+
+test "a book's order names each of its chapters once" {
+  expect agree_after(db => set_chapters(edit db, ["4", "3", "2", "1"]))
+  expect not agree_after(db => set_chapters(edit db, ["1", "2", "5"]))
+  expect not agree_after(db => set_chapters(edit db, ["1", "2", "1"]))
+  expect not agree_after(db => db.chapters.remove(("b", "4")))
+}
+
+test "a reader's place is in someone else's book" {
+  expect not agree_after(db => set_chapters(edit db, ["1"]))
+  expect not agree_after(db => open(edit db, "ann", 0))
+  expect not agree_after(db => db.readings.put(("gone", "bo"), Reading {
+    active_at: Moment.epoch(),
+  }))
+}
+
+test "the rows are tested when they follow an empty State, as they do at a start" {
+  expect is_allowed_from(State {}, "ann", db => set_chapters(edit db, []))
+  expect not is_allowed_from(State {}, "ann", db => set_chapters(edit db, ["1"]))
 }
