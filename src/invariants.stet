@@ -4,12 +4,44 @@ import ./rows { Book, Reading }
 import ./state { State }
 
 pub spec fn hold(db: State) -> Bool {
-  (every id: Text {
+  books_agree(db)
+    and readings_agree(db)
+    and reactions_agree(db)
+    and quits_agree(db)
+    and marks_agree(db)
+}
+
+spec fn books_agree(db: State) -> Bool {
+  every id: Text {
     if db.books.row(id) is some(book) { has_its_chapters(db, id, book) }
-  })
-    and (every key: (Text, Text) {
-      if db.readings.row(key) is some(reading) { is_within_book(db, key, reading) }
-    })
+  }
+}
+
+spec fn readings_agree(db: State) -> Bool {
+  every key: (Text, Text) {
+    if db.readings.row(key) is some(reading) {
+      is_within_book(db, key, reading) and has_unlocked(db, key, reading)
+    }
+  }
+}
+
+spec fn reactions_agree(db: State) -> Bool {
+  every key: (Text, Text, Int) {
+    if db.reactions.row(key) is not none { is_in_turn(db, key) }
+  }
+}
+
+spec fn quits_agree(db: State) -> Bool {
+  every key: (Text, Text) {
+    if db.quits.row(key) is not none { has_started(db, key) }
+  }
+}
+
+// So a guess can't be marked before it's made.
+spec fn marks_agree(db: State) -> Bool {
+  every key: (Text, Text, Int) {
+    if db.marks.row(key) is not none { db.reactions.has(key) }
+  }
 }
 
 // This reads every row.
@@ -17,7 +49,12 @@ pub fn are_met(db: State) -> Bool {
   claim result == hold(db)
 
   db.books.all().to_list().all(((id, book)) => has_its_chapters(db, id, book))
-    and db.readings.all().to_list().all(((key, reading)) => is_within_book(db, key, reading))
+    and db.readings.all()
+      .to_list()
+      .all(((key, reading)) => is_within_book(db, key, reading) and has_unlocked(db, key, reading))
+    and db.reactions.all().keys().all(key => is_in_turn(db, key))
+    and db.quits.all().keys().all(key => has_started(db, key))
+    and db.marks.all().keys().all(key => db.reactions.has(key))
 }
 
 // Every id in a book's order has its chapter, and comes just once.
@@ -41,4 +78,21 @@ fn is_within_book(db: State, key: (Text, Text), reading: Reading) -> Bool {
   db.books.get(book_id) is some(book)
     and book.author_id != reader_id
     and reading.opened <= book.chapter_ids.size
+}
+
+// A reader has reacted to the chapter before the last one that they opened.
+fn has_unlocked(db: State, key: (Text, Text), reading: Reading) -> Bool {
+  reading.opened <= 1 or db.reactions.has((key.0, key.1, reading.opened - 1))
+}
+
+// A reaction is to a chapter that its reader has opened, and they've reacted to the one before.
+fn is_in_turn(db: State, key: (Text, Text, Int)) -> Bool {
+  (book_id, reader_id, number) = key
+  db.readings.get((book_id, reader_id)) is some(reading)
+    and 1 <= number <= reading.opened
+    and (number == 1 or db.reactions.has((book_id, reader_id, number - 1)))
+}
+
+fn has_started(db: State, key: (Text, Text)) -> Bool {
+  db.readings.get(key) is some(reading) and reading.opened >= 1
 }

@@ -176,6 +176,26 @@ test "a reader's place is in someone else's book" {
   }))
 }
 
+test "a reader's reactions are to their first chapters, with none skipped" {
+  expect agree_after(db => react(edit db, "cy", 2))
+  expect not agree_after(db => react(edit db, "bo", each(0, 2)))
+  expect not agree_after(db => react(edit db, "di", 1))
+  expect not agree_after(db => open(edit db, "cy", 3))
+  expect not agree_after(db => {
+    react(edit db, "cy", 2)
+    db.reactions.remove(("b", "cy", 1))
+    open(edit db, "cy", 3)
+  })
+}
+
+test "a quit is at a chapter, and a mark is on a reaction" {
+  expect not agree_after(db => give_up(edit db, "di"))
+  expect not agree_after(db => open(edit db, "quinn", 0))
+  number = each(1, 2)
+  expect (number == 1)
+    == agree_after(db => db.marks.put(("b", "cy", number), Private("b", Mark.right)))
+}
+
 test "the rows are tested when they follow an empty State, as they do at a start" {
   expect is_allowed_from(State {}, "ann", db => set_chapters(edit db, []))
   expect not is_allowed_from(State {}, "ann", db => set_chapters(edit db, ["1"]))
