@@ -1,5 +1,7 @@
 // How the saved rows agree with one another. Every change is proved to keep this so, and a new
 // release tests it on the rows that it starts with. The queries' claims rest on it.
+import server/private_rows { Private }
+import server/store
 import ./rows { Book, Reading }
 import ./state { State }
 
@@ -9,6 +11,7 @@ pub spec fn hold(db: State) -> Bool {
     and reactions_agree(db)
     and quits_agree(db)
     and marks_agree(db)
+    and owners_agree(db)
 }
 
 spec fn books_agree(db: State) -> Bool {
@@ -44,6 +47,28 @@ spec fn marks_agree(db: State) -> Bool {
   }
 }
 
+// A private row's owner is the book that it's kept under, so that book's key opens it.
+spec fn owners_agree(db: State) -> Bool {
+  (every id: Text {
+    if db.twists.row(id) is some(row) { row.owner == id }
+  })
+    and (every id: Text {
+      if db.invitations.row(id) is some(row) { row.owner == id }
+    })
+    and (every key: (Text, Text) {
+      if db.chapters.row(key) is some(row) { row.owner == key.0 }
+    })
+    and (every key: (Text, Text) {
+      if db.quits.row(key) is some(row) { row.owner == key.0 }
+    })
+    and (every key: (Text, Text, Int) {
+      if db.reactions.row(key) is some(row) { row.owner == key.0 }
+    })
+    and (every key: (Text, Text, Int) {
+      if db.marks.row(key) is some(row) { row.owner == key.0 }
+    })
+}
+
 // This reads every row.
 pub fn are_met(db: State) -> Bool {
   claim result == hold(db)
@@ -55,6 +80,20 @@ pub fn are_met(db: State) -> Bool {
     and db.reactions.all().keys().all(key => is_in_turn(db, key))
     and db.quits.all().keys().all(key => has_started(db, key))
     and db.marks.all().keys().all(key => db.reactions.has(key))
+    and have_right_owners(db.twists, id => copy id)
+    and have_right_owners(db.invitations, id => copy id)
+    and have_right_owners(db.chapters, key => copy key.0)
+    and have_right_owners(db.quits, key => copy key.0)
+    and have_right_owners(db.reactions, key => copy key.0)
+    and have_right_owners(db.marks, key => copy key.0)
+}
+
+// This reads the rows one by one, since a list of them would be a copy of every chapter.
+fn have_right_owners<K: store.SavedKey, V: Copy + Owned>(
+  table: store.Table<K, Private<V>>,
+  book_id: fn(K) -> Text,
+) -> Bool {
+  table.all().keys().all(key => table.read(key, row => row.owner == book_id(key)) == true)
 }
 
 // Every id in a book's order has its chapter, and comes just once.

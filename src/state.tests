@@ -196,6 +196,21 @@ test "a quit is at a chapter, and a mark is on a reaction" {
     == agree_after(db => db.marks.put(("b", "cy", number), Private("b", Mark.right)))
 }
 
+test "a private row's owner is its book" {
+  owner = each("b", "other")
+  (reaction, quit) = (
+    Reaction { interest: 3, guess: "", comment: "", at: Moment.epoch() },
+    Quit { reason: :other, comment: "", at: Moment.epoch() },
+  )
+  may = owner == "b"
+  expect may == agree_after(db => db.twists.put("b", Private(owner, Twist {})))
+  expect may == agree_after(db => db.invitations.put("b", Private(owner, "code")))
+  expect may == agree_after(db => db.chapters.put(("b", "1"), Private(owner, chapter)))
+  expect may == agree_after(db => db.quits.put(("b", "bo"), Private(owner, quit)))
+  expect may == agree_after(db => db.reactions.put(("b", "bo", 1), Private(owner, reaction)))
+  expect may == agree_after(db => db.marks.put(("b", "bo", 1), Private(owner, Mark.right)))
+}
+
 test "the rows are tested when they follow an empty State, as they do at a start" {
   expect is_allowed_from(State {}, "ann", db => set_chapters(edit db, []))
   expect not is_allowed_from(State {}, "ann", db => set_chapters(edit db, ["1"]))
