@@ -115,8 +115,30 @@ fn progress_of(db: State, book_id: Str, reader_id: Str, reading: Reading) -> Pro
 
 // The ids of the books that the user has joined and can still read, newest first.
 pub fn books_joined(db: State, user: User) -> List<Text> {
+  claim every id in result {
+    db.readings.row((id, user.id)) is not none and db.removals.row((id, user.id)) is none
+  }
+
+  claim every id: Text {
+    if db.readings.row((id, user.id)) is not none and db.removals.row((id, user.id)) is none {
+      result.has(id)
+    }
+  }
+
   joined = db.readings.all_with_key(it => it.reader, user.id).reversed().keys()
-  joined.filter(key => not db.removals.has(key)).map(key => copy key.0)
+  prove every key in joined { key.1 == user.id }
+  prove every id: Text {
+    if db.readings.row((id, user.id)) is not none {
+      any key in joined { key.0 == id }
+    }
+  }
+
+  current = joined.filter(key => not db.removals.has(key))
+  prove every key in joined {
+    if not db.removals.has(key) { current.has(key) }
+  }
+
+  current.map(key => copy key.0)
 }
 
 // Returns what `describe` makes of a chapter that the reader has opened.

@@ -4,6 +4,8 @@ import server/backend { Tx, User }
 import server/private_rows { Private }
 import ../share/responses { Interest, QuitReason }
 import ./access
+import ./facts
+import ./invariants
 import ./invitations { Jacket }
 import ./progress { Progress, Standing }
 import ./rows { Note, Quit, Reaction, Reading }
@@ -27,6 +29,16 @@ pub fn ShownQuit.new(saved: Quit) -> ShownQuit {
   ShownQuit { reason: saved.reason, comment: saved.comment }
 }
 
+pub spec fn shows_reaction(shown: ShownReaction?, saved: Reaction?) -> Bool {
+  shown?.interest == saved?.interest
+    and shown?.guess == saved?.guess
+    and shown?.comment == saved?.comment
+}
+
+pub spec fn shows_quit(shown: ShownQuit?, saved: Quit?) -> Bool {
+  shown?.reason == saved?.reason and shown?.comment == saved?.comment
+}
+
 fn bookmark(db: State, reader: access.Reader) -> Bookmark {
   Bookmark {
     book_id: reader.book_id,
@@ -37,11 +49,37 @@ fn bookmark(db: State, reader: access.Reader) -> Bookmark {
 }
 
 export query shelf(user: User, db: State) -> List<Bookmark> {
+  claim if invariants.hold(db) { succeeds }
+  claim if succeeds {
+    every listed in result { facts.is_reader(db, listed.book_id, user.id) }
+  }
+
+  claim if succeeds {
+    every book_id: Text {
+      if facts.is_reader(db, book_id, user.id) {
+        any listed in result { listed.book_id == book_id }
+      }
+    }
+  }
+
   access.books_joined(db, user).map(id => bookmark(db, access.reader(db, user, id)))
 }
 
 // The chapters that the reader has opened, and what they said about each.
 export query journal(user: User, db: State, book_id: Text) -> Journal {
+  claim succeeds == facts.is_reader(db, book_id, user.id)
+  claim if succeeds {
+    result.chapters.size == facts.opened(db, book_id, user.id)
+      and every index, listed in result.chapters {
+        is_entry_for(listed, db, book_id, user.id, index + 1)
+      }
+  }
+
+  claim if succeeds { shows_quit(result.quit, facts.quit(db, book_id, user.id)) }
+  claim if succeeds {
+    result.bookmark.progress == facts.progress_of(db, book_id, user.id)
+  }
+
   reader = access.reader(db, user, book_id)
   var chapters = List<OpenedChapter>()
   for number in 1..=reader.progress.opened {
@@ -54,8 +92,33 @@ export query journal(user: User, db: State, book_id: Text) -> Journal {
   Journal { bookmark: bookmark(db, reader), chapters, quit }
 }
 
+spec fn is_entry_for(
+  listed: OpenedChapter,
+  db: State,
+  book_id: Str,
+  reader_id: Str,
+  number: Int,
+) -> Bool {
+  listed.number == number
+    and facts.chapter(db, book_id, number)?.title == listed.title
+    and shows_reaction(listed.reaction, facts.reaction(db, book_id, reader_id, number))
+}
+
 export query chapter_text(user: User, db: State, book_id: Text, number: Int) -> Text {
+  claim succeeds
+    == (facts.is_reader(db, book_id, user.id) and 1 <= number <= facts.opened(db, book_id, user.id))
+  claim if succeeds { facts.chapter(db, book_id, number)?.text == result }
+
   access.reader(db, user, book_id).chapter(db, number, chapter => Text(chapter.text))
+}
+
+// The claims above are about calls that return. This shows that no missing row stops one.
+pub fn reading_finds_its_rows(user: User, db: State, book_id: Text, number: Int) {
+  proved require invariants.hold(db)
+  claim never panics
+
+  _ = journal(user, db, book_id) catch _ {}
+  _ = chapter_text(user, db, book_id, number) catch _ {}
 }
 
 // Opening is saved before any text is shown, so the server knows what each guess was made without.

@@ -1,0 +1,48 @@
+// What the saved rows say, for claims to compare replies with. None of this is built, and it reads
+// the tables by itself, so it can't share a mistake with the code that it checks.
+import server/private_rows { Private }
+import ./progress { Progress }
+import ./rows { Chapter, Quit, Reaction }
+import ./state { State }
+
+// Whether they've joined someone else's book, and haven't been removed from it.
+pub spec fn is_reader(db: State, book_id: Str, user_id: Str) -> Bool {
+  db.books.row(book_id) is some(book)
+    and book.author_id != user_id
+    and db.readings.row((book_id, user_id)) is not none
+    and db.removals.row((book_id, user_id)) is none
+}
+
+// How many chapters they've opened.
+pub spec fn opened(db: State, book_id: Str, reader_id: Str) -> Size {
+  db.readings.row((book_id, reader_id))?.opened else 0
+}
+
+pub spec fn progress_of(db: State, book_id: Str, reader_id: Str) -> Progress {
+  number = opened(db, book_id, reader_id)
+  Progress {
+    opened: number,
+    has_reacted: db.reactions.row((book_id, reader_id, number)) is not none,
+    has_given_up: db.quits.row((book_id, reader_id)) is not none,
+    is_removed: db.removals.row((book_id, reader_id)) is not none,
+  }
+}
+
+pub spec fn chapter(db: State, book_id: Str, number: Int) -> Chapter? {
+  book = try db.books.row(book_id)
+  if not (1 <= number <= book.chapter_ids.size) { return none }
+  inside(db.chapters.row((book_id, book.chapter_ids[number - 1])))
+}
+
+pub spec fn reaction(db: State, book_id: Str, reader_id: Str, number: Int) -> Reaction? {
+  inside(db.reactions.row((book_id, reader_id, number)))
+}
+
+pub spec fn quit(db: State, book_id: Str, reader_id: Str) -> Quit? {
+  inside(db.quits.row((book_id, reader_id)))
+}
+
+spec fn inside<T>(row: Private<T>?) -> T? {
+  stored = try row
+  stored.read(private_rows.read_as(stored.owner))
+}
