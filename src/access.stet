@@ -4,6 +4,7 @@ import calls
 import sha256
 import server/backend { User }
 import server/private_rows { Private }
+import ./facts
 import ./journey { Answer, Journey }
 import ./progress { Progress }
 import ./rows { Book, Chapter, Quit, Reaction, Reading, Twist }
@@ -171,6 +172,9 @@ pub fn Reader.own_quit(self, db: State) -> Quit? {
 
 // Returns the book if `code` is the one in its link.
 pub fn invited_to(db: State, book_id: Str, code: Str) -> Book {
+  claim succeeds
+    == (db.books.row(book_id) is not none and facts.invitation_code(db, book_id) == code)
+  claim if succeeds { db.books.row(book_id) == result }
   claim if succeeds {
     db.invitations.row(book_id) is some(saved) and saved.read(private_rows.read_as(book_id)) == code
   }

@@ -2,8 +2,12 @@
 // the tables by itself, so it can't share a mistake with the code that it checks.
 import server/private_rows { Private }
 import ./progress { Progress }
-import ./rows { Chapter, Quit, Reaction }
+import ./rows { Chapter, Mark, Quit, Reaction }
 import ./state { State }
+
+pub spec fn is_author(db: State, book_id: Str, user_id: Str) -> Bool {
+  db.books.row(book_id)?.author_id == user_id
+}
 
 // Whether they've joined someone else's book, and haven't been removed from it.
 pub spec fn is_reader(db: State, book_id: Str, user_id: Str) -> Bool {
@@ -28,6 +32,15 @@ pub spec fn progress_of(db: State, book_id: Str, reader_id: Str) -> Progress {
   }
 }
 
+pub spec fn chapter_count(db: State, book_id: Str) -> Int {
+  db.books.row(book_id)?.chapter_ids.size else 0
+}
+
+// Whether this is the last chapter of a book that's marked as complete.
+pub spec fn is_ending(db: State, book_id: Str, number: Int) -> Bool {
+  db.books.row(book_id) is some(book) and book.is_complete and number == book.chapter_ids.size
+}
+
 pub spec fn chapter(db: State, book_id: Str, number: Int) -> Chapter? {
   book = try db.books.row(book_id)
   if not (1 <= number <= book.chapter_ids.size) { return none }
@@ -38,8 +51,16 @@ pub spec fn reaction(db: State, book_id: Str, reader_id: Str, number: Int) -> Re
   inside(db.reactions.row((book_id, reader_id, number)))
 }
 
+pub spec fn mark(db: State, book_id: Str, reader_id: Str, number: Int) -> Mark? {
+  inside(db.marks.row((book_id, reader_id, number)))
+}
+
 pub spec fn quit(db: State, book_id: Str, reader_id: Str) -> Quit? {
   inside(db.quits.row((book_id, reader_id)))
+}
+
+pub spec fn invitation_code(db: State, book_id: Str) -> Text? {
+  inside(db.invitations.row(book_id))
 }
 
 spec fn inside<T>(row: Private<T>?) -> T? {

@@ -5,6 +5,7 @@ import server/private_rows { Private }
 import ./access { Author }
 import ./account
 import ./chapters
+import ./facts
 import ./journey { Journey }
 import ./reading { ShownQuit, ShownReaction }
 import ./rows { Mark }
@@ -68,6 +69,16 @@ pub data GuessId { reader_id: Text, number: Int }
 
 // A guess never changes, so its id is enough to say what she was looking at.
 export mutation set_mark(user: User, edit db: State, guess: GuessId, book_id: Text, mark: Mark?) {
+  claim succeeds
+    == old (facts.is_author(db, book_id, user.id)
+      and facts.reaction(db, book_id, guess.reader_id, guess.number) is some(saved)
+      and not saved.guess.is_blank())
+  claim if succeeds {
+    facts.mark(db, book_id, guess.reader_id, guess.number) == mark
+  }
+
+  claim db.marks.differs_only_at(old db.marks, (book_id, guess.reader_id, guess.number))
+
   check_guess_exists(db, access.author(db, user, book_id), guess)
   key = (book_id, guess.reader_id, guess.number)
   if mark is some(chosen) {
@@ -80,6 +91,12 @@ export mutation set_mark(user: User, edit db: State, guess: GuessId, book_id: Te
 // This takes the guesses that she was shown, so one that has only just come isn't marked unread.
 // Any that she has marked meanwhile keep their marks.
 export mutation mark_rest_wrong(user: User, edit db: State, book_id: Text, guesses: List<GuessId>) {
+  // It makes no guess right, and takes away no mark.
+  claim every key: (Text, Text, Int) {
+    (was, now) = (old facts.mark(db, key.0, key.1, key.2), facts.mark(db, key.0, key.1, key.2))
+    now == was or (was is none and now == :wrong)
+  }
+
   author = access.author(db, user, book_id)
   for guess in guesses {
     check_guess_exists(db, author, guess)

@@ -4,6 +4,7 @@ import server/backend { After, Tx, User }
 import server/private_rows { Private }
 import ./access
 import ./account
+import ./facts
 import ./rows { Book, Reading }
 import ./state { State }
 
@@ -57,6 +58,14 @@ export query preview(user: User?, db: State, book_id: Text, code: Text) -> Invit
 
 // Joining a second time changes nothing, so nobody can start a book afresh.
 export mutation join(user: User, edit db: State, edit tx: Tx, book_id: Text, code: Text) {
+  claim succeeds
+    == old (facts.invitation_code(db, book_id) == code
+      and db.books.row(book_id) is some(book)
+      and book.author_id != user.id
+      and db.removals.row((book_id, user.id)) is none)
+  claim if succeeds { facts.is_reader(db, book_id, user.id) }
+  claim facts.opened(db, book_id, user.id) == old facts.opened(db, book_id, user.id)
+
   access.check_may_join(db, user, book_id, code)
   if not db.readings.has((book_id, user.id)) {
     db.readings.insert((book_id, user.id), Reading { active_at: tx.now })

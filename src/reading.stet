@@ -123,10 +123,23 @@ pub fn reading_finds_its_rows(user: User, db: State, book_id: Text, number: Int)
 
 // Opening is saved before any text is shown, so the server knows what each guess was made without.
 export mutation open(user: User, edit db: State, edit tx: Tx, book_id: Text, number: Int) {
+  claim succeeds
+    == old (facts.is_reader(db, book_id, user.id) and is_unlocked(db, book_id, user.id, number))
+  claim if succeeds { facts.opened(db, book_id, user.id) >= number }
+  claim facts.opened(db, book_id, user.id) <= max(old facts.opened(db, book_id, user.id), number)
+  claim never uses State.add_quit
+
   reader = access.reader(db, user, book_id)
   if 1 <= number <= reader.progress.opened { return }
   reader.progress.check_may_open(reader.book, number)
   db.readings.put((book_id, user.id), Reading { opened: number, active_at: tx.now })
+}
+
+spec fn is_unlocked(db: State, book_id: Str, reader_id: Str, number: Int) -> Bool {
+  place = facts.progress_of(db, book_id, reader_id)
+  is_next = number == place.opened + 1 and number <= facts.chapter_count(db, book_id)
+  1 <= number <= place.opened
+    or (is_next and not place.has_given_up and (number == 1 or place.has_reacted))
 }
 
 export mutation react(
@@ -139,6 +152,21 @@ export mutation react(
   guess: Note = "",
   comment: Note = "",
 ) {
+  spec place = old facts.progress_of(db, book_id, user.id)
+  claim succeeds
+    == (old facts.is_reader(db, book_id, user.id)
+      and number == place.opened > 0
+      and not place.has_reacted
+      and not place.has_given_up
+      and (not guess.is_blank() or old facts.is_ending(db, book_id, number)))
+  claim if succeeds {
+    facts.reaction(db, book_id, user.id, number)
+      == Reaction { interest, guess, comment, at: tx.now }
+  }
+
+  claim facts.opened(db, book_id, user.id) == place.opened
+  claim never uses State.add_quit
+
   reader = access.reader(db, user, book_id)
   reader.progress.check_may_react(number)
   is_ending = reader.book.is_complete and number == reader.book.chapter_ids.size
@@ -160,6 +188,21 @@ export mutation give_up(
   reason: QuitReason,
   comment: Note = "",
 ) {
+  spec place = old facts.progress_of(db, book_id, user.id)
+  claim if invariants.hold(old db) {
+    succeeds
+      == (old facts.is_reader(db, book_id, user.id)
+        and number == place.opened > 0
+        and not place.has_given_up
+        and not (place.has_reacted and old facts.is_ending(db, book_id, number)))
+  }
+
+  claim if succeeds {
+    facts.quit(db, book_id, user.id) == Quit { reason, comment, at: tx.now }
+  }
+
+  claim facts.opened(db, book_id, user.id) == place.opened
+
   reader = access.reader(db, user, book_id)
   reader.progress.check_may_give_up(reader.book, number)
   db.add_quit(book_id, user.id, Quit { reason, comment, at: tx.now })
