@@ -10,7 +10,11 @@ pub type Standing = not_started | reading | caught_up | finished | gave_up | rem
 pub fn Progress.standing(self, book: Book) -> Standing {
   // Nobody has quit unless they said so.
   claim (result is :gave_up) == @has_given_up
-  claim if result is :finished { book.is_complete and @opened >= book.chapter_ids.size }
+  claim (result is :finished)
+    == (book.is_complete
+      and @opened >= book.chapter_ids.size
+      and @has_reacted
+      and not @has_given_up)
 
   if @has_given_up { return :gave_up }
   is_at_end = @has_reacted and @opened >= book.chapter_ids.size

@@ -6,13 +6,26 @@ import ./rows { Book }
 
 // Every rating that the chapter has been given.
 pub fn ratings(journeys: [Journey], number: Int) -> List<Int> {
+  claim result
+    == journeys.filter(it => 1 <= number <= it.answers.size).map(it => interest_in(it, number))
+
   journeys.filter_map(it => it.rating(number))
+}
+
+spec fn interest_in(reader: Journey, number: Int) -> Int {
+  if 1 <= number <= reader.answers.size { reader.answers[number - 1].reaction.interest } else { 0 }
 }
 
 // How many points lower a chapter was rated than the one before, added up over those who rated
 // both. Comparing the two averages would blame it for the opinions of readers who haven't got
 // there.
 pub fn points_lost(journeys: [Journey], number: Int) -> Int {
+  claim result == journeys.sum(it => if 2 <= number <= it.answers.size {
+    interest_in(it, number - 1) - interest_in(it, number)
+  } else {
+    0
+  })
+
   journeys.sum(it => it.points_lost(number))
 }
 
@@ -27,11 +40,20 @@ pub fn biggest_drop(journeys: [Journey], chapter_count: Size) -> Int? {
     1 <= worst <= chapter_count and points_lost(journeys, worst) > 0
   }
 
+  // A tie goes to the earlier chapter.
+  claim if result is some(worst) {
+    every earlier in 1..worst {
+      points_lost(journeys, earlier) < points_lost(journeys, worst)
+    }
+  }
+
   var worst: Int? = none, most = 0
   for number in 1..=chapter_count {
     invariant every earlier in 1..number { points_lost(journeys, earlier) <= most }
     invariant if worst is some(it) {
-      1 <= it < number and most == points_lost(journeys, it) > 0
+      1 <= it < number
+        and most == points_lost(journeys, it) > 0
+        and every earlier in 1..it { points_lost(journeys, earlier) < most }
     } else {
       most == 0
     }
@@ -78,6 +100,9 @@ pub proof fn slow_readers_are_not_quitters(journeys: [Journey], book: Book, numb
 // Of those who reacted to this chapter, how many had foreseen the twist by then.
 pub fn knew_by(journeys: [Journey], twist: Int, number: Int) -> Int {
   claim result <= reacted_to(journeys, number)
+  claim result == journeys.count(
+    it => it.answers.size >= number and has_right_guess_by(it, min(number, twist - 1))
+  )
 
   journeys.count(
     it => it.answers.size >= number and it.foresaw_after(twist) is some(first) and first <= number
@@ -93,8 +118,22 @@ pub fn is_obvious_at(journeys: [Journey], twist: Int, number: Int) -> Bool {
   // One sharp reader, who's further on than the rest, doesn't make a twist obvious.
   claim if result { foresaw(journeys, twist) >= 2 }
 
+  spec knowing = knew_by(journeys, twist, number)
+  spec unknowing = journeys.count(it => it.answers.size >= number) - knowing
+  claim result == (knowing >= 2 and knowing > unknowing)
+
   knew = knew_by(journeys, twist, number)
   knew >= 2 and 2 * knew > reacted_to(journeys, number)
+}
+
+// A twist that at least two readers, and all who've got that far, have guessed is never missed.
+pub proof fn unanimous_guess_is_obvious(journeys: [Journey], twist: Size, number: Int) {
+  require 1 <= number < twist and reacted_to(journeys, number) >= 2
+  require every it in journeys { it.answers.size < number or has_right_guess_by(it, number) }
+  claim obvious_by(journeys, twist) is some(first) and first <= number
+
+  prove knew_by(journeys, twist, number) == reacted_to(journeys, number)
+  prove is_obvious_at(journeys, twist, number)
 }
 
 pub fn obvious_by(journeys: [Journey], twist: Size) -> Int? {
@@ -119,7 +158,14 @@ spec fn has_early_right_guess(reader: Journey, twist: Int) -> Bool {
   any index, answer in reader.answers { index + 1 < twist and answer.mark == :right }
 }
 
+spec fn has_right_guess_by(reader: Journey, number: Int) -> Bool {
+  any index, answer in reader.answers { index + 1 <= number and answer.mark == :right }
+}
+
 pub fn surprised(journeys: [Journey], twist: Int) -> Int {
+  claim result
+    == journeys.count(it => it.progress.opened >= twist and not has_early_right_guess(it, twist))
+
   journeys.count(it => it.is_surprised(twist))
 }
 
