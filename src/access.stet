@@ -5,6 +5,7 @@ import sha256
 import server/backend { User }
 import server/private_rows { Private }
 import ./facts
+import ./invariants
 import ./journey { Answer, Journey }
 import ./progress { Progress }
 import ./rows { Book, Chapter, Quit, Reaction, Reading, Twist }
@@ -21,6 +22,7 @@ pub check Author { pub readonly book_id: Text, pub readonly book: Book, key: pri
 pub fn author(db: State, user: User, book_id: Str) -> Author {
   claim succeeds == (db.books.row(book_id)?.author_id == user.id)
   claim if succeeds { result.book_id == book_id and result.key.owner == book_id }
+  claim if succeeds { db.books.row(book_id) == result.book }
 
   book = db.books.get(book_id) else fail calls.not_found(no_such_book)
   if book.author_id != user.id { fail calls.not_found(no_such_book) }
@@ -53,7 +55,17 @@ pub fn Author.reaction(self, db: State, reader_id: Str, number: Int) -> Reaction
 
 // One for each of the book's readers, in the order that their accounts were made.
 pub fn Author.journeys(self, db: State) -> List<Journey> {
-  db.readings.all().under(@book_id).to_list().map(((key, reading)) => Journey {
+  claim result.map(it => it.reader_id) == facts.readers(db, @book_id)
+  claim if invariants.hold(db) {
+    every it in result { facts.is_true_journey(it, db, @book_id) }
+  }
+
+  readings = db.readings.all().under(@book_id).to_list()
+  prove readings.map(row => row.0.1) == facts.readers(db, @book_id) by {
+    same_members_sorted(readings.map(row => row.0.1), facts.readers(db, @book_id), (a, b) => a < b)
+  }
+
+  readings.map(((key, reading)) => Journey {
     reader_id: key.1,
     progress: progress_of(db, @book_id, key.1, reading),
     active_at: reading.active_at,
@@ -63,10 +75,52 @@ pub fn Author.journeys(self, db: State) -> List<Journey> {
 }
 
 fn Author.answers(self, db: State, reader_id: Str) -> List<Answer> {
-  db.reactions.all().under((@book_id, reader_id)).to_list().map(((key, stored)) => Answer {
+  claim if invariants.hold(db) { facts.are_answers_of(result, db, @book_id, reader_id) }
+
+  saved = db.reactions.all().under((@book_id, reader_id)).to_list()
+  prove if invariants.hold(db) {
+    every index, row in saved { row.0.2 == index + 1 }
+  } by {
+    reactions_have_no_gaps(db, @book_id, reader_id, saved.map(row => row.0), saved.size)
+  }
+
+  saved.map(((key, stored)) => Answer {
     reaction: unseal(stored, @key),
     mark: db.marks.get(key).map(mark => copy unseal(mark, @key)),
   })
+}
+
+// One reader's reactions, in the order of their keys, are to chapters 1, 2, 3 and so on.
+proof fn reactions_have_no_gaps(
+  db: State,
+  book_id: Str,
+  reader_id: Str,
+  keys: [(Text, Text, Int)],
+  count: Int,
+) {
+  require invariants.hold(db) and 0 <= count <= keys.size
+  require every key in keys {
+    key.0 == book_id and key.1 == reader_id and db.reactions.row(key) is not none
+  }
+
+  require every number: Int {
+    if db.reactions.row((book_id, reader_id, number)) is not none {
+      any key in keys { key.2 == number }
+    }
+  }
+
+  require every i in 0..keys.size {
+    every j in 0..i { keys[j].2 < keys[i].2 }
+  }
+
+  claim every index in 0..count { keys[index].2 == index + 1 }
+
+  if count > 0 {
+    reactions_have_no_gaps(db, book_id, reader_id, keys, count - 1)
+    number = keys[count - 1].2
+    prove number >= count
+    prove number == 1 or db.reactions.row((book_id, reader_id, number - 1)) is not none
+  }
 }
 
 // ## Readers

@@ -1,6 +1,7 @@
 // What the saved rows say, for claims to compare replies with. None of this is built, and it reads
 // the tables by itself, so it can't share a mistake with the code that it checks.
 import server/private_rows { Private }
+import ./journey { Answer, Journey }
 import ./progress { Progress }
 import ./rows { Chapter, Mark, Quit, Reaction }
 import ./state { State }
@@ -15,6 +16,20 @@ pub spec fn is_reader(db: State, book_id: Str, user_id: Str) -> Bool {
     and book.author_id != user_id
     and db.readings.row((book_id, user_id)) is not none
     and db.removals.row((book_id, user_id)) is none
+}
+
+// Everyone who has joined the book, once each, including those who've been removed.
+pub spec fn readers(db: State, book_id: Str) -> [Text] {
+  claim every id in result { db.readings.row((book_id, id)) is not none }
+  claim every id: Text {
+    if db.readings.row((book_id, id)) is not none { result.has(id) }
+  }
+
+  claim every i in 0..result.size {
+    every j in 0..i { result[j] < result[i] }
+  }
+
+  db.readings.entries().filter(row => row.0.0 == book_id).map(row => row.0.1)
 }
 
 // How many chapters they've opened.
@@ -61,6 +76,23 @@ pub spec fn quit(db: State, book_id: Str, reader_id: Str) -> Quit? {
 
 pub spec fn invitation_code(db: State, book_id: Str) -> Text? {
   inside(db.invitations.row(book_id))
+}
+
+pub spec fn is_true_journey(journey: Journey, db: State, book_id: Str) -> Bool {
+  journey.progress == progress_of(db, book_id, journey.reader_id)
+    and journey.quit == quit(db, book_id, journey.reader_id)
+    and are_answers_of(journey.answers, db, book_id, journey.reader_id)
+}
+
+// Whether `answers[i]` is the reader's reaction to chapter i + 1, with its mark, and that's all.
+pub spec fn are_answers_of(answers: [Answer], db: State, book_id: Str, reader_id: Str) -> Bool {
+  (every index, answer in answers {
+    reaction(db, book_id, reader_id, index + 1) == answer.reaction
+      and mark(db, book_id, reader_id, index + 1) == answer.mark
+  })
+    and every number: Int {
+      if reaction(db, book_id, reader_id, number) is not none { 1 <= number <= answers.size }
+    }
 }
 
 spec fn inside<T>(row: Private<T>?) -> T? {
