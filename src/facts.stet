@@ -78,6 +78,24 @@ pub spec fn invitation_code(db: State, book_id: Str) -> Text? {
   inside(db.invitations.row(book_id))
 }
 
+// The number of the chapter that the author says reveals the twist.
+pub spec fn twist(db: State, book_id: Str) -> Int? {
+  (book, chapter_id) = (try db.books.row(book_id), try inside(db.twists.row(book_id))?.chapter_id)
+  (try book.chapter_ids.find_where(id => id == chapter_id)) + 1
+}
+
+// Whether they said that they were giving up, with this as the last chapter that they'd opened.
+pub spec fn quit_at(db: State, book_id: Str, reader_id: Str, number: Int) -> Bool {
+  db.quits.row((book_id, reader_id)) is not none and opened(db, book_id, reader_id) == number
+}
+
+// Whether the author marked as right their guess after this chapter, or after an earlier one.
+pub spec fn guessed_by(db: State, book_id: Str, reader_id: Str, number: Int) -> Bool {
+  any earlier: Int {
+    earlier <= number and mark(db, book_id, reader_id, earlier) == :right
+  }
+}
+
 pub spec fn is_true_journey(journey: Journey, db: State, book_id: Str) -> Bool {
   journey.progress == progress_of(db, book_id, journey.reader_id)
     and journey.quit == quit(db, book_id, journey.reader_id)

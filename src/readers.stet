@@ -5,6 +5,8 @@ import server/backend { Tx, User }
 import ../share/responses { Interest }
 import ./access
 import ./account
+import ./facts
+import ./invariants
 import ./progress { Standing }
 import ./state { State }
 import ./twists
@@ -24,6 +26,16 @@ pub data ListedReader {
 pub ListedReader is fields.Fields
 
 export query list(user: User, db: State, book_id: Text) -> List<ListedReader> {
+  claim succeeds == facts.is_author(db, book_id, user.id)
+  claim if succeeds { result.map(it => it.id) == facts.readers(db, book_id) }
+  claim if succeeds and invariants.hold(db) {
+    every listed in result {
+      shows_place(listed, db, book_id)
+        and shows_ratings(listed, db, book_id)
+        and shows_foresight(listed, db, book_id)
+    }
+  }
+
   author = access.author(db, user, book_id)
   twist = twists.chapter_number(db, author)
   author.journeys(db).map(reader => ListedReader {
@@ -37,6 +49,33 @@ export query list(user: User, db: State, book_id: Text) -> List<ListedReader> {
     active_at: reader.active_at,
     is_removed: reader.progress.is_removed,
   })
+}
+
+spec fn shows_place(listed: ListedReader, db: State, book_id: Str) -> Bool {
+  saved = facts.progress_of(db, book_id, listed.id)
+  listed.opened == saved.opened
+    and (listed.standing is :gave_up) == saved.has_given_up
+    and listed.is_removed == saved.is_removed
+}
+
+spec fn shows_ratings(listed: ListedReader, db: State, book_id: Str) -> Bool {
+  (every index, rating in listed.ratings {
+    facts.reaction(db, book_id, listed.id, index + 1)?.interest == rating
+  }) and facts.reaction(db, book_id, listed.id, listed.ratings.size + 1) is none
+}
+
+spec fn shows_foresight(listed: ListedReader, db: State, book_id: Str) -> Bool {
+  twist =
+    facts.twist(db, book_id) else return listed.foresaw_after is none and not listed.is_surprised
+  if listed.foresaw_after is some(first) {
+    first < twist
+      and facts.mark(db, book_id, listed.id, first) == :right
+      and not facts.guessed_by(db, book_id, listed.id, first - 1)
+      and not listed.is_surprised
+  } else {
+    not facts.guessed_by(db, book_id, listed.id, twist - 1)
+      and listed.is_surprised == (listed.opened >= twist)
+  }
 }
 
 // Shuts a reader out, or lets them back in at the place that they had reached.

@@ -1,8 +1,12 @@
 // What the author learns from her readers, added up.
+part results_proofs
+
 import server/backend { User }
 import ../share/responses { QuitReason }
 import ./access
 import ./chapters
+import ./facts
+import ./invariants
 import ./journey { Journey }
 import ./progress { Standing }
 import ./rows { Book }
@@ -35,13 +39,42 @@ pub data Results {
 }
 
 export query summary(user: User, db: State, book_id: Text) -> Results {
+  claim if invariants.hold(db) { succeeds == facts.is_author(db, book_id, user.id) }
+  claim if succeeds { result.chapters.size == facts.chapter_count(db, book_id) }
+  claim if succeeds { result.twist?.number == facts.twist(db, book_id) }
+  claim if succeeds and invariants.hold(db) {
+    every index, chapter in result.chapters {
+      chapter.number == index + 1 and is_true_of_chapter(chapter, db, book_id)
+    }
+  }
+
+  claim if succeeds and invariants.hold(db) and result.twist is some(twist) {
+    is_true_of_twist(twist, db, book_id)
+  }
+
+  claim if succeeds and invariants.hold(db) {
+    result.standings.map(it => it is :gave_up)
+      == facts.readers(db, book_id).map(id => db.quits.row((book_id, id)) is not none)
+  }
+
   author = access.author(db, user, book_id)
   (book, journeys, twist) = (author.book, author.journeys(db), twists.chapter_number(db, author))
+  prove if invariants.hold(db) and twist is some(number) {
+    is_true_of_twist(twist_result(journeys, number), db, book_id)
+  } by {
+    twist_result_is_true(journeys, twist else 0, db, book_id)
+  }
+
   Results {
     standings: journeys.map(it => it.progress.standing(book)),
     chapters: List.filled_by(book.chapter_ids.size, index => {
       title = chapters.heading(db, author, book.chapter_ids[index]).title
-      chapter_result(journeys, book, twist, index + 1, title)
+      figures = chapter_result(journeys, book, twist, index + 1, title)
+      prove if invariants.hold(db) { is_true_of_chapter(figures, db, book_id) } by {
+        chapter_result_is_true(journeys, book, index + 1, title, db, book_id)
+      }
+
+      figures
     }),
     is_complete: book.is_complete,
     biggest_drop: tally.biggest_drop(journeys, book.chapter_ids.size),
@@ -79,4 +112,53 @@ fn twist_result(journeys: [Journey], number: Int) -> TwistResult {
     surprised: tally.surprised(journeys, number),
     obvious_by: tally.obvious_by(journeys, number),
   }
+}
+
+// ## What the figures mean, in terms of the saved rows
+
+spec fn is_true_of_chapter(chapter: ChapterResult, db: State, book_id: Str) -> Bool {
+  (readers, number) = (facts.readers(db, book_id), chapter.number)
+  is_before_twist = facts.twist(db, book_id) is some(twist) and number < twist
+  chapter.ratings == readers
+      .filter(id => facts.reaction(db, book_id, id, number) is not none)
+      .map(id => rating(db, book_id, id, number))
+    and chapter.quit == readers.count(id => facts.quit_at(db, book_id, id, number))
+    and (if chapter.knew_twist is some(knew) {
+      is_before_twist and knew == knowing(db, book_id, number)
+    } else {
+      not is_before_twist
+    })
+    and chapter.is_obvious == (is_before_twist and is_obvious(db, book_id, number))
+}
+
+spec fn is_true_of_twist(twist: TwistResult, db: State, book_id: Str) -> Bool {
+  (readers, last_chance) = (facts.readers(db, book_id), twist.number - 1)
+  twist.foresaw == readers.count(id => facts.guessed_by(db, book_id, id, last_chance))
+    and twist.surprised == readers.count(
+      id => facts.opened(db, book_id, id) >= twist.number
+        and not facts.guessed_by(db, book_id, id, last_chance)
+    )
+    and (if twist.obvious_by is some(first) {
+      1 <= first < twist.number and is_obvious(db, book_id, first)
+    })
+    and every number in 1..(twist.obvious_by else twist.number) {
+      not is_obvious(db, book_id, number)
+    }
+}
+
+spec fn rating(db: State, book_id: Str, reader_id: Str, number: Int) -> Int {
+  facts.reaction(db, book_id, reader_id, number)?.interest else 0
+}
+
+spec fn knowing(db: State, book_id: Str, number: Int) -> Int {
+  facts.readers(db, book_id).count(
+    id => facts.reaction(db, book_id, id, number) is not none
+      and facts.guessed_by(db, book_id, id, number)
+  )
+}
+
+spec fn is_obvious(db: State, book_id: Str, number: Int) -> Bool {
+  reacted =
+    facts.readers(db, book_id).count(id => facts.reaction(db, book_id, id, number) is not none)
+  knowing(db, book_id, number) >= 2 and 2 * knowing(db, book_id, number) > reacted
 }

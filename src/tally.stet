@@ -12,7 +12,7 @@ pub fn ratings(journeys: [Journey], number: Int) -> List<Int> {
   journeys.filter_map(it => it.rating(number))
 }
 
-spec fn interest_in(reader: Journey, number: Int) -> Int {
+pub spec fn interest_in(reader: Journey, number: Int) -> Int {
   if 1 <= number <= reader.answers.size { reader.answers[number - 1].reaction.interest } else { 0 }
 }
 
@@ -155,10 +155,10 @@ pub fn foresaw(journeys: [Journey], twist: Int) -> Int {
 }
 
 spec fn has_early_right_guess(reader: Journey, twist: Int) -> Bool {
-  any index, answer in reader.answers { index + 1 < twist and answer.mark == :right }
+  has_right_guess_by(reader, twist - 1)
 }
 
-spec fn has_right_guess_by(reader: Journey, number: Int) -> Bool {
+pub spec fn has_right_guess_by(reader: Journey, number: Int) -> Bool {
   any index, answer in reader.answers { index + 1 <= number and answer.mark == :right }
 }
 

@@ -3,6 +3,7 @@ import calls { Edit }
 import server/backend { User }
 import server/private_rows { Private }
 import ./access { Author }
+import ./facts
 import ./rows { Note, Twist }
 import ./state { State }
 
@@ -10,6 +11,8 @@ pub data TwistNote { chapter_id: Text?, summary: Note }
 
 // The number of the chapter that reveals the twist, if she has chosen one and it's still there.
 pub fn chapter_number(db: State, author: Author) -> Int? {
+  claim if db.books.row(author.book_id) == author.book { result == facts.twist(db, author.book_id) }
+
   author.book.chapter_number(try author.twist(db).chapter_id)
 }
 
