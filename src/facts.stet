@@ -96,6 +96,12 @@ pub spec fn guessed_by(db: State, book_id: Str, reader_id: Str, number: Int) -> 
   }
 }
 
+// Whether there's one journey for each of the book's readers, and each is as it's saved.
+pub spec fn are_the_journeys(journeys: [Journey], db: State, book_id: Str) -> Bool {
+  journeys.map(it => it.reader_id) == readers(db, book_id)
+    and every it in journeys { is_true_journey(it, db, book_id) }
+}
+
 pub spec fn is_true_journey(journey: Journey, db: State, book_id: Str) -> Bool {
   journey.progress == progress_of(db, book_id, journey.reader_id)
     and journey.quit == quit(db, book_id, journey.reader_id)

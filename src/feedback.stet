@@ -6,6 +6,7 @@ import ./access { Author }
 import ./account
 import ./chapters
 import ./facts
+import ./invariants
 import ./journey { Journey }
 import ./reading { ShownQuit, ShownReaction }
 import ./rows { Mark }
@@ -32,6 +33,14 @@ pub data ChapterFeedback {
 }
 
 export query by_chapter(user: User, db: State, book_id: Text) -> List<ChapterFeedback> {
+  claim if invariants.hold(db) { succeeds == facts.is_author(db, book_id, user.id) }
+  claim if succeeds { result.size == facts.chapter_count(db, book_id) }
+  claim if succeeds and invariants.hold(db) {
+    every index, feedback in result {
+      feedback.number == index + 1 and is_as_saved(feedback, db, book_id)
+    }
+  }
+
   author = access.author(db, user, book_id)
   journeys = author.journeys(db)
   List.filled_by(
@@ -40,12 +49,47 @@ export query by_chapter(user: User, db: State, book_id: Text) -> List<ChapterFee
   )
 }
 
+// She marks a guess by the reader and the chapter that it's shown under, so those have to be right.
+spec fn is_as_saved(feedback: ChapterFeedback, db: State, book_id: Str) -> Bool {
+  number = feedback.number
+  (every it in feedback.responses {
+    reading.shows_reaction(it.reaction, facts.reaction(db, book_id, it.reader_id, number))
+      and it.mark == facts.mark(db, book_id, it.reader_id, number)
+  })
+    and (every it in feedback.farewells {
+      facts.quit_at(db, book_id, it.reader_id, number)
+        and reading.shows_quit(it.quit, facts.quit(db, book_id, it.reader_id))
+    })
+    and feedback.responses.map(it => it.reader_id) == facts.readers(db, book_id)
+      .filter(id => facts.reaction(db, book_id, id, number) is not none)
+    and feedback.farewells.map(it => it.reader_id)
+      == facts.readers(db, book_id).filter(id => facts.quit_at(db, book_id, id, number))
+}
+
 fn feedback_on(db: State, author: Author, journeys: [Journey], number: Int) -> ChapterFeedback {
+  claim if succeeds { result.number == number }
+  claim if succeeds and facts.are_the_journeys(journeys, db, author.book_id) {
+    is_as_saved(result, db, author.book_id)
+  }
+
+  claim if db.chapters.row((author.book_id, author.book.chapter_ids.get(number - 1) else ""))
+      is not none {
+    succeeds
+  }
+
   heading = chapters.heading(db, author, author.book.chapter_ids[number - 1])
   is_too_late =
     twists.chapter_number(db, author) is some(twist) and not journey.is_before_twist(number, twist)
   var feedback = ChapterFeedback { number, title: heading.title, is_too_late }
-  for Journey { reader_id, progress, answers, quit, .. } in journeys {
+  spec ids = journeys.map(it => it.reader_id)
+  for done, Journey { reader_id, progress, answers, quit, .. } in journeys {
+    invariant if facts.are_the_journeys(journeys, db, author.book_id) {
+      feedback.responses.map(it => it.reader_id)
+          == ids[..done].filter(id => facts.reaction(db, author.book_id, id, number) is not none)
+        and feedback.farewells.map(it => it.reader_id)
+          == ids[..done].filter(id => facts.quit_at(db, author.book_id, id, number))
+    }
+
     reader = account.name_of(db, reader_id)
     if answers.get(number - 1) is some(answer) {
       feedback.responses.push(Response {

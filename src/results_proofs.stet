@@ -1,12 +1,6 @@
 // Lemmas that carry tally.stet's claims, which are about journeys, over to the saved rows.
 part of results
 
-spec fn are_the_journeys(journeys: [Journey], db: State, book_id: Str) -> Bool {
-  invariants.hold(db)
-    and journeys.map(it => it.reader_id) == facts.readers(db, book_id)
-    and every it in journeys { facts.is_true_journey(it, db, book_id) }
-}
-
 proof fn guesses_are_saved(it: Journey, db: State, book_id: Str, number: Int) {
   require invariants.hold(db) and facts.is_true_journey(it, db, book_id)
   claim tally.has_right_guess_by(it, number) == facts.guessed_by(db, book_id, it.reader_id, number)
@@ -30,7 +24,9 @@ proof fn ratings_are_saved(journeys: [Journey], number: Int, db: State, book_id:
 }
 
 proof fn foresight_is_true(journeys: [Journey], twist: Int, number: Int, db: State, book_id: Str) {
-  require are_the_journeys(journeys, db, book_id) and 1 <= number < twist
+  require invariants.hold(db)
+    and facts.are_the_journeys(journeys, db, book_id)
+    and 1 <= number < twist
   claim tally.knew_by(journeys, twist, number) == knowing(db, book_id, number)
   claim tally.is_obvious_at(journeys, twist, number) == is_obvious(db, book_id, number)
 
@@ -51,7 +47,7 @@ proof fn chapter_result_is_true(
   db: State,
   book_id: Str,
 ) {
-  require are_the_journeys(journeys, db, book_id) and number >= 1
+  require invariants.hold(db) and facts.are_the_journeys(journeys, db, book_id) and number >= 1
   claim is_true_of_chapter(
     chapter_result(journeys, book, facts.twist(db, book_id), number, title),
     db,
@@ -65,7 +61,7 @@ proof fn chapter_result_is_true(
 }
 
 proof fn twist_result_is_true(journeys: [Journey], twist: Size, db: State, book_id: Str) {
-  require are_the_journeys(journeys, db, book_id)
+  require invariants.hold(db) and facts.are_the_journeys(journeys, db, book_id)
   claim is_true_of_twist(twist_result(journeys, twist), db, book_id)
 
   prove every it in journeys {

@@ -34,6 +34,14 @@ export mutation update(
   book_id: Text,
   change: Edit<TwistNote>,
 ) -> TwistNote {
+  claim if succeeds {
+    if facts.twist(db, book_id) is some(number) {
+      db.books.row(book_id)?.chapter_ids.get(number - 1) == result.chapter_id
+    } else {
+      result.chapter_id is none
+    }
+  }
+
   author = access.author(db, user, book_id)
   TwistNote { chapter_id, summary } = change.over(current_note(db, author))
   if chapter_id is some(id) and author.book.chapter_number(id) is none {
