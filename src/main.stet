@@ -16,6 +16,7 @@ import ./access
 import ./people
 import ./reading
 import ./routes
+import ./spoilers  // so that its claims are proved
 import ./state { database }
 
 // Only these functions can look inside a private row, and each has a claim about whom it does that
