@@ -1,15 +1,17 @@
 // Each of these plays a scene twice, changing only one secret, and fails if any route then sends a
 // reader something different. That covers the queries that are added later too.
 import calls { Edit }
-import server/scenarios { anonymous }
-import server/two_worlds
+import server/scenarios { TestClient, anonymous }
+import server/two_worlds { Worlds }
 import ./account { signed_in }
 import ./chapters { Writing, heading_of }
-import ./feedback { guess_of }
+import ./feedback { guess_of, mark_right }
 import ./invitations { new_reader }
 import ./main { play }
-import ./reading { ann_and_bo, read_on }
-import ./twists { TwistNote }
+import ./reading { ann_and_bo, journal_of, read_on }
+import ./readers { first_reader_id }
+import ./twists { TwistNote, set_twist }
+import ./books
 
 with scenarios
 
@@ -68,4 +70,65 @@ test "a reader can't tell what another has said, or that they've given up" {
       cy.post_call(Server.reading.give_up(book, 1, :predictable))
     })
   })
+}
+
+// ## Readers who aren't partway through
+// It would be tempting to tell someone who has stopped how it all turns out.
+
+// In one world only, Ann notes a twist, marks Bo's first guess as right and rewrites the `hidden`
+// chapters, and Cy reacts and gives up.
+fn keep_secrets_from(
+  edit worlds: Worlds,
+  bo: TestClient,
+  ann: TestClient,
+  book: Str,
+  hidden: [Int],
+) {
+  cy = new_reader(ann, book, "cy")
+  cy.send(Server.reading.open(book, 1))
+  _ = worlds.secretly(owner: ann, outsiders: [bo], () => {
+    set_twist(ann, book, 2)
+    mark_right(ann, book, "bo", 1)
+    for number in hidden { rewrite_chapter(ann, book, number) }
+    cy.send(Server.reading.react(book, 1, 1, "Twins"))
+    cy.post_call(Server.reading.give_up(book, 1, :predictable))
+  })
+}
+
+test "a reader who has finished still can't tell the twist, a mark or what another said" {
+  set_time_limit(5m)
+  two_worlds.run(play, worlds => {
+    (ann, book, bo) = ann_and_bo()
+    ann.send(Server.books.set_complete(book, true))
+    read_on(bo, book, [3, 4, 5])
+    expect journal_of(bo, book).bookmark.standing is :finished
+    keep_secrets_from(edit worlds, bo, ann, book, [])
+  })
+}
+
+test "a reader who has given up learns no secret, and nothing of the chapters that they left" {
+  set_time_limit(5m)
+  two_worlds.run(play, worlds => {
+    (ann, book, bo) = ann_and_bo()
+    read_on(bo, book, [2])
+    bo.send(Server.reading.give_up(book, 1, :too_slow))
+    keep_secrets_from(edit worlds, bo, ann, book, [2, 3])
+  })
+}
+
+test "a reader who has been removed learns no secret, and nothing of any chapter" {
+  set_time_limit(5m)
+  two_worlds.run(play, worlds => {
+    (ann, book, bo) = ann_and_bo()
+    read_on(bo, book, [3])
+    ann.send(Server.readers.set_removed(book, first_reader_id(ann, book), true))
+    keep_secrets_from(edit worlds, bo, ann, book, [1, 2, 3])
+  })
+}
+
+fn rewrite_chapter(author: TestClient, book: Str, number: Int) {
+  id = heading_of(author, book, number).id
+  was = author.send(Server.chapters.one(book, id)).writing
+  now = Writing { title: "Wedding", text: "Reader, she married him." }
+  _ = author.send(Server.chapters.update(book, id, Edit.of(was, now)))
 }
