@@ -2,6 +2,7 @@
 import calls { Edit, Seen }
 import server/backend { Tx, User }
 import ./access { Author }
+import ./facts
 import ./rows { Book, Note, Title }
 import ./state { State }
 
@@ -29,10 +30,16 @@ fn OwnBook.new(db: State, author: Author) -> OwnBook {
 }
 
 export query mine(user: User, db: State) -> List<OwnBook> {
+  claim if succeeds {
+    every book in result { facts.is_author(db, book.id, user.id) }
+  }
+
   access.books_written(db, user).map(id => OwnBook(db, access.author(db, user, id)))
 }
 
 export query one(user: User, db: State, book_id: Text) -> OwnBook {
+  claim succeeds == facts.is_author(db, book_id, user.id)
+
   OwnBook(db, access.author(db, user, book_id))
 }
 

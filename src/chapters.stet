@@ -4,6 +4,7 @@ import unicode
 import server/backend { Tx, User }
 import server/private_rows { Private }
 import ./access { Author }
+import ./facts
 import ./invariants
 import ./rows { Book, Chapter, ChapterTitle, Prose }
 import ./state { State }
@@ -59,6 +60,9 @@ fn unopened_index(book: Book, chapter_id: Str, furthest_opened: Int) -> Int {
 }
 
 export query list(user: User, db: State, book_id: Text) -> List<ListedChapter> {
+  claim if succeeds { facts.is_author(db, book_id, user.id) }
+  claim if invariants.hold(db) and facts.is_author(db, book_id, user.id) { succeeds }
+
   author = access.author(db, user, book_id)
   (twist_id, furthest_opened) = (author.twist(db).chapter_id, db.furthest_opened(book_id))
   var listed = List<ListedChapter>()
@@ -75,6 +79,8 @@ export query list(user: User, db: State, book_id: Text) -> List<ListedChapter> {
 }
 
 export query one(user: User, db: State, book_id: Text, chapter_id: Text) -> WholeChapter {
+  claim if succeeds { facts.is_author(db, book_id, user.id) }
+
   author = access.author(db, user, book_id)
   number = number_of(author.book, chapter_id)
   WholeChapter {

@@ -33,7 +33,8 @@ pub data ChapterFeedback {
 }
 
 export query by_chapter(user: User, db: State, book_id: Text) -> List<ChapterFeedback> {
-  claim if invariants.hold(db) { succeeds == facts.is_author(db, book_id, user.id) }
+  claim if succeeds { facts.is_author(db, book_id, user.id) }
+  claim if invariants.hold(db) and facts.is_author(db, book_id, user.id) { succeeds }
   claim if succeeds { result.size == facts.chapter_count(db, book_id) }
   claim if succeeds and invariants.hold(db) {
     every index, feedback in result {

@@ -25,6 +25,8 @@ pub fn jacket(db: State, book: Book) -> Jacket {
 
 // The secret part of the link, or none while it's turned off.
 export query current_code(user: User, db: State, book_id: Text) -> Text? {
+  claim succeeds == facts.is_author(db, book_id, user.id)
+
   access.author(db, user, book_id).invitation_code(db)
 }
 

@@ -39,7 +39,8 @@ pub data Results {
 }
 
 export query summary(user: User, db: State, book_id: Text) -> Results {
-  claim if invariants.hold(db) { succeeds == facts.is_author(db, book_id, user.id) }
+  claim if succeeds { facts.is_author(db, book_id, user.id) }
+  claim if invariants.hold(db) and facts.is_author(db, book_id, user.id) { succeeds }
   claim if succeeds { result.chapters.size == facts.chapter_count(db, book_id) }
   claim if succeeds { result.twist?.number == facts.twist(db, book_id) }
   claim if succeeds and invariants.hold(db) {

@@ -162,5 +162,8 @@ pub fn State.furthest_opened(self, book_id: Str) -> Size {
     (@readings.row((book_id, reader_id))?.opened else 0) <= result
   }
 
+  claim result == 0
+    or any key: (Text, Text) { key.0 == book_id and @readings.row(key)?.opened == result }
+
   @readings.all().under(book_id).values().map(reading => reading.opened).max() else 0
 }

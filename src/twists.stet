@@ -25,6 +25,8 @@ fn current_note(db: State, author: Author) -> TwistNote {
 }
 
 export query note(user: User, db: State, book_id: Text) -> TwistNote {
+  claim succeeds == facts.is_author(db, book_id, user.id)
+
   current_note(db, access.author(db, user, book_id))
 }
 
