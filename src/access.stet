@@ -117,9 +117,6 @@ proof fn reactions_have_no_gaps(
 
   if count > 0 {
     reactions_have_no_gaps(db, book_id, reader_id, keys, count - 1)
-    number = keys[count - 1].2
-    prove number >= count
-    prove number == 1 or db.reactions.row((book_id, reader_id, number - 1)) is not none
   }
 }
 
@@ -188,12 +185,7 @@ pub fn books_joined(db: State, user: User) -> List<Text> {
     }
   }
 
-  current = joined.filter(key => not db.removals.has(key))
-  prove every key in joined {
-    if not db.removals.has(key) { current.has(key) }
-  }
-
-  current.map(key => copy key.0)
+  joined.filter(key => not db.removals.has(key)).map(key => copy key.0)
 }
 
 // Returns what `describe` makes of a chapter that the reader has opened.

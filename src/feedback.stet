@@ -73,10 +73,8 @@ fn feedback_on(db: State, author: Author, journeys: [Journey], number: Int) -> C
     is_as_saved(result, db, author.book_id)
   }
 
-  claim if db.chapters.row((author.book_id, author.book.chapter_ids.get(number - 1) else ""))
-      is not none {
-    succeeds
-  }
+  spec chapter_id = author.book.chapter_ids.get(number - 1)
+  claim if chapter_id is some(id) and db.chapters.row((author.book_id, id)) is not none { succeeds }
 
   heading = chapters.heading(db, author, author.book.chapter_ids[number - 1])
   is_too_late =

@@ -140,6 +140,8 @@ pub State is saved_state.Stored {
   fn invariants(before: State, after: State, edit checks: saved_state.Checks) {
     rows_agree = before.books.size() > 0 or invariants.are_met(after)
     checks.guard_rule("the saved rows agree with one another", rows_agree)
+
+    // The guard has already tested `rows_agree`, but the proof for a start needs it named here.
     proved require if invariants.hold(before) and rows_agree and checks.have_passed() {
       invariants.hold(after)
     }

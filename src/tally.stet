@@ -132,7 +132,6 @@ pub proof fn unanimous_guess_is_obvious(journeys: [Journey], twist: Size, number
   require every it in journeys { it.answers.size < number or has_right_guess_by(it, number) }
   claim obvious_by(journeys, twist) is some(first) and first <= number
 
-  prove knew_by(journeys, twist, number) == reacted_to(journeys, number)
   prove is_obvious_at(journeys, twist, number)
 }
 
