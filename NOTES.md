@@ -20,8 +20,9 @@
 - Nobody can react, open a chapter or give up in my name.
 - I can only react to the last chapter that I opened, so no reaction is colored by a later chapter.
 - Nobody can edit my reaction, not even me. It only goes if the whole book is deleted.
+- I can only give up once I've opened a chapter, and not after I've finished.
 - Once I've given up, that's final, and I can't open or react to anything more.
-- A chapter that anyone has opened keeps its place in the book.
+- A chapter that anyone has opened keeps its place in the book, and I can always reread one that I've opened, unless I'm removed or the book is deleted.
 
 ### Results
 - I count as having quit only if I said that I was giving up, however long I take.
@@ -30,7 +31,7 @@
 ## Other rules that a user would notice
 - Interest is rated from 1 to 5. A guess is required, except after the last chapter of a book that the author has marked as complete. A note to the author is optional.
 - A reader who has reacted to every chapter has *finished* if the book is marked as complete, and is otherwise *caught up*. If a chapter is added, they're reading again.
-- A reader can give up once they've opened a chapter, unless they've finished. They quit *at* the last chapter that they opened, and can still reread up to there.
+- A reader quits *at* the last chapter that they opened, and can still reread up to there.
 - The *biggest drop* in interest is at the chapter that lost the most points against the one before, added up over just the readers who rated both. So neither slower readers nor one who's far ahead distort it. A tie goes to the earlier chapter.
 - A reader who has guessed the twist counts as knowing it from then on, whatever they guess later. A guess that isn't marked yet doesn't count as right.
 - The author can change her marks, and which chapter has the twist, at any time. The results follow. If she deletes the twist's chapter, her note stays, and she has to choose a chapter again.
