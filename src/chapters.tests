@@ -182,3 +182,14 @@ test "a pasted manuscript is previewed, and added once whatever the network does
     expect titles(ann, book) == ["Part 1", "Rain", ""]
   })
 }
+
+test "the preview of a paste shows the lines that won't be in any chapter" with test_tabs {
+  play(() => {
+    ann = joined("ann")
+    tab = ann.open_tab("/books/{add_book(ann)}/chapters/paste")
+    tab.type("Manuscript", "Chapter 1\nShe read his list.\n# of dates: 3\nChapter 2\nSun.")
+    expect tab.texts(css(".left-out li")) == ["# of dates: 3"]
+    tab.type("Manuscript", "Chapter 1\nShe read his list.\nDates: 3\nChapter 2\nSun.")
+    expect tab.count(css(".left-out")) == 0
+  })
+}
