@@ -3,6 +3,9 @@ import unicode
 
 pub data Piece { title: Text = "", text: Text = "" }
 
+// `left_out` has the lines that are in no piece, for the author to check.
+pub data Split { pieces: List<Piece>, left_out: List<Text> }
+
 const longest_heading = 120
 const separators: [Str] = [":", ".", " - ", "–", "—"]
 
@@ -13,7 +16,7 @@ const number_words = """
 
 // Any text before the first heading is a chapter too, so that none is lost. A heading with no text
 // under it, as in a table of contents, is left out.
-pub fn split(manuscript: Str) -> List<Piece> {
+pub fn split(manuscript: Str) -> Split {
   var pieces: List<Piece> = [Piece {}]
   for line in manuscript.lines() {
     if title_in(line) is some(title) {
@@ -23,9 +26,10 @@ pub fn split(manuscript: Str) -> List<Piece> {
     }
   }
 
-  pieces
+  kept = pieces
     .map(piece => Piece { ..piece, text: unicode.trim(piece.text) })
     .filter(piece => not piece.text.is_empty())
+  Split { pieces: kept, left_out: [] }
 }
 
 // Returns none unless the line is a heading. One such as "Chapter 3" has "" for its title.

@@ -12,11 +12,35 @@ test "prose and scene breaks aren't headings" {
 }
 
 test "a manuscript is split at its headings, and loses no text" {
-  pieces = split("For Jo\r\nChapter 1\nChapter 1: Rain\n\nIt rained.\n\nStill.\nChapter 2\nSun.\n")
-  expect pieces == [
+  found = split("For Jo\r\nChapter 1\nChapter 1: Rain\n\nIt rained.\n\nStill.\nChapter 2\nSun.\n")
+  expect found.pieces == [
     Piece { text: "For Jo" },
     Piece { title: "Rain", text: "It rained.\n\nStill." },
     Piece { text: "Sun." },
   ]
-  expect split(" \n").is_empty()
+  expect split(" \n").pieces.is_empty()
+}
+
+type Line = prose | blank | numbered | marked
+
+test "each line of a paste is a title, is in a chapter, or is listed as left out" (
+  lines: List<Line>,
+) {
+  var manuscript = ""
+  for index, line in lines {
+    manuscript.add(match line {
+      :prose => "Line {index}!\n"
+      :blank => "\n"
+      :numbered => "Chapter 1: Line {index}!\n"
+      :marked => "# Line {index}!\n"
+    })
+  }
+
+  Split { pieces, left_out } = split(manuscript)
+  shown = pieces.flat_map(piece => "{piece.title}\n{piece.text}".lines().map(it => Text(it)))
+  for index, line in lines {
+    if line is :blank { continue }
+    expect (shown + left_out).count(it => it.ends_with("Line {index}!")) == 1
+    if line is :prose { expect shown.has("Line {index}!") }
+  }
 }

@@ -13,7 +13,7 @@ import ./manuscript { Piece }
 view PasteManuscript(book_id: Text) at "/books/{book_id}/chapters/paste" in BookLayout {
   live book = await Server.books.one(book_id)
   var pasted = ""
-  live pieces = manuscript.split(@pasted)
+  live pieces = manuscript.split(@pasted).pieces
   live found = @pieces.size.with_noun("chapter", "chapters")
 
   <form
