@@ -17,19 +17,32 @@ const number_words = """
 // Any text before the first heading is a chapter too, so that none is lost. A heading with no text
 // under it, as in a table of contents, is left out.
 pub fn split(manuscript: Str) -> Split {
-  var pieces: List<Piece> = [Piece {}]
-  for line in manuscript.lines() {
-    if title_in(line) is some(title) {
-      pieces.push(Piece { title })
-    } else {
-      pieces[pieces.size - 1].text.add("{line}\n")
+  var found = Split { pieces: [], left_out: [] }
+  for Section { heading, title, text } in sections(manuscript) {
+    if not unicode.trim(text).is_empty() {
+      found.pieces.push(Piece { title, text: unicode.trim(text) })
+    } else if heading is some(line) {
+      found.left_out.push(line)
     }
   }
 
-  kept = pieces
-    .map(piece => Piece { ..piece, text: unicode.trim(piece.text) })
-    .filter(piece => not piece.text.is_empty())
-  Split { pieces: kept, left_out: [] }
+  found
+}
+
+// A heading, as it was typed, and all that follows it up to the next. The first has no heading.
+data Section { heading: Text? = none, title: Text = "", text: Text = "" }
+
+fn sections(manuscript: Str) -> List<Section> {
+  var found: List<Section> = [Section {}]
+  for line in manuscript.lines() {
+    if title_in(line) is some(title) {
+      found.push(Section { heading: Text(unicode.trim(line)), title })
+    } else {
+      found[found.size - 1].text.add("{line}\n")
+    }
+  }
+
+  found
 }
 
 // Returns none unless the line is a heading. One such as "Chapter 3" has "" for its title.

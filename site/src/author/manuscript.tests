@@ -18,6 +18,7 @@ test "a manuscript is split at its headings, and loses no text" {
     Piece { title: "Rain", text: "It rained.\n\nStill." },
     Piece { text: "Sun." },
   ]
+  expect found.left_out == ["Chapter 1"]
   expect split(" \n").pieces.is_empty()
 }
 

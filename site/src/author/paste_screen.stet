@@ -13,7 +13,8 @@ import ./manuscript { Piece }
 view PasteManuscript(book_id: Text) at "/books/{book_id}/chapters/paste" in BookLayout {
   live book = await Server.books.one(book_id)
   var pasted = ""
-  live pieces = manuscript.split(@pasted).pieces
+  live split = manuscript.split(@pasted)
+  live pieces = @split.pieces
   live found = @pieces.size.with_noun("chapter", "chapters")
 
   <form
@@ -33,6 +34,7 @@ view PasteManuscript(book_id: Text) at "/books/{book_id}/chapters/paste" in Book
       hint="It's split at lines such as “Chapter 3”, “Chapter Three: The Letter”, “Prologue” or “# The Letter”."
       value={edit @pasted}
     />
+    if not @split.left_out.is_empty() { <LeftOut lines={@split.left_out}/> }
     <ol class="list found" aria-label="Chapters found">
       for index, piece in @pieces key index {
         <li>
@@ -48,6 +50,19 @@ view PasteManuscript(book_id: Text) at "/books/{book_id}/chapters/paste" in Book
       <button class="primary" disabled={@pieces.is_empty()}>"Add {@found}"</button>
     </footer>
   </form>
+}
+
+view LeftOut(lines: List<Text>) {
+  <div class="alert warning left-out">
+    <div>
+      <p>
+        "These lines will be left out, since they look like headings with no text under them. To keep one, put something before it, such as a quotation mark."
+      </p>
+      <ul>
+        for index, line in lines key index { <li>{line}</li> }
+      </ul>
+    </div>
+  </div>
 }
 
 fn opening_of(text: Str) -> Text {
