@@ -45,3 +45,11 @@ test "each line of a paste is a title, is in a chapter, or is listed as left out
     if line is :prose { expect shown.has("Line {index}!") }
   }
 }
+
+test "an epilogue with a title isn't run into the last chapter" {
+  expect split("Chapter 9\nRain.\nEpilogue: One year later\nTwins.").pieces
+    == [Piece { text: "Rain." }, Piece { title: "Epilogue: One year later", text: "Twins." }]
+}
+
+expect split("# Tides\n## Chapter 1\nRain.\n## Chapter 2\nSun.").pieces.size == 2
+expect title_in("Chapter One Hundred and One") == ""
