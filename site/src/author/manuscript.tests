@@ -7,7 +7,18 @@ expect title_in("# Chapter 2. Rain") == "Rain"
 expect title_in("Epilogue") == "Epilogue"
 
 test "prose and scene breaks aren't headings" {
-  line = each("Chapter one was the worst.", "Chapter and verse.", "Chapter .", "# # #", "#", "")
+  line = each(
+    "Chapter one was the worst.",
+    "Chapter and verse.",
+    "Chapter .",
+    "# # #",
+    "#",
+    "",
+    "Chapter one and two. Both dull.",
+    "Prologue. That's all it was.",
+    "Prologues: who needs them?",
+    "## Later that night",
+  )
   expect title_in(line) is none
 }
 
@@ -53,3 +64,26 @@ test "an epilogue with a title isn't run into the last chapter" {
 
 expect split("# Tides\n## Chapter 1\nRain.\n## Chapter 2\nSun.").pieces.size == 2
 expect title_in("Chapter One Hundred and One") == ""
+
+test "a heading begins a chapter, however its marks, name and title are combined" {
+  marks = each("", "# ", "## ", "### ")
+  name = each(
+    "Chapter 3",
+    "CHAPTER IV",
+    "Chapter Twenty-One",
+    "Chapter one hundred and ten",
+    "Prologue",
+    "EPILOGUE",
+  )
+  subtitle = each("", ": Rain", " - Rain", " – Rain", "—Rain")
+  title: Text = if not name.lower_ascii().starts_with("chapter") {
+    name + subtitle
+  } else if subtitle.is_empty() {
+    ""
+  } else {
+    "Rain"
+  }
+
+  expect split("Before.\n{marks}{name}{subtitle}\nAfter.").pieces
+    == [Piece { text: "Before." }, Piece { title, text: "After." }]
+}
