@@ -38,5 +38,6 @@
 - A reader who is removed can't see the book, or get back in by the link, until the author lets them back in. Their reactions stay in the results, and being removed isn't quitting.
 - Making a new invitation link, or turning it off, stops the old one and keeps the readers who have joined.
 - A book has at most 200 chapters, each of up to 200,000 characters.
-- Chapters are numbered by their place, so a prologue is chapter 1. When a manuscript is pasted, any text before its first heading becomes a chapter, and a heading with no text is left out. The preview lists each line that will be.
+- Chapters are numbered by their place, so a prologue is chapter 1.
+- A pasted manuscript is split at a line that is "Chapter" and a number, "Prologue" or "Epilogue". It may have `#` marks before it, and a title after a colon or a dash, or after a number's period. Any other line that begins with a single `# ` is a heading too. Any text before its first heading becomes a chapter, and a heading with no text is left out. The preview lists each line that will be.
 - In a chapter, each line is a paragraph, `*stars*` make italics, and a line such as `***` is a scene break.

@@ -7,7 +7,7 @@ pub data Piece { title: Text = "", text: Text = "" }
 pub data Split { pieces: List<Piece>, left_out: List<Text> }
 
 const longest_heading = 120
-const separators: [Str] = [":", ".", " - ", "–", "—"]
+const title_separators: List<Text> = [":", " - ", "–", "—"]
 
 const number_words = """
   one two three four five six seven eight nine ten eleven twelve thirteen fourteen fifteen sixteen
@@ -50,11 +50,20 @@ fn title_in(line: Str) -> Text? {
   heading = unicode.trim(line)
   if heading.char_count() > longest_heading { return none }
 
-  if (heading.strip_prefix("# ") is some(marked)) and marked.chars.any(unicode.is_word_char) {
-    return after_chapter_number(marked) else Text(marked)
+  (marks, rest) = heading.cut(' ')
+  if rest is some(marked) and marks.bytes.all(mark => mark == '#') {
+    // Deeper marks may be on a part of a chapter, so those need a chapter's name after them.
+    is_title = marks == "#" and marked.chars.any(unicode.is_word_char)
+    return title_by_name(marked) else if is_title { Text(marked) } else { none }
   }
 
-  if heading.lower_ascii() is "prologue" | "epilogue" { return Text(heading) }
+  title_by_name(heading)
+}
+
+// A prologue or an epilogue keeps its name in its title, since it's numbered like any chapter.
+fn title_by_name(heading: Str) -> Text? {
+  (name, _) = cut_at_first(heading, title_separators)
+  if name.trim().lower_ascii() is "prologue" | "epilogue" { return Text(heading) }
   after_chapter_number(heading)
 }
 
@@ -63,15 +72,15 @@ fn title_in(line: Str) -> Text? {
 fn after_chapter_number(heading: Str) -> Text? {
   if not heading.lower_ascii().starts_with("chapter ") { return none }
   rest = heading["chapter ".size..]
-  (number, title) = cut_at_separator(rest)
-  if number.is_blank() or not number.lower_ascii().replace("-", " ").words().all(is_number) {
-    return none
-  }
-
+  (number, title) = cut_at_first(rest, title_separators + ["."])
+  spelled = number.lower_ascii().replace("-", " ").replace("hundred and ", "hundred ")
+  if number.is_blank() or not spelled.words().all(is_number) { return none }
   Text(unicode.trim(title))
 }
 
-fn cut_at_separator(text: Str) -> (Str, Str) {
+fn cut_at_first(text: Str, separators: [Text]) -> (Str, Str) {
+  from text
+
   cuts = separators.map(separator => text.cut_text(separator))
   (before, after) = cuts.min_by(cut => cut.0.size) else (text, none)
   (before, after else "")
