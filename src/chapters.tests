@@ -25,6 +25,7 @@ fn titles(author: TestClient, book: Str) -> List<Text> {
 }
 
 expect count_words("She left — again.\n\n* * *\nCafé  closed") == 5
+expect count_words("Mr.\u{a0}Vane") == 2
 
 test "chapters can be moved and deleted" {
   play(() => {

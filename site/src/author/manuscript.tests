@@ -87,3 +87,6 @@ test "a heading begins a chapter, however its marks, name and title are combined
   expect split("Before.\n{marks}{name}{subtitle}\nAfter.").pieces
     == [Piece { text: "Before." }, Piece { title, text: "After." }]
 }
+
+expect title_in("Chapter\u{a0}2") == ""
+expect split("\u{200b}\nChapter 1\nRain.").pieces == [Piece { text: "Rain." }]
