@@ -27,6 +27,11 @@ fn titles(author: TestClient, book: Str) -> List<Text> {
 expect count_words("She left — again.\n\n* * *\nCafé  closed") == 5
 expect count_words("Mr.\u{a0}Vane") == 2
 
+test "any kind of space parts two words" {
+  space = each(" ", "  ", "\t", "\u{a0}", "\u{202f}", "\u{2003}", "\u{3000}")
+  expect count_words(" She left — again. ".replace(" ", space)) == 3
+}
+
 test "chapters can be moved and deleted" {
   play(() => {
     ann = joined("ann")

@@ -90,3 +90,22 @@ test "a heading begins a chapter, however its marks, name and title are combined
 
 expect title_in("Chapter\u{a0}2") == ""
 expect split("\u{200b}\nChapter 1\nRain.").pieces == [Piece { text: "Rain." }]
+
+test "a heading reads the same with any kind of space" {
+  space = each(" ", "  ", "\t", "\u{a0}", "\u{202f}", "\u{2003}", "\u{3000}")
+  heading = each(
+    "Chapter 3",
+    " Chapter Twenty One : Low tide ",
+    "Chapter 3 - Rain",
+    "# The Letter",
+    "## Prologue - Rain",
+  )
+  expect title_in(heading) is not none
+  expect title_in(heading.replace(" ", space)) == title_in(heading)
+}
+
+test "nothing that looks empty becomes a chapter" {
+  blank = each("", "\t", "\u{a0}", "\u{200b}", "\u{200d}", "\u{2060}", "\u{feff}")
+  expect split("{blank}\nChapter 1\n{blank}\nChapter 2\nRain.")
+    == Split { pieces: [Piece { text: "Rain." }], left_out: ["Chapter 1"] }
+}
