@@ -28,12 +28,7 @@ fn Writing.as_chapter(self, written_at: Moment) -> Chapter {
 
 // A dash or a scene break isn't a word.
 fn count_words(text: Str) -> Int {
-  var count = 0
-  for word in text.words() {
-    if word.chars.any(char => unicode.is_word_char(char)) { count += 1 }
-  }
-
-  count
+  unicode.words(text).count(word => word.chars.any(unicode.is_word_char))
 }
 
 pub fn heading(db: State, author: Author, id: Str) -> Heading {

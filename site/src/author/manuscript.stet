@@ -19,7 +19,7 @@ const number_words = """
 pub fn split(manuscript: Str) -> Split {
   var found = Split { pieces: [], left_out: [] }
   for Section { heading, title, text } in sections(manuscript) {
-    if not unicode.trim(text).is_empty() {
+    if not text.is_blank() {
       found.pieces.push(Piece { title, text: unicode.trim(text) })
     } else if heading is some(line) {
       found.left_out.push(line)
@@ -47,9 +47,9 @@ fn sections(manuscript: Str) -> List<Section> {
 
 // Returns none unless the line is a heading. One such as "Chapter 3" has "" for its title.
 fn title_in(line: Str) -> Text? {
-  heading = unicode.trim(line)
-  if heading.char_count() > longest_heading { return none }
+  if unicode.trim(line).char_count() > longest_heading { return none }
 
+  heading = unicode.words(line).join(" ")  // A word processor may use tabs or no-break spaces.
   (marks, rest) = heading.cut(' ')
   if rest is some(marked) and marks.bytes.all(mark => mark == '#') {
     // Deeper marks may be on a part of a chapter, so those need a chapter's name after them.

@@ -21,7 +21,7 @@ pub view Prose(text: Str) {
 }
 
 fn is_scene_break(line: Str) -> Bool {
-  marks = line.replace(" ", "")
+  marks = unicode.words(line).join("")
   marks == "#" or (marks.size >= 3 and marks.bytes.all(mark => "*-#~".has(mark)))
 }
 
@@ -31,7 +31,7 @@ fn spans(line: Str) -> List<Span> {
   var found = List<Span>()
   for index, part in parts {
     is_italic = index % 2 == 1
-    if is_italic and (index == parts.size - 1 or part.is_empty() or part.trim() != part) {
+    if is_italic and (index == parts.size - 1 or part.is_empty() or unicode.trim(part) != part) {
       return [Span { text: line, is_italic: false }]
     }
 
