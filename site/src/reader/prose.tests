@@ -1,6 +1,7 @@
 expect spans("She *knew* it.").map(span => span.is_italic) == [false, true, false]
 expect spans("2 * 3 * 4") == [Span { text: "2 * 3 * 4", is_italic: false }]
 expect spans("D*mn") == [Span { text: "D*mn", is_italic: false }]
+expect spans("F*ck this sh*t.") == [Span { text: "F*ck this sh*t.", is_italic: false }]
 expect is_scene_break("* * *") and not is_scene_break("*No.*")
 expect is_scene_break("\t***")
 
