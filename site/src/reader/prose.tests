@@ -10,3 +10,27 @@ test "a line is set the same with any kind of space" {
   for line in [" ***", "* * * ", " # ", "- - -"] { expect is_scene_break(line.replace(" ", space)) }
   expect spans("2 * 3 * 4".replace(" ", space)).all(span => not span.is_italic)
 }
+
+table Phrase  | typed: Str     | italic: Str {
+  plain       | "rain,"        | ""
+  word        | "*never*"      | "never"
+  words       | "“*Not you.*”" | "Not you."
+  syllable    | "abso*lute*ly" | "lute"
+  starred_out | "d*mn"         | ""
+  mostly_out  | "f***"         | ""
+  first_out   | "*ss"          | ""
+}
+
+test "stars only go from a line where they were around italics" (phrases: List<Phrase>) {
+  shown = spans(phrases.map(phrase => phrase.typed).join(" "))
+  text = shown.map(span => span.text[..]).join("")
+  meant = phrases.map(phrase => phrase.italic).filter(it => not it.is_empty())
+  italics = shown.filter(span => span.is_italic).map(span => span.text[..])
+
+  // A line with a starred-out word may be shown as it was typed.
+  if phrases.any(it => it is :starred_out | :mostly_out | :first_out) and italics.is_empty() {
+    expect text == phrases.map(phrase => phrase.typed).join(" ")
+  } else {
+    expect italics == meant
+  }
+}
