@@ -31,7 +31,8 @@ fn spans(line: Str) -> List<Span> {
   var found = List<Span>()
   for index, part in parts {
     is_italic = index % 2 == 1
-    if is_italic and (index == parts.size - 1 or part.is_empty() or unicode.trim(part) != part) {
+    if is_italic
+        and (index == parts.size - 1 or not is_emphasis(parts[index - 1], part, parts[index + 1])) {
       return [Span { text: line, is_italic: false }]
     }
 
@@ -39,4 +40,13 @@ fn spans(line: Str) -> List<Span> {
   }
 
   found
+}
+
+// Whether the stars on each side of `inside` make a pair. One in the middle of a word only pairs
+// with another in that word, since it may stand for a letter.
+fn is_emphasis(before: Str, inside: Str, after: Str) -> Bool {
+  if inside.is_empty() or unicode.trim(inside) != inside { return false }
+  is_mid_word = not unicode.split_suffix_where(before, unicode.is_word_char).1.is_empty()
+    or not unicode.split_prefix_where(after, unicode.is_word_char).0.is_empty()
+  not is_mid_word or unicode.words(inside).size == 1
 }
