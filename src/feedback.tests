@@ -136,3 +136,25 @@ test "the spreadsheet has every reaction, and no cell that would run as a formul
     ]
   })
 }
+
+test "a quit from before a rewrite is labeled, and so are the spreadsheet's rows" with test_tabs {
+  play(() => {
+    (ann, book, bo) = ann_and_bo()
+    read_on(bo, book, [1])
+    bo.send(Server.reading.give_up(book, 1, :confusing))
+    wait(1m)
+    id = heading_of(ann, book, 1).id
+    was = ann.send(Server.chapters.one(book, id)).writing
+    _ = ann.send(Server.chapters.update(book, id, Edit.of(was, Writing { ..was, text: "Clearer" })))
+    cy = new_reader(ann, book, "cy")
+    read_on(cy, book, [4])
+    cy.send(Server.reading.give_up(book, 1, :no_time))
+
+    tab = ann.open_tab("/books/{book}/reactions")
+    expect tab.texts(css(".said strong, .said .badge"))
+      == ["bo", "Earlier draft", "cy", "bo", "Gave up here", "Earlier draft", "cy", "Gave up here"]
+    tab.click("Download as a spreadsheet")
+    expect tab.downloads()[0].text().lines().map(row => row.cut_last(',').1 else "")
+      == ["Draft", "earlier", "", "earlier", ""]
+  })
+}
