@@ -21,7 +21,7 @@ pub data Response {
   is_to_earlier_draft: Bool,
 }
 
-pub data Farewell { key reader_id: Text, reader: Text, quit: ShownQuit }
+pub data Farewell { key reader_id: Text, reader: Text, quit: ShownQuit, is_to_earlier_draft: Bool }
 
 // `is_too_late` says that guesses after this chapter can't count as foreseeing the twist.
 pub data ChapterFeedback {
@@ -38,7 +38,9 @@ export query by_chapter(user: User, db: State, book_id: Text) -> List<ChapterFee
   claim if succeeds { result.size == facts.chapter_count(db, book_id) }
   claim if succeeds and invariants.hold(db) {
     every index, feedback in result {
-      feedback.number == index + 1 and is_as_saved(feedback, db, book_id)
+      feedback.number == index + 1
+        and is_as_saved(feedback, db, book_id)
+        and labels_old_drafts(feedback, db, book_id)
     }
   }
 
@@ -67,10 +69,30 @@ spec fn is_as_saved(feedback: ChapterFeedback, db: State, book_id: Str) -> Bool 
       == facts.readers(db, book_id).filter(id => facts.quit_at(db, book_id, id, number))
 }
 
+// All that was said before the chapter's text was last changed is labeled, and nothing else is.
+spec fn labels_old_drafts(feedback: ChapterFeedback, db: State, book_id: Str) -> Bool {
+  number = feedback.number
+  written_at = facts.chapter(db, book_id, number)?.written_at else return false
+  (every it in feedback.responses {
+    facts.reaction(db, book_id, it.reader_id, number) is some(saved)
+      and it.is_to_earlier_draft == (saved.at < written_at)
+  })
+    and every it in feedback.farewells {
+      facts.quit(db, book_id, it.reader_id) is some(saved)
+        and it.is_to_earlier_draft == (saved.at < written_at)
+    }
+}
+
 fn feedback_on(db: State, author: Author, journeys: [Journey], number: Int) -> ChapterFeedback {
   claim if succeeds { result.number == number }
   claim if succeeds and facts.are_the_journeys(journeys, db, author.book_id) {
     is_as_saved(result, db, author.book_id)
+  }
+
+  claim if succeeds
+      and facts.are_the_journeys(journeys, db, author.book_id)
+      and db.books.row(author.book_id) == author.book {
+    labels_old_drafts(result, db, author.book_id)
   }
 
   spec chapter_id = author.book.chapter_ids.get(number - 1)
@@ -101,7 +123,12 @@ fn feedback_on(db: State, author: Author, journeys: [Journey], number: Int) -> C
     }
 
     if quit is some(saved) and progress.opened == number {
-      feedback.farewells.push(Farewell { reader_id, reader, quit: ShownQuit(saved) })
+      feedback.farewells.push(Farewell {
+        reader_id,
+        reader,
+        quit: ShownQuit(saved),
+        is_to_earlier_draft: false,
+      })
     }
   }
 

@@ -8,7 +8,8 @@ pub fn reactions_csv(feedback: [ChapterFeedback]) -> Text {
     "Chapter", "Title", "Reader", "Interest", "Guess", "Mark", "Gave up because", "Note",
   ])
   for ChapterFeedback { number, title, is_too_late, responses, farewells } in feedback {
-    for Response { reader, reaction, mark, .. } in responses {
+    // A new field won't compile until it's listed here, so that the file can't miss one unnoticed.
+    for Response { reader_id: _, reader, reaction, mark, is_to_earlier_draft } in responses {
       verdict: Text = if mark == :right and is_too_late {
         "right, but too late"
       } else {
@@ -27,7 +28,7 @@ pub fn reactions_csv(feedback: [ChapterFeedback]) -> Text {
       ])
     }
 
-    for Farewell { reader, quit, .. } in farewells {
+    for Farewell { reader_id: _, reader, quit, is_to_earlier_draft } in farewells {
       sheet.write_row(["{number}", title, reader, "", "", "", quit.reason.label, quit.comment])
     }
   }
