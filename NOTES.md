@@ -3,7 +3,7 @@
 ## Open questions about the spec
 - **When is a twist "obvious"?** The spec doesn't say. Here it's the first chapter by which more than half of the readers who reacted to that chapter had guessed it. That has to be at least two of them, so that one who's far ahead can't decide it.
 - **May someone who gave up come back?** Here they may not, since giving up is a reaction, and reactions are final.
-- **May the author change a chapter that has been read?** Here she may revise its text, and the reactions from before that are labeled. She can't move it or delete it.
+- **May the author change a chapter that has been read?** Here she may revise its text, and the reactions and quits from before that are labeled, on the screen and in the spreadsheet. She can't move it or delete it.
 - **One person can make two accounts,** read ahead with one and guess with the other. The app can't tell, so the author sees who has joined, and can remove anyone.
 
 ## Rules that must always hold

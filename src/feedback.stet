@@ -127,7 +127,7 @@ fn feedback_on(db: State, author: Author, journeys: [Journey], number: Int) -> C
         reader_id,
         reader,
         quit: ShownQuit(saved),
-        is_to_earlier_draft: false,
+        is_to_earlier_draft: saved.at < heading.written_at,
       })
     }
   }

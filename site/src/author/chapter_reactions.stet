@@ -42,6 +42,7 @@ pub view ChapterReactions(book_id: Text, feedback: ChapterFeedback) {
           <div class="said">
             <p class="row">
               <strong>{farewell.reader}</strong><span class="badge danger">"Gave up here"</span>
+              if farewell.is_to_earlier_draft { <span class="badge">"Earlier draft"</span> }
             </p>
             <QuitText quit={farewell.quit}/>
           </div>

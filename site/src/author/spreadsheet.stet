@@ -5,7 +5,7 @@ import ../../../src/feedback { ChapterFeedback, Farewell, Response }
 pub fn reactions_csv(feedback: [ChapterFeedback]) -> Text {
   var sheet = csv.Writer.for_people(',')
   sheet.write_row([
-    "Chapter", "Title", "Reader", "Interest", "Guess", "Mark", "Gave up because", "Note",
+    "Chapter", "Title", "Reader", "Interest", "Guess", "Mark", "Gave up because", "Note", "Draft",
   ])
   for ChapterFeedback { number, title, is_too_late, responses, farewells } in feedback {
     // A new field won't compile until it's listed here, so that the file can't miss one unnoticed.
@@ -25,13 +25,18 @@ pub fn reactions_csv(feedback: [ChapterFeedback]) -> Text {
         verdict,
         "",
         reaction.comment,
+        draft(is_to_earlier_draft),
       ])
     }
 
     for Farewell { reader_id: _, reader, quit, is_to_earlier_draft } in farewells {
-      sheet.write_row(["{number}", title, reader, "", "", "", quit.reason.label, quit.comment])
+      sheet.write_row(["{number}", title, reader, "", "", "", quit.reason.label, quit.comment, draft(is_to_earlier_draft)])
     }
   }
 
   "\u{feff}{sheet.take_text()}"  // Excel needs this mark to read it as UTF-8.
+}
+
+fn draft(is_earlier: Bool) -> Str {
+  if is_earlier { "earlier" } else { "" }
 }
