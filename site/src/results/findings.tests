@@ -35,3 +35,14 @@ test "a twist that only some have guessed is neither obvious nor unforeseen" {
   twist = TwistResult { number: 9, foresaw: 1, surprised: 4, obvious_by: none }
   expect foresight(twist).headline == "The twist was guessed, but isn't obvious"
 }
+
+// Results in which this many readers rated two chapters, and the second lost this many points.
+fn with_drop(raters: Int, points_lost: Int) -> Results {
+  var results = with_quits([0, 0])
+  for edit chapter in results.chapters { chapter.ratings = List.filled(raters, 3) }
+  results.chapters[1].points_lost = points_lost
+  Results { ..results, biggest_drop: 2 }
+}
+
+expect interest(with_drop(21, 1)).detail
+  == "The 21 readers who rated it gave it slightly less than chapter 1, on average."
