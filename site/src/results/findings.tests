@@ -46,3 +46,19 @@ fn with_drop(raters: Int, points_lost: Int) -> Results {
 
 expect interest(with_drop(21, 1)).detail
   == "The 21 readers who rated it gave it slightly less than chapter 1, on average."
+
+type Raters = Int where 1 <= it <= 500
+
+test "a drop is never said to be nothing, and its figure is the average" (
+  raters: Raters,
+  lost: Raters,
+) {
+  points = 1 + lost % (4 * raters)
+  detail = interest(with_drop(raters, points)).detail
+  amount = detail.cut_text("gave it ").1?.cut(' ').0 else ""
+  if amount.to_float() is some(figure) {
+    expect figure > 0.0 and (figure - F64(points) / F64(raters)).abs() < 0.051
+  } else {
+    expect amount == "slightly" and 10 * points < raters
+  }
+}
