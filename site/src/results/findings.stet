@@ -15,9 +15,10 @@ pub fn interest(results: Results) -> Finding {
   if results.biggest_drop is some(number) {
     chapter = results.chapters[number - 1]
     fall = F64(chapter.points_lost) / F64(chapter.ratings.size)
+    amount: Text = if fall < 0.1 { "slightly" } else { fall.to_fixed(1) }
     return Finding {
       headline: "Interest faded most in chapter {number}",
-      detail: "The {readers(chapter.ratings.size)} who rated it gave it {fall.to_fixed(1)} less than chapter {number - 1}, on average.",
+      detail: "The {readers(chapter.ratings.size)} who rated it gave it {amount} less than chapter {number - 1}, on average.",
     }
   }
 
