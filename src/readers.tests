@@ -76,3 +76,14 @@ test "a reader who is removed in the middle of a chapter is told so" with test_t
     expect desk.texts(css(".standing .badge")) == ["Reading"]
   })
 }
+
+test "on a laptop, the whole table fits in its card" with test_tabs {
+  play(() => {
+    (ann, book, _) = ann_and_bo()
+    tab = ann.open_tab("/books/{book}/readers")
+    tab.resize(1200, 800)
+    (table, card) = (tab.bounding_box(css("table")), tab.bounding_box(css(".card:has(table)")))
+    padding = table.x - card.x
+    expect table.width <= card.width - 2.0 * padding
+  })
+}
