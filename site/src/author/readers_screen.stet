@@ -13,7 +13,7 @@ const columns = [
   data_table.column("name", "Reader"),
   data_table.column("standing", "Status", width: 115, cell_class: "standing"),
   data_table.column("opened", "Chapter", width: 110),
-  data_table.column("ratings", "Interest", sortable: false, width: 330),
+  data_table.column("ratings", "Interest", sortable: false, width: 300),
   data_table.column("foresaw_after", "Guessed twist", width: 160),
   data_table.column("active_at", "Last active", width: 150),
   data_table.actions_column("Access", width: 110),
