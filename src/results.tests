@@ -140,3 +140,16 @@ test "the results start as a list of steps, and follow the first reader" with te
     expect becomes_true(5s, () => tab.texts(css(".panel h2")) == headlines)
   })
 }
+
+test "each chart's labels are level with its lines" with test_tabs {
+  play(() => {
+    (ann, book, bo) = ann_and_bo()
+    set_twist(ann, book, 3)
+    read_on(bo, book, [3])
+    tab = ann.open_tab("/books/{book}")
+    (labels, lines) =
+      (tab.bounding_boxes(css(".scale span")), tab.bounding_boxes(css(".backdrop i")))
+    expect labels.size == 10 and lines.size == 10
+    for index, label in labels { expect (label.y - lines[index].y).abs() <= 1.0 }
+  })
+}

@@ -1,6 +1,8 @@
 .chart { --top: 1.6rem; --bottom: 2.9rem; display: flex; gap: .6rem; color: var(--muted-foreground); font-size: .8rem }
 .scale, .backdrop { display: flex; flex-direction: column; justify-content: space-between }
-.scale { flex: none; width: 3.6rem; padding-block: var(--top) var(--bottom); text-align: end }
+
+/* It has the height of the values, and not of the scroller, which a scroll bar adds to. */
+.scale { flex: none; width: 3.6rem; height: var(--chart-height, 8rem); margin-top: var(--top); text-align: end }
 .scale span { height: 0; line-height: 0; white-space: nowrap }
 .scroller { flex: 1; min-width: 0; overflow-x: auto }
 .plot { position: relative; display: grid; grid-auto-columns: minmax(1.45rem, 1fr); grid-auto-flow: column; width: max-content; min-width: 100% }
