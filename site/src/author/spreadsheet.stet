@@ -30,7 +30,17 @@ pub fn reactions_csv(feedback: [ChapterFeedback]) -> Text {
     }
 
     for Farewell { reader_id: _, reader, quit, is_to_earlier_draft } in farewells {
-      sheet.write_row(["{number}", title, reader, "", "", "", quit.reason.label, quit.comment, draft(is_to_earlier_draft)])
+      sheet.write_row([
+        "{number}",
+        title,
+        reader,
+        "",
+        "",
+        "",
+        quit.reason.label,
+        quit.comment,
+        draft(is_to_earlier_draft),
+      ])
     }
   }
 
