@@ -40,12 +40,17 @@ data NewLink { book_id: Text, code: Text }
 
 NewLink is backend.Change {
   fn save(self, user: User, edit db: State, edit _tx: Tx) {
+    claim if succeeds { facts.invitation_code(db, @book_id) == @code }
+
     id = access.author(db, user, @book_id).book_id
     db.invitations.put(id, Private(id, @code))
   }
 }
 
 export mutation turn_off(user: User, edit db: State, book_id: Text) {
+  claim succeeds == old facts.is_author(db, book_id, user.id)
+  claim if succeeds { facts.invitation_code(db, book_id) is none }
+
   db.invitations.remove(access.author(db, user, book_id).book_id)
 }
 

@@ -87,6 +87,15 @@ export mutation set_removed(
   reader_id: Text,
   is_removed: Bool,
 ) {
+  claim succeeds
+    == old (facts.is_author(db, book_id, user.id)
+      and db.readings.row((book_id, reader_id)) is not none)
+  claim if succeeds {
+    facts.progress_of(db, book_id, reader_id).is_removed == is_removed
+  }
+
+  claim db.removals.differs_only_at(old db.removals, (book_id, reader_id))
+
   key = (access.author(db, user, book_id).book_id, reader_id)
   if not db.readings.has(key) { fail calls.not_found("That person hasn't joined this book.") }
   if is_removed { db.removals.put(key, tx.now) } else { db.removals.remove(key) }
