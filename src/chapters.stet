@@ -120,6 +120,17 @@ export mutation update(
   chapter_id: Text,
   change: Edit<Writing>,
 ) -> Writing {
+  // The time is what tells an earlier draft's reactions from this one's.
+  claim if succeeds {
+    (old facts.chapter_by_id(db, book_id, chapter_id)) is some(was)
+      and facts.chapter_by_id(db, book_id, chapter_id) is some(now)
+      and now.title == result.title
+      and now.text == result.text
+      and now.written_at == if now.text == was.text { was.written_at } else { tx.now }
+  }
+
+  claim db.chapters.differs_only_at(old db.chapters, (book_id, chapter_id))
+
   saved = access.author(db, user, book_id).chapter(db, chapter_id, chapter => copy chapter)
   writing = change.over(Writing(saved))
   written_at = if writing.text == saved.text { saved.written_at } else { tx.now }

@@ -59,7 +59,11 @@ pub spec fn is_ending(db: State, book_id: Str, number: Int) -> Bool {
 pub spec fn chapter(db: State, book_id: Str, number: Int) -> Chapter? {
   book = try db.books.row(book_id)
   if not (1 <= number <= book.chapter_ids.size) { return none }
-  inside(db.chapters.row((book_id, book.chapter_ids[number - 1])))
+  chapter_by_id(db, book_id, book.chapter_ids[number - 1])
+}
+
+pub spec fn chapter_by_id(db: State, book_id: Str, chapter_id: Str) -> Chapter? {
+  inside(db.chapters.row((book_id, chapter_id)))
 }
 
 pub spec fn reaction(db: State, book_id: Str, reader_id: Str, number: Int) -> Reaction? {

@@ -44,6 +44,13 @@ export query by_chapter(user: User, db: State, book_id: Text) -> List<ChapterFee
     }
   }
 
+  // She isn't asked to mark a guess that's too late, so one that's wrongly so would never count.
+  claim if succeeds {
+    every index, feedback in result {
+      feedback.is_too_late == (facts.twist(db, book_id) is some(twist) and twist <= index + 1)
+    }
+  }
+
   author = access.author(db, user, book_id)
   journeys = author.journeys(db)
   List.filled_by(
@@ -93,6 +100,10 @@ fn feedback_on(db: State, author: Author, journeys: [Journey], number: Int) -> C
       and facts.are_the_journeys(journeys, db, author.book_id)
       and db.books.row(author.book_id) == author.book {
     labels_old_drafts(result, db, author.book_id)
+  }
+
+  claim if succeeds and db.books.row(author.book_id) == author.book {
+    result.is_too_late == (facts.twist(db, author.book_id) is some(twist) and twist <= number)
   }
 
   spec chapter_id = author.book.chapter_ids.get(number - 1)
