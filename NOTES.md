@@ -4,7 +4,10 @@
 - **When is a twist "obvious"?** The spec doesn't say. Here it's the first chapter by which more than half of the readers who reacted to that chapter had guessed it. That has to be at least two of them, so that one who's far ahead can't decide it.
 - **May someone who gave up come back?** Here they may not, since giving up is a reaction, and reactions are final.
 - **May the author change a chapter that has been read?** Here she may revise its text, and the reactions and quits from before that are labeled, on the screen and in the spreadsheet. She can't move it or delete it.
+- **Which draft is a reaction to, if the text changed while its reader had the chapter open?** Here it's the new one, which replaces the old on their screen without a word. So someone who read the old text and seals their reaction after the change isn't labeled. Going by when they opened the chapter would label them, and also someone who only began reading afterward. The charts mix all drafts.
 - **One person can make two accounts,** read ahead with one and guess with the other. The app can't tell, so the author sees who has joined, and can remove anyone.
+- **Should removing a reader take them out of the results, or end the link?** Here it does neither. So a cheat's ratings stay, and their guess counts as foreseen until it's marked wrong. They can also join under another address until she makes a new link.
+- **How much may one account save?** Here there's no limit on books, so anyone who joins can fill the server's memory in seconds, and then no author can add a chapter. The alternatives are a quota for each account, or letting in only those whom staff invite.
 
 ## Rules that must always hold
 
@@ -37,7 +40,7 @@
 - The author can change her marks, and which chapter has the twist, at any time. The results follow. If she deletes the twist's chapter, her note stays, and she has to choose a chapter again.
 - A reader who is removed can't see the book, or get back in by the link, until the author lets them back in. Their reactions stay in the results, and being removed isn't quitting.
 - Making a new invitation link, or turning it off, stops the old one and keeps the readers who have joined.
-- A book has at most 200 chapters, each of up to 200,000 characters.
+- A book has at most 200 chapters, each of up to 200,000 characters. One paste can add up to 8 MB.
 - Chapters are numbered by their place, so a prologue is chapter 1.
 - A pasted manuscript is split at a line that is "Chapter" and a number, "Prologue" or "Epilogue". It may have `#` marks before it, and a title after a colon or a dash, or after a number's period. Any other line that begins with a single `# ` is a heading too. Any text before its first heading becomes a chapter, and a heading with no text is left out. The preview lists each line that will be.
 - In a chapter, each line is a paragraph, `*stars*` make italics, and a line such as `***` is a scene break. A star in the middle of a word only pairs with another in that word, and a line whose stars don't all pair up is shown as it was typed.
