@@ -1,12 +1,6 @@
 # Notes
 
 ## Open questions about the spec
-- **When is a twist "obvious"?** The spec doesn't say. Here it's the first chapter by which more than half of the readers who reacted to that chapter had guessed it. That has to be at least two of them, so that one who's far ahead can't decide it.
-- **May someone who gave up come back?** Here they may not, since giving up is a reaction, and reactions are final.
-- **May the author change a chapter that has been read?** Here she may revise its text, and the reactions and quits from before that are labeled, on the screen and in the spreadsheet. She can't move it or delete it.
-- **Which draft is a reaction to, if the text changed while its reader had the chapter open?** Here it's the new one, which replaces the old on their screen without a word. So someone who read the old text and seals their reaction after the change isn't labeled. Going by when they opened the chapter would label them, and also someone who only began reading afterward. The charts mix all drafts.
-- **One person can make two accounts,** read ahead with one and guess with the other. The app can't tell, so the author sees who has joined, and can remove anyone.
-- **Should removing a reader take them out of the results, or end the link?** Here it does neither. So a cheat's ratings stay, and their guess counts as foreseen until it's marked wrong. They can also join under another address until she makes a new link.
 - **How much may one account save?** Here there's no limit on books, so anyone who joins can fill the server's memory in seconds, and then no author can add a chapter. The alternatives are a quota for each account, or letting in only those whom staff invite.
 
 ## Rules that must always hold
@@ -25,7 +19,7 @@
 - Nobody can edit my reaction, not even me. It only goes if the whole book is deleted.
 - I can only give up once I've opened a chapter, and not after I've finished.
 - Once I've given up, that's final, and I can't open or react to anything more.
-- A chapter that anyone has opened keeps its place in the book, and I can always reread one that I've opened, unless I'm removed or the book is deleted.
+- A chapter that anyone has opened may be revised, but not moved or deleted. I can always reread one that I've opened, unless I'm removed or the book is deleted.
 
 ### Results
 - I count as having quit only if I said that I was giving up, however long I take.
@@ -37,8 +31,11 @@
 - A reader quits *at* the last chapter that they opened, and can still reread up to there.
 - The *biggest drop* in interest is at the chapter that lost the most points against the one before, added up over just the readers who rated both. So neither slower readers nor one who's far ahead distort it. A tie goes to the earlier chapter.
 - A reader who has guessed the twist counts as knowing it from then on, whatever they guess later. A guess that isn't marked yet doesn't count as right.
+- The twist is *obvious* at the first chapter by which more than half of the readers who reacted to that chapter, and at least two, had guessed it.
+- A reaction or a quit is labeled as being to an *earlier draft*, on the screen and in the spreadsheet, if it was saved before its chapter's text last changed. When its reader opened the chapter doesn't matter, and the charts mix all drafts.
 - The author can change her marks, and which chapter has the twist, at any time. The results follow. If she deletes the twist's chapter, her note stays, and she has to choose a chapter again.
-- A reader who is removed can't see the book, or get back in by the link, until the author lets them back in. Their reactions stay in the results, and being removed isn't quitting.
+- A reader who is removed can't see the book, or get back in by the link, until the author lets them back in. Their ratings and guesses stay in the results, and being removed isn't quitting. The link goes on working for everyone else.
+- Two accounts of one person can't be told apart, so someone could read ahead with one and guess with the other. The author sees who has joined, and can remove anyone.
 - Making a new invitation link, or turning it off, stops the old one and keeps the readers who have joined.
 - A book has at most 200 chapters, each of up to 200,000 characters. One paste can add up to 8 MB.
 - Chapters are numbered by their place, so a prologue is chapter 1.
