@@ -1,13 +1,16 @@
 import calls { Edit, Seen }
+import server/backend
+import server/private_rows { Private }
+import server/saved_state
 import server/scenarios { TestClient, kill, start }
 import ./account { joined }
-import ./books { add_book }
+import ./books { Details, add_book }
 import ./chapters { Writing, heading_of }
 import ./feedback { mark_right }
 import ./invitations { code_of, new_reader }
 import ./main { play }
 import ./reading { read_on }
-import ./rows { Prose }
+import ./rows { Book, Chapter, Prose }
 
 with scenarios
 
@@ -101,4 +104,120 @@ test "an account may have 50 books of its own, whatever it reads" {
     _ = add_book(di)
     expect di.send(Server.books.mine()).size == 50
   })
+}
+
+// ## Any steps at all
+// These call the mutations with no server, so that thousands of steps can start from a full
+// account.
+
+type Length = Int where 1 <= it <= 5
+type Lengths = List<Length> where it.size <= 3
+type Pick = Int where 0 <= it <= 2
+type Room = Int where -3 <= it <= 8  // It's below 0 for an account that's already over.
+
+type Step =
+  | add_book
+  | delete_book(Pick)
+  | add_chapters(Pick, Lengths)
+  | revise(Pick, Pick, Length)
+  | delete_chapter(Pick, Pick)
+
+type Steps = List<Step> where it.size <= 16
+
+// Saves a book without asking the allowance, as a release from before it would have.
+fn put_book(edit db: State, author_id: Str, book_id: Str, lengths: [Int]) {
+  chapter_ids = List.filled_by(lengths.size, index => "{index}")
+  db.books.put(book_id, Book { author_id, title: "Tides", blurb: "", chapter_ids })
+  for index, length in lengths {
+    text = writing(length).text
+    chapter = Chapter { title: "", text, word_count: 1, written_at: Moment.epoch() }
+    db.chapters.put((book_id, "{index}"), Private(book_id, chapter))
+  }
+}
+
+// As on the server, a call that's refused saves nothing.
+fn is_accepted<E: Shown>(edit db: State, call: fn(edit State) fails E) -> Bool {
+  var draft = copy db
+  call(edit draft) catch refusal {
+    expect "{refusal}" == too_many_books or "{refusal}" == too_much_text
+    return false
+  }
+
+  db = draft
+  true
+}
+
+// The model is the length of each chapter in the books that the steps may pick, and the room left.
+data ModelBook { id: Text, lengths: List<Int> = [] }
+data Model { books: List<ModelBook>, books_left: Int, characters_left: Int }
+
+fn Model.take_characters(edit self, count: Int) -> Bool {
+  if count > 0 and count > @characters_left { return false }
+  @characters_left -= count
+  true
+}
+
+fn Model.take_step(edit self, edit db: State, edit tx: saved_state.Tx, step: Step) {
+  ann = backend.fake_user("ann")
+  match step {
+    :add_book => {
+      var id = ""
+      details = Details { title: "More", blurb: "" }
+      may = @books_left > 0
+      expect may == is_accepted(edit db, it => { id = books.add(ann, edit it, edit tx, details) })
+      if not may { return }
+      @books_left -= 1
+      @books.push(ModelBook { id })
+    }
+    :delete_book(pick) => if pick < @books.size {
+      book = @books.remove(pick)
+      books.delete(ann, edit db, Seen.of(books.one(ann, db, book.id)))
+      @books_left += 1
+      @characters_left += book.lengths.sum()
+    }
+    :add_chapters(pick, lengths) => if pick < @books.size {
+      (id, writings) = (copy @books[pick].id, lengths.map(length => writing(length, "é")))
+      may = @take_characters(lengths.sum())
+      expect may == is_accepted(edit db, it => chapters.add(ann, edit it, edit tx, id, writings))
+      if may { @books[pick].lengths += lengths.map(length => Int(length)) }
+    }
+    :revise(pick, index, length) => if @books.get(pick)?.lengths.get(index) is some(was) {
+      id = copy @books[pick].id
+      chapter_id = copy chapters.list(ann, db, id)[index].heading.id
+      change = Edit.of(chapters.one(ann, db, id, chapter_id).writing, writing(length, "😀"))
+      may = @take_characters(length - was)
+      expect may == is_accepted(edit db, it => {
+        _ = chapters.update(ann, edit it, edit tx, id, chapter_id, change)
+      })
+
+      if may { @books[pick].lengths[index] = length }
+    }
+    :delete_chapter(pick, index) => if @books.get(pick)?.lengths.get(index) is not none {
+      id = copy @books[pick].id
+      chapters.delete(ann, edit db, id, Seen.of(chapters.list(ann, db, id)[index].heading))
+      @characters_left += @books[pick].lengths.remove(index)
+    }
+  }
+}
+
+test "a step is refused exactly when it raises a figure to over the allowance" (
+  books_left: Room,
+  characters_left: Room,
+  steps: Steps,
+) {
+  set_time_limit(2m)
+  var db = state.empty_state()
+  put_book(edit db, "bo", "bo's", [5])
+  put_book(edit db, "ann", "first", [4, 3])
+  put_book(edit db, "ann", "second", [2, 1])
+  put_book(edit db, "ann", "long", List.filled(99, 200_000) + [200_000 - 10 - characters_left])
+  for i in 3..50 - books_left { put_book(edit db, "ann", "{i}", []) }
+
+  shelf: List<ModelBook> = [
+    ModelBook { id: "first", lengths: [4, 3] },
+    ModelBook { id: "second", lengths: [2, 1] },
+  ]
+  var model = Model { books: shelf, books_left, characters_left }
+  var tx = saved_state.fake_tx("ann", Moment.epoch())
+  for step in steps { model.take_step(edit db, edit tx, step) }
 }

@@ -89,8 +89,8 @@ pub fn are_met(db: State) -> Bool {
 }
 
 // This reads the rows one by one, since a list of them would be a copy of every chapter.
-fn have_right_owners<K: store.SavedKey, V: Copy + Owned>(
-  table: store.Table<K, Private<V>>,
+fn have_right_owners<K: store.SavedKey, V: Copy + Owned, By: store.Indexes<K, Private<V>>>(
+  table: store.Table<K, Private<V>, store.InMemory, By>,
   book_id: fn(K) -> Text,
 ) -> Bool {
   table.all().keys().all(key => table.read(key, row => row.owner == book_id(key)) == true)

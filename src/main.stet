@@ -18,10 +18,14 @@ import ./reading
 import ./routes
 import ./spoilers  // so that its claims are proved
 import ./state { database }
+import ./rows
 
 // Only these functions can look inside a private row, and each has a claim about whom it does that
 // for.
 claim never uses private_rows.read_as except [access.author, access.invited_to, access.reader]
+
+// An index can look inside one too. This one only takes the length of a chapter's text.
+claim never uses private_rows.Private.read_for_index except [rows.ChapterIndexes.add_keys]
 
 // Only `give_up` saves a quit, and no other module calls that on a reader's behalf.
 claim never uses state.State.add_quit except [reading.give_up]

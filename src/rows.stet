@@ -1,4 +1,5 @@
 // The rows that the server saves. A form shows the message that follows each `where`.
+import server/private_rows { Private }
 import server/store
 import ../share/responses { Interest, QuitReason }
 
@@ -41,6 +42,15 @@ pub BookIndexes is store.Indexes<Text, Book> {
 
 // `written_at` is when its text was last changed.
 pub data Chapter { title: ChapterTitle, text: Prose, word_count: Int, written_at: Moment }
+
+// `characters` adds up the length of each book's text, by the book's id.
+pub data ChapterIndexes { characters: store.Index<Text> }
+
+pub ChapterIndexes is store.Indexes<(Text, Text), Private<Chapter>> {
+  fn add_keys(edit self, key: (Text, Text), stored: Private<Chapter>) {
+    @characters.add_amount(key.0, stored.read_for_index(@characters).text.char_count())
+  }
+}
 
 // She may describe the twist before she has written its chapter.
 pub data Twist { chapter_id: Text? = none, summary: Note = "" }

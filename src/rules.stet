@@ -1,5 +1,6 @@
 // The rules that every change has to follow. `State.rules` calls each with the State as it was
 // before the change and after it, and with the id of the user who made it.
+import ./allowance { books_used, characters_used, max_books, max_characters }
 import ./state { State }
 
 pub fn only_authors_change_books(before: State, after: State, user_id: Str) -> Bool {
@@ -139,6 +140,15 @@ pub fn opened_chapters_keep_their_place(before: State, after: State) -> Bool {
 fn begin_alike(was: [Text], now: [Text], count: Size) -> Bool {
   kept = min(count, was.size)
   now.size >= kept and now[..kept] == was[..kept]
+}
+
+// Only its author changes a book, so no other account's figures can rise. One that saved too much
+// before there was an allowance may stay over it.
+pub fn allowances_are_kept(before: State, after: State, user_id: Str) -> Bool {
+  saves_no_text = after.chapters.all_changes(before.chapters, (_, _, now) => now is none)
+  books_used(after, user_id) <= max(max_books, books_used(before, user_id))
+    and (saves_no_text
+      or characters_used(after, user_id) <= max(max_characters, characters_used(before, user_id)))
 }
 
 fn may_read(db: State, key: (Text, Text), user_id: Str) -> Bool {

@@ -6,7 +6,9 @@ import server/saved_state
 import server/store
 import ./invariants
 import ./roles { Role }
-import ./rows { Book, BookIndexes, Chapter, Mark, Quit, Reaction, Reading, ReadingIndexes, Twist }
+import ./rows {
+  Book, BookIndexes, Chapter, ChapterIndexes, Mark, Quit, Reaction, Reading, ReadingIndexes, Twist,
+}
 import ./rules
 
 // A form shows the message that follows each `where`.
@@ -24,7 +26,8 @@ pub type State {
   pub invitations: store.Table<Text, Private<Text>> = store.Table(),  // the code in its link
 
   // By book id and chapter id.
-  pub chapters: store.Table<(Text, Text), Private<Chapter>> = store.Table(),
+  pub chapters: store.Table<(Text, Text), Private<Chapter>, store.InMemory, ChapterIndexes> =
+    store.Table(),
 
   // By book id and reader id.
   pub readings: store.Table<(Text, Text), Reading, store.InMemory, ReadingIndexes> = store.Table(),
@@ -133,6 +136,12 @@ pub State is saved_state.Stored {
       rules.deleted_books_leave_nothing(before, after),
     )
     proved require kept_deletions
+
+    kept_allowance = tx.keeps_rule(
+      "nothing takes an account over its allowance, or further over it",
+      rules.allowances_are_kept(before, after, tx.user_id),
+    )
+    proved require kept_allowance
   }
 
   // A new release runs this on the rows that it starts with, as a change from an empty State. That

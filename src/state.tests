@@ -19,6 +19,8 @@ fn sample_state() -> State {
   sample
 }
 
+pub fn empty_state() -> State { State {} }
+
 fn set_chapters(edit db: State, chapter_ids: List<Text>) {
   db.books.put("b", Book { ..book_by("ann"), chapter_ids })
 }
@@ -150,6 +152,34 @@ test "a chapter that has been opened keeps its place" {
 test "nothing is left of a deleted book" {
   expect is_allowed("ann", db => delete_book(edit db))
   expect not is_allowed("ann", db => db.books.remove("b"))
+}
+
+test "nobody adds a book past their 50th, and one who already has more may keep them" {
+  count = each(49, 50, 51)
+  var shelved = sample_state()
+  for i in 0..count { shelved.books.put("{i}", book_by("bo")) }
+  expect (count < 50) == is_allowed_from(shelved, "bo", db => db.books.put("new", book_by("bo")))
+  expect is_allowed_from(shelved, "bo", db => db.books.remove("0"))
+  expect is_allowed_from(shelved, "bo", db => open(edit db, "bo", 2))
+}
+
+test "nobody's text grows past 20,000,000 characters, and one who already has more may keep it" {
+  // Ann's four chapters have 20 characters, so this leaves her room for 1, for none or for less.
+  room = each(1, 0, -2)
+  var full = sample_state()
+  full.books.put("long", book_by("ann"))
+  for i in 0..99 { set_text(edit full, "long", "{i}", "a".repeat(200_000)) }
+  set_text(edit full, "long", "99", "a".repeat(200_000 - 20 - room))
+
+  expect (room == 1) == is_allowed_from(full, "ann", db => set_text(edit db, "b", "1", "Rains."))
+  expect (room == 1) == is_allowed_from(full, "ann", db => set_text(edit db, "b", "5", "é"))
+  for text in ["Snow.", "Sun."] {
+    expect is_allowed_from(full, "ann", db => set_text(edit db, "b", "1", text))
+  }
+}
+
+fn set_text(edit db: State, book_id: Str, chapter_id: Str, text: rows.Prose) {
+  db.chapters.put((book_id, chapter_id), Private(book_id, Chapter { ..chapter, text }))
 }
 
 // ## Invariants
