@@ -1,8 +1,5 @@
 # Notes
 
-## Open questions about the spec
-- **How much may one account save?** Here there's no limit on books, so anyone who joins can fill the server's memory in seconds, and then no author can add a chapter. The alternatives are a quota for each account, or letting in only those whom staff invite.
-
 ## Rules that must always hold
 
 ### Who may see and do what
@@ -21,6 +18,10 @@
 - Once I've given up, that's final, and I can't open or react to anything more.
 - A chapter that anyone has opened may be revised, but not moved or deleted. I can always reread one that I've opened, unless I'm removed or the book is deleted.
 
+### Allowance
+- Nothing that I do takes my account over its allowance, or further over it.
+- An allowance never stops anyone from joining a book, reading, reacting or giving up, or an author from marking guesses.
+
 ### Results
 - I count as having quit only if I said that I was giving up, however long I take.
 - I count as having foreseen the twist only if the author marked as right a guess that I made before I opened the twist's chapter.
@@ -37,6 +38,9 @@
 - A reader who is removed can't see the book, or get back in by the link, until the author lets them back in. Their ratings and guesses stay in the results, and being removed isn't quitting. The link goes on working for everyone else.
 - Two accounts of one person can't be told apart, so someone could read ahead with one and guess with the other. The author sees who has joined, and can remove anyone.
 - Making a new invitation link, or turning it off, stops the old one and keeps the readers who have joined.
+- An account's *allowance* is 50 books of its own, with 20,000,000 characters of chapter text among them all. Characters are counted as for a chapter's limit, and titles, notes and reactions don't count.
+- A new book, chapter, paste or revision that would go over the allowance is refused whole, with a message that gives the limit and says that deleting a book makes room. What she typed stays on the screen.
+- Deleting or shortening makes room at once. An account that's already over keeps everything, and may do anything that doesn't raise the figure that's over.
 - A book has at most 200 chapters, each of up to 200,000 characters. One paste can add up to 8 MB.
 - Chapters are numbered by their place, so a prologue is chapter 1.
 - A pasted manuscript is split at a line that is "Chapter" and a number, "Prologue" or "Epilogue". It may have `#` marks before it, and a title after a colon or a dash, or after a number's period. Any other line that begins with a single `# ` is a heading too. Any text before its first heading becomes a chapter, and a heading with no text is left out. The preview lists each line that will be.

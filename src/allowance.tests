@@ -1,4 +1,5 @@
-import calls { Edit, Seen }
+import calls { CallError, Edit, Seen }
+import error
 import server/backend
 import server/private_rows { Private }
 import server/saved_state
@@ -136,10 +137,10 @@ fn put_book(edit db: State, author_id: Str, book_id: Str, lengths: [Int]) {
 }
 
 // As on the server, a call that's refused saves nothing.
-fn is_accepted<E: Shown>(edit db: State, call: fn(edit State) fails E) -> Bool {
+fn is_accepted(edit db: State, call: fn(edit State) fails CallError | error.Error) -> Bool {
   var draft = copy db
-  call(edit draft) catch refusal {
-    expect "{refusal}" == too_many_books or "{refusal}" == too_much_text
+  call(edit draft) catch CallError(refusal) {
+    expect refusal.message == too_many_books or refusal.message == too_much_text
     return false
   }
 

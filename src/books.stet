@@ -2,6 +2,7 @@
 import calls { Edit, Seen }
 import server/backend { Tx, User }
 import ./access { Author }
+import ./allowance
 import ./facts
 import ./rows { Book, Note, Title }
 import ./state { State }
@@ -45,6 +46,7 @@ export query one(user: User, db: State, book_id: Text) -> OwnBook {
 
 // Returns the new book's id.
 export mutation add(user: User, edit db: State, edit tx: Tx, details: Details) -> Text {
+  allowance.check_room_for_book(db, user.id)
   id = tx.new_id()
   db.books.insert(id, Book { author_id: user.id, title: details.title, blurb: details.blurb })
   id

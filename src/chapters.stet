@@ -4,6 +4,7 @@ import unicode
 import server/backend { Tx, User }
 import server/private_rows { Private }
 import ./access { Author }
+import ./allowance
 import ./facts
 import ./invariants
 import ./rows { Book, Chapter, ChapterTitle, Prose }
@@ -98,6 +99,7 @@ export mutation add(
     fail calls.invalid("A book can have at most {max_chapters} chapters.")
   }
 
+  used_before = allowance.characters_used(db, user.id)
   for writing in writings {
     invariant if invariants.hold(old db) {
       book.chapter_ids.all_distinct(id => id)
@@ -110,6 +112,7 @@ export mutation add(
   }
 
   db.books.put(book_id, book)
+  allowance.check_characters(db, user.id, used_before)
 }
 
 export mutation update(
@@ -134,7 +137,9 @@ export mutation update(
   saved = access.author(db, user, book_id).chapter(db, chapter_id, chapter => copy chapter)
   writing = change.over(Writing(saved))
   written_at = if writing.text == saved.text { saved.written_at } else { tx.now }
+  used_before = allowance.characters_used(db, user.id)
   db.chapters.put((book_id, chapter_id), Private(book_id, writing.as_chapter(written_at)))
+  allowance.check_characters(db, user.id, used_before)
   writing
 }
 

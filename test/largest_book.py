@@ -15,6 +15,9 @@ from pathlib import Path
 CHAPTERS = 200
 CHAPTERS_PER_CALL = 25
 TEXT = ("She read the letter again. " * 8_000)[:200_000]
+
+# These add up to the whole allowance of 20,000,000 characters, and the last is as long as can be.
+LENGTHS = [50_000] * 2 + [100_000] * (CHAPTERS - 3) + [200_000]
 GUESS = "?" * 2_000
 PORT = int(os.environ["PORT"])
 
@@ -81,8 +84,9 @@ class Person:
 
 def write_book(author):
     book = author.call("books/add", details={"title": "Long", "blurb": ""})
-    for _ in range(CHAPTERS // CHAPTERS_PER_CALL):
-        writings = [{"title": "", "text": TEXT}] * CHAPTERS_PER_CALL
+    for done in range(0, CHAPTERS, CHAPTERS_PER_CALL):
+        lengths = LENGTHS[done : done + CHAPTERS_PER_CALL]
+        writings = [{"title": "", "text": TEXT[:length]} for length in lengths]
         author.call("chapters/add", book_id=book, writings=writings)
     author.call("books/set_complete", book_id=book, is_complete=True)
     author.call("invitations/renew", book_id=book)
