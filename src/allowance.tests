@@ -1,17 +1,21 @@
 import calls { CallError, Edit, Seen }
 import error
+import tasks
+import test_tabs
 import server/backend
+import server/members
 import server/private_rows { Private }
 import server/saved_state
-import server/scenarios { TestClient, kill, start }
-import ./account { joined }
+import server/scenarios { TestClient, kill, run_command, start }
+import server/store
+import ./account { UserName, joined, signed_in }
 import ./books { Details, add_book }
 import ./chapters { Writing, heading_of }
 import ./feedback { mark_right }
 import ./invitations { code_of, new_reader }
 import ./main { play }
 import ./reading { read_on }
-import ./rows { Book, Chapter, Prose }
+import ./rows { Book, BookIndexes, Chapter, Prose }
 
 with scenarios
 
@@ -20,6 +24,10 @@ const too_much_text = "Your books can have at most 20,000,000 characters of text
 
 fn writing(length: Int, letter: Str = "a") -> Writing {
   Writing { title: "", text: Prose.of(letter.repeat(length)) else panic("no chapter is that long") }
+}
+
+fn chapter_of(length: Int) -> Chapter {
+  Chapter { title: "", text: writing(length).text, word_count: 1, written_at: Moment.epoch() }
 }
 
 // Adds chapters of 200,000 characters, as many at a time as a call can hold.
@@ -107,6 +115,118 @@ test "an account may have 50 books of its own, whatever it reads" {
   })
 }
 
+test "of three books or three chapters that are sent at once, only the one that fits is saved" {
+  set_time_limit(2m)
+  play(() => {
+    (ann, book) = nearly_full_account()
+    ann.send(Server.chapters.add(book, [writing(199_999)]))
+    others = List.filled_by(47, _ => add_book(ann))
+    replies = tasks.map_index(6, i => {
+      if i < 3 {
+        ann.post_call(Server.chapters.add(others[i], [writing(1)]))
+      } else {
+        ann.post_call(Server.books.add(Details { title: "More", blurb: "" }))
+      }
+    })
+
+    expect replies[..3].count(reply => reply.contains(too_much_text)) == 2
+    expect replies[3..].count(reply => reply.contains(too_many_books)) == 2
+    own = ann.send(Server.books.mine())
+    expect own.size == 50 and own.sum(it => it.chapter_count) == 101
+  })
+}
+
+// ## Through the page
+
+test "a book that's refused stays in its dialog" with test_tabs {
+  play(() => {
+    ann = joined("ann")
+    for _ in 0..50 { _ = add_book(ann) }
+    tab = ann.open_tab("/")
+    tab.click("New book")
+    tab.type("Title", "Winter")
+    tab.click("Create book")
+    expect tab.is_visible(too_many_books) and tab.value("Title") == "Winter"
+  })
+}
+
+test "a chapter, a paste or a revision that's refused stays on the screen" with test_tabs {
+  set_time_limit(2m)
+  play(() => {
+    (ann, book) = nearly_full_account()
+    ann.send(Server.chapters.add(book, [writing(199_999), writing(1)]))
+    for (screen, field, button) in [
+      ("new", "Text", "Add chapter"),
+      ("paste", "Manuscript", "Add 1 chapter"),
+      ("edit/{heading_of(ann, book, 3).id}", "Text", "Save"),
+    ] {
+      tab = ann.open_tab("/books/{book}/chapters/{screen}")
+      tab.type(field, "Rain.")
+      tab.click(button)
+      expect tab.is_visible(too_much_text) and tab.value(field) == "Rain."
+    }
+  })
+}
+
+// ## Data from before the allowance
+
+// The tables as they were, with no index of characters and no rules.
+type EarlierState {
+  names: store.Table<Text, UserName> = store.Table(),
+  books: store.Table<Text, Book, store.InMemory, BookIndexes> = store.Table(),
+  chapters: store.Table<(Text, Text), Private<Chapter>> = store.Table(),
+}
+
+EarlierState is store.Tables
+
+EarlierState is saved_state.Stored {
+  keeps_members = true
+  keeps_jobs = true
+
+  fn rules(_before: EarlierState, _after: EarlierState, edit _tx: saved_state.Tx) {}
+}
+
+fn earlier_release(_name: Str) -> u8 {
+  save_too_much() catch e { panic("the earlier release failed: {e}") }
+  0
+}
+
+// Adds an account with 101 chapters of 200,000 characters. It's staff, since adding any other takes
+// a server, and the allowance is the same for every role.
+fn save_too_much() {
+  database = saved_state.Database<EarlierState>.new()
+  with saved_state.Store = database.open(state.store_options) {
+    members.add_admin_from_env_with("EMAIL", "PASSWORD", database, (draft, user) => {
+      chapter_ids = List.filled_by(101, index => "{index}")
+      book = Book { author_id: user.id, title: "Long", blurb: "", chapter_ids }
+      draft.state.books.put("long", book)
+      for id in chapter_ids {
+        draft.state.chapters.put(("long", id), Private("long", chapter_of(200_000)))
+      }
+    })
+  }
+}
+
+test "an account that was already over keeps everything, and may do what doesn't add text" {
+  set_time_limit(2m)
+  scenarios.run(main.main, autostart: false, other_programs: earlier_release, () => {
+    earlier = run_command("EMAIL=ed@example.com PASSWORD=a-password", program: "earlier")
+    expect earlier.exit_code == 0
+    start([])
+
+    ed = signed_in("ed")
+    listed = ed.send(Server.chapters.list("long"))
+    expect listed.size == 101
+    for it in listed {
+      expect ed.send(Server.chapters.one("long", it.heading.id)).writing == writing(200_000)
+    }
+
+    revise(ed, "long", 1, writing(199_999))
+    expect revise(ed, "long", 1, writing(200_000)) fails e and e.message == too_much_text
+    _ = add_book(ed)
+  })
+}
+
 // ## Any steps at all
 // These call the mutations with no server, so that thousands of steps can start from a full
 // account.
@@ -130,9 +250,7 @@ fn put_book(edit db: State, author_id: Str, book_id: Str, lengths: [Int]) {
   chapter_ids = List.filled_by(lengths.size, index => "{index}")
   db.books.put(book_id, Book { author_id, title: "Tides", blurb: "", chapter_ids })
   for index, length in lengths {
-    text = writing(length).text
-    chapter = Chapter { title: "", text, word_count: 1, written_at: Moment.epoch() }
-    db.chapters.put((book_id, "{index}"), Private(book_id, chapter))
+    db.chapters.put((book_id, "{index}"), Private(book_id, chapter_of(length)))
   }
 }
 
