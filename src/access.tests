@@ -9,6 +9,7 @@ import ./invitations { code_of }
 import ./main { play }
 import ./people { invited }
 import ./reading
+import ./quitting
 
 // This fails if a user can see or change what's another's, or use what's only for staff. It finds
 // each export by itself. If the app is meant to share something, list that here.
@@ -80,5 +81,5 @@ fn start_reading(reader: TestClient, author: TestClient, name: Str) -> Text {
 fn set_up_books(user: TestClient, friend: TestClient, name: Str) {
   mark_right(user, start_reading(friend, user, name), "friend-{name}", 1)
   _ = start_reading(user, friend, name)
-  user.send(Server.reading.give_up(start_reading(user, friend, name), 2, :other, "Why for {name}"))
+  user.send(Server.quitting.give_up(start_reading(user, friend, name), 2, :other, "Why for {name}"))
 }

@@ -16,6 +16,7 @@ import ./invitations { code_of, new_reader }
 import ./main { play }
 import ./reading { read_on }
 import ./rows { Book, BookIndexes, Chapter, Prose }
+import ./quitting
 
 with scenarios
 
@@ -82,7 +83,7 @@ test "a full account is only kept from adding text, and shortening makes room" {
 
     bo = new_reader(ann, book, "bo")
     read_on(bo, book, [3])
-    bo.send(Server.reading.give_up(book, 1, :too_slow))
+    bo.send(Server.quitting.give_up(book, 1, :too_slow))
     mark_right(ann, book, "bo", 1)
     cy = joined("cy")
     cys_book = add_book(cy)

@@ -7,6 +7,7 @@ import ./main { play }
 import ./reading { ann_and_bo, read_on }
 import ./twists { set_twist }
 import ./books
+import ./quitting
 
 with scenarios
 
@@ -87,7 +88,7 @@ test "the author marks guesses, and narrows them by mark, chapter and reader" wi
     set_twist(ann, book, 3)
     read_on(bo, book, [4, 5, 1])
     read_on(cy, book, [2])
-    cy.send(Server.reading.give_up(book, 1, :confusing))
+    cy.send(Server.quitting.give_up(book, 1, :confusing))
     tab = ann.open_tab("/books/{book}/reactions")
     expect tab.texts(role(:tab)) == ["All (5)", "To mark (3)", "Right (0)"]
     expect tab.texts(css(".rating")) == ["4 Eager", "2 Drifting", "5 Hooked", "1 Bored"]
@@ -125,7 +126,7 @@ test "the spreadsheet has every reaction, and no cell that would run as a formul
     read_on(bo, book, [4])
     bo.send(Server.reading.open(book, 2))
     bo.send(Server.reading.react(book, 2, 2, "=1+1", "Hm"))
-    bo.send(Server.reading.give_up(book, 2, :confusing, "Sorry"))
+    bo.send(Server.quitting.give_up(book, 2, :confusing, "Sorry"))
     for number in 1..=2 { mark_right(ann, book, "bo", number) }
     tab = ann.open_tab("/books/{book}/reactions")
     tab.click("Download as a spreadsheet")
@@ -141,14 +142,14 @@ test "a quit from before a rewrite is labeled, and so are the spreadsheet's rows
   play(() => {
     (ann, book, bo) = ann_and_bo()
     read_on(bo, book, [1])
-    bo.send(Server.reading.give_up(book, 1, :confusing))
+    bo.send(Server.quitting.give_up(book, 1, :confusing))
     wait(1m)
     id = heading_of(ann, book, 1).id
     was = ann.send(Server.chapters.one(book, id)).writing
     _ = ann.send(Server.chapters.update(book, id, Edit.of(was, Writing { ..was, text: "Clearer" })))
     cy = new_reader(ann, book, "cy")
     read_on(cy, book, [4])
-    cy.send(Server.reading.give_up(book, 1, :no_time))
+    cy.send(Server.quitting.give_up(book, 1, :no_time))
 
     tab = ann.open_tab("/books/{book}/reactions")
     expect tab.texts(css(".said strong, .said .badge"))

@@ -14,7 +14,7 @@ import server/private_rows
 import server/saved_state
 import ./access
 import ./people
-import ./reading
+import ./quitting
 import ./routes
 import ./spoilers  // so that its claims are proved
 import ./state { database }
@@ -27,9 +27,9 @@ claim never uses private_rows.read_as except [access.author, access.invited_to, 
 // An index can look inside one too. This one only takes the length of a chapter's text.
 claim never uses private_rows.Private.read_for_index except [rows.ChapterIndexes.add_keys]
 
-// Only `give_up` saves a quit, and no other module calls that on a reader's behalf.
-claim never uses state.State.add_quit except [reading.give_up]
-claim never uses reading.give_up except [reading.add_routes]
+// Only `give_up` saves a quit, and only its own route calls that.
+claim never uses state.State.add_quit except [quitting.give_up]
+claim never uses quitting.give_up except [quitting.add_routes]
 
 fn main() {
   system.private_file_modes()  // so that this machine's other users can't read what it saves

@@ -14,6 +14,7 @@ import ./results { ChapterResult, Results, TwistResult }
 import ./twists { set_twist }
 import ./reading
 import ./readers
+import ./quitting
 
 with scenarios
 
@@ -147,7 +148,7 @@ fn Scene.give_up(self, edit model: Model, who: Int) {
   tester = copy model.testers[who]
   may = tester.may_act() and tester.opened > 0 and model.standing(tester) is not :finished
   expect may == is_accepted(
-    () => @readers[who].send(Server.reading.give_up(@book, tester.opened, :too_slow))
+    () => @readers[who].send(Server.quitting.give_up(@book, tester.opened, :too_slow))
   )
   if may { model.testers[who].has_quit = true }
 }

@@ -4,6 +4,7 @@ import ./invitations { code_of, new_reader }
 import ./main { play }
 import ./reading { ann_and_bo, journal_of, read_on }
 import ./results { tested_book }
+import ./quitting
 
 with scenarios
 
@@ -22,7 +23,7 @@ test "a removed reader is shut out but hasn't quit, and comes back to the same p
     expect bo.send(Server.reading.chapter_text(book, 1)) fails e and e.kind is :forbidden
     for call in [
       Server.reading.react(book, 2, 3, "Rain"),
-      Server.reading.give_up(book, 2, :other),
+      Server.quitting.give_up(book, 2, :other),
       Server.invitations.join(book, code_of(ann, book)),
     ] {
       expect bo.send(call) fails e and e.message == "The author has removed you from this book."

@@ -6,6 +6,7 @@ import ./chapters { Writing, book_with_chapters }
 import ./invitations { code_of, new_reader }
 import ./main { play }
 import ./books { add_book }
+import ./quitting
 
 with scenarios
 
@@ -78,7 +79,7 @@ test "only the ending needs no guess, and only reacting to it finishes a book" {
 
     bo.send(Server.reading.react(book, 3, 4))
     expect journal_of(bo, book).bookmark.standing is :finished
-    expect bo.send(Server.reading.give_up(book, 3, :other)) fails e
+    expect bo.send(Server.quitting.give_up(book, 3, :other)) fails e
       and e.message == "You've already finished this book."
     ann.send(Server.books.set_complete(book, false))
     expect journal_of(bo, book).bookmark.standing is :caught_up
@@ -88,17 +89,17 @@ test "only the ending needs no guess, and only reacting to it finishes a book" {
 test "giving up is final, and a screen that's behind can't do it" {
   play(() => {
     (_, book, bo) = ann_and_bo()
-    expect bo.send(Server.reading.give_up(book, 0, :other)) fails e and e.kind is :forbidden
+    expect bo.send(Server.quitting.give_up(book, 0, :other)) fails e and e.kind is :forbidden
     read_on(bo, book, [3])
     bo.send(Server.reading.open(book, 2))
-    expect bo.send(Server.reading.give_up(book, 1, :other)) fails e
+    expect bo.send(Server.quitting.give_up(book, 1, :other)) fails e
       and e.message.contains("You're on chapter 2 now")
 
-    bo.send(Server.reading.give_up(book, 2, :too_slow))
+    bo.send(Server.quitting.give_up(book, 2, :too_slow))
     for call in [
       Server.reading.react(book, 2, 3, "Rain"),
       Server.reading.open(book, 3),
-      Server.reading.give_up(book, 2, :no_time),
+      Server.quitting.give_up(book, 2, :no_time),
     ] {
       expect bo.send(call) fails e and e.message.contains("that's final")
     }

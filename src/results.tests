@@ -8,6 +8,7 @@ import ./main { play }
 import ./reading { ann_and_bo, read_on }
 import ./twists { set_twist }
 import ./books
+import ./quitting
 
 with scenarios
 
@@ -33,7 +34,7 @@ pub fn tested_book() -> (TestClient, Text) {
   di.send(Server.reading.open(book, 5))
   read_on(ed, book, [3, 2])
   ed.send(Server.reading.open(book, 3))
-  ed.send(Server.reading.give_up(book, 3, :too_slow))
+  ed.send(Server.quitting.give_up(book, 3, :too_slow))
   read_on(flo, book, [5])
   for (name, number) in [("bo", 2), ("cy", 3), ("di", 4), ("flo", 1)] {
     mark_right(ann, book, name, number)

@@ -8,6 +8,7 @@ import ./chapters
 import ./feedback
 import ./invitations
 import ./people
+import ./quitting
 import ./readers
 import ./reading
 import ./reset
@@ -31,6 +32,7 @@ pub fn add(edit router: backend.Router) {
   feedback.add_routes(edit router)
   invitations.add_routes(edit router)
   people.add_routes(edit router)
+  quitting.add_routes(edit router)
   readers.add_routes(edit router)
   reading.add_routes(edit router)
   reset.add_routes(edit router)

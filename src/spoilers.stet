@@ -5,6 +5,7 @@ import server/backend { Tx, User }
 import ../share/responses { Interest, QuitReason }
 import ./facts
 import ./invitations
+import ./quitting
 import ./reading
 import ./rows { Note }
 import ./state { State }
@@ -127,8 +128,8 @@ pub fn giving_up_spoils_nothing(
   proved require look_alike(a, b, book_id, user.id)
   claim result
 
-  first = outcome(() => reading.give_up(user, edit a, edit tx, book_id, number, reason, comment))
-  second = outcome(() => reading.give_up(user, edit b, edit tx, book_id, number, reason, comment))
+  first = outcome(() => quitting.give_up(user, edit a, edit tx, book_id, number, reason, comment))
+  second = outcome(() => quitting.give_up(user, edit b, edit tx, book_id, number, reason, comment))
   proof_only(identical(first, second) and look_alike(a, b, book_id, user.id))
 }
 

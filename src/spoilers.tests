@@ -67,7 +67,7 @@ test "a reader can't tell what another has said, or that they've given up" {
     cy.send(Server.reading.open(book, 1))
     _ = worlds.secretly(owner: cy, outsiders: [bo], () => {
       cy.send(Server.reading.react(book, 1, 1, "Twins"))
-      cy.post_call(Server.reading.give_up(book, 1, :predictable))
+      cy.post_call(Server.quitting.give_up(book, 1, :predictable))
     })
   })
 }
@@ -91,7 +91,7 @@ fn keep_secrets_from(
     mark_right(ann, book, "bo", 1)
     for number in hidden { rewrite_chapter(ann, book, number) }
     cy.send(Server.reading.react(book, 1, 1, "Twins"))
-    cy.post_call(Server.reading.give_up(book, 1, :predictable))
+    cy.post_call(Server.quitting.give_up(book, 1, :predictable))
   })
 }
 
@@ -111,7 +111,7 @@ test "a reader who has given up learns no secret, and nothing of the chapters th
   two_worlds.run(play, worlds => {
     (ann, book, bo) = ann_and_bo()
     read_on(bo, book, [2])
-    bo.send(Server.reading.give_up(book, 1, :too_slow))
+    bo.send(Server.quitting.give_up(book, 1, :too_slow))
     keep_secrets_from(edit worlds, bo, ann, book, [2, 3])
   })
 }

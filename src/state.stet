@@ -159,7 +159,7 @@ pub State is saved_state.Stored {
 
 pub proof fn a_new_server_keeps_the_invariants() { claim invariants.hold(State {}) }
 
-// This is the only way to save a quit, and main.stet claims that only `reading.give_up` calls it.
+// This is the only way to save a quit, and main.stet claims that only `quitting.give_up` calls it.
 pub fn State.add_quit(edit self, book_id: Str, reader_id: Str, quit: Quit) {
   @quits.insert((book_id, reader_id), Private(book_id, quit))
 }

@@ -2,6 +2,7 @@
 import icons { Icon }
 import widgets/dialog
 import ../../../share/responses { Interest, QuitReason, interest_label }
+import ../../../src/quitting
 import ../../../src/reading { Bookmark }
 import ../layout { TextArea }
 
@@ -61,7 +62,7 @@ pub view GiveUpButton(bookmark: Bookmark, label: Str) {
 
 view GiveUpDialog(bookmark: Bookmark, number: Int, on.close) {
   <dialog.Dialog aria-label="Give up" on.close={on.close()}>
-    <form on.submit={await Server.reading.give_up(bookmark.book_id, number, form)}>
+    <form on.submit={await Server.quitting.give_up(bookmark.book_id, number, form)}>
       <hgroup>
         <h2>"Give up at chapter {number}?"</h2>
         <p>
