@@ -109,3 +109,28 @@ test "nothing that looks empty becomes a chapter" {
   expect split("{blank}\nChapter 1\n{blank}\nChapter 2\nRain.")
     == Split { pieces: [Piece { text: "Rain." }], left_out: ["Chapter 1"] }
 }
+
+test "a title needs no punctuation after digits, and doesn't take their decimal part" {
+  manuscript = """
+    Chapter 1
+    A
+    Chapter 1.5
+    B
+    Chapter 2 The Letter: Part One
+    Chapter 11 bankruptcy was the only way out.
+    Chapter 2.5: Jack
+    C
+    Chapter 3. Home
+    D
+    Chapter Four The End
+    E
+    """
+
+  expect split(manuscript).pieces == [
+    Piece { text: "A" },
+    Piece { text: "B" },
+    Piece { title: "The Letter: Part One", text: "Chapter 11 bankruptcy was the only way out." },
+    Piece { title: "Jack", text: "C" },
+    Piece { title: "Home", text: "D\nChapter Four The End\nE" },
+  ]
+}
