@@ -134,3 +134,26 @@ test "a title needs no punctuation after digits, and doesn't take their decimal 
     Piece { title: "Home", text: "D\nChapter Four The End\nE" },
   ]
 }
+
+test "a heading in digits has just the title that was typed, whatever its number" (
+  whole: u16,
+  decimals: u8?,
+) {
+  number = if decimals is some(digits) { "{whole}.{digits}" } else { "{whole}" }
+  name = each("Chapter", "CHAPTER", "## Chapter")
+  expect title_in("{name} {number}") == "" and title_in("{name} {number}.") == ""
+  for separator in [" ", "\t", ": ", ". ", " - ", "—"] {
+    for title in ["Rain", "Élan", "I", "One", "Mr. Vane: Again", "Room 1.5 - Later"] {
+      expect title_in("{name} {number}{separator}{title}") == title
+    }
+  }
+
+  expect title_in("{name} {number}. 5 Minutes") == "5 Minutes"
+}
+
+test "without punctuation, only digits and then a capital make a heading" {
+  number = each("11", "2.5", "Four", "Twenty-One", "IV")
+  words = each("Rain fell.", "rain fell.", "élan", "(Rain)", "“Rain”", "9 Lives")
+  is_heading = number[0].is_digit() and words == "Rain fell."
+  expect is_heading == (title_in("Chapter {number} {words}") is not none)
+}
