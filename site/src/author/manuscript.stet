@@ -68,14 +68,32 @@ fn title_by_name(heading: Str) -> Text? {
 }
 
 // The number has to end the line or be followed by punctuation, since a sentence may begin with
-// "Chapter one".
+// "Chapter one". After digits, a space and a capital letter will do too.
 fn after_chapter_number(heading: Str) -> Text? {
   if not heading.lower_ascii().starts_with("chapter ") { return none }
-  rest = heading["chapter ".size..]
-  (number, title) = cut_at_first(rest, title_separators + ["."])
+  (digits, rest) = cut_after_digits(heading["chapter ".size..])
+  if rest.strip_prefix(" ") is some(words) and starts_with_capital(words) { return Text(words) }
+
+  numbered = digits + rest
+  (number, title) = cut_at_first(numbered, title_separators + ["."])
   spelled = number.lower_ascii().replace("-", " ").replace("hundred and ", "hundred ")
   if number.is_blank() or not spelled.words().all(is_number) { return none }
   Text(unicode.trim(title))
+}
+
+// Returns any digits that the text begins with, and the rest. Their decimal part is in neither.
+fn cut_after_digits(text: Str) -> (Str, Str) {
+  from text
+
+  (digits, rest) = unicode.split_prefix_where(text, c => c.is_digit())
+  after_period = rest.strip_prefix(".") else return (digits, rest)
+  (decimals, after_decimals) = unicode.split_prefix_where(after_period, c => c.is_digit())
+  (digits, if digits.is_empty() or decimals.is_empty() { rest } else { after_decimals })
+}
+
+fn starts_with_capital(text: Str) -> Bool {
+  (capitals, _) = unicode.split_prefix_where(text, unicode.is_upper)
+  not capitals.is_empty()
 }
 
 fn cut_at_first(text: Str, separators: [Text]) -> (Str, Str) {
