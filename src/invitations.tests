@@ -4,6 +4,8 @@ import ./account { join_by_form, joined }
 import ./books { add_book }
 import ./chapters { book_with_chapters }
 import ./main { play }
+import ./readers { first_reader_id }
+import ./reading { ann_and_bo }
 
 with scenarios
 
@@ -101,5 +103,20 @@ test "a link that was turned off while its page was open says so" with test_tabs
     desk.click("Turn it off")
     tab.click("Join as a reader")
     expect tab.screen().contains("That invitation no longer works.")
+  })
+}
+
+test "the link tells a removed reader so, until they're let back in" with test_tabs {
+  play(() => {
+    (ann, book, bo) = ann_and_bo()
+    ann.send(Server.readers.set_removed(book, first_reader_id(ann, book), true))
+    tab = bo.open_tab("/join/{book}/{code_of(ann, book)}")
+    expect tab.texts(css(".card h2")) == ["The author has removed you from this book."]
+    expect tab.count(css("main :is(button, .button)")) == 0
+
+    ann.send(Server.readers.set_removed(book, first_reader_id(ann, book), false))
+    tab.reload()
+    expect tab.texts(css(".card h2")) == ["You've already joined"]
+    expect tab.texts(css("main :is(button, .button)")) == ["Go to the book"]
   })
 }
