@@ -58,18 +58,27 @@ export mutation turn_off(user: User, edit db: State, book_id: Text) {
 
 pub data Invitation { jacket: Jacket, relation: access.Relation }
 
+spec fn may_join(db: State, book_id: Str, code: Str, user_id: Str) -> Bool {
+  facts.invitation_code(db, book_id) == code
+    and db.books.row(book_id) is some(book)
+    and book.author_id != user_id
+    and db.removals.row((book_id, user_id)) is none
+}
+
 export query preview(user: User?, db: State, book_id: Text, code: Text) -> Invitation by anyone {
+  // The page offers to read or to join by this, and `journal` and `join` have to agree.
+  claim if succeeds and user is some(person) {
+    (result.relation is :reader) == facts.is_reader(db, book_id, person.id)
+      and (result.relation is :reader | :newcomer) == may_join(db, book_id, code, person.id)
+  }
+
   book = access.invited_to(db, book_id, code)
   Invitation { jacket: jacket(db, book), relation: access.relation(db, user, book_id) }
 }
 
 // Joining a second time changes nothing, so nobody can start a book afresh.
 export mutation join(user: User, edit db: State, edit tx: Tx, book_id: Text, code: Text) {
-  claim succeeds
-    == old (facts.invitation_code(db, book_id) == code
-      and db.books.row(book_id) is some(book)
-      and book.author_id != user.id
-      and db.removals.row((book_id, user.id)) is none)
+  claim succeeds == old may_join(db, book_id, code, user.id)
   claim if succeeds { facts.is_reader(db, book_id, user.id) }
   claim facts.opened(db, book_id, user.id) == old facts.opened(db, book_id, user.id)
 
