@@ -35,7 +35,7 @@
 - The twist is *obvious* at the first chapter by which more than half of the readers who reacted to that chapter, and at least two, had guessed it.
 - A reaction or a quit is labeled as being to an *earlier draft*, on the screen and in the spreadsheet, if it was saved before its chapter's text last changed. When its reader opened the chapter doesn't matter, and the charts mix all drafts.
 - The author can change her marks, and which chapter has the twist, at any time. The results follow. If she deletes the twist's chapter, her note stays, and she has to choose a chapter again.
-- A reader who is removed can't see the book, or get back in by the link, until the author lets them back in. Their ratings and guesses stay in the results, and being removed isn't quitting. The link goes on working for everyone else.
+- A reader who is removed can't see the book, or get back in by the link, until the author lets them back in. The link tells them so, and has no button to join or read. Their ratings and guesses stay in the results, and being removed isn't quitting. The link goes on working for everyone else.
 - Two accounts of one person can't be told apart, so someone could read ahead with one and guess with the other. The author sees who has joined, and can remove anyone.
 - Making a new invitation link, or turning it off, stops the old one and keeps the readers who have joined.
 - An account's *allowance* is 50 books of its own, with 20,000,000 characters of chapter text among them all. Characters are counted as for a chapter's limit, and titles, notes and reactions don't count.

@@ -243,11 +243,12 @@ pub fn check_may_join(db: State, user: User, book_id: Str, code: Str) {
 }
 
 // What someone who has a book's link is to that book.
-pub type Relation = visitor | newcomer | reader | author
+pub type Relation = visitor | newcomer | reader | removed | author
 
 pub fn relation(db: State, user: User?, book_id: Str) -> Relation {
   user_id = user?.id else return :visitor
   if db.books.get(book_id)?.author_id == user_id { return :author }
+  if db.removals.has((book_id, user_id)) { return :removed }
   if db.readings.has((book_id, user_id)) { :reader } else { :newcomer }
 }
 

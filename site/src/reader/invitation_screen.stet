@@ -27,6 +27,9 @@ view InvitationScreen(book_id: Text, code: Text) at "/join/{book_id}/{code}" in 
         <h2>"You've already joined"</h2>
         <a class="button primary" href="/read/{book_id}">"Go to the book"</a>
       </div>
+      :removed => <div class="card stack sign-in">
+        <h2>"The author has removed you from this book."</h2>
+      </div>
       :author => <div class="card stack sign-in">
         <h2>"This is your book"</h2>
         <p>"Your readers will see this page, with a button to join."</p>
