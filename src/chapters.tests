@@ -1,5 +1,5 @@
 import tasks
-import test_tabs { css }
+import test_tabs { css, role }
 import server/scenarios { TestClient }
 import ./account { joined }
 import ./books { add_book }
@@ -197,5 +197,21 @@ test "the preview of a paste shows the lines that won't be in any chapter" with 
     expect tab.texts(css(".left-out li")) == ["# of dates: 3"]
     tab.type("Manuscript", "Chapter 1\nShe read his list.\nDates: 3\nChapter 2\nSun.")
     expect tab.count(css(".left-out")) == 0
+  })
+}
+
+const paste_too_large = "One paste can add up to 8 MB. Paste it in parts."
+
+test "a paste of over 8 MB is refused in plain words, and stays on the screen" with test_tabs {
+  set_time_limit(2m)
+  play(() => {
+    ann = joined("ann")
+    book = add_book(ann)
+    manuscript = "Chapter 1\n{"a".repeat(200_000)}\n".repeat(45)
+    tab = ann.open_tab("/books/{book}/chapters/paste")
+    tab.paste("Manuscript", manuscript)
+    tab.click("Add 45 chapters")
+    expect tab.texts(role(:alert)) == [paste_too_large]
+    expect tab.value("Manuscript") == manuscript and titles(ann, book).is_empty()
   })
 }
