@@ -215,3 +215,26 @@ test "a paste of over 8 MB is refused in plain words, and stays on the screen" w
     expect tab.value("Manuscript") == manuscript and titles(ann, book).is_empty()
   })
 }
+
+// A letter may take several bytes, and a quotation mark takes two as it's sent.
+test "a paste is added or is said to be over 8 MB, whatever its letters and headings"
+    with test_tabs {
+  set_time_limit(3m)
+  play(() => {
+    ann = joined("ann")
+    book = add_book(ann)
+    (letter, length, count, is_added) = each(
+      ("a", 200_000, 39, true),
+      ("a", 200_000, 40, false),
+      ("é", 200_000, 21, false),
+      ("a\"", 100_000, 27, false),
+      ("a", 8_000_001, 1, false),
+    )
+
+    tab = ann.open_tab("/books/{book}/chapters/paste")
+    tab.paste("Manuscript", "Chapter 1\n{letter.repeat(length)}\n".repeat(count))
+    tab.click(css("form .primary"))
+    expect is_added != tab.is_visible(paste_too_large)
+    expect titles(ann, book).size == if is_added { count } else { 0 }
+  })
+}
