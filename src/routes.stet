@@ -1,6 +1,7 @@
 // The server's routes.
 import server/backend
 import server/http
+import ../share/sizes { max_call_bytes }
 import ./account
 import ./account_mail
 import ./books
@@ -19,7 +20,7 @@ import ./twists
 // To keep one user from filling the server, add `calls_per_tenant` (`stet doc OVERLOAD`).
 pub fn config() -> http.Config {
   http.Config {
-    max_body: 8_000_000,    // A whole manuscript can come in one call.
+    max_body: max_call_bytes,
     logged_params: ["id"],  // The log shows each mutation's id, so it mustn't be a secret.
   }
 }

@@ -2,6 +2,7 @@
 import calls
 import router
 import widgets/toasts
+import ../../../share/sizes { max_call_bytes }
 import ../../../src/books
 import ../../../src/chapters { Writing }
 import ../../../src/rows { ChapterTitle, Prose }
@@ -21,7 +22,7 @@ view PasteManuscript(book_id: Text) at "/books/{book_id}/chapters/paste" in Book
     class="card editor"
     on.submit={
       news = "{@found} added."
-      await Server.chapters.add(book_id, @pieces.map(as_writing))
+      await add_chapters(book_id, @pieces)
       @pasted = ""
       toasts.show(news, kind: :success)
       router.push("/books/{book_id}/chapters")
@@ -68,6 +69,16 @@ view LeftOut(lines: List<Text>) {
 fn opening_of(text: Str) -> Text {
   opening = text.first_bytes(90)
   if opening.size < text.size { "{opening}…" } else { Text(opening) }
+}
+
+// What's plainly too large isn't uploaded. A call is a little larger than its text, though, so the
+// server may still refuse it.
+fn add_chapters(book_id: Text, pieces: List<Piece>) {
+  too_large = calls.invalid("One paste can add up to {max_call_bytes / 1_000_000} MB. Paste it in parts.")
+  if pieces.sum(piece => piece.text.size) > max_call_bytes { fail too_large }
+  await Server.chapters.add(book_id, pieces.map(as_writing)) catch refusal {
+    fail if refusal.status == 413 { too_large } else { refusal }
+  }
 }
 
 fn as_writing(piece: Piece) -> Writing {
