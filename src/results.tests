@@ -154,3 +154,28 @@ test "each chart's labels are level with its lines" with test_tabs {
     for index, label in labels { expect (label.y - lines[index].y).abs() <= 1.0 }
   })
 }
+
+test "one reader who gave up among many is shown as a whole 1" with test_tabs {
+  set_time_limit(3m)
+  play(() => {
+    ann = joined("ann")
+    book = book_with_chapters(ann, 6)
+    for i in 0..each(30, 100) {
+      reader = new_reader(ann, book, "reader{i}")
+      read_on(reader, book, [3, 3])
+      if i == 0 {
+        reader.send(Server.quitting.give_up(book, 2, :too_slow))
+      } else {
+        reader.send(Server.reading.open(book, 3))
+      }
+    }
+
+    tab = ann.open_tab("/books/{book}")
+    for width in [1280, 390] {
+      tab.resize(width, 800)
+      count = tab.bounding_box(css(".quitting a:nth-of-type(2) .bar :not(:has(*))", text: "1"))
+      chart = tab.bounding_box(css(".quitting .scroller"))
+      expect count.height >= 10.0 and count.y >= chart.y
+    }
+  })
+}
