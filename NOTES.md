@@ -34,6 +34,7 @@
 - A reader who has guessed the twist counts as knowing it from then on, whatever they guess later. A guess that isn't marked yet doesn't count as right.
 - The twist is *obvious* at the first chapter by which more than half of the readers who reacted to that chapter, and at least two, had guessed it.
 - A reaction or a quit is labeled as being to an *earlier draft*, on the screen and in the spreadsheet, if it was saved before its chapter's text last changed. When its reader opened the chapter doesn't matter, and the charts mix all drafts.
+- The quitting chart shows each count of those who gave up above its bar, however many readers there are. Any other count that doesn't fit is left to the tooltip, and none is drawn cut off.
 - The author can change her marks, and which chapter has the twist, at any time. The results follow. If she deletes the twist's chapter, her note stays, and she has to choose a chapter again.
 - A reader who is removed can't see the book, or get back in by the link, until the author lets them back in. The link tells them so, and has no button to join or read. Their ratings and guesses stay in the results, and being removed isn't quitting. The link goes on working for everyone else.
 - Two accounts of one person can't be told apart, so someone could read ahead with one and guess with the other. The author sees who has joined, and can remove anyone.

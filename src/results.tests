@@ -173,9 +173,10 @@ test "one reader who gave up among many is shown as a whole 1" with test_tabs {
     tab = ann.open_tab("/books/{book}")
     for width in [1280, 390] {
       tab.resize(width, 800)
-      count = tab.bounding_box(css(".quitting a:nth-of-type(2) .bar :not(:has(*))", text: "1"))
-      chart = tab.bounding_box(css(".quitting .scroller"))
+      one = css(".quitting a:nth-of-type(2) .quit span", text: "1")
+      (count, chart) = (tab.bounding_box(one), tab.bounding_box(css(".quitting .scroller")))
       expect count.height >= 10.0 and count.y >= chart.y
+      tab.hover(one)  // This fails if it's clipped or covered.
     }
   })
 }

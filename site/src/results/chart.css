@@ -1,11 +1,14 @@
 .chart { --top: 1.6rem; --bottom: 2.9rem; display: flex; gap: .6rem; color: var(--muted-foreground); font-size: .8rem }
+
+/* Each column has room for a count of all the readers, in bold. */
+.chart { --count-width: calc(var(--digits) * 1.2ch) }
 .scale, .backdrop { display: flex; flex-direction: column; justify-content: space-between }
 
 /* It has the height of the values, and not of the scroller, which a scroll bar adds to. */
-.scale { flex: none; width: 3.6rem; height: var(--chart-height, 8rem); margin-top: var(--top); text-align: end }
+.scale { flex: none; min-width: 3.6rem; height: var(--chart-height, 8rem); margin-top: var(--top); text-align: end }
 .scale span { height: 0; line-height: 0; white-space: nowrap }
 .scroller { flex: 1; min-width: 0; overflow-x: auto }
-.plot { position: relative; display: grid; grid-auto-columns: minmax(1.45rem, 1fr); grid-auto-flow: column; width: max-content; min-width: 100% }
+.plot { position: relative; display: grid; grid-auto-columns: minmax(max(1.45rem, var(--count-width) + .25rem), 1fr); grid-auto-flow: column; width: max-content; min-width: 100% }
 .backdrop { position: absolute; inset: var(--top) 0 var(--bottom) }
 .backdrop i { border-top: 1px solid var(--border) }
 
@@ -19,5 +22,5 @@ a.reveals { background: var(--twist-wash) }
 
 @media (max-width: 30rem) {
   .chart { gap: .3rem; font-size: .7rem }
-  .scale { width: 2.8rem }
+  .scale { min-width: 2.8rem }
 }

@@ -13,7 +13,9 @@ pub view Chart(
   column: view(ChapterResult),
   children: view(),
 ) {
-  <div class="chart">
+  live digits = "{results.standings.size}".size
+
+  <div class="chart" style.--digits={@digits}>
     <div class="scale" aria-hidden="true">
       for index, label in scale key index { <span>{label}</span> }
     </div>

@@ -7,19 +7,29 @@ polyline { fill: none; stroke: var(--primary-text); stroke-width: 2.5; stroke-li
 .average { width: 11px; box-shadow: 0 0 0 2px var(--card) }
 .average, .key-average { background: var(--primary-text) }
 .average.drop { box-shadow: 0 0 0 3px var(--card), 0 0 0 5px var(--primary-text) }
-.average span, .knew > span { position: absolute; bottom: calc(100% + .15rem); left: 50%; color: var(--foreground); font-weight: 600; line-height: 1.2; translate: -50% }
-.average span { padding-inline: .15rem; border-radius: 4px; background: color-mix(in srgb, var(--card) 75%, transparent) }
+.average span, .quit span, .knew > span { position: absolute; bottom: calc(100% + .15rem); left: 50%; color: var(--foreground); font-weight: 600; line-height: 1.2; translate: -50% }
+.average span, .quit span { padding-inline: .15rem; border-radius: 4px; background: color-mix(in srgb, var(--card) 75%, transparent) }
 .average.drop span { bottom: calc(100% + .4rem) }
 
-.bar { display: flex; flex-direction: column-reverse; width: min(2.6rem, 76%); height: 100%; margin-inline: auto }
+.bar { display: flex; flex-direction: column-reverse; width: min(2.6rem, 76%); min-width: var(--count-width); height: 100%; margin-inline: auto }
 .bar b { position: relative; display: grid; place-content: center; min-height: 2px; border-radius: 3px; font-weight: 600; line-height: 1 }
 .quitting { --chart-height: 10rem }
-.quitting b { overflow: hidden; box-shadow: 0 -1px var(--card) inset }
+.quitting b { container: segment / size; box-shadow: 0 -1px var(--card) inset }
 .read-past { background: light-dark(#e4dcd6, #443c38); color: var(--foreground) }
 .resting { background: light-dark(#a9cbe8, #2f5878); color: var(--foreground) }
-.quit { background: light-dark(#b3261e, #f08b84); color: var(--card) }
+.quit { --quit: light-dark(#b3261e, #f08b84); background: var(--quit) }
+.quit span { color: var(--quit) }
 .knew { background: light-dark(#ecce8c, #7a5f2a) }
 .knew.obvious { background: light-dark(#b97a09, #f0bf5e) }
+
+/* The count of those who gave up is above its segment. Another that doesn't fit is left to the tooltip. */
+@container segment (height < 1em) {
+  b:not(.quit) > span { display: none }
+}
+
+/* If "/100" doesn't fit beside its count, it wraps onto a line that's hidden. */
+.knew > span { width: 100cqw; height: 1lh; overflow: hidden; text-align: center }
+.out-of { display: inline-block }
 
 /* A long book's columns only have room for the count. */
 @container (max-width: 2.4rem) {

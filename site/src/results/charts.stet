@@ -84,7 +84,7 @@ pub view QuitChart(book_id: Text, results: Results) {
 
 view Segment(tone: Literal, count: Int, most: Int) {
   if count > 0 {
-    <b class={tone} style.height="{percent(count, most)}%">"{count}"</b>
+    <b class={tone} style.height="{percent(count, most)}%"><span>"{count}"</span></b>
   }
 }
 

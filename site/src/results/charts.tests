@@ -57,8 +57,9 @@ fn crowded_columns(reader_count: Int, chapter_count: Int) -> List<Column> {
   columns
 }
 
+const slack = 0.1  // for rounding
+
 fn is_inside(inner: BoundingBox, outer: BoundingBox) -> Bool {
-  slack = 0.1  // for rounding
   inner.x >= outer.x - slack
     and inner.y >= outer.y - slack
     and inner.x + inner.width <= outer.x + outer.width + slack
@@ -84,6 +85,14 @@ test "no count is cut off, and each of those who gave up is shown" with test_tab
       expect are_whole(tab, ".quitting .bar :not(:has(*))", ".quitting a")
       expect are_whole(tab, ".quitting b:not(.quit) *", ".quitting b:not(.quit)")
       expect are_whole(tab, ".knew > span", ".foresight a")
+      if tab.is_visible(css(".out-of")) {
+        labels = tab.bounding_boxes(css(".knew > span"))
+        for index, total in tab.bounding_boxes(css(".out-of")) {
+          is_hidden = total.y >= labels[index].y + labels[index].height - slack
+          expect is_hidden or is_inside(total, labels[index])
+        }
+      }
+
     }
   }
 }
