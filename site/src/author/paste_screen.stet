@@ -74,7 +74,8 @@ fn opening_of(text: Str) -> Text {
 // What's plainly too large isn't uploaded. A call is a little larger than its text, though, so the
 // server may still refuse it.
 fn add_chapters(book_id: Text, pieces: List<Piece>) {
-  too_large = calls.invalid("One paste can add up to {max_call_bytes / 1_000_000} MB. Paste it in parts.")
+  too_large =
+    calls.invalid("One paste can add up to {max_call_bytes / 1_000_000} MB. Paste it in parts.")
   if pieces.sum(piece => piece.text.size) > max_call_bytes { fail too_large }
   await Server.chapters.add(book_id, pieces.map(as_writing)) catch refusal {
     fail if refusal.status == 413 { too_large } else { refusal }

@@ -92,7 +92,6 @@ test "no count is cut off, and each of those who gave up is shown" with test_tab
           expect is_hidden or is_inside(total, labels[index])
         }
       }
-
     }
   }
 }
