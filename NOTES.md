@@ -1,12 +1,16 @@
 # Notes
 
+## Open questions
+- Should a reader who gave up, or was removed, be asked to confirm before opening another round? For now everyone is, unless the round that they had been reading has been deleted.
+- Has a reader who finished and then opened another round still finished, once a chapter is added to theirs? For now they show as "Moved on", as any finished reader goes back to reading. Likewise, one who was caught up has finished if the round is then marked as complete.
+
 ## Rules that must always hold
 
 ### Who may see and do what
 - Anyone may make an account. The same person may write some books and read others.
-- **An author** sees everything about her own books. Only she can change a book, its chapters, its twist or its invitation link, mark its guesses, remove its readers or delete it. She can't be one of its readers.
-- **A reader** sees a book's title, blurb, author and number of chapters, the chapters that they have opened, and their own reactions. They never see a chapter that they haven't opened, not even its title. They never see the author's note on the twist, which chapter she says reveals it, how a guess was marked, or anything about another reader.
-- **Someone with the invitation link** sees the title, blurb, author and number of chapters, and may join as a reader.
+- **An author** sees everything about her own books. Only she can change a book, its chapters, its twist or its invitation link, mark its guesses, remove its readers, start or compare its rounds, or delete it. She can't be one of its readers.
+- **A reader** sees a book's title, blurb, author and number of chapters, the number of its round if that's after the first, the chapters that they have opened, and their own reactions. They never see a chapter that they haven't opened, not even its title. They never see the author's note on the twist, which chapter she says reveals it, how a guess was marked, anything about another reader, or anything of a round that they weren't invited to.
+- **Someone with the invitation link** sees the title, blurb, author, number of chapters and any round's number after the first, and may join as a reader.
 - **Anyone else** sees nothing of a book. That includes staff and admins, who only look after accounts.
 
 ### Reading
@@ -16,25 +20,34 @@
 - Nobody can edit my reaction, not even me. It only goes if the whole book is deleted.
 - I can only give up once I've opened a chapter, and not after I've finished.
 - Once I've given up, that's final, and I can't open or react to anything more.
+- Once I open the first chapter of another round, my part in the round that I had been reading is over for good. I can't open, react or give up there any more. I'm asked to confirm that first.
 - A chapter that anyone has opened may be revised, but not moved or deleted. I can always reread one that I've opened, unless I'm removed or the book is deleted.
+
+### Rounds
+- Each round is a book of its own, under every rule here, including the allowance.
+- Starting, editing or deleting a round never changes another round's chapters or results.
+- A round's number never changes, and is never used again in that book.
 
 ### Allowance
 - Nothing that I do takes my account over its allowance, or further over it.
 - An allowance never stops anyone from joining a book, reading, reacting or giving up, or an author from marking guesses.
 
 ### Results
-- I count as having quit only if I said that I was giving up, however long I take.
+- I count as having quit only if I said that I was giving up, however long I take. Moving on to another round never counts as quitting.
+- A round's results count only what I did before I opened a chapter of any other round, even one that has since been deleted.
 - I count as having foreseen the twist only if the author marked as right a guess that I made before I opened the twist's chapter.
 
 ## Other rules that a user would notice
 - Interest is rated from 1 to 5. A guess is required, except after the last chapter of a book that the author has marked as complete. A note to the author is optional.
-- A reader who has reacted to every chapter has *finished* if the book is marked as complete, and is otherwise *caught up*. If a chapter is added, they're reading again.
+- A reader who has reacted to every chapter has *finished* if the book is marked as complete, and is otherwise *caught up*. If a chapter is added, they're reading again, unless they've moved on.
 - A reader quits *at* the last chapter that they opened, and can still reread up to there.
 - The *biggest drop* in interest is at the chapter that lost the most points against the one before, added up over just the readers who rated both. So neither slower readers nor one who's far ahead distort it. A tie goes to the earlier chapter.
 - A reader who has guessed the twist counts as knowing it from then on, whatever they guess later. A guess that isn't marked yet doesn't count as right.
 - The twist is *obvious* at the first chapter by which more than half of the readers who reacted to that chapter, and at least two, had guessed it.
 - A reaction or a quit is labeled as being to an *earlier draft*, on the screen and in the spreadsheet, if it was saved before its chapter's text last changed. When its reader opened the chapter doesn't matter, and the charts mix all drafts.
 - The quitting chart shows each count of those who gave up above its bar, however many readers there are. Any other count that doesn't fit is left to the tooltip, and none is drawn cut off.
+- A chart that's wider than its screen says so at the edge where it goes on, and gives its number of chapters.
+- The Readers screen says "No right guess" of a fresh reader who opened the twist's chapter without one. It says "Not marked yet" instead while any of their guesses from before that chapter is unmarked.
 - The author can change her marks, and which chapter has the twist, at any time. The results follow. If she deletes the twist's chapter, her note stays, and she has to choose a chapter again.
 - A reader who is removed can't see the book, or get back in by the link, until the author lets them back in. The link tells them so, and has no button to join or read. Their ratings and guesses stay in the results, and being removed isn't quitting. The link goes on working for everyone else.
 - Two accounts of one person can't be told apart, so someone could read ahead with one and guess with the other. The author sees who has joined, and can remove anyone.
@@ -46,3 +59,17 @@
 - Chapters are numbered by their place, so a prologue is chapter 1.
 - A pasted manuscript is split at a line that is "Chapter" and a number, "Prologue" or "Epilogue". It may have `#` marks before it, and a title after a colon or a dash, or after a number's period. After a number in digits, a space and a capital letter also begin a title. Such a number may have a decimal part, which is never part of the title. Any other line that begins with a single `# ` is a heading too, and no line of over 120 characters is one. Any text before its first heading becomes a chapter, and a heading with no text is left out. The preview lists each line that will be.
 - In a chapter, each line is a paragraph, `*stars*` make italics, and a line such as `***` is a scene break. A star in the middle of a word only pairs with another in that word, and a line whose stars don't all pair up is shown as it was typed.
+
+### Rounds
+- A new book is round 1. Its author starts the next round from the latest one that remains. That copies the title, blurb, chapters, twist and whether the book is complete, but no readers, reactions, marks or link.
+- Each round has its own card on a shelf. Being removed from one round doesn't keep a reader out of another.
+- A reader is *fresh* in the first round in which they open a chapter, and *returning* in every other, earlier or later, even one that they've only joined. Until they open a chapter, they're fresh in all. This is remembered until the book's last round is deleted.
+- Returning readers read by the usual rules. Their reactions and quits are shown, labeled "Returning" on the Reactions and Readers screens and in the spreadsheet's last column.
+- They're left out of every chart, headline, total and comparison, and the results and the author's shelf say how many were. Their guesses can be marked, but never foresee the twist, and don't count as still to mark. The "All" and "Right" tabs count what they list, which includes theirs.
+- A reader whose part in a round has ended can still reread there, and their results stay. Unless they finished, gave up or were removed, they show as "Moved on", and are charted as a removed reader is.
+
+### Comparing rounds
+- A round can be compared with any earlier one, by default the nearest. A copied chapter is the same chapter in every round, however it's moved, retitled or rewritten, and an added one is new.
+- The table has this round's chapters in order, and then those that are only in the earlier round, in its order. A chapter that's in both goes by its title in this round.
+- The change in a chapter's average is shown if both rounds have at least two ratings of it. It's worked out before rounding, and shown to one decimal, with halves away from zero. One that rounds to 0.0 has no sign.
+- The headline names the chapter that gained most and the one that lost most, if any did, by the unrounded change. A tie goes to the earlier chapter in this round.
