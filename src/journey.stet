@@ -41,6 +41,17 @@ pub fn Journey.foresaw_after(self, twist: Int) -> Int? {
   if is_before_twist(number, twist) { number } else { none }
 }
 
+// How many of their guesses could still turn out to have foreseen the twist.
+pub fn Journey.unmarked(self, twist: Int?) -> Int {
+  var count = 0
+  for index, answer in @answers {
+    is_in_time = twist.map(it => is_before_twist(index + 1, it)) else true
+    if is_in_time and answer.mark is none and not answer.reaction.guess.is_blank() { count += 1 }
+  }
+
+  count
+}
+
 // Whether they opened the twist's chapter without having guessed it.
 pub fn Journey.is_surprised(self, twist: Int) -> Bool {
   @progress.opened >= twist and @foresaw_after(twist) is none

@@ -19,6 +19,7 @@ pub data ListedReader {
   ratings: List<Interest>,
   foresaw_after: Int?,
   is_surprised: Bool,
+  has_unmarked_guess: Bool,  // one that could count as foreseeing the twist
   active_at: Moment,
   is_removed: Bool,
 }
@@ -46,6 +47,7 @@ export query list(user: User, db: State, book_id: Text) -> List<ListedReader> {
     ratings: reader.answers.map(answer => answer.reaction.interest),
     foresaw_after: if twist is some(number) { reader.foresaw_after(number) } else { none },
     is_surprised: twist is some(number) and reader.is_surprised(number),
+    has_unmarked_guess: reader.unmarked(twist) > 0,
     active_at: reader.active_at,
     is_removed: reader.progress.is_removed,
   })

@@ -1,9 +1,11 @@
 import test_tabs { css }
 import server/scenarios { TestClient, becomes_true }
+import ./feedback { guess_of }
 import ./invitations { code_of, new_reader }
 import ./main { play }
 import ./reading { ann_and_bo, journal_of, read_on }
 import ./results { tested_book }
+import ./twists { set_twist }
 import ./quitting
 
 with scenarios
@@ -58,10 +60,25 @@ test "the table shows where each reader is, and who saw the twist coming" with t
       == ["Finished", "Finished", "Reading", "Gave up", "Reading", "Not started"]
     expect tab.texts(css(".place")) == ["5 of 5", "5 of 5", "5 of 5", "3 of 5", "1 of 5", "0 of 5"]
     expect tab.texts(css(".foresight"))
-      == ["After chapter 2", "After chapter 3", "No right guess", "–", "After chapter 1", "–"]
+      == ["After chapter 2", "After chapter 3", "Not marked yet", "–", "After chapter 1", "–"]
     expect tab.texts(css("tbody tr:has(.danger) .score")) == ["3", "2"]
     tab.click("flo")
     expect tab.texts(css(".said strong")) == ["flo"]
+  })
+}
+
+test "a reader has no right guess only once all that could count are marked" with test_tabs {
+  play(() => {
+    (ann, book, bo) = ann_and_bo()
+    set_twist(ann, book, 3)
+    read_on(bo, book, [3, 3, 3])
+    ann.send(Server.feedback.set_mark(guess_of(ann, book, "bo", 1), book, :wrong))
+    tab = ann.open_tab("/books/{book}/readers")
+    expect tab.texts(css(".foresight")) == ["Not marked yet"]
+
+    // His third guess stays unmarked, but it came too late.
+    ann.send(Server.feedback.set_mark(guess_of(ann, book, "bo", 2), book, :wrong))
+    expect becomes_true(5s, () => tab.texts(css(".foresight")) == ["No right guess"])
   })
 }
 

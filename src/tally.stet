@@ -169,14 +169,4 @@ pub fn surprised(journeys: [Journey], twist: Int) -> Int {
 }
 
 // The guesses that could still turn out to have foreseen the twist.
-pub fn unmarked(journeys: [Journey], twist: Int?) -> Int {
-  var count = 0
-  for reader in journeys {
-    for index, answer in reader.answers {
-      is_in_time = twist.map(it => journey.is_before_twist(index + 1, it)) else true
-      if is_in_time and answer.mark is none and not answer.reaction.guess.is_blank() { count += 1 }
-    }
-  }
-
-  count
-}
+pub fn unmarked(journeys: [Journey], twist: Int?) -> Int { journeys.sum(it => it.unmarked(twist)) }

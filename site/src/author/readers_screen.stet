@@ -62,7 +62,13 @@ view Foresight(reader: ListedReader) {
     <span class="foresight badge twist">"After chapter {number}"</span>
   } else {
     <span class="foresight muted">
-      {if reader.is_surprised { "No right guess" } else { "–" }}
+      if not reader.is_surprised {
+        "–"
+      } else if reader.has_unmarked_guess {
+        "Not marked yet"
+      } else {
+        "No right guess"
+      }
     </span>
   }
 }
