@@ -1,4 +1,4 @@
-.chart { --top: 1.6rem; --bottom: 2.9rem; display: flex; gap: .6rem; color: var(--muted-foreground); font-size: .8rem }
+.chart { --top: 1.6rem; --bottom: 2.9rem; position: relative; display: flex; gap: .6rem; color: var(--muted-foreground); font-size: .8rem }
 
 /* Each column has room for a count of all the readers, in bold. */
 .chart { --count-width: calc(var(--digits) * 1.2ch) }
@@ -11,6 +11,11 @@
 .plot { position: relative; display: grid; grid-auto-columns: minmax(max(1.45rem, var(--count-width) + .25rem), 1fr); grid-auto-flow: column; width: max-content; min-width: 100% }
 .backdrop { position: absolute; inset: var(--top) 0 var(--bottom) }
 .backdrop i { border-top: 1px solid var(--border) }
+
+/* A chart that goes on past the edge has a shadow there, and a line below that says so. */
+.goes-on::after { content: ""; position: absolute; inset: 0 0 0 auto; width: 1.1rem; background: linear-gradient(to left, color-mix(in srgb, var(--foreground) 28%, transparent), transparent); pointer-events: none }
+.more { display: flex; gap: .3rem; align-items: center; justify-content: end; max-width: none; margin: .25rem 0 0; color: var(--primary-text); font-size: .85rem; font-weight: 600 }
+.more.at-end { visibility: hidden }
 
 a { position: relative; padding-top: var(--top); border-radius: 6px; color: inherit; text-decoration: none; outline-offset: -2px }
 a:hover { background: color-mix(in srgb, var(--foreground) 5%, transparent) }

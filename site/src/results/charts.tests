@@ -95,3 +95,23 @@ test "no count is cut off, and each of those who gave up is shown" with test_tab
     }
   }
 }
+
+test "each chart that goes on past the edge says so, until it's scrolled to its end"
+    with test_tabs {
+  set_time_limit(2m)
+  chapter_count = each(40, 6)
+  with Server = FakeServer { reader_count: 3, columns: crowded_columns(3, chapter_count) } {
+    tab = open_tab("/books/b")
+    expect tab.texts(css(".more")).is_empty()
+    tab.resize(390, 800)
+    cut_off = if chapter_count == 40 { 3 } else { 0 }
+    expect tab.texts(css(".more")) == List.filled(cut_off, "Scroll sideways for all 40 chapters")
+    expect tab.count(css(".goes-on")) == cut_off
+
+    tab.scroll_by(css(".interest .scroller"), 100.0, 0.0)
+    expect tab.count(css(".goes-on")) == cut_off
+    tab.scroll_by(css(".interest .scroller"), 5_000.0, 0.0)
+    expect not tab.is_visible(css(".interest .more"))
+      and not tab.is_visible(css(".interest .goes-on"))
+  }
+}
