@@ -15,6 +15,7 @@ import ./feedback { mark_right }
 import ./invitations { code_of, new_reader }
 import ./main { play }
 import ./reading { read_on }
+import ./rounds { start_round }
 import ./rows { Book, BookIndexes, Chapter, Prose }
 import ./quitting
 
@@ -113,6 +114,31 @@ test "an account may have 50 books of its own, whatever it reads" {
     di.send(Server.books.delete(Seen.of(di.send(Server.books.one(own[1])))))
     _ = add_book(di)
     expect di.send(Server.books.mine()).size == 50
+  })
+}
+
+test "a round is refused whole if its copy would go over the allowance" {
+  set_time_limit(2m)
+  play(() => {
+    kim = joined("kim")
+    book = add_book(kim)
+    add_full_chapters(kim, book, 50)
+    is_too_long = each(false, true)
+    if is_too_long { kim.send(Server.chapters.add(book, [writing(1)])) }
+    latest = if is_too_long { copy book } else { start_round(kim, book) }
+    before = (kim.send(Server.books.mine()), kim.send(Server.rounds.list(book)))
+    expect start_round(kim, latest) fails e and e.message == too_much_text
+    expect (kim.send(Server.books.mine()), kim.send(Server.rounds.list(book))) == before
+  })
+}
+
+test "each round is one of an account's 50 books" {
+  play(() => {
+    lu = joined("lu")
+    own = List.filled_by(49, _ => add_book(lu))
+    _ = if each(true, false) { add_book(lu) } else { start_round(lu, own[1]) }
+    expect start_round(lu, own[0]) fails e and e.message == too_many_books
+    expect add_book(lu) fails e and e.message == too_many_books
   })
 }
 

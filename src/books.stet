@@ -83,4 +83,7 @@ export mutation delete(user: User, edit db: State, seen: Seen<OwnBook>) {
   _ = db.removals.remove_range(:under(id))
   _ = db.reactions.remove_range(:under(id))
   _ = db.marks.remove_range(:under(id))
+  if author.book.series_id is some(series_id) and db.rounds_in(series_id) == 0 {
+    db.series.remove(series_id)
+  }
 }

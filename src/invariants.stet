@@ -16,7 +16,7 @@ pub spec fn hold(db: State) -> Bool {
 
 spec fn books_agree(db: State) -> Bool {
   every id: Text {
-    if db.books.row(id) is some(book) { has_its_chapters(db, id, book) }
+    if db.books.row(id) is some(book) { has_its_chapters(db, id, book) and has_its_series(db, book) }
   }
 }
 
@@ -73,7 +73,7 @@ spec fn owners_agree(db: State) -> Bool {
 pub fn are_met(db: State) -> Bool {
   claim result == hold(db)
 
-  db.books.all().to_list().all(((id, book)) => has_its_chapters(db, id, book))
+  db.books.all().to_list().all(((id, book)) => has_its_chapters(db, id, book) and has_its_series(db, book))
     and db.readings.all()
       .to_list()
       .all(((key, reading)) => is_within_book(db, key, reading) and has_unlocked(db, key, reading))
@@ -99,6 +99,14 @@ fn have_right_owners<K: store.SavedKey, V: Copy + Owned, By: store.Indexes<K, Pr
 // Every id in a book's order has its chapter, and comes just once.
 fn has_its_chapters(db: State, book_id: Str, book: Book) -> Bool {
   are_distinct(book.chapter_ids) and book.chapter_ids.all(id => db.chapters.has((book_id, id)))
+}
+
+// A round's series has the same author, and has already given out its number.
+fn has_its_series(db: State, book: Book) -> Bool {
+  series_id = book.series_id else return book.round == 1
+  db.series.get(series_id) is some(series)
+    and series.author_id == book.author_id
+    and 1 <= book.round <= series.last_round
 }
 
 fn are_distinct(ids: [Text]) -> Bool {

@@ -14,6 +14,7 @@ import ./readers
 import ./reading
 import ./reset
 import ./results
+import ./rounds
 import ./state { database }
 import ./twists
 
@@ -38,6 +39,7 @@ pub fn add(edit router: backend.Router) {
   reading.add_routes(edit router)
   reset.add_routes(edit router)
   results.add_routes(edit router)
+  rounds.add_routes(edit router)
   twists.add_routes(edit router)
   backend.add_sign_out(edit router, database)
   router.background(() => account_mail.send_codes(database))

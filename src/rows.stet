@@ -15,13 +15,15 @@ pub type Prose = Text
   where not it.is_blank() and it.char_count() <= 200_000,
     "Enter the chapter's text, of up to 200,000 characters."
 
-// A chapter's number is its place in `chapter_ids`, counting from 1.
+// One round of a book. A chapter's number is its place in `chapter_ids`, counting from 1.
 pub data Book {
   author_id: Text,
   title: Title,
   blurb: Note,
   chapter_ids: List<Text> = [],
   is_complete: Bool = false,  // whether its last chapter is the ending
+  round: Int = 1,
+  series_id: Text? = none,  // It's none until a second round is started.
 }
 
 pub fn Book.chapter_number(self, chapter_id: Str) -> Int? {
@@ -34,11 +36,18 @@ pub fn Book.chapter_number(self, chapter_id: Str) -> Int? {
   (try @chapter_ids.find_where(id => id == chapter_id)) + 1
 }
 
-pub data BookIndexes { author: store.Index<Text> }
+pub data BookIndexes { author: store.Index<Text>, series: store.Index<Text> }
 
 pub BookIndexes is store.Indexes<Text, Book> {
-  fn add_keys(edit self, _id: Text, book: Book) { @author.add(book.author_id) }
+  fn add_keys(edit self, _id: Text, book: Book) {
+    @author.add(book.author_id)
+    if book.series_id is some(id) { @series.add(id) }
+  }
 }
+
+// What the rounds of one book share. It lasts until they've all been deleted, and `last_round` is
+// the highest number that any of them has had.
+pub data Series { author_id: Text, last_round: Int }
 
 // `written_at` is when its text was last changed.
 pub data Chapter { title: ChapterTitle, text: Prose, word_count: Int, written_at: Moment }

@@ -1,21 +1,29 @@
 // The rules that every change has to follow. `State.rules` calls each with the State as it was
 // before the change and after it, and with the id of the user who made it.
 import ./allowance { books_used, characters_used, max_books, max_characters }
+import ./rows { Book }
 import ./state { State }
 
 pub fn only_authors_change_books(before: State, after: State, user_id: Str) -> Bool {
   after.books.all_old_rows(before.books, book => book.author_id == user_id)
     and after.books.all_new_values(before.books, book => book.author_id, id => id == user_id)
+    and after.series.all_changes(before.series, (_, was, now) => {
+      (was is none or was?.author_id == user_id) and (now is none or now?.author_id == user_id)
+    })
 }
 
+// A new round comes with its chapters and its twist.
 pub fn only_authors_change_contents(before: State, after: State, user_id: Str) -> Bool {
-  after.chapters.all_changes(before.chapters, (key, _, _) => is_author(before, key.0, user_id))
+  after.chapters.all_changes(
+    before.chapters,
+    (key, _, _) => is_or_becomes_author(before, after, key.0, user_id),
+  )
     and after.marks.all_changes(before.marks, (key, _, _) => is_author(before, key.0, user_id))
     and after.removals.all_changes(
       before.removals,
       (key, _, _) => is_author(before, key.0, user_id),
     )
-    and after.twists.all_changes(before.twists, (id, _, _) => is_author(before, id, user_id))
+    and after.twists.all_changes(before.twists, (id, _, _) => is_or_becomes_author(before, after, id, user_id))
     and after.invitations.all_changes(
       before.invitations,
       (id, _, _) => is_author(before, id, user_id),
@@ -99,14 +107,42 @@ fn is_partway(db: State, key: (Text, Text)) -> Bool {
   reading.opened >= 1 and not has_finished
 }
 
+pub fn round_numbers_are_never_reused(before: State, after: State) -> Bool {
+  are_numbered = after.books.all_changes(before.books, (_, old_book, new_book) => {
+    now = new_book else return true
+    was = old_book else return has_next_number(before, after, now)
+    begins_series = was.series_id is none and now.series_id is some(id) and not before.series.has(id)
+    now.round == was.round and (now.series_id == was.series_id or begins_series)
+  })
+
+  is_remembered = after.series.all_changes(before.series, (id, old_series, new_series) => {
+    now = new_series else return after.rounds_in(id) == 0
+    now.last_round >= (old_series?.last_round else 1)
+  })
+
+  are_numbered and is_remembered
+}
+
+fn has_next_number(before: State, after: State, book: Book) -> Bool {
+  id = book.series_id else return book.round == 1
+  book.round > (before.series.get(id)?.last_round else 1)
+    and after.series.get(id)?.last_round == book.round
+}
+
+// What its rounds share goes with the last of them.
 pub fn deleted_books_leave_nothing(before: State, after: State) -> Bool {
-  after.books.all_changes(before.books, (id, _, now) => now is not none or has_no_rows(after, id))
+  after.books.all_changes(before.books, (id, was, now) => {
+    if now is not none { return true }
+    series_id = was?.series_id else return has_no_rows(after, id)
+    has_no_rows(after, id) and (after.rounds_in(series_id) > 0 or not after.series.has(series_id))
+  })
 }
 
 fn has_no_rows(db: State, book_id: Str) -> Bool {
   // A new table won't compile until it's listed here.
   State {
     names: _,
+    series: _,
     books: _,
     twists,
     invitations,
@@ -161,6 +197,11 @@ fn may_read(db: State, key: (Text, Text), user_id: Str) -> Bool {
 
 fn is_author(db: State, book_id: Str, user_id: Str) -> Bool {
   db.books.get(book_id)?.author_id == user_id
+}
+
+fn is_or_becomes_author(before: State, after: State, book_id: Str, user_id: Str) -> Bool {
+  is_author(before, book_id, user_id)
+    or (not before.books.has(book_id) and is_author(after, book_id, user_id))
 }
 
 fn is_deleted(db: State, book_id: Str) -> Bool { not db.books.has(book_id) }

@@ -7,7 +7,8 @@ import server/store
 import ./invariants
 import ./roles { Role }
 import ./rows {
-  Book, BookIndexes, Chapter, ChapterIndexes, Mark, Quit, Reaction, Reading, ReadingIndexes, Twist,
+  Book, BookIndexes, Chapter, ChapterIndexes, Mark, Quit, Reaction, Reading, ReadingIndexes, Series,
+  Twist,
 }
 import ./rules
 
@@ -19,6 +20,9 @@ pub type UserName = Text
 pub type State {
   // By user id. Show these to others, and not email addresses.
   pub names: store.Table<Text, UserName> = store.Table(),
+
+  // By series id.
+  pub series: store.Table<Text, Series> = store.Table(),
 
   // By book id.
   pub books: store.Table<Text, Book, store.InMemory, BookIndexes> = store.Table(),
@@ -65,6 +69,7 @@ pub State is saved_state.Stored {
     // A new table won't compile until it's listed here, so that it isn't left without a rule.
     State {
       names,
+      series: _,
       books: _,
       twists: _,
       invitations: _,
@@ -131,6 +136,12 @@ pub State is saved_state.Stored {
     )
     proved require kept_places
 
+    kept_numbers = tx.keeps_rule(
+      "a round keeps its number, which is never used again",
+      rules.round_numbers_are_never_reused(before, after),
+    )
+    proved require kept_numbers
+
     kept_deletions = tx.keeps_rule(
       "nothing is left of a deleted book",
       rules.deleted_books_leave_nothing(before, after),
@@ -165,6 +176,9 @@ pub fn State.add_quit(edit self, book_id: Str, reader_id: Str, quit: Quit) {
 }
 
 pub fn State.remove_quits(edit self, book_id: Str) { _ = @quits.remove_range(:under(book_id)) }
+
+// How many of a series' rounds haven't been deleted.
+pub fn State.rounds_in(self, series_id: Str) -> Int { @books.count_by(it => it.series, series_id) }
 
 // How many of a book's chapters have been opened by anyone. They're always its first ones.
 pub fn State.furthest_opened(self, book_id: Str) -> Size {

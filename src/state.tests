@@ -182,6 +182,61 @@ fn set_text(edit db: State, book_id: Str, chapter_id: Str, text: rows.Prose) {
   db.chapters.put((book_id, chapter_id), Private(book_id, Chapter { ..chapter, text }))
 }
 
+// ## Rounds
+
+// The sample's book is round 1 of the series "s", and "b3" is round 3. Round 2 has been deleted.
+fn sample_series() -> State {
+  var sample = sample_state()
+  _ = sample.books.update("b", book => { book.series_id = "s" })
+  add_round(edit sample, "b3", 3)
+  sample
+}
+
+fn add_round(edit db: State, book_id: Str, round: Int, author_id: Str = "ann") {
+  db.series.put("s", Series { author_id, last_round: round })
+  db.books.put(book_id, Book { ..book_by(author_id), chapter_ids: ["1"], round, series_id: "s" })
+  db.chapters.put((book_id, "1"), Private(book_id, chapter))
+}
+
+fn is_allowed_in_series(user_id: Str, make_edit: fn(edit State)) -> Bool {
+  is_allowed_from(sample_series(), user_id, make_edit)
+}
+
+test "only its author adds a round to a book" {
+  user_id = each("ann", "bo")
+  expect (user_id == "ann")
+    == is_allowed_in_series(user_id, db => add_round(edit db, "b4", 4, user_id))
+}
+
+test "a round keeps its number, which is never used again" {
+  expect not is_allowed_in_series("ann", db => add_round(edit db, "new", each(2, 3)))
+  expect not is_allowed_in_series("ann", db => add_round(edit db, "b3", 4))
+  expect not is_allowed_in_series("ann", db => db.books.put("new", Book {
+    ..book_by("ann"),
+    round: 2,
+  }))
+
+  expect not is_allowed_in_series("ann", db => {
+    _ = db.books.update("b", book => { book.series_id = none })
+  })
+
+  expect not is_allowed_in_series("ann", db => db.series.put("s", Series {
+    author_id: "ann",
+    last_round: 2,
+  }))
+
+  expect not is_allowed_in_series("ann", db => db.series.remove("s"))
+}
+
+test "a series goes with its last round" {
+  is_series_removed = each(true, false)
+  expect is_series_removed == is_allowed_in_series("ann", db => {
+    delete_book(edit db)
+    db.books.remove("b3")
+    if is_series_removed { db.series.remove("s") }
+  })
+}
+
 // ## Invariants
 
 // Returns whether the sample's rows still agree with one another after this edit.
@@ -196,6 +251,15 @@ test "a book's order names each of its chapters once" {
   expect not agree_after(db => set_chapters(edit db, ["1", "2", "5"]))
   expect not agree_after(db => set_chapters(edit db, ["1", "2", "1"]))
   expect not agree_after(db => db.chapters.remove(("b", "4")))
+}
+
+test "a round's series has its author and its number" {
+  var db = sample_series()
+  (author_id, last_round) = (each("ann", "bo"), each(2, 3))
+  db.series.put("s", Series { author_id, last_round })
+  expect invariants.are_met(db) == (author_id == "ann" and last_round == 3)
+  db.series.remove("s")
+  expect not invariants.are_met(db)
 }
 
 test "a reader's place is in someone else's book" {

@@ -1,0 +1,140 @@
+import calls { Edit, Seen }
+import tasks
+import server/scenarios { TestClient, kill }
+import ../share/responses { Interest }
+import ./account { joined, signed_in }
+import ./books { Details, add_book }
+import ./chapters { Writing, book_with_chapters, heading_of }
+import ./feedback { mark_right }
+import ./invitations { new_reader }
+import ./main { play }
+import ./reading { read_on }
+import ./twists { set_twist }
+import ./quitting
+import ./readers
+import ./results
+
+with scenarios
+
+pub fn start_round(author: TestClient, book: Str) -> Text { author.send(Server.rounds.start(book)) }
+
+pub fn delete_round(author: TestClient, book: Str) {
+  author.send(Server.books.delete(Seen.of(author.send(Server.books.one(book)))))
+}
+
+fn titles(author: TestClient, book: Str) -> List<Text> {
+  author.send(Server.chapters.list(book)).map(it => copy it.heading.title)
+}
+
+// Returns Ann and her complete book, with chapters A to D and the twist in D. A star is a guess
+// that she has marked as right.
+//
+//     bo    4*  2   3   5   finished
+//     cy    5   2*  3   4   finished
+//     di    4   1           gave up at B
+//     ed    5               has opened B
+pub fn first_round() -> (TestClient, Text) {
+  ann = joined("ann")
+  book = add_book(ann)
+  writings = ["A", "B", "C", "D"].map(it => Writing { title: it, text: "Text of {it}." })
+  ann.send(Server.chapters.add(book, writings))
+  ann.send(Server.books.set_complete(book, true))
+  set_twist(ann, book, 4)
+  [bo, cy, di, ed] = ["bo", "cy", "di", "ed"].map(name => new_reader(ann, book, name)) else never
+  read_on(bo, book, [4, 2, 3, 5])
+  read_on(cy, book, [5, 2, 3, 4])
+  read_on(di, book, [4, 1])
+  di.send(Server.quitting.give_up(book, 2, :too_slow))
+  read_on(ed, book, [5])
+  ed.send(Server.reading.open(book, 2))
+  mark_right(ann, book, "bo", 1)
+  mark_right(ann, book, "cy", 2)
+  (ann, book)
+}
+
+// Deletes C, moves B first, rewrites it as "New B", and adds N before D.
+fn revise(ann: TestClient, book: Str) {
+  [a, b, c, d] = [1, 2, 3, 4].map(number => heading_of(ann, book, number)) else never
+  ann.send(Server.chapters.delete(book, Seen.of(c)))
+  ann.send(Server.chapters.move(book, b.id, a.id))
+  was = ann.send(Server.chapters.one(book, b.id)).writing
+  now = Writing { title: "New B", text: "Faster." }
+  _ = ann.send(Server.chapters.update(book, b.id, Edit.of(was, now)))
+  ann.send(Server.chapters.add(book, [Writing { title: "N", text: "Text of N." }]))
+  ann.send(Server.chapters.move(book, heading_of(ann, book, 4).id, d.id))
+}
+
+test "a new round copies the book, but no readers, reactions, marks or link" {
+  play(() => {
+    (ann, first) = first_round()
+    details = Details { title: "Low Tide", blurb: "A landlord has a secret." }
+    _ = ann.send(
+      Server.books.update(first, Edit.of(Details { title: "Tides", blurb: "" }, details))
+    )
+    is_complete = each(true, false)
+    ann.send(Server.books.set_complete(first, is_complete))
+
+    second = start_round(ann, first)
+    book = ann.send(Server.books.one(second))
+    expect (book.details, book.is_complete, book.reader_count) == (details, is_complete, 0)
+    listed = ann.send(Server.chapters.list(second))
+    expect listed.map(it => (it.heading, it.has_twist, it.is_opened))
+      == ann.send(Server.chapters.list(first)).map(it => (it.heading, it.has_twist, false))
+    expect ann.send(Server.chapters.one(second, listed[3].heading.id)).writing.text == "Text of D."
+    expect ann.send(Server.twists.note(second)) == ann.send(Server.twists.note(first))
+    expect ann.send(Server.invitations.current_code(second)) is none
+    expect ann.send(Server.feedback.by_chapter(second)).all(it => it.responses.is_empty())
+  })
+}
+
+test "starting, editing or deleting a round leaves the other as it was" {
+  play(() => {
+    (ann, first) = first_round()
+    before = ann.send(Server.results.summary(first))
+    second = start_round(ann, first)
+    revise(ann, second)
+    expect titles(ann, second) == ["New B", "A", "N", "D"]
+    expect ann.send(Server.results.summary(first)) == before
+    expect signed_in("ed").send(Server.reading.chapter_text(first, 2)) == "Text of B."
+
+    (gone, kept) = each((first, second), (second, first))
+    shown = ann.send(Server.results.summary(kept))
+    delete_round(ann, gone)
+    expect ann.send(Server.results.summary(kept)) == shown
+  })
+}
+
+test "only the author starts a round, only from the latest, and with a number that's new" {
+  play(() => {
+    (ann, first) = first_round()
+    second = start_round(ann, first)
+    revise(ann, second)
+    expect start_round(ann, first) fails e and e.message.contains("a later round")
+    flo = new_reader(ann, second, "flo")
+    expect start_round(flo, second) fails e and e.kind is :not_found
+    expect flo.send(Server.rounds.list(second)) fails e and e.kind is :not_found
+
+    third = start_round(ann, second)
+    delete_round(ann, second)
+    kill()
+    scenarios.start([])
+    expect start_round(ann, first) fails e and e.message.contains("a later round")
+    delete_round(ann, third)
+    fourth = start_round(ann, first)
+    expect titles(ann, fourth) == ["A", "B", "C", "D"]
+    expect ann.send(Server.rounds.list(first)) == Rounds {
+      remaining: [Round { book_id: first, number: 1 }, Round { book_id: fourth, number: 4 }],
+      next_number: 5,
+    }
+  })
+}
+
+test "of three calls at once to start the next round, one does" {
+  play(() => {
+    ann = joined("ann")
+    book = book_with_chapters(ann, 2)
+    replies = tasks.map_index(3, _ => ann.post_call(Server.rounds.start(book)))
+    expect replies.count(reply => reply.contains("a later round")) == 2
+    expect ann.send(Server.rounds.list(book)).remaining.map(it => it.number) == [1, 2]
+  })
+}
