@@ -16,6 +16,8 @@ pub data OwnBook {
   chapter_count: Int,
   is_complete: Bool,
   reader_count: Int,
+  round: Int,
+  has_other_rounds: Bool,
 }
 
 fn Details.new(book: Book) -> Details { Details { title: book.title, blurb: book.blurb } }
@@ -27,6 +29,8 @@ fn OwnBook.new(db: State, author: Author) -> OwnBook {
     chapter_count: author.book.chapter_ids.size,
     is_complete: author.book.is_complete,
     reader_count: db.readings.count_under(author.book_id),
+    round: author.book.round,
+    has_other_rounds: author.book.series_id is some(id) and db.rounds_in(id) > 1,
   }
 }
 

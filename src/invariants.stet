@@ -16,7 +16,9 @@ pub spec fn hold(db: State) -> Bool {
 
 spec fn books_agree(db: State) -> Bool {
   every id: Text {
-    if db.books.row(id) is some(book) { has_its_chapters(db, id, book) and has_its_series(db, book) }
+    if db.books.row(id) is some(book) {
+      has_its_chapters(db, id, book) and has_its_series(db, book)
+    }
   }
 }
 
@@ -73,7 +75,9 @@ spec fn owners_agree(db: State) -> Bool {
 pub fn are_met(db: State) -> Bool {
   claim result == hold(db)
 
-  db.books.all().to_list().all(((id, book)) => has_its_chapters(db, id, book) and has_its_series(db, book))
+  db.books.all()
+      .to_list()
+      .all(((id, book)) => has_its_chapters(db, id, book) and has_its_series(db, book))
     and db.readings.all()
       .to_list()
       .all(((key, reading)) => is_within_book(db, key, reading) and has_unlocked(db, key, reading))

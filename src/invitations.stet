@@ -9,7 +9,14 @@ import ./rows { Book, Reading }
 import ./state { State }
 
 // What a book's readers, and anyone with its link, are told about it.
-pub data Jacket { title: Text, blurb: Text, author: Text, chapter_count: Int, is_complete: Bool }
+pub data Jacket {
+  title: Text,
+  blurb: Text,
+  author: Text,
+  chapter_count: Int,
+  is_complete: Bool,
+  round: Int,
+}
 
 pub fn jacket(db: State, book: Book) -> Jacket {
   Jacket {
@@ -18,6 +25,7 @@ pub fn jacket(db: State, book: Book) -> Jacket {
     author: account.name_of(db, book.author_id),
     chapter_count: book.chapter_ids.size,
     is_complete: book.is_complete,
+    round: book.round,
   }
 }
 

@@ -1,17 +1,16 @@
 import calls { Edit, Seen }
 import tasks
+import test_tabs { css }
 import server/scenarios { TestClient, kill }
-import ../share/responses { Interest }
 import ./account { joined, signed_in }
 import ./books { Details, add_book }
 import ./chapters { Writing, book_with_chapters, heading_of }
 import ./feedback { mark_right }
-import ./invitations { new_reader }
+import ./invitations { code_of, new_reader }
 import ./main { play }
 import ./reading { read_on }
 import ./twists { set_twist }
 import ./quitting
-import ./readers
 import ./results
 
 with scenarios
@@ -136,5 +135,76 @@ test "of three calls at once to start the next round, one does" {
     replies = tasks.map_index(3, _ => ann.post_call(Server.rounds.start(book)))
     expect replies.count(reply => reply.contains("a later round")) == 2
     expect ann.send(Server.rounds.list(book)).remaining.map(it => it.number) == [1, 2]
+  })
+}
+
+// ## Through the page
+
+test "an author starts a round, moves between them, and deletes one" with test_tabs {
+  play(() => {
+    ann = joined("ann")
+    first = book_with_chapters(ann, 2)
+    tab = ann.open_tab("/books/{first}")
+    tab.click("Start round 2")
+    tab.click("Start it")
+    second = ann.send(Server.rounds.list(first)).remaining[1].book_id
+    expect tab.address().ends_with("/books/{second}/chapters")
+    expect tab.texts(css(".round-bar a, .round-bar button"))
+      == ["Round 1", "Round 2", "Start round 3"]
+    expect tab.texts(css(".round-bar [aria-current]")) == ["Round 2"]
+
+    tab.click("Shelf")
+    expect tab.texts(css(".facts"))
+      == ["Round 2 · 2 chapters · 0 readers", "Round 1 · 2 chapters · 0 readers"]
+    tab.back()
+    tab.click("Round 1")
+    expect tab.texts(css(".round-bar [aria-current], .round-bar button")) == ["Round 1"]
+    tab.click("Settings")
+    tab.click("Delete round")
+    expect tab.is_visible("Delete round 1 of Tides?")
+    tab.click("Delete for good")
+    expect tab.texts(css(".facts")) == ["Round 2 · 2 chapters · 0 readers"]
+  })
+}
+
+test "a round that's over the allowance is refused with its message" with test_tabs {
+  play(() => {
+    lu = joined("lu")
+    own = List.filled_by(50, _ => add_book(lu))
+    tab = lu.open_tab("/books/{own[0]}")
+    tab.click("Start round 2")
+    tab.click("Start it")
+    expect tab.screen().contains("You can have at most 50 books of your own.")
+  })
+}
+
+test "what's typed in one round's chapter doesn't turn up in another's" with test_tabs {
+  play(() => {
+    ann = joined("ann")
+    first = book_with_chapters(ann, 1)
+    second = start_round(ann, first)
+    id = heading_of(ann, first, 1).id
+    tab = ann.open_tab("/books/{second}/chapters/edit/{id}")
+    tab.type("Text", "Faster.")
+    tab.click("Round 1")
+    tab.visit("/books/{first}/chapters/edit/{id}")
+    expect tab.value("Text") == "Text of 1."
+  })
+}
+
+test "a reader sees the number of any round after the first" with test_tabs {
+  play(() => {
+    ann = joined("ann")
+    first = book_with_chapters(ann, 2)
+    second = start_round(ann, first)
+    (book, label) = each((first, ""), (second, "Round 2 · "))
+    tab = joined("bo").open_tab("/join/{book}/{code_of(ann, book)}")
+    expect tab.is_visible("{label}by ann · 2 chapters so far")
+    tab.click("Join as a reader")
+    expect tab.is_visible("{label}by ann · 2 chapters so far")
+    tab.click("Open chapter 1")
+    expect tab.is_visible("{label}Chapter 1 of 2")
+    tab.click("Shelf")
+    expect tab.is_visible("{label}by ann")
   })
 }

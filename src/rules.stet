@@ -23,7 +23,10 @@ pub fn only_authors_change_contents(before: State, after: State, user_id: Str) -
       before.removals,
       (key, _, _) => is_author(before, key.0, user_id),
     )
-    and after.twists.all_changes(before.twists, (id, _, _) => is_or_becomes_author(before, after, id, user_id))
+    and after.twists.all_changes(
+      before.twists,
+      (id, _, _) => is_or_becomes_author(before, after, id, user_id),
+    )
     and after.invitations.all_changes(
       before.invitations,
       (id, _, _) => is_author(before, id, user_id),
@@ -111,7 +114,8 @@ pub fn round_numbers_are_never_reused(before: State, after: State) -> Bool {
   are_numbered = after.books.all_changes(before.books, (_, old_book, new_book) => {
     now = new_book else return true
     was = old_book else return has_next_number(before, after, now)
-    begins_series = was.series_id is none and now.series_id is some(id) and not before.series.has(id)
+    begins_series =
+      was.series_id is none and now.series_id is some(id) and not before.series.has(id)
     now.round == was.round and (now.series_id == was.series_id or begins_series)
   })
 

@@ -6,10 +6,11 @@ import server/two_worlds { Worlds }
 import ./account { signed_in }
 import ./chapters { Writing, heading_of }
 import ./feedback { guess_of, mark_right }
-import ./invitations { new_reader }
+import ./invitations { code_of, new_reader }
 import ./main { play }
 import ./reading { ann_and_bo, journal_of, read_on }
 import ./readers { first_reader_id }
+import ./rounds { start_round }
 import ./twists { TwistNote, set_twist }
 import ./books
 
@@ -68,6 +69,24 @@ test "a reader can't tell what another has said, or that they've given up" {
     _ = worlds.secretly(owner: cy, outsiders: [bo], () => {
       cy.send(Server.reading.react(book, 1, 1, "Twins"))
       cy.post_call(Server.quitting.give_up(book, 1, :predictable))
+    })
+  })
+}
+
+test "a reader can't tell that there's another round, or what happens in it" {
+  set_time_limit(5m)
+  two_worlds.run(play, worlds => {
+    (ann, book, bo) = ann_and_bo()
+    cy = new_reader(ann, book, "cy")
+    read_on(bo, book, [3])
+    _ = worlds.secretly(owner: ann, outsiders: [bo, anonymous()], () => {
+      second = start_round(ann, book)
+      rewrite_chapter(ann, second, 1)
+      cy.send(Server.invitations.join(second, code_of(ann, second)))
+
+      // The outsiders try every code that they overhear, and one that works is an invitation.
+      ann.send(Server.invitations.turn_off(second))
+      cy.post_call(Server.reading.open(second, 1))
     })
   })
 }

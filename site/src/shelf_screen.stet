@@ -7,6 +7,7 @@ import ../../src/reading { Bookmark }
 import ./cover { Cover }
 import ./layout { Field, Shell, TextArea }
 import ./standing_badge { StandingBadge }
+import ./wording { byline }
 
 view Shelf() at "/" in Shell {
   live written = await Server.books.mine()
@@ -54,7 +55,7 @@ view ReadingCard(bookmark: Bookmark) {
     <Cover title={@jacket.title}/>
     <div class="about">
       <h3><a href="/read/{bookmark.book_id}">{@jacket.title}</a></h3>
-      <p class="muted">"by {@jacket.author}"</p>
+      <p class="muted">{byline(@jacket)}</p>
       <progress
         aria-label="Chapters opened"
         value={bookmark.progress.opened}
@@ -73,6 +74,7 @@ view WrittenCard(book: OwnBook) {
     <div class="about">
       <h3><a href="/books/{book.id}">{book.details.title}</a></h3>
       <p class="muted facts">
+        if book.round > 1 or book.has_other_rounds { "Round {book.round} · " }
         "{book.chapter_count.with_noun("chapter", "chapters")} · {book.reader_count.with_noun("reader", "readers")}"
       </p>
     </div>

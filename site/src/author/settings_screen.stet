@@ -36,9 +36,15 @@ view DetailsForm(book: OwnBook) {
 
 view DeleteBook(book: OwnBook) {
   live decision = calls.deciding_on(book)
+  live noun: Str = if book.has_other_rounds { "round" } else { "book" }
 
   fn ask() {
-    question = "Delete {book.details.title}?"
+    question: Text = if book.has_other_rounds {
+      "Delete round {book.round} of {book.details.title}?"
+    } else {
+      "Delete {book.details.title}?"
+    }
+
     detail = "Its chapters and every reaction go with it. This can't be undone."
     if await dialog.confirm(
       question,
@@ -52,10 +58,13 @@ view DeleteBook(book: OwnBook) {
 
   <div class="card stack short-form">
     <hgroup>
-      <h2>"Delete this book"</h2>
-      <p>"It leaves your shelf and your readers' shelves."</p>
+      <h2>"Delete this {@noun}"</h2>
+      <p>
+        "It leaves your shelf and your readers' shelves."
+        if book.has_other_rounds { " The other rounds stay as they are." }
+      </p>
     </hgroup>
-    <div class="row"><button class="danger" on.click={await ask()}>"Delete book"</button></div>
+    <div class="row"><button class="danger" on.click={await ask()}>"Delete {@noun}"</button></div>
   </div>
 }
 

@@ -29,7 +29,10 @@ view ReadChapter(book_id: Text, number: Int) at "/read/{book_id}/{number}" in Sh
     </div>
     <article>
       <div class="chapter-head">
-        <p class="eyebrow">"Chapter {number} of {@bookmark.jacket.chapter_count}"</p>
+        <p class="eyebrow">
+          if @bookmark.jacket.round > 1 { "Round {@bookmark.jacket.round} · " }
+          "Chapter {number} of {@bookmark.jacket.chapter_count}"
+        </p>
         <h1>
           {if chapter.title.is_blank() { "Chapter {number}" } else { chapter.title }}
         </h1>

@@ -21,7 +21,7 @@ type FakeServer { reader_count: Int, columns: List<Column> }
 
 FakeServer is Server {
   fn handle(edit self, request: TestRequest) -> TestResponse? {
-    book = `{"id": "b", "details": {"title": "Tides", "blurb": ""}, "chapter_count": 6, "is_complete": true, "reader_count": 0}`
+    book = `{"id": "b", "details": {"title": "Tides", "blurb": ""}, "chapter_count": 6, "is_complete": true, "reader_count": 0, "round": 1, "has_other_rounds": false}`
     summary = """
       \{"standings": {json.encode(List.filled(@reader_count, Text("reading")))},
       "chapters": {json.encode(@columns)}, "is_complete": true, "quit_reasons": [], "unmarked": 0,
@@ -31,6 +31,7 @@ FakeServer is Server {
     body: Text = match request.path.cut('?').0 {
       "/_calls/account/my_name" => `"Ann"`
       "/_calls/books/one" => book
+      "/_calls/rounds/list" => `{"remaining": [{"book_id": "b", "number": 1}], "next_number": 2}`
       "/_calls/results/summary" => summary
       else => return none
     }
