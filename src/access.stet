@@ -67,7 +67,7 @@ pub fn Author.journeys(self, db: State) -> List<Journey> {
 
   readings.map(((key, reading)) => Journey {
     reader_id: key.1,
-    progress: progress_of(db, @book_id, key.1, reading),
+    progress: progress_of(db, @book_id, @book, key.1, reading),
     active_at: reading.active_at,
     answers: @answers(db, key.1),
     quit: db.quits.get(key).map(stored => copy unseal(stored, @key)),
@@ -146,7 +146,7 @@ pub fn reader(db: State, user: User, book_id: Str) -> Reader {
   if book.author_id == user.id { fail calls.not_found(no_such_book) }
   reading = db.readings.get((book_id, user.id)) else fail calls.not_found(no_such_book)
   check_not_removed(db, user, book_id)
-  progress = progress_of(db, book_id, user.id, reading)
+  progress = progress_of(db, book_id, book, user.id, reading)
   Reader { book_id, book, progress, id: user.id, key: private_rows.read_as(book_id) }
 }
 
@@ -156,12 +156,13 @@ fn check_not_removed(db: State, user: User, book_id: Str) {
   }
 }
 
-fn progress_of(db: State, book_id: Str, reader_id: Str, reading: Reading) -> Progress {
+fn progress_of(db: State, book_id: Str, book: Book, reader_id: Str, reading: Reading) -> Progress {
   Progress {
     opened: reading.opened,
     has_reacted: db.reactions.has((book_id, reader_id, reading.opened)),
     has_given_up: db.quits.has((book_id, reader_id)),
     is_removed: db.removals.has((book_id, reader_id)),
+    has_moved_on: db.trail(book, reader_id).has_left(book_id),
   }
 }
 

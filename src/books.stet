@@ -89,5 +89,6 @@ export mutation delete(user: User, edit db: State, seen: Seen<OwnBook>) {
   _ = db.marks.remove_range(:under(id))
   if author.book.series_id is some(series_id) and db.rounds_in(series_id) == 0 {
     db.series.remove(series_id)
+    _ = db.trails.remove_range(:under(series_id))
   }
 }

@@ -44,7 +44,22 @@ pub spec fn progress_of(db: State, book_id: Str, reader_id: Str) -> Progress {
     has_reacted: db.reactions.row((book_id, reader_id, number)) is not none,
     has_given_up: db.quits.row((book_id, reader_id)) is not none,
     is_removed: db.removals.row((book_id, reader_id)) is not none,
+    has_moved_on: has_moved_on(db, book_id, reader_id),
   }
+}
+
+// The rounds of this book in which they've opened a chapter, in order, including deleted ones. It's
+// empty if the book has only ever had one round.
+pub spec fn rounds_begun(db: State, book_id: Str, reader_id: Str) -> [Text] {
+  series_id = db.books.row(book_id)?.series_id else return []
+  trail = db.trails.row((series_id, reader_id)) else return []
+  trail.book_ids
+}
+
+// Whether they began another round after this one.
+pub spec fn has_moved_on(db: State, book_id: Str, reader_id: Str) -> Bool {
+  begun = rounds_begun(db, book_id, reader_id)
+  any index, id in begun { id == book_id and index + 1 < begun.size }
 }
 
 pub spec fn chapter_count(db: State, book_id: Str) -> Int {

@@ -11,6 +11,7 @@ pub spec fn hold(db: State) -> Bool {
     and reactions_agree(db)
     and quits_agree(db)
     and marks_agree(db)
+    and trails_agree(db)
     and owners_agree(db)
 }
 
@@ -25,7 +26,9 @@ spec fn books_agree(db: State) -> Bool {
 spec fn readings_agree(db: State) -> Bool {
   every key: (Text, Text) {
     if db.readings.row(key) is some(reading) {
-      is_within_book(db, key, reading) and has_unlocked(db, key, reading)
+      is_within_book(db, key, reading)
+        and has_unlocked(db, key, reading)
+        and is_on_trail(db, key, reading)
     }
   }
 }
@@ -46,6 +49,12 @@ spec fn quits_agree(db: State) -> Bool {
 spec fn marks_agree(db: State) -> Bool {
   every key: (Text, Text, Int) {
     if db.marks.row(key) is not none { db.reactions.has(key) }
+  }
+}
+
+spec fn trails_agree(db: State) -> Bool {
+  every key: (Text, Text) {
+    if db.trails.row(key) is not none { db.series.has(key.0) }
   }
 }
 
@@ -80,10 +89,15 @@ pub fn are_met(db: State) -> Bool {
       .all(((id, book)) => has_its_chapters(db, id, book) and has_its_series(db, book))
     and db.readings.all()
       .to_list()
-      .all(((key, reading)) => is_within_book(db, key, reading) and has_unlocked(db, key, reading))
+      .all(
+        ((key, reading)) => is_within_book(db, key, reading)
+          and has_unlocked(db, key, reading)
+          and is_on_trail(db, key, reading)
+      )
     and db.reactions.all().keys().all(key => is_in_turn(db, key))
     and db.quits.all().keys().all(key => has_started(db, key))
     and db.marks.all().keys().all(key => db.reactions.has(key))
+    and db.trails.all().keys().all(key => db.series.has(key.0))
     and have_right_owners(db.twists, id => copy id)
     and have_right_owners(db.invitations, id => copy id)
     and have_right_owners(db.chapters, key => copy key.0)
@@ -134,6 +148,14 @@ fn is_within_book(db: State, key: (Text, Text), reading: Reading) -> Bool {
 // A reader has reacted to the chapter before the last one that they opened.
 fn has_unlocked(db: State, key: (Text, Text), reading: Reading) -> Bool {
   reading.opened <= 1 or db.reactions.has((key.0, key.1, reading.opened - 1))
+}
+
+// Once a book has had two rounds, each that a reader has begun is on their trail.
+fn is_on_trail(db: State, key: (Text, Text), reading: Reading) -> Bool {
+  (book_id, reader_id) = key
+  series_id = db.books.get(book_id)?.series_id else return true
+  reading.opened == 0
+    or (db.trails.get((series_id, reader_id)) is some(trail) and trail.book_ids.has(book_id))
 }
 
 // A reaction is to a chapter that its reader has opened, and they've reacted to the one before.

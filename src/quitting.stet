@@ -24,6 +24,7 @@ export mutation give_up(
       == (old facts.is_reader(db, book_id, user.id)
         and number == place.opened > 0
         and not place.has_given_up
+        and not place.has_moved_on
         and not (place.has_reacted and old facts.is_ending(db, book_id, number)))
   }
 

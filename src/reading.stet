@@ -2,6 +2,7 @@
 import calls
 import server/backend { Tx, User }
 import server/private_rows { Private }
+import ../share/refusals { would_move_on }
 import ../share/responses { Interest, QuitReason }
 import ./access
 import ./facts
@@ -122,9 +123,19 @@ pub fn reading_finds_its_rows(user: User, db: State, book_id: Text, number: Int)
 }
 
 // Opening is saved before any text is shown, so the server knows what each guess was made without.
-export mutation open(user: User, edit db: State, edit tx: Tx, book_id: Text, number: Int) {
+// `may_move_on` is their word that this may end their part in another round.
+export mutation open(
+  user: User,
+  edit db: State,
+  edit tx: Tx,
+  book_id: Text,
+  number: Int,
+  may_move_on: Bool = false,
+) {
   claim succeeds
-    == old (facts.is_reader(db, book_id, user.id) and is_unlocked(db, book_id, user.id, number))
+    == old (facts.is_reader(db, book_id, user.id)
+      and is_unlocked(db, book_id, user.id, number)
+      and (may_move_on or not would_leave_a_round(db, book_id, user.id)))
   claim if succeeds { facts.opened(db, book_id, user.id) >= number }
   claim facts.opened(db, book_id, user.id) <= max(old facts.opened(db, book_id, user.id), number)
   claim never uses State.add_quit
@@ -132,14 +143,35 @@ export mutation open(user: User, edit db: State, edit tx: Tx, book_id: Text, num
   reader = access.reader(db, user, book_id)
   if 1 <= number <= reader.progress.opened { return }
   reader.progress.check_may_open(reader.book, number)
+  if number == 1 and reader.book.series_id is some(series_id) {
+    var trail = db.trail(reader.book, user.id)
+    if trail.book_ids.last() is some(current) and db.books.has(current) and not may_move_on {
+      message = "Opening this would end your part in another round of the book."
+      fail calls.forbidden(message).with_code(would_move_on)
+    }
+
+    trail.book_ids.push(book_id)
+    db.trails.put((series_id, user.id), trail)
+  }
+
   db.readings.put((book_id, user.id), Reading { opened: number, active_at: tx.now })
+}
+
+// Whether they haven't begun this round, and the last that they did begin is still there.
+spec fn would_leave_a_round(db: State, book_id: Str, reader_id: Str) -> Bool {
+  facts.opened(db, book_id, reader_id) == 0
+    and facts.rounds_begun(db, book_id, reader_id).last() is some(current)
+    and db.books.row(current) is not none
 }
 
 spec fn is_unlocked(db: State, book_id: Str, reader_id: Str, number: Int) -> Bool {
   place = facts.progress_of(db, book_id, reader_id)
   is_next = number == place.opened + 1 and number <= facts.chapter_count(db, book_id)
   1 <= number <= place.opened
-    or (is_next and not place.has_given_up and (number == 1 or place.has_reacted))
+    or (is_next
+      and not place.has_given_up
+      and not place.has_moved_on
+      and (number == 1 or place.has_reacted))
 }
 
 export mutation react(
@@ -158,6 +190,7 @@ export mutation react(
       and number == place.opened > 0
       and not place.has_reacted
       and not place.has_given_up
+      and not place.has_moved_on
       and (not guess.is_blank() or old facts.is_ending(db, book_id, number)))
   claim if succeeds {
     facts.reaction(db, book_id, user.id, number)

@@ -4,7 +4,7 @@ import server/backend { Tx, User }
 import server/private_rows { Private }
 import ./access { Author }
 import ./allowance
-import ./rows { Book, Series }
+import ./rows { Book, Series, Trail }
 import ./state { State }
 
 pub data Round { key book_id: Text, number: Int }
@@ -62,5 +62,11 @@ fn begin_series(edit db: State, edit tx: Tx, author: Author) -> Text {
   (series_id, book) = (tx.new_id(), author.book)
   db.series.insert(series_id, Series { author_id: book.author_id, last_round: book.round })
   db.books.put(author.book_id, Book { ..book, series_id })
+  for (key, reading) in db.readings.all().under(author.book_id).to_list() {
+    if reading.opened >= 1 {
+      db.trails.insert((series_id, key.1), Trail { book_ids: [author.book_id] })
+    }
+  }
+
   series_id
 }

@@ -1,14 +1,15 @@
 import calls { Edit, Seen }
 import tasks
 import test_tabs { css }
-import server/scenarios { TestClient, kill }
+import server/scenarios { TestClient, becomes_true, kill }
 import ./account { joined, signed_in }
 import ./books { Details, add_book }
 import ./chapters { Writing, book_with_chapters, heading_of }
 import ./feedback { mark_right }
 import ./invitations { code_of, new_reader }
 import ./main { play }
-import ./reading { read_on }
+import ./reading { journal_of, read_on }
+import ./readers
 import ./twists { set_twist }
 import ./quitting
 import ./results
@@ -138,7 +139,123 @@ test "of three calls at once to start the next round, one does" {
   })
 }
 
+// ## Moving on
+
+pub fn join_round(reader: TestClient, author: TestClient, book: Str) {
+  reader.send(Server.invitations.join(book, code_of(author, book)))
+}
+
+// Has someone who has read another round join this one, and confirm that they're opening it.
+pub fn move_on(reader: TestClient, author: TestClient, book: Str) {
+  join_round(reader, author, book)
+  reader.send(Server.reading.open(book, 1, true))
+}
+
+test "a reader who opens another round can only reread the last, and hasn't quit" {
+  play(() => {
+    (ann, first) = first_round()
+    (second, ed) = (start_round(ann, first), signed_in("ed"))
+    join_round(ed, ann, second)
+    expect ed.send(Server.reading.open(second, 1)) fails e and e.code == "would_move_on"
+    expect journal_of(ed, first).bookmark.standing is :reading
+    move_on(ed, ann, second)
+    if each(false, true) { delete_round(ann, second) }
+
+    // Opening a chapter again doesn't bring him back.
+    ed.send(Server.reading.open(first, 1, true))
+    expect [1, 2].map(it => ed.send(Server.reading.chapter_text(first, it)))
+      == ["Text of A.", "Text of B."]
+    for call in [
+      Server.reading.react(first, 2, 3, "Twins"),
+      Server.quitting.give_up(first, 2, :other),
+      Server.reading.open(first, 3, true),
+    ] {
+      expect ed.send(call) fails e and e.message.starts_with("You've moved on")
+    }
+
+    results = ann.send(Server.results.summary(first))
+    expect results.standings == [:finished, :finished, :gave_up, :moved_on]
+    expect results.chapters[0].ratings == [4, 5, 4, 5]
+    expect results.chapters.map(it => (it.resting, it.quit)) == [(0, 0), (0, 1), (0, 0), (0, 0)]
+  })
+}
+
+test "one who finished, gave up or was removed shows as that, but their part is over too" {
+  play(() => {
+    (ann, first) = first_round()
+    (second, ed_id) = (start_round(ann, first), ann.send(Server.readers.list(first))[3].id)
+    ann.send(Server.readers.set_removed(first, ed_id, true))
+    for name in ["bo", "di", "ed"] { move_on(signed_in(name), ann, second) }
+    expect ann.send(Server.results.summary(first)).standings
+      == [:finished, :finished, :gave_up, :removed]
+
+    ann.send(Server.readers.set_removed(first, ed_id, false))
+    ann.send(Server.chapters.add(first, [Writing { title: "E", text: "More." }]))
+    expect ann.send(Server.results.summary(first)).standings
+      == [:moved_on, :reading, :gave_up, :moved_on]
+    expect signed_in("bo").send(Server.reading.open(first, 5)) fails e and e.kind is :forbidden
+  })
+}
+
+test "nobody is asked about leaving a round that they only joined, or that has been deleted" {
+  play(() => {
+    (ann, first) = first_round()
+    (ivy, ed) = (new_reader(ann, first, "ivy"), signed_in("ed"))
+    second = start_round(ann, first)
+    for reader in [ivy, ed] { join_round(reader, ann, second) }
+    ivy.send(Server.reading.open(second, 1))
+    delete_round(ann, first)
+    ed.send(Server.reading.open(second, 1))
+  })
+}
+
+test "of two rounds that a reader opens at once, one has to be confirmed" {
+  play(() => {
+    ann = joined("ann")
+    first = book_with_chapters(ann, 2)
+    (both, ivy) = ([first, start_round(ann, first)], joined("ivy"))
+    for book in both { join_round(ivy, ann, book) }
+    replies = tasks.map_index(2, index => ivy.post_call(Server.reading.open(both[index], 1)))
+    expect replies.count(reply => reply.contains("would_move_on")) == 1
+    expect both.sum(book => journal_of(ivy, book).chapters.size) == 1
+  })
+}
+
 // ## Through the page
+
+test "a reader is asked before moving on, and a tab that was already open is refused"
+    with test_tabs {
+  play(() => {
+    (ann, first) = first_round()
+    (second, ed) = (start_round(ann, first), signed_in("ed"))
+    join_round(ed, ann, second)
+    (old_tab, tab) =
+      (ed.open_tab("/read/{first}/2", browser: "phone"), ed.open_tab("/read/{second}"))
+    tab.click("Open chapter 1")
+    tab.click("Cancel")
+    expect journal_of(ed, second).chapters.is_empty()
+
+    old_tab.click("Eager")
+    old_tab.type("What do you think is coming?", "Twins")
+    old_tab.set_network(:offline)
+    tab.click("Open chapter 1")
+    tab.click("Move on")
+    expect tab.is_visible("Round 2 · Chapter 1 of 4")
+    old_tab.click("Seal my reaction")
+    old_tab.set_network(:ok)
+    notice = "You've moved on to another round, but you can still reread this one."
+    expect becomes_true(1m, () => old_tab.is_visible(notice))
+    expect old_tab.is_visible("Text of B.") and old_tab.count(css(".page button")) == 0
+    expect journal_of(ed, first).chapters[1].reaction is none
+
+    desk = ann.open_tab("/books/{first}")
+    expect desk.texts(css(".stats dt")).last() == "Moved on"
+    expect desk.texts(css(".stats dd")) == ["2", "0", "1", "0", "1"]
+    expect desk.is_visible("Chapter 2: B. 2 read on, 0 still here, 1 gave up.")
+    desk.click("Readers")
+    expect desk.texts(css(".standing .badge")) == ["Finished", "Finished", "Gave up", "Moved on"]
+  })
+}
 
 test "an author starts a round, moves between them, and deletes one" with test_tabs {
   play(() => {

@@ -73,6 +73,15 @@ pub ReadingIndexes is store.Indexes<(Text, Text), Reading> {
   fn add_keys(edit self, key: (Text, Text), _reading: Reading) { @reader.add(key.1) }
 }
 
+// The rounds of one book in which a reader has opened a chapter, in the order that they began them.
+// A round stays in it after it's deleted.
+pub data Trail { book_ids: List<Text> = [] }
+
+// Whether they've begun another round since this one.
+pub fn Trail.has_left(self, book_id: Str) -> Bool {
+  @book_ids.find_where(id => id == book_id) is some(index) and index < @book_ids.size - 1
+}
+
 pub data Reaction { interest: Interest, guess: Note, comment: Note, at: Moment }
 
 // A reader's word that they're giving up, at the last chapter that they opened.

@@ -110,6 +110,47 @@ fn is_partway(db: State, key: (Text, Text)) -> Bool {
   reading.opened >= 1 and not has_finished
 }
 
+// A trail only grows, by the round whose first chapter its reader opens. When a second round is
+// started, those who had begun the first are given theirs.
+pub fn trails_follow_their_readers(before: State, after: State, user_id: Str) -> Bool {
+  after.trails.all_changes(before.trails, (key, old_trail, new_trail) => {
+    (series_id, reader_id) = key
+    now = new_trail?.book_ids else return not after.series.has(series_id)
+    was = old_trail?.book_ids else List<Text>()
+    book_id = now.last() else return false
+    is_opening = reader_id == user_id and not has_begun(before, book_id, reader_id)
+    now[..now.size - 1] == was
+      and after.books.get(book_id)?.series_id == series_id
+      and has_begun(after, book_id, reader_id)
+      and (is_opening or not before.series.has(series_id))
+  })
+}
+
+fn has_begun(db: State, book_id: Str, reader_id: Str) -> Bool {
+  db.readings.get((book_id, reader_id)) is some(reading) and reading.opened >= 1
+}
+
+// With the rule above, which lets nobody go back to a round, this lasts for good.
+pub fn moving_on_is_final(before: State, after: State) -> Bool {
+  opens_no_more = after.readings.all_changes(before.readings, (key, was, now) => {
+    (now?.opened else 0) <= (was?.opened else 0) or not has_moved_on(before, key.0, key.1)
+  })
+
+  reacts_no_more = after.reactions.all_changes(before.reactions, (key, _, now) => {
+    now is none or not has_moved_on(before, key.0, key.1)
+  })
+
+  never_quits = after.quits.all_changes(before.quits, (key, _, now) => {
+    now is none or not has_moved_on(before, key.0, key.1)
+  })
+
+  opens_no_more and reacts_no_more and never_quits
+}
+
+fn has_moved_on(db: State, book_id: Str, reader_id: Str) -> Bool {
+  db.books.get(book_id) is some(book) and db.trail(book, reader_id).has_left(book_id)
+}
+
 pub fn round_numbers_are_never_reused(before: State, after: State) -> Bool {
   are_numbered = after.books.all_changes(before.books, (_, old_book, new_book) => {
     now = new_book else return true
@@ -138,8 +179,12 @@ pub fn deleted_books_leave_nothing(before: State, after: State) -> Bool {
   after.books.all_changes(before.books, (id, was, now) => {
     if now is not none { return true }
     series_id = was?.series_id else return has_no_rows(after, id)
-    has_no_rows(after, id) and (after.rounds_in(series_id) > 0 or not after.series.has(series_id))
+    has_no_rows(after, id) and (after.rounds_in(series_id) > 0 or has_no_series(after, series_id))
   })
+}
+
+fn has_no_series(db: State, series_id: Str) -> Bool {
+  not db.series.has(series_id) and db.trails.count_under(series_id) == 0
 }
 
 fn has_no_rows(db: State, book_id: Str) -> Bool {
@@ -147,6 +192,7 @@ fn has_no_rows(db: State, book_id: Str) -> Bool {
   State {
     names: _,
     series: _,
+    trails: _,
     books: _,
     twists,
     invitations,

@@ -12,6 +12,7 @@ import ./state { State }
 
 // Whether two States agree on all that this person may know of this book. They may differ in its
 // twist, its marks, its link, the chapters that they haven't opened and all about other readers.
+// Of its other rounds, they only agree on which this person has begun, and whether those remain.
 spec fn look_alike(a: State, b: State, book_id: Str, user_id: Str) -> Bool {
   key = (book_id, user_id)
   identical(a.books.row(book_id), b.books.row(book_id))
@@ -21,6 +22,8 @@ spec fn look_alike(a: State, b: State, book_id: Str, user_id: Str) -> Bool {
     and identical(a.readings.row(key), b.readings.row(key))
     and identical(a.quits.row(key), b.quits.row(key))
     and identical(a.removals.row(key), b.removals.row(key))
+    and facts.rounds_begun(a, book_id, user_id) == facts.rounds_begun(b, book_id, user_id)
+    and (every id in facts.rounds_begun(a, book_id, user_id) { a.books.has(id) == b.books.has(id) })
     and (every number: Int {
       identical(
         a.reactions.row((book_id, user_id, number)),
@@ -81,12 +84,13 @@ pub fn opening_spoils_nothing(
   edit tx: Tx,
   book_id: Text,
   number: Int,
+  may_move_on: Bool,
 ) -> ProofOnly<Bool> fails nothing {
   proved require look_alike(a, b, book_id, user.id)
   claim result
 
-  first = outcome(() => reading.open(user, edit a, edit tx, book_id, number))
-  second = outcome(() => reading.open(user, edit b, edit tx, book_id, number))
+  first = outcome(() => reading.open(user, edit a, edit tx, book_id, number, may_move_on))
+  second = outcome(() => reading.open(user, edit b, edit tx, book_id, number, may_move_on))
   spec is_same_chapter =
     identical(facts.chapter(a, book_id, number), facts.chapter(b, book_id, number))
   proof_only(

@@ -8,7 +8,7 @@ import ./invariants
 import ./roles { Role }
 import ./rows {
   Book, BookIndexes, Chapter, ChapterIndexes, Mark, Quit, Reaction, Reading, ReadingIndexes, Series,
-  Twist,
+  Trail, Twist,
 }
 import ./rules
 
@@ -23,6 +23,9 @@ pub type State {
 
   // By series id.
   pub series: store.Table<Text, Series> = store.Table(),
+
+  // By series id and reader id.
+  pub trails: store.Table<(Text, Text), Trail> = store.Table(),
 
   // By book id.
   pub books: store.Table<Text, Book, store.InMemory, BookIndexes> = store.Table(),
@@ -70,6 +73,7 @@ pub State is saved_state.Stored {
     State {
       names,
       series: _,
+      trails: _,
       books: _,
       twists: _,
       invitations: _,
@@ -130,6 +134,15 @@ pub State is saved_state.Stored {
     )
     proved require kept_partway
 
+    kept_trails = tx.keeps_rule(
+      "the rounds that a reader has begun are remembered, in order",
+      rules.trails_follow_their_readers(before, after, tx.user_id),
+    )
+    proved require kept_trails
+
+    kept_moves = tx.keeps_rule("moving on is final", rules.moving_on_is_final(before, after))
+    proved require kept_moves
+
     kept_places = tx.keeps_rule(
       "a chapter that has been opened keeps its place",
       rules.opened_chapters_keep_their_place(before, after),
@@ -176,6 +189,12 @@ pub fn State.add_quit(edit self, book_id: Str, reader_id: Str, quit: Quit) {
 }
 
 pub fn State.remove_quits(edit self, book_id: Str) { _ = @quits.remove_range(:under(book_id)) }
+
+// A book has no trails until its second round is started, since nobody can have read another.
+pub fn State.trail(self, book: Book, reader_id: Str) -> Trail {
+  series_id = book.series_id else return Trail {}
+  @trails.get((series_id, reader_id)) else Trail {}
+}
 
 // How many of a series' rounds haven't been deleted.
 pub fn State.rounds_in(self, series_id: Str) -> Int { @books.count_by(it => it.series, series_id) }

@@ -185,11 +185,23 @@ fn set_text(edit db: State, book_id: Str, chapter_id: Str, text: rows.Prose) {
 // ## Rounds
 
 // The sample's book is round 1 of the series "s", and "b3" is round 3. Round 2 has been deleted.
+// Cy has moved on to round 3.
 fn sample_series() -> State {
   var sample = sample_state()
   _ = sample.books.update("b", book => { book.series_id = "s" })
   add_round(edit sample, "b3", 3)
+  for reader_id in ["bo", "quinn", "rae"] { set_trail(edit sample, reader_id, ["b"]) }
+  begin_round_3(edit sample, "cy", ["b", "b3"])
   sample
+}
+
+fn set_trail(edit db: State, reader_id: Str, book_ids: List<Text>) {
+  db.trails.put(("s", reader_id), Trail { book_ids })
+}
+
+fn begin_round_3(edit db: State, reader_id: Str, trail: List<Text>) {
+  db.readings.put(("b3", reader_id), Reading { opened: 1, active_at: Moment.epoch() })
+  set_trail(edit db, reader_id, trail)
 }
 
 fn add_round(edit db: State, book_id: Str, round: Int, author_id: Str = "ann") {
@@ -228,12 +240,31 @@ test "a round keeps its number, which is never used again" {
   expect not is_allowed_in_series("ann", db => db.series.remove("s"))
 }
 
-test "a series goes with its last round" {
-  is_series_removed = each(true, false)
-  expect is_series_removed == is_allowed_in_series("ann", db => {
+test "the rounds that a reader has begun are remembered, in order" {
+  expect is_allowed_in_series("bo", db => begin_round_3(edit db, "bo", ["b", "b3"]))
+  expect not is_allowed_in_series("bo", db => begin_round_3(edit db, "bo", ["b3"]))
+  expect not is_allowed_in_series("bo", db => begin_round_3(edit db, "bo", ["b3", "b"]))
+  expect not is_allowed_in_series(each("ann", "bo"), db => set_trail(edit db, "bo", ["b", "b3"]))
+  expect not is_allowed_in_series("cy", db => set_trail(edit db, "cy", ["b", "b3", "b"]))
+  expect not is_allowed_in_series(each("ann", "cy"), db => db.trails.remove(("s", "cy")))
+}
+
+test "moving on is final" {
+  expect not is_allowed_in_series("cy", db => react(edit db, "cy", 2))
+  expect not is_allowed_in_series("cy", db => give_up(edit db, "cy"))
+  var db = sample_series()
+  expect is_allowed_from(db, "bo", it => open(edit it, "bo", 2))
+  begin_round_3(edit db, "bo", ["b", "b3"])
+  expect not is_allowed_from(db, "bo", it => open(edit it, "bo", 2))
+}
+
+test "a series and its trails go with its last round" {
+  (is_series_removed, are_trails_removed) = (each(true, false), each(true, false))
+  expect (is_series_removed and are_trails_removed) == is_allowed_in_series("ann", db => {
     delete_book(edit db)
     db.books.remove("b3")
     if is_series_removed { db.series.remove("s") }
+    if are_trails_removed { _ = db.trails.remove_range(:all) }
   })
 }
 
@@ -260,6 +291,13 @@ test "a round's series has its author and its number" {
   expect invariants.are_met(db) == (author_id == "ann" and last_round == 3)
   db.series.remove("s")
   expect not invariants.are_met(db)
+}
+
+test "a trail has each round that its reader has begun, and belongs to a series" {
+  var db = sample_series()
+  set_trail(edit db, "cy", ["b"])
+  expect not invariants.are_met(db)
+  expect not agree_after(it => set_trail(edit it, "cy", ["b"]))
 }
 
 test "a reader's place is in someone else's book" {

@@ -10,7 +10,14 @@ fn reader(given: [Interest], right: [Int] = [], has_given_up: Bool = false) -> J
     mark: if right.has(index + 1) { :right } else { none },
   })
 
-  progress = Progress { opened: given.size, has_reacted: true, has_given_up, is_removed: false }
+  progress = Progress {
+    opened: given.size,
+    has_reacted: true,
+    has_given_up,
+    is_removed: false,
+    has_moved_on: false,
+  }
+
   Journey { reader_id: "", progress, active_at: Moment.epoch(), answers, quit: none }
 }
 

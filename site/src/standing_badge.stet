@@ -8,6 +8,7 @@ table standing_label(standing: Standing) -> Str {
   :finished    => "Finished"
   :gave_up     => "Gave up"
   :removed     => "Removed"
+  :moved_on    => "Moved on"
 }
 
 table tone(standing: Standing) -> Literal {

@@ -64,7 +64,7 @@ view SealedReaction(reaction: ShownReaction) {
 view Onward(bookmark: Bookmark, number: Int) {
   if number < bookmark.progress.opened {
     <a class="button" href="/read/{bookmark.book_id}/{number + 1}">"On to chapter {number + 1}"</a>
-  } else if bookmark.progress.has_reacted or bookmark.progress.has_given_up {
+  } else if bookmark.progress.has_reacted or bookmark.standing is :gave_up | :moved_on {
     <NextStep bookmark={bookmark}/>
   }
 }

@@ -1,6 +1,8 @@
 // Offers a reader whatever comes next, or says why nothing does.
 import icons { Icon }
 import router
+import widgets/dialog
+import ../../../share/refusals { would_move_on }
 import ../../../src/reading { Bookmark }
 
 pub view NextStep(bookmark: Bookmark) {
@@ -22,6 +24,9 @@ pub view NextStep(bookmark: Bookmark) {
     :caught_up => <p class="alert">"You're caught up. {@author} has more to come."</p>
     :finished => <p class="alert success">"You've finished the book. Thank you for reading it."</p>
     :removed => {}
+    :moved_on => <p class="alert">
+      "You've moved on to another round, but you can still reread this one."
+    </p>
     :gave_up => <p class="alert">"You gave up at chapter {@opened}. Thank you for being honest."</p>
   }
 }
@@ -37,6 +42,17 @@ view OpenButton(book_id: Text, number: Int) {
 action open_chapter(book_id: Text, number: Int) {
   skip if running
 
-  await Server.reading.open(book_id, number)
+  // Only the server knows for sure whether there's anything to ask, as another tab may have read
+  // on.
+  await Server.reading.open(book_id, number) catch refusal {
+    if refusal.code != would_move_on { fail refusal }
+    detail = "This ends your part in the round that you were reading, for good. What you said there still counts, but you can't open more chapters, react or give up there."
+    if not await dialog.confirm("Move on to this round?", detail: detail, accept: "Move on") {
+      return
+    }
+
+    await Server.reading.open(book_id, number, true)
+  }
+
   router.push("/read/{book_id}/{number}")
 }

@@ -39,6 +39,9 @@ view ReaderCounts(standings: List<Standing>) {
     if standings.has(:removed) {
       <div><dt>"Removed"</dt><dd>"{standings.count(it => it is :removed)}"</dd></div>
     }
+    if standings.has(:moved_on) {
+      <div><dt>"Moved on"</dt><dd>"{standings.count(it => it is :moved_on)}"</dd></div>
+    }
   </dl>
 }
 
