@@ -56,7 +56,7 @@ pub fn Author.reaction(self, db: State, reader_id: Str, number: Int) -> Reaction
 // One for each of the book's readers, in the order that their accounts were made.
 pub fn Author.journeys(self, db: State) -> List<Journey> {
   claim result.map(it => it.reader_id) == facts.readers(db, @book_id)
-  claim if invariants.hold(db) {
+  claim if invariants.hold(db) and db.books.row(@book_id) == @book {
     every it in result { facts.is_true_journey(it, db, @book_id) }
   }
 
@@ -67,11 +67,21 @@ pub fn Author.journeys(self, db: State) -> List<Journey> {
 
   readings.map(((key, reading)) => Journey {
     reader_id: key.1,
+    is_returning: @is_returning(db, key.1),
     progress: progress_of(db, @book_id, @book, key.1, reading),
     active_at: reading.active_at,
     answers: @answers(db, key.1),
     quit: db.quits.get(key).map(stored => copy unseal(stored, @key)),
   })
+}
+
+fn Author.is_returning(self, db: State, reader_id: Str) -> Bool {
+  db.trail(@book, reader_id).is_returning_to(@book_id)
+}
+
+pub fn Author.returning_count(self, db: State) -> Int {
+  if @book.series_id is none { return 0 }
+  db.readings.all().under(@book_id).keys().count(key => @is_returning(db, key.1))
 }
 
 fn Author.answers(self, db: State, reader_id: Str) -> List<Answer> {

@@ -15,7 +15,8 @@ pub data OwnBook {
   details: Details,
   chapter_count: Int,
   is_complete: Bool,
-  reader_count: Int,
+  reader_count: Int,  // the fresh ones
+  returning_count: Int,
   round: Int,
   has_other_rounds: Bool,
 }
@@ -23,12 +24,14 @@ pub data OwnBook {
 fn Details.new(book: Book) -> Details { Details { title: book.title, blurb: book.blurb } }
 
 fn OwnBook.new(db: State, author: Author) -> OwnBook {
+  returning_count = author.returning_count(db)
   OwnBook {
     id: author.book_id,
     details: Details(author.book),
     chapter_count: author.book.chapter_ids.size,
     is_complete: author.book.is_complete,
-    reader_count: db.readings.count_under(author.book_id),
+    reader_count: db.readings.count_under(author.book_id) - returning_count,
+    returning_count,
     round: author.book.round,
     has_other_rounds: author.book.series_id is some(id) and db.rounds_in(id) > 1,
   }

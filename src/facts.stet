@@ -56,6 +56,16 @@ pub spec fn rounds_begun(db: State, book_id: Str, reader_id: Str) -> [Text] {
   trail.book_ids
 }
 
+// Whether the first round that they began is some other one.
+pub spec fn is_returning(db: State, book_id: Str, reader_id: Str) -> Bool {
+  begun = rounds_begun(db, book_id, reader_id)
+  begun.size > 0 and begun[0] != book_id
+}
+
+pub spec fn fresh_readers(db: State, book_id: Str) -> [Text] {
+  readers(db, book_id).filter(id => not is_returning(db, book_id, id))
+}
+
 // Whether they began another round after this one.
 pub spec fn has_moved_on(db: State, book_id: Str, reader_id: Str) -> Bool {
   begun = rounds_begun(db, book_id, reader_id)
@@ -121,8 +131,15 @@ pub spec fn are_the_journeys(journeys: [Journey], db: State, book_id: Str) -> Bo
     and every it in journeys { is_true_journey(it, db, book_id) }
 }
 
+// The same for just its fresh readers.
+pub spec fn are_the_fresh_journeys(journeys: [Journey], db: State, book_id: Str) -> Bool {
+  journeys.map(it => it.reader_id) == fresh_readers(db, book_id)
+    and every it in journeys { is_true_journey(it, db, book_id) }
+}
+
 pub spec fn is_true_journey(journey: Journey, db: State, book_id: Str) -> Bool {
   journey.progress == progress_of(db, book_id, journey.reader_id)
+    and journey.is_returning == is_returning(db, book_id, journey.reader_id)
     and journey.quit == quit(db, book_id, journey.reader_id)
     and are_answers_of(journey.answers, db, book_id, journey.reader_id)
 }

@@ -16,12 +16,19 @@ import ./twists
 pub data Response {
   key reader_id: Text,
   reader: Text,
+  is_returning: Bool,
   reaction: ShownReaction,
   mark: Mark?,
   is_to_earlier_draft: Bool,
 }
 
-pub data Farewell { key reader_id: Text, reader: Text, quit: ShownQuit, is_to_earlier_draft: Bool }
+pub data Farewell {
+  key reader_id: Text,
+  reader: Text,
+  is_returning: Bool,
+  quit: ShownQuit,
+  is_to_earlier_draft: Bool,
+}
 
 // `is_too_late` says that guesses after this chapter can't count as foreseeing the twist.
 pub data ChapterFeedback {
@@ -64,10 +71,12 @@ spec fn is_as_saved(feedback: ChapterFeedback, db: State, book_id: Str) -> Bool 
   number = feedback.number
   (every it in feedback.responses {
     reading.shows_reaction(it.reaction, facts.reaction(db, book_id, it.reader_id, number))
+      and it.is_returning == facts.is_returning(db, book_id, it.reader_id)
       and it.mark == facts.mark(db, book_id, it.reader_id, number)
   })
     and (every it in feedback.farewells {
       facts.quit_at(db, book_id, it.reader_id, number)
+        and it.is_returning == facts.is_returning(db, book_id, it.reader_id)
         and reading.shows_quit(it.quit, facts.quit(db, book_id, it.reader_id))
     })
     and feedback.responses.map(it => it.reader_id) == facts.readers(db, book_id)
@@ -114,7 +123,7 @@ fn feedback_on(db: State, author: Author, journeys: [Journey], number: Int) -> C
     twists.chapter_number(db, author) is some(twist) and not journey.is_before_twist(number, twist)
   var feedback = ChapterFeedback { number, title: heading.title, is_too_late }
   spec ids = journeys.map(it => it.reader_id)
-  for done, Journey { reader_id, progress, answers, quit, .. } in journeys {
+  for done, Journey { reader_id, is_returning, progress, answers, quit, .. } in journeys {
     invariant if facts.are_the_journeys(journeys, db, author.book_id) {
       feedback.responses.map(it => it.reader_id)
           == ids[..done].filter(id => facts.reaction(db, author.book_id, id, number) is not none)
@@ -127,6 +136,7 @@ fn feedback_on(db: State, author: Author, journeys: [Journey], number: Int) -> C
       feedback.responses.push(Response {
         reader_id,
         reader,
+        is_returning,
         reaction: ShownReaction(answer.reaction),
         mark: answer.mark,
         is_to_earlier_draft: answer.reaction.at < heading.written_at,
@@ -137,6 +147,7 @@ fn feedback_on(db: State, author: Author, journeys: [Journey], number: Int) -> C
       feedback.farewells.push(Farewell {
         reader_id,
         reader,
+        is_returning,
         quit: ShownQuit(saved),
         is_to_earlier_draft: saved.at < heading.written_at,
       })

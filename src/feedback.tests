@@ -131,9 +131,9 @@ test "the spreadsheet has every reaction, and no cell that would run as a formul
     tab = ann.open_tab("/books/{book}/reactions")
     tab.click("Download as a spreadsheet")
     expect tab.downloads()[0].text().replace("\"", "").lines()[1..] == [
-      "1,Part 1,bo,4,Guess 1,right,,,",
-      "2,Part 2,bo,2,'=1+1,right, but too late,,Hm,",
-      "2,Part 2,bo,,,,I'm lost,Sorry,",
+      "1,Part 1,bo,4,Guess 1,right,,,,",
+      "2,Part 2,bo,2,'=1+1,right, but too late,,Hm,,",
+      "2,Part 2,bo,,,,I'm lost,Sorry,,",
     ]
   })
 }
@@ -155,7 +155,7 @@ test "a quit from before a rewrite is labeled, and so are the spreadsheet's rows
     expect tab.texts(css(".said strong, .said .badge"))
       == ["bo", "Earlier draft", "cy", "bo", "Gave up here", "Earlier draft", "cy", "Gave up here"]
     tab.click("Download as a spreadsheet")
-    expect tab.downloads()[0].text().lines().map(row => row.cut_last(',').1 else "")
+    expect tab.downloads()[0].text().lines().map(row => Text(row.split(',').list()[8]))
       == ["Draft", "earlier", "", "earlier", ""]
   })
 }

@@ -7,6 +7,7 @@ pub data Answer { reaction: Reaction, mark: Mark? }
 // The answer to chapter 1 is `answers[0]`, and so on.
 pub data Journey {
   reader_id: Text,
+  is_returning: Bool,
   progress: Progress,
   active_at: Moment,
   answers: List<Answer>,

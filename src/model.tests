@@ -98,6 +98,7 @@ fn Model.results(self) -> Results {
   last_in_time = twist.map(it => it - 1) else @titles.size
   Results {
     standings: @testers.map(it => @standing(it)),
+    returning: 0,
     chapters: by_chapter,
     is_complete: @is_complete,
     biggest_drop: by_chapter.first_where(

@@ -14,6 +14,7 @@ import ./twists
 pub data ListedReader {
   id: Text,
   name: Text,
+  is_returning: Bool,
   standing: Standing,
   opened: Int,
   ratings: List<Interest>,
@@ -42,12 +43,17 @@ export query list(user: User, db: State, book_id: Text) -> List<ListedReader> {
   author.journeys(db).map(reader => ListedReader {
     id: reader.reader_id,
     name: account.name_of(db, reader.reader_id),
+    is_returning: reader.is_returning,
     standing: reader.progress.standing(author.book),
     opened: reader.progress.opened,
     ratings: reader.answers.map(answer => answer.reaction.interest),
-    foresaw_after: if twist is some(number) { reader.foresaw_after(number) } else { none },
-    is_surprised: twist is some(number) and reader.is_surprised(number),
-    has_unmarked_guess: reader.unmarked(twist) > 0,
+    foresaw_after: if not reader.is_returning and twist is some(number) {
+      reader.foresaw_after(number)
+    } else {
+      none
+    },
+    is_surprised: not reader.is_returning and twist is some(number) and reader.is_surprised(number),
+    has_unmarked_guess: not reader.is_returning and reader.unmarked(twist) > 0,
     active_at: reader.active_at,
     is_removed: reader.progress.is_removed,
   })
@@ -57,6 +63,7 @@ spec fn shows_place(listed: ListedReader, db: State, book_id: Str) -> Bool {
   saved = facts.progress_of(db, book_id, listed.id)
   listed.opened == saved.opened
     and (listed.standing is :gave_up) == saved.has_given_up
+    and listed.is_returning == facts.is_returning(db, book_id, listed.id)
     and listed.is_removed == saved.is_removed
 }
 
@@ -67,8 +74,9 @@ spec fn shows_ratings(listed: ListedReader, db: State, book_id: Str) -> Bool {
 }
 
 spec fn shows_foresight(listed: ListedReader, db: State, book_id: Str) -> Bool {
-  twist =
-    facts.twist(db, book_id) else return listed.foresaw_after is none and not listed.is_surprised
+  has_no_verdict = listed.foresaw_after is none and not listed.is_surprised
+  if facts.is_returning(db, book_id, listed.id) { return has_no_verdict }
+  twist = facts.twist(db, book_id) else return has_no_verdict
   if listed.foresaw_after is some(first) {
     first < twist
       and facts.mark(db, book_id, listed.id, first) == :right

@@ -28,8 +28,10 @@ pub data ChapterResult {
 
 pub data TwistResult { number: Int, foresaw: Int, surprised: Int, obvious_by: Int? }
 
+// Every figure but `returning` is about the fresh readers alone.
 pub data Results {
-  standings: List<Standing>,  // one for each reader
+  standings: List<Standing>,  // one for each fresh reader
+  returning: Int,             // how many readers are left out
   chapters: List<ChapterResult>,
   is_complete: Bool,
   biggest_drop: Int?,
@@ -55,11 +57,18 @@ export query summary(user: User, db: State, book_id: Text) -> Results {
 
   claim if succeeds and invariants.hold(db) {
     result.standings.map(it => it is :gave_up)
-      == facts.readers(db, book_id).map(id => db.quits.row((book_id, id)) is not none)
+      == facts.fresh_readers(db, book_id).map(id => db.quits.row((book_id, id)) is not none)
+  }
+
+  claim if succeeds and invariants.hold(db) {
+    result.returning == facts.readers(db, book_id).count(id => facts.is_returning(db, book_id, id))
   }
 
   author = access.author(db, user, book_id)
-  (book, journeys, twist) = (author.book, author.journeys(db), twists.chapter_number(db, author))
+  (book, twist) = (author.book, twists.chapter_number(db, author))
+  var journeys = author.journeys(db)
+  returning = journeys.count(it => it.is_returning)
+  journeys.retain(it => not it.is_returning)
   prove if invariants.hold(db) and twist is some(number) {
     is_true_of_twist(twist_result(journeys, number), db, book_id)
   } by {
@@ -68,6 +77,7 @@ export query summary(user: User, db: State, book_id: Text) -> Results {
 
   Results {
     standings: journeys.map(it => it.progress.standing(book)),
+    returning,
     chapters: List.filled_by(book.chapter_ids.size, index => {
       title = chapters.heading(db, author, book.chapter_ids[index]).title
       figures = chapter_result(journeys, book, twist, index + 1, title)
@@ -118,7 +128,7 @@ fn twist_result(journeys: [Journey], number: Int) -> TwistResult {
 // ## What the figures mean, in terms of the saved rows
 
 spec fn is_true_of_chapter(chapter: ChapterResult, db: State, book_id: Str) -> Bool {
-  (readers, number) = (facts.readers(db, book_id), chapter.number)
+  (readers, number) = (facts.fresh_readers(db, book_id), chapter.number)
   is_before_twist = facts.twist(db, book_id) is some(twist) and number < twist
   chapter.ratings == readers
       .filter(id => facts.reaction(db, book_id, id, number) is not none)
@@ -133,7 +143,7 @@ spec fn is_true_of_chapter(chapter: ChapterResult, db: State, book_id: Str) -> B
 }
 
 spec fn is_true_of_twist(twist: TwistResult, db: State, book_id: Str) -> Bool {
-  (readers, last_chance) = (facts.readers(db, book_id), twist.number - 1)
+  (readers, last_chance) = (facts.fresh_readers(db, book_id), twist.number - 1)
   twist.foresaw == readers.count(id => facts.guessed_by(db, book_id, id, last_chance))
     and twist.surprised == readers.count(
       id => facts.opened(db, book_id, id) >= twist.number
@@ -152,14 +162,14 @@ spec fn rating(db: State, book_id: Str, reader_id: Str, number: Int) -> Int {
 }
 
 spec fn knowing(db: State, book_id: Str, number: Int) -> Int {
-  facts.readers(db, book_id).count(
+  facts.fresh_readers(db, book_id).count(
     id => facts.reaction(db, book_id, id, number) is not none
       and facts.guessed_by(db, book_id, id, number)
   )
 }
 
 spec fn is_obvious(db: State, book_id: Str, number: Int) -> Bool {
-  reacted =
-    facts.readers(db, book_id).count(id => facts.reaction(db, book_id, id, number) is not none)
+  reacted = facts.fresh_readers(db, book_id)
+    .count(id => facts.reaction(db, book_id, id, number) is not none)
   knowing(db, book_id, number) >= 2 and 2 * knowing(db, book_id, number) > reacted
 }

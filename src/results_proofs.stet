@@ -25,7 +25,7 @@ proof fn ratings_are_saved(journeys: [Journey], number: Int, db: State, book_id:
 
 proof fn foresight_is_true(journeys: [Journey], twist: Int, number: Int, db: State, book_id: Str) {
   require invariants.hold(db)
-    and facts.are_the_journeys(journeys, db, book_id)
+    and facts.are_the_fresh_journeys(journeys, db, book_id)
     and 1 <= number < twist
   claim tally.knew_by(journeys, twist, number) == knowing(db, book_id, number)
   claim tally.is_obvious_at(journeys, twist, number) == is_obvious(db, book_id, number)
@@ -47,7 +47,9 @@ proof fn chapter_result_is_true(
   db: State,
   book_id: Str,
 ) {
-  require invariants.hold(db) and facts.are_the_journeys(journeys, db, book_id) and number >= 1
+  require invariants.hold(db)
+    and facts.are_the_fresh_journeys(journeys, db, book_id)
+    and number >= 1
   claim is_true_of_chapter(
     chapter_result(journeys, book, facts.twist(db, book_id), number, title),
     db,
@@ -61,7 +63,7 @@ proof fn chapter_result_is_true(
 }
 
 proof fn twist_result_is_true(journeys: [Journey], twist: Size, db: State, book_id: Str) {
-  require invariants.hold(db) and facts.are_the_journeys(journeys, db, book_id)
+  require invariants.hold(db) and facts.are_the_fresh_journeys(journeys, db, book_id)
   claim is_true_of_twist(twist_result(journeys, twist), db, book_id)
 
   prove every it in journeys {

@@ -12,7 +12,7 @@ import ./reading { journal_of, read_on }
 import ./readers
 import ./twists { set_twist }
 import ./quitting
-import ./results
+import ./results { Results }
 
 with scenarios
 
@@ -62,6 +62,22 @@ fn revise(ann: TestClient, book: Str) {
   _ = ann.send(Server.chapters.update(book, b.id, Edit.of(was, now)))
   ann.send(Server.chapters.add(book, [Writing { title: "N", text: "Text of N." }]))
   ann.send(Server.chapters.move(book, heading_of(ann, book, 4).id, d.id))
+}
+
+// Returns Ann, her first round, and the second, whose chapters are B, A, N and D.
+//
+//     flo   4   4   3*  5   finished
+//     gus   5   3   4   4   finished
+//     hal   4
+pub fn two_rounds() -> (TestClient, Text, Text) {
+  (ann, first) = first_round()
+  second = start_round(ann, first)
+  revise(ann, second)
+  read_on(new_reader(ann, second, "flo"), second, [4, 4, 3, 5])
+  read_on(new_reader(ann, second, "gus"), second, [5, 3, 4, 4])
+  read_on(new_reader(ann, second, "hal"), second, [4])
+  mark_right(ann, second, "flo", 3)
+  (ann, first, second)
 }
 
 test "a new round copies the book, but no readers, reactions, marks or link" {
@@ -221,7 +237,103 @@ test "of two rounds that a reader opens at once, one has to be confirmed" {
   })
 }
 
+// ## Returning readers
+
+// Bo rates the second round's B and A 1 each and gives up, and Ann marks his first guess as right.
+pub fn bo_returns(ann: TestClient, second: Str) {
+  bo = signed_in("bo")
+  move_on(bo, ann, second)
+  read_on(bo, second, [1, 1])
+  bo.send(Server.quitting.give_up(second, 2, :predictable))
+  mark_right(ann, second, "bo", 1)
+}
+
+fn returning_names(author: TestClient, book: Str) -> List<Text> {
+  author.send(Server.readers.list(book)).filter(it => it.is_returning).map(it => copy it.name)
+}
+
+test "a returning reader changes no figure in either round" {
+  play(() => {
+    (ann, first, second) = two_rounds()
+    [earlier, later] = [first, second].map(it => ann.send(Server.results.summary(it))) else never
+    bo_returns(ann, second)
+    expect ann.send(Server.results.summary(second)) == Results { ..later, returning: 1 }
+    expect ann.send(Server.results.summary(first)) == earlier
+    bo = ann.send(Server.readers.list(first))[0]
+    expect (bo.standing, bo.foresaw_after, bo.is_returning) == (:finished, some(1), false)
+  })
+}
+
+test "a reader who opens a later round first is returning in the earlier one" {
+  play(() => {
+    (ann, first, second) = two_rounds()
+    ivy = new_reader(ann, first, "ivy")
+    join_round(ivy, ann, second)
+    ivy.send(Server.reading.open(second, 1))
+    move_on(ivy, ann, first)
+    read_on(ivy, first, [1])
+    expect returning_names(ann, first) == ["ivy"] and returning_names(ann, second).is_empty()
+    expect ann.send(Server.results.summary(first)).chapters[0].ratings == [4, 5, 4, 5]
+    expect ann.send(Server.results.summary(second)).standings.last() == :moved_on
+    expect ivy.send(Server.reading.react(second, 1, 3, "Twins")) fails e and e.kind is :forbidden
+  })
+}
+
+test "a reader is still returning once their round is deleted, but not in another book" {
+  play(() => {
+    (ann, first, second) = two_rounds()
+    (third, other) = (start_round(ann, second), book_with_chapters(ann, 1))
+    for book in [first, second] { delete_round(ann, book) }
+    kill()
+    scenarios.start([])
+    for book in [third, other] {
+      for name in ["ed", "flo"] { join_round(signed_in(name), ann, book) }
+    }
+
+    expect returning_names(ann, third) == ["ed", "flo"] and returning_names(ann, other).is_empty()
+    delete_round(ann, third)  // The rules would refuse this if it left a trail behind.
+  })
+}
+
 // ## Through the page
+
+test "a returning reader is labeled wherever they're shown, and counted nowhere" with test_tabs {
+  play(() => {
+    (ann, _, second) = two_rounds()
+    bo_returns(ann, second)
+    tab = ann.open_tab("/books/{second}")
+    expect tab.is_visible("1 returning reader is left out, having read another round first.")
+    expect tab.texts(css(".stats dd")) == ["2", "1", "0", "0"]
+    expect tab.has_text(css(".alert"), "6 guesses still to mark")
+
+    tab.click("Readers")
+    expect tab.texts(css("tr:has(.returning) a, tr:has(.returning) .foresight")) == ["bo", "–"]
+    tab.click("Reactions")
+    expect tab.is_visible("To mark (6)")
+    expect tab.texts(css(".said:has(.returning) strong")) == ["bo", "bo", "bo"]
+    tab.click("Download as a spreadsheet")
+    expect tab.downloads()[0].text().lines()[1..].filter(row => row.contains("Returning")) == [
+      "1,New B,bo,1,Guess 1,right,,,,Returning",
+      "2,A,bo,1,Guess 2,,,,,Returning",
+      "2,A,bo,,,,It's too predictable,,,Returning",
+    ]
+
+    tab.click("Shelf")
+    expect tab.is_visible("Round 2 · 4 chapters · 3 readers · 1 returning")
+  })
+}
+
+test "a round with only returning readers says why it has no results" with test_tabs {
+  play(() => {
+    (ann, first) = first_round()
+    second = start_round(ann, first)
+    bo_returns(ann, second)
+    join_round(signed_in("cy"), ann, second)
+    tab = ann.open_tab("/books/{second}")
+    expect tab.is_visible("The charts appear once a fresh reader opens chapter 1.")
+    expect tab.is_visible("2 returning readers are left out, having read another round first.")
+  })
+}
 
 test "a reader is asked before moving on, and a tab that was already open is refused"
     with test_tabs {

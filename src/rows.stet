@@ -77,6 +77,11 @@ pub ReadingIndexes is store.Indexes<(Text, Text), Reading> {
 // A round stays in it after it's deleted.
 pub data Trail { book_ids: List<Text> = [] }
 
+// Whether they began with some other round, and so can't give this one a first impression.
+pub fn Trail.is_returning_to(self, book_id: Str) -> Bool {
+  @book_ids.first() is some(first) and first != book_id
+}
+
 // Whether they've begun another round since this one.
 pub fn Trail.has_left(self, book_id: Str) -> Bool {
   @book_ids.find_where(id => id == book_id) is some(index) and index < @book_ids.size - 1

@@ -18,7 +18,14 @@ fn reader(given: [Interest], right: [Int] = [], has_given_up: Bool = false) -> J
     has_moved_on: false,
   }
 
-  Journey { reader_id: "", progress, active_at: Moment.epoch(), answers, quit: none }
+  Journey {
+    reader_id: "",
+    is_returning: false,
+    progress,
+    active_at: Moment.epoch(),
+    answers,
+    quit: none,
+  }
 }
 
 const book = Book {

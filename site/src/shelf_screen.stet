@@ -76,6 +76,7 @@ view WrittenCard(book: OwnBook) {
       <p class="muted facts">
         if book.round > 1 or book.has_other_rounds { "Round {book.round} · " }
         "{book.chapter_count.with_noun("chapter", "chapters")} · {book.reader_count.with_noun("reader", "readers")}"
+        if book.returning_count > 0 { " · {book.returning_count} returning" }
       </p>
     </div>
   </li>

@@ -18,6 +18,8 @@ table tone(standing: Standing) -> Literal {
   else                   => ""
 }
 
+pub view ReturningBadge() { <span class="badge hue-2 returning">"Returning"</span> }
+
 pub view StandingBadge(standing: Standing) {
   <span class="badge {tone(standing)}">{standing_label(standing)}</span>
 }

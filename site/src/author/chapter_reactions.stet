@@ -4,11 +4,15 @@ import icons { Icon }
 import ../../../src/feedback { ChapterFeedback, GuessId, Response }
 import ../../../src/rows { Mark }
 import ../reaction_parts { QuitText, Rating, ReactionText }
+import ../standing_badge { ReturningBadge }
 import ../wording { chapter_name }
 
 // Whether marking this guess could change the results.
 pub fn needs_mark(feedback: ChapterFeedback, response: Response) -> Bool {
-  response.mark is none and not feedback.is_too_late and not response.reaction.guess.is_blank()
+  response.mark is none
+    and not feedback.is_too_late
+    and not response.is_returning
+    and not response.reaction.guess.is_blank()
 }
 
 pub view ChapterReactions(book_id: Text, feedback: ChapterFeedback) {
@@ -42,6 +46,7 @@ pub view ChapterReactions(book_id: Text, feedback: ChapterFeedback) {
           <div class="said">
             <p class="row">
               <strong>{farewell.reader}</strong><span class="badge danger">"Gave up here"</span>
+              if farewell.is_returning { <ReturningBadge/> }
               if farewell.is_to_earlier_draft { <span class="badge">"Earlier draft"</span> }
             </p>
             <QuitText quit={farewell.quit}/>
@@ -59,6 +64,7 @@ view ResponseRow(book_id: Text, number: Int, response: Response) {
       <p class="row">
         <strong>{response.reader}</strong>
         <Rating interest={response.reaction.interest}/>
+        if response.is_returning { <ReturningBadge/> }
         if response.is_to_earlier_draft { <span class="badge">"Earlier draft"</span> }
       </p>
       <ReactionText reaction={response.reaction}/>

@@ -5,7 +5,7 @@ import widgets/relative_time { RelativeTime }
 import ../../../src/books
 import ../../../src/invitations
 import ../../../src/readers { ListedReader }
-import ../standing_badge { StandingBadge }
+import ../standing_badge { ReturningBadge, StandingBadge }
 import ./book_layout { BookLayout }
 import ./invitation_card { InvitationCard }
 
@@ -36,7 +36,10 @@ view Readers(book_id: Text) at "/books/{book_id}/readers" in BookLayout {
     <data_table.Table table={@table} label="Readers">
       view cell(reader, field) {
         match field {
-          "name" => <a href="/books/{book_id}/reactions?reader={reader.id}">{reader.name}</a>
+          "name" => <span class="name">
+            <a href="/books/{book_id}/reactions?reader={reader.id}">{reader.name}</a>
+            if reader.is_returning { <ReturningBadge/> }
+          </span>
           "standing" => <StandingBadge standing={reader.standing}/>
           "opened" => <span class="place">"{reader.opened} of {@book.chapter_count}"</span>
           "ratings" => <Ratings reader={reader}/>

@@ -6,10 +6,18 @@ pub fn reactions_csv(feedback: [ChapterFeedback]) -> Text {
   var sheet = csv.Writer.for_people(',')
   sheet.write_row([
     "Chapter", "Title", "Reader", "Interest", "Guess", "Mark", "Gave up because", "Note", "Draft",
+    "Returning",
   ])
   for ChapterFeedback { number, title, is_too_late, responses, farewells } in feedback {
     // A new field won't compile until it's listed here, so that the file can't miss one unnoticed.
-    for Response { reader_id: _, reader, reaction, mark, is_to_earlier_draft } in responses {
+    for Response {
+      reader_id: _,
+      reader,
+      is_returning,
+      reaction,
+      mark,
+      is_to_earlier_draft,
+    } in responses {
       verdict: Text = if mark == :right and is_too_late {
         "right, but too late"
       } else {
@@ -26,10 +34,11 @@ pub fn reactions_csv(feedback: [ChapterFeedback]) -> Text {
         "",
         reaction.comment,
         draft(is_to_earlier_draft),
+        returning(is_returning),
       ])
     }
 
-    for Farewell { reader_id: _, reader, quit, is_to_earlier_draft } in farewells {
+    for Farewell { reader_id: _, reader, is_returning, quit, is_to_earlier_draft } in farewells {
       sheet.write_row([
         "{number}",
         title,
@@ -40,6 +49,7 @@ pub fn reactions_csv(feedback: [ChapterFeedback]) -> Text {
         quit.reason.label,
         quit.comment,
         draft(is_to_earlier_draft),
+        returning(is_returning),
       ])
     }
   }
@@ -49,4 +59,8 @@ pub fn reactions_csv(feedback: [ChapterFeedback]) -> Text {
 
 fn draft(is_earlier: Bool) -> Str {
   if is_earlier { "earlier" } else { "" }
+}
+
+fn returning(is_returning: Bool) -> Str {
+  if is_returning { "Returning" } else { "" }
 }

@@ -21,11 +21,11 @@ type FakeServer { reader_count: Int, columns: List<Column> }
 
 FakeServer is Server {
   fn handle(edit self, request: TestRequest) -> TestResponse? {
-    book = `{"id": "b", "details": {"title": "Tides", "blurb": ""}, "chapter_count": 6, "is_complete": true, "reader_count": 0, "round": 1, "has_other_rounds": false}`
+    book = `{"id": "b", "details": {"title": "Tides", "blurb": ""}, "chapter_count": 6, "is_complete": true, "reader_count": 0, "returning_count": 0, "round": 1, "has_other_rounds": false}`
     summary = """
       \{"standings": {json.encode(List.filled(@reader_count, Text("reading")))},
       "chapters": {json.encode(@columns)}, "is_complete": true, "quit_reasons": [], "unmarked": 0,
-      "twist": \{"number": 3, "foresaw": 1, "surprised": 0}}
+      "returning": 0, "twist": \{"number": 3, "foresaw": 1, "surprised": 0}}
       """
 
     body: Text = match request.path.cut('?').0 {

@@ -16,6 +16,7 @@ fn with_quits(quits: [Int]) -> Results {
 
   Results {
     standings: [],
+    returning: 0,
     chapters,
     is_complete: true,
     biggest_drop: none,

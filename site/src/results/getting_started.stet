@@ -6,7 +6,9 @@ pub view GettingStarted(book_id: Text, results: Results) {
   <div class="card stack short-form">
     <hgroup>
       <h2>"No results yet"</h2>
-      <p>"The charts appear once a reader opens chapter 1."</p>
+      <p>
+        "The charts appear once a {if results.returning > 0 { "fresh " } else { "" }}reader opens chapter 1."
+      </p>
     </hgroup>
     <ol class="list">
       <Step to="/books/{book_id}/chapters" is_done={not results.chapters.is_empty()}>
@@ -18,7 +20,7 @@ pub view GettingStarted(book_id: Text, results: Results) {
       <Step to="/books/{book_id}/chapters" is_done={results.is_complete}>
         "Mark the book as complete, once its ending is in"
       </Step>
-      <Step to="/books/{book_id}/readers" is_done={not results.standings.is_empty()}>
+      <Step to="/books/{book_id}/readers" is_done={results.standings.size + results.returning > 0}>
         "Invite your readers"
       </Step>
     </ol>

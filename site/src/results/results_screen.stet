@@ -7,16 +7,19 @@ import ../author/book_layout { BookLayout }
 import ./charts { ForesightChart, InterestChart, QuitChart }
 import ./findings { Finding }
 import ./getting_started { GettingStarted }
+import ./left_out { LeftOut }
 
 view ResultsScreen(book_id: Text) at "/books/{book_id}" in BookLayout {
   live summary = await Server.results.summary(book_id)
 
   if @summary.chapters.all(it => it.ratings.is_empty() and it.resting + it.quit == 0) {
     <GettingStarted book_id={book_id} results={@summary}/>
+    <LeftOut count={@summary.returning}/>
     return
   }
 
   <ReaderCounts standings={@summary.standings}/>
+  <LeftOut count={@summary.returning}/>
   <Panel topic="Interest by chapter" finding={findings.interest(@summary)}>
     <InterestChart book_id={book_id} results={@summary}/>
   </Panel>

@@ -1,0 +1,8 @@
+// Says how many returning readers a round's figures leave out.
+pub view LeftOut(count: Int) {
+  if count > 0 {
+    <p class="muted left-out">
+      "{count.with_noun("returning reader is", "returning readers are")} left out, having read another round first."
+    </p>
+  }
+}
