@@ -4,11 +4,13 @@ import server/two_worlds
 import ./account { joined, signed_in }
 import ./books { add_book }
 import ./chapters { Writing }
+import ./comparison
 import ./feedback { mark_right }
 import ./invitations { code_of }
 import ./main { play }
 import ./people { invited }
 import ./reading
+import ./rounds { start_round }
 import ./quitting
 
 // This fails if a user can see or change what's another's, or use what's only for staff. It finds
@@ -79,7 +81,9 @@ fn start_reading(reader: TestClient, author: TestClient, name: Str) -> Text {
 
 // The user both writes and reads, so that every export has something to work on.
 fn set_up_books(user: TestClient, friend: TestClient, name: Str) {
-  mark_right(user, start_reading(friend, user, name), "friend-{name}", 1)
+  book = start_reading(friend, user, name)
+  mark_right(user, book, "friend-{name}", 1)
+  _ = user.send(Server.comparison.with_earlier(start_round(user, book)))
   _ = start_reading(user, friend, name)
   user.send(Server.quitting.give_up(start_reading(user, friend, name), 2, :other, "Why for {name}"))
 }

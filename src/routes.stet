@@ -6,6 +6,7 @@ import ./account
 import ./account_mail
 import ./books
 import ./chapters
+import ./comparison
 import ./feedback
 import ./invitations
 import ./people
@@ -31,6 +32,7 @@ pub fn add(edit router: backend.Router) {
   account.add_routes(edit router)
   books.add_routes(edit router)
   chapters.add_routes(edit router)
+  comparison.add_routes(edit router)
   feedback.add_routes(edit router)
   invitations.add_routes(edit router)
   people.add_routes(edit router)
