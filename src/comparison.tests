@@ -1,4 +1,5 @@
 import calls { Seen }
+import test_tabs { css }
 import server/scenarios { TestClient, kill, start }
 import ./account { joined, signed_in }
 import ./chapters { Writing, book_with_chapters, heading_of }
@@ -70,5 +71,87 @@ test "an added chapter is new, even with an old one's title and text, or in the 
 
     expect compare(ann, second).chapters
       == [row(1, 2), row(2, none), row(none, 1), row(none, 3), row(none, 4)]
+  })
+}
+
+// ## Through the page
+
+test "the comparison shows the figures that were worked out by hand" with test_tabs {
+  set_time_limit(2m)
+  play(() => {
+    (ann, _, second) = two_rounds()
+    bo_returns(ann, second)
+    tab = ann.open_tab("/books/{second}")
+    tab.click("Compare rounds")
+    expect tab.texts(css(".panel h2"))
+      == ["Chapter 1 (New B) gained most, and chapter 2 (A) lost most"]
+
+    expect tab.texts(css("td.title")) == ["New B", "A", "N", "D", "C"]
+    expect tab.texts(css("td.change"))
+      == ["+2.7", "−1.0", "Only in round 2", "0.0", "Only in round 1"]
+    expect tab.texts(css("td.earlier .figures > *")) == [
+      "1.7 from 3 ratings", "Chapter 2 · 1 gave up",
+      "4.5 from 4 ratings", "Chapter 1 · 0 gave up",
+      "4.5 from 2 ratings", "Chapter 4 · 0 gave up",
+      "3.0 from 2 ratings", "Chapter 3 · 0 gave up",
+    ]
+    expect tab.texts(css("td.later .figures > *")) == [
+      "4.3 from 3 ratings", "Chapter 1 · 0 gave up",
+      "3.5 from 2 ratings", "Chapter 2 · 0 gave up",
+      "3.5 from 2 ratings", "Chapter 3 · 0 gave up",
+      "4.5 from 2 ratings", "Chapter 4 · 0 gave up",
+    ]
+
+    expect tab.texts(css(".totals :is(h2, dd, p)")) == [
+      "Round 1",
+      "2",
+      "1",
+      "2",
+      "The twist was obvious by chapter 2. This may change, with 7 guesses still to mark.",
+      "Round 2",
+      "2",
+      "0",
+      "1",
+      "The twist isn't obvious. This may change, with 6 guesses still to mark.",
+      "1 returning reader is left out, having read another round first.",
+    ]
+
+    expect tab.attribute(css("polyline.later"), "points") == "0.5,16.7 1.5,37.5 2.5,37.5 3.5,12.5"
+    expect tab.attribute(css("polyline.earlier"), "points") == "0.5,83.3 1.5,12.5"
+    expect tab.texts(css("a:has(.was) .tick")) == ["1", "2", "4"]
+    expect tab.attribute(css("a:nth-of-type(4) .was"), "style")?.contains("87.5%") == true
+    expect tab.is_visible(
+      "Chapter 1: New B. Round 2: Rated 4.3 by 3 readers. Round 1: Rated 1.7 by 3 readers."
+    )
+  })
+}
+
+test "the author picks an earlier round, and sees no change from one rating" with test_tabs {
+  set_time_limit(2m)
+  play(() => {
+    (ann, _, second) = two_rounds()
+    third = start_round(ann, second)
+    read_on(new_reader(ann, third, "jo"), third, [5])
+    tab = ann.open_tab("/books/{third}/compare")
+    expect tab.texts(css("tbody tr:has(td.later b) b")) == ["4.3", "5.0"]
+    tab.type("Compare with", "Round 1")
+    expect tab.texts(css("tbody tr:has(td.later b) b")) == ["1.7", "5.0"]
+    expect tab.texts(css("td.change"))[0] == "Too few ratings"
+    expect tab.texts(css(".panel h2")) == ["It's too early to say what changed"]
+  })
+}
+
+test "on a phone, a comparison fits, and a long one's chart says that it goes on" with test_tabs {
+  set_time_limit(2m)
+  play(() => {
+    ann = joined("ann")
+    count = each(0, 40)
+    second = start_round(ann, book_with_chapters(ann, count))
+    tab = ann.open_tab("/books/{second}/compare")
+    tab.resize(390, 800)
+    expect tab.is_visible("Scroll sideways for all 40 chapters") == (count == 40)
+    expect not tab.overflows_horizontally(css("html"))
+    expect tab.texts(css(".twist-line"))
+      == List.filled(2, "No chapter is noted as revealing the twist.")
   })
 }

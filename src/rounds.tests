@@ -379,7 +379,7 @@ test "an author starts a round, moves between them, and deletes one" with test_t
     second = ann.send(Server.rounds.list(first)).remaining[1].book_id
     expect tab.address().ends_with("/books/{second}/chapters")
     expect tab.texts(css(".round-bar a, .round-bar button"))
-      == ["Round 1", "Round 2", "Start round 3"]
+      == ["Round 1", "Round 2", "Compare rounds", "Start round 3"]
     expect tab.texts(css(".round-bar [aria-current]")) == ["Round 2"]
 
     tab.click("Shelf")
@@ -387,7 +387,8 @@ test "an author starts a round, moves between them, and deletes one" with test_t
       == ["Round 2 · 2 chapters · 0 readers", "Round 1 · 2 chapters · 0 readers"]
     tab.back()
     tab.click("Round 1")
-    expect tab.texts(css(".round-bar [aria-current], .round-bar button")) == ["Round 1"]
+    expect tab.texts(css(".round-bar [aria-current], .round-bar > a, .round-bar button"))
+      == ["Round 1"]
     tab.click("Settings")
     tab.click("Delete round")
     expect tab.is_visible("Delete round 1 of Tides?")

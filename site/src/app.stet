@@ -14,6 +14,7 @@ import ./reader/chapter_screen
 import ./reader/invitation_screen
 import ./reader/journal_screen
 import ./reset_screens
+import ./results/comparison_screen
 import ./results/results_screen
 import ./shelf_screen
 import ./welcome { Welcome }

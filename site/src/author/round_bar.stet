@@ -1,4 +1,4 @@
-// Where an author moves between a book's rounds, and starts the next.
+// Where an author moves between a book's rounds, compares them, and starts the next.
 import icons { Icon }
 import router
 import widgets/dialog
@@ -24,6 +24,16 @@ pub view RoundBar(book_id: Text, rounds: Rounds) {
         </a>
       }
     </nav>
+    if rounds.remaining.first()?.book_id != book_id {
+      <a
+        class="button ghost small"
+        href="/books/{book_id}/compare"
+        aria-current={if router.segments().get(2) == "compare" { "page" }}
+      >
+        <Icon name={icons.git_compare_arrows}/>
+        "Compare rounds"
+      </a>
+    }
     if rounds.remaining.last()?.book_id == book_id {
       <button class="ghost small" on.click={await ask()}>
         <Icon name={icons.plus}/>

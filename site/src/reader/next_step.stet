@@ -46,7 +46,7 @@ action open_chapter(book_id: Text, number: Int) {
   // on.
   await Server.reading.open(book_id, number) catch refusal {
     if refusal.code != would_move_on { fail refusal }
-    detail = "This ends your part in the round that you were reading, for good. What you said there still counts, but you can't open more chapters, react or give up there."
+    detail = "This ends your part in the round that you were reading, for good. What you said there stays, but you can't open more chapters, react or give up there."
     if not await dialog.confirm("Move on to this round?", detail: detail, accept: "Move on") {
       return
     }

@@ -1,11 +1,16 @@
 .interest { --chart-height: 13rem }
 svg { position: absolute; inset: 0; width: 100%; height: 100%; overflow: visible }
 polyline { fill: none; stroke: var(--primary-text); stroke-width: 2.5; stroke-linejoin: round; vector-effect: non-scaling-stroke }
+polyline.earlier { stroke: var(--muted-foreground); stroke-width: 1.5; stroke-dasharray: 4 4 }
 
-.spread, .average { position: absolute; left: 50%; aspect-ratio: 1; border-radius: 50%; translate: -50% 50% }
+.spread, .average, .was { position: absolute; left: 50%; aspect-ratio: 1; border-radius: 50%; translate: -50% 50% }
 .spread, .key-spread { background: color-mix(in srgb, var(--primary-text) 17%, transparent) }
 .average { width: 11px; box-shadow: 0 0 0 2px var(--card) }
 .average, .key-average { background: var(--primary-text) }
+
+/* It's a ring that's wider than a dot, so both show where the rounds agree. */
+.was { width: 19px }
+.was, .key-was { border: 2px solid var(--muted-foreground); background: var(--card) }
 .average.drop { box-shadow: 0 0 0 3px var(--card), 0 0 0 5px var(--primary-text) }
 .average span, .quit span, .knew > span { position: absolute; bottom: calc(100% + .15rem); left: 50%; color: var(--foreground); font-weight: 600; line-height: 1.2; translate: -50% }
 .average span, .quit span { padding-inline: .15rem; border-radius: 4px; background: color-mix(in srgb, var(--card) 75%, transparent) }

@@ -1,4 +1,5 @@
-// The three charts: interest, quitting and foresight.
+// The charts: interest, quitting and foresight, and interest in two rounds.
+import ../../../src/comparison { Comparison }
 import ../../../src/results { ChapterResult, Results }
 import ./chart { Chart }
 import ./findings { average, readers }
@@ -8,16 +9,25 @@ fn percent(part: Int, whole: Int) -> Int { part * 100 / max(1, whole) }
 // How far up the chart a rating goes, from 0 to 100.
 fn height_of(rating: F64) -> F64 { (rating - 1.0) * 25.0 }
 
+const interest_scale: [Str] = ["Hooked", "Eager", "Curious", "Drifting", "Bored"]
+
+// Where a line passes through this chapter's column.
+fn point(number: Int, rating: F64) -> Text {
+  "{F64(number) - 0.5},{(100.0 - height_of(rating)).to_fixed(1)}"
+}
+
+fn average_points(results: Results) -> List<Text> {
+  results.chapters.filter_map(chapter => point(chapter.number, try average(chapter)))
+}
+
 pub view InterestChart(book_id: Text, results: Results) {
-  live points = results.chapters.filter_map(chapter => {
-    "{F64(chapter.number) - 0.5},{(100.0 - height_of(try average(chapter))).to_fixed(1)}"
-  })
+  live points = average_points(results)
 
   <div class="interest">
     <Chart
       book_id={book_id}
       results={results}
-      scale={["Hooked", "Eager", "Curious", "Drifting", "Bored"]}
+      scale={interest_scale}
       describe={chapter => describe_interest(chapter)}
     >
       view column(chapter) {
@@ -44,6 +54,10 @@ view Ratings(chapter: ChapterResult, is_drop: Bool) {
     size = min(26.0, 10.0 * F64(count).sqrt())
     <i class="spread" style.bottom="{height_of(F64(rating))}%" style.width="{size}px"></i>
   }
+  <Average chapter={chapter} is_drop={is_drop}/>
+}
+
+view Average(chapter: ChapterResult, is_drop: Bool = false) {
   if average(chapter) is some(mean) {
     <b class="average" class.drop={is_drop} style.bottom="{height_of(mean).round_to(1)}%">
       <span>{mean.to_fixed(1)}</span>
@@ -120,4 +134,54 @@ pub view ForesightChart(book_id: Text, results: Results) {
 fn describe_foresight(chapter: ChapterResult) -> Text {
   knew = chapter.knew_twist else return "The twist is out."
   "{knew} of {readers(chapter.ratings.size)} had guessed the twist."
+}
+
+pub view ComparisonChart(book_id: Text, compared: Comparison) {
+  live results = compared.later.results
+
+  <div class="interest">
+    <Chart
+      book_id={book_id}
+      results={@results}
+      scale={interest_scale}
+      describe={chapter => describe_rounds(compared, chapter)}
+    >
+      view column(chapter) {
+        if earlier_average(compared, chapter.number) is some(mean) {
+          <i class="was" style.bottom="{height_of(mean).round_to(1)}%"></i>
+        }
+        <Average chapter={chapter}/>
+      }
+      <svg viewBox="0 0 {@results.chapters.size} 100" preserveAspectRatio="none">
+        // The earlier round's line breaks at a chapter that it has no ratings of.
+        for number in 1..@results.chapters.size {
+          if earlier_average(compared, number) is some(left)
+              and earlier_average(compared, number + 1) is some(right) {
+            <polyline class="earlier" points="{point(number, left)} {point(number + 1, right)}"/>
+          }
+        }
+        <polyline class="later" points={average_points(@results).join(" ")}/>
+      </svg>
+    </Chart>
+    <ul class="legend">
+      <li><i class="key-average"></i>"Round {compared.later.round}"</li>
+      <li><i class="key-was"></i>"The same chapter in round {compared.earlier.round}"</li>
+    </ul>
+  </div>
+}
+
+// The earlier round's figures for the chapter that has this number in the later one.
+fn earlier_figures(compared: Comparison, number: Int) -> read ChapterResult? {
+  compared.earlier.results.chapters[(try compared.chapters.get(number - 1)?.earlier_number) - 1]
+}
+
+fn earlier_average(compared: Comparison, number: Int) -> F64? {
+  average(try earlier_figures(compared, number))
+}
+
+fn describe_rounds(compared: Comparison, chapter: ChapterResult) -> Text {
+  now = "Round {compared.later.round}: {describe_interest(chapter)}"
+  was = earlier_figures(compared, chapter.number)
+    else return "{now} Only in round {compared.later.round}."
+  "{now} Round {compared.earlier.round}: {describe_interest(was)}"
 }

@@ -1,5 +1,6 @@
 // What the figures say, in words. Each chart has one of these as its heading.
 import locale
+import ../../../src/comparison { Comparison }
 import ../../../src/results { ChapterResult, Results, TwistResult }
 
 pub data Finding { headline: Text, detail: Text }
@@ -62,4 +63,31 @@ pub fn foresight(twist: TwistResult) -> Finding {
     headline,
     detail: "{readers(twist.foresaw)} guessed it before opening chapter {twist.number}, and {twist.surprised} got there without guessing it.",
   }
+}
+
+// Gives "+2.7", "−1.0" or "0.0".
+pub fn change_text(tenths: Int) -> Text {
+  sign: Str = if tenths > 0 { "+" } else if tenths < 0 { "−" } else { "" }
+  "{sign}{tenths.abs() / 10}.{tenths.abs() % 10}"
+}
+
+pub fn revision(compared: Comparison) -> Finding {
+  chapters = compared.later.results.chapters
+  headline: Text = match (compared.gained_most, compared.lost_most) {
+    (some(gained), some(lost)) => "Chapter {label(chapters[gained - 1])} gained most, and chapter {label(chapters[lost - 1])} lost most"
+    (some(gained), none) => "Chapter {label(chapters[gained - 1])} gained most, and none lost"
+    (none, some(lost)) => "Chapter {label(chapters[lost - 1])} lost most, and none gained"
+    _ if compared.chapters.any(it => it.change_in_tenths is not none) => "No chapter gained or lost"
+    else => "It's too early to say what changed"
+  }
+
+  Finding {
+    headline,
+    detail: "Chapters are numbered as in round {compared.later.round}. A change takes at least two ratings in each round.",
+  }
+}
+
+// Gives "3", or "3 (The Letter)".
+fn label(chapter: ChapterResult) -> Text {
+  if chapter.title.is_blank() { "{chapter.number}" } else { "{chapter.number} ({chapter.title})" }
 }

@@ -1,4 +1,5 @@
 import messages
+import ../../../src/comparison { ComparedChapter, RoundResults }
 
 // Results for a book whose chapters lost this many readers each.
 fn with_quits(quits: [Int]) -> Results {
@@ -62,4 +63,27 @@ test "a drop is never said to be nothing, and its figure is the average" (
   } else {
     expect amount == "slightly" and 10 * points < raters
   }
+}
+
+expect [27, -10, 0, -3].map(change_text) == ["+2.7", "−1.0", "0.0", "−0.3"]
+
+test "the comparison's headline names only a gain or a loss that there was" {
+  (gained_most, lost_most, headline) = each(
+    (some(2), none, "Chapter 2 gained most, and none lost"),
+    (none, some(1), "Chapter 1 lost most, and none gained"),
+    (none, none, "No chapter gained or lost"),
+  )
+  compared = Comparison {
+    later: RoundResults { round: 2, results: with_quits([0, 0]) },
+    earlier: RoundResults { round: 1, results: with_quits([0, 0]) },
+    chapters: [1, 2].map(it => ComparedChapter {
+      number: it,
+      earlier_number: it,
+      change_in_tenths: 0,
+    }),
+    gained_most,
+    lost_most,
+  }
+
+  expect revision(compared).headline == headline
 }

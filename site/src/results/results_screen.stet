@@ -83,7 +83,7 @@ view TwistPanel(book_id: Text, summary: Results) {
   }
 }
 
-view Panel(topic: Str, finding: Finding, children: view()) {
+pub view Panel(topic: Str, finding: Finding, children: view()) {
   <div class="card stack panel" role="region" aria-label={topic}>
     <div>
       <p class="eyebrow">{topic}</p>

@@ -1,0 +1,2 @@
+strong { white-space: normal; overflow-wrap: anywhere }
+.figures { display: grid }
