@@ -6,11 +6,13 @@ import ../share/responses { Interest }
 import ./account { joined }
 import ./books
 import ./chapters { Writing, book_with_chapters }
+import ./comparison { ComparedChapter }
 import ./feedback { GuessId }
 import ./invitations { new_reader }
 import ./main { play }
 import ./progress { Standing }
 import ./results { ChapterResult, Results, TwistResult }
+import ./rounds { delete_round, join_round, start_round }
 import ./twists { set_twist }
 import ./reading
 import ./readers
@@ -45,6 +47,8 @@ data Tester {
   said: List<Said> = [],
   has_quit: Bool = false,
   is_removed: Bool = false,
+  is_returning: Bool = false,
+  has_moved_on: Bool = false,
 }
 
 // A chapter is known by its title.
@@ -61,10 +65,11 @@ fn Model.standing(self, it: Tester) -> Standing {
   if it.has_quit { return :gave_up }
   if has_read_all and @is_complete { return :finished }
   if it.is_removed { return :removed }
+  if it.has_moved_on { return :moved_on }
   if has_read_all { :caught_up } else if it.opened == 0 { :not_started } else { :reading }
 }
 
-fn Tester.may_act(self) -> Bool { not @has_quit and not @is_removed }
+fn Tester.may_act(self) -> Bool { not @has_quit and not @is_removed and not @has_moved_on }
 
 fn Tester.knew_by(self, number: Int) -> Bool {
   @said[..min(number, @said.size)].any(it => it.is_right == true)
@@ -92,13 +97,18 @@ fn Model.chapter_result(self, number: Int, twist: Int?) -> ChapterResult {
 }
 
 fn Model.results(self) -> Results {
+  fresh = Model { ..self, testers: @testers.filter(it => not it.is_returning) }
+  fresh.add_up(@testers.size - fresh.testers.size)
+}
+
+fn Model.add_up(self, returning: Int) -> Results {
   twist = @titles.find_where(title => @twist_title == title).map(index => index + 1)
   by_chapter = List.filled_by(@titles.size, index => @chapter_result(index + 1, twist))
   most_lost = by_chapter.map(it => it.points_lost).max() else 0
   last_in_time = twist.map(it => it - 1) else @titles.size
   Results {
     standings: @testers.map(it => @standing(it)),
-    returning: 0,
+    returning,
     chapters: by_chapter,
     is_complete: @is_complete,
     biggest_drop: by_chapter.first_where(
@@ -119,7 +129,13 @@ fn Model.results(self) -> Results {
 
 // ## The steps
 
-data Scene { ann: TestClient, book: Text, readers: List<TestClient>, reader_ids: List<Text> }
+data Scene {
+  ann: TestClient,
+  book: Text,
+  readers: List<TestClient>,
+  reader_ids: List<Text>,
+  may_move_on: Bool = false,
+}
 
 fn is_accepted(call: fn() fails CallError) -> Bool {
   call() catch refusal {
@@ -133,7 +149,9 @@ fn is_accepted(call: fn() fails CallError) -> Bool {
 fn Scene.open_next(self, edit model: Model, who: Int) {
   edit tester = model.testers[who]
   may = tester.may_act() and tester.said.size == tester.opened and tester.opened < model.titles.size
-  expect may == is_accepted(() => @readers[who].send(Server.reading.open(@book, tester.opened + 1)))
+  expect may == is_accepted(
+    () => @readers[who].send(Server.reading.open(@book, tester.opened + 1, @may_move_on))
+  )
   if may { tester.opened += 1 }
 }
 
@@ -224,6 +242,28 @@ fn Scene.take_step(self, edit model: Model, step: Step) {
 // steps often start from a book that's well under way.
 type HeadStart = List<Interest> where it.size <= 3
 
+fn opening(bo: HeadStart, cy: HeadStart, di: HeadStart) -> List<Step> {
+  var steps: List<Step> = [:set_twist(3)]
+  for (person, ratings) in [(Person.bo, bo), (Person.cy, cy), (Person.di, di)] {
+    for interest in ratings { steps.push(:read_next(person, interest, interest >= 4)) }
+  }
+
+  steps
+}
+
+// Ann's book of three chapters, which these people have joined.
+fn new_book(names: [Str] = ["bo", "cy", "di"]) -> (Scene, Model) {
+  ann = joined("ann")
+  book = book_with_chapters(ann, 3)
+  readers = names.map(name => new_reader(ann, book, name))
+  reader_ids = ann.send(Server.readers.list(book)).map(it => copy it.id)
+  testers = List.filled(names.size, Tester {})
+  (
+    Scene { ann, book, readers, reader_ids },
+    Model { titles: ["Part 1", "Part 2", "Part 3"], added: 3, testers },
+  )
+}
+
 test "the server agrees with a plain model" (
   bo: HeadStart,
   cy: HeadStart,
@@ -232,30 +272,154 @@ test "the server agrees with a plain model" (
 ) {
   set_time_limit(5m)
   play(() => {
-    ann = joined("ann")
-    book = book_with_chapters(ann, 3)
-    readers = Person.all.map(person => new_reader(ann, book, person.name))
-    scene = Scene {
-      ann,
-      book,
-      readers,
-      reader_ids: ann.send(Server.readers.list(book)).map(it => copy it.id),
-    }
-
-    var model = Model {
-      titles: ["Part 1", "Part 2", "Part 3"],
-      added: 3,
-      testers: List.filled(3, Tester {}),
-    }
-
-    var opening: List<Step> = [:set_twist(3)]
-    for (person, ratings) in [(Person.bo, bo), (Person.cy, cy), (Person.di, di)] {
-      for interest in ratings { opening.push(:read_next(person, interest, interest >= 4)) }
-    }
-
-    for step in opening + steps {
+    (scene, first_model) = new_book()
+    var model = first_model
+    for step in opening(bo, cy, di) + steps {
       scene.take_step(edit model, step)
-      expect ann.send(Server.results.summary(book)) == model.results()
+      expect scene.ann.send(Server.results.summary(scene.book)) == model.results()
+    }
+  })
+}
+
+// ## Rounds
+
+type Pick = Int where 0 <= it <= 2  // It counts back from the latest round, and wraps around.
+
+type RoundStep =
+  | start_round(Pick)
+  | delete_round(Pick)
+  | in_round(Pick, Step)
+  | read_in(Pick, Person, Interest)  // so that readers often change rounds
+
+type RoundSteps = List<RoundStep> where it.size <= 16
+
+data ModelRound { number: Int, scene: Scene, model: Model }
+
+// `has_read` says who has opened a chapter of any round, and `added` counts every round's chapters.
+data ModelRounds { rounds: List<ModelRound>, last_number: Int, has_read: List<Bool>, added: Int }
+
+fn ModelRounds.picked(self, pick: Pick) -> Int { @rounds.size - 1 - pick % @rounds.size }
+
+fn ModelRounds.start(edit self, index: Int) {
+  ModelRound { scene, model, .. } = copy @rounds[index]
+  if index < @rounds.size - 1 {
+    expect start_round(scene.ann, scene.book) fails e and e.kind is :forbidden
+    return
+  }
+
+  book = start_round(scene.ann, scene.book)
+  for reader in scene.readers { join_round(reader, scene.ann, book) }
+  @last_number += 1
+  @rounds.push(ModelRound {
+    number: @last_number,
+    scene: Scene { ..scene, book },
+    model: Model { ..model, testers: @has_read.map(it => Tester { is_returning: it }) },
+  })
+}
+
+fn ModelRounds.step_in(edit self, index: Int, step: Step) {
+  had_begun = @rounds[index].model.testers.map(it => it.opened > 0)
+  edit round = @rounds[index]
+  round.model.added = @added
+  round.scene.take_step(edit round.model, step)
+  @added = @rounds[index].model.added
+  for who, had in had_begun {
+    if had or @rounds[index].model.testers[who].opened == 0 { continue }
+    for other in 0..@rounds.size {
+      if other == index { continue }
+      edit tester = @rounds[other].model.testers[who]
+      if tester.opened > 0 { tester.has_moved_on = true }
+      if not @has_read[who] { tester.is_returning = true }
+    }
+
+    @has_read[who] = true
+  }
+}
+
+fn ModelRounds.take_step(edit self, step: RoundStep) {
+  match step {
+    :start_round(pick) => @start(@picked(pick))
+    :delete_round(pick) => if @rounds.size > 1 {
+      scene = @rounds.remove(@picked(pick)).scene
+      delete_round(scene.ann, scene.book)
+    }
+    :in_round(pick, inner) => @step_in(@picked(pick), inner)
+    :read_in(pick, person, interest) =>
+      @step_in(@picked(pick), :read_next(person, interest, interest >= 4))
+  }
+}
+
+// An average in sixtieths, which is exact for up to six readers.
+fn sixtieths(chapter: ChapterResult?) -> Int? {
+  ratings = try chapter?.ratings
+  if ratings.size < 2 { none } else { ratings.sum() * 60 / ratings.size }
+}
+
+fn ModelRound.check_comparison(self, earlier: ModelRound) {
+  (now, was) = (@model.results().chapters, earlier.model.results().chapters)
+  titles = @model.titles + earlier.model.titles.filter(title => not @model.titles.has(title))
+  var expected = List<ComparedChapter>(), changes = List<Int>()
+  for title in titles {
+    (a, b) = (was.first_where(it => it.title == title), now.first_where(it => it.title == title))
+    change = if sixtieths(a) is some(x) and sixtieths(b) is some(y) { some(y - x) } else { none }
+    changes.push(change else 0)
+    tenths = change.map(it => if it < 0 { (it - 3) / 6 } else { (it + 3) / 6 })
+    expected.push(ComparedChapter {
+      number: b?.number,
+      earlier_number: a?.number,
+      change_in_tenths: tenths,
+    })
+  }
+
+  shown = @scene.ann.send(Server.comparison.with_earlier(@scene.book, earlier.number))
+  expect shown.chapters == expected
+    and (shown.later.round, shown.earlier.round) == (@number, earlier.number)
+  expect shown.gained_most
+    == changes.find_where(it => it > 0 and changes.max() == it).map(index => index + 1)
+  expect shown.lost_most
+    == changes.find_where(it => it < 0 and changes.min() == it).map(index => index + 1)
+}
+
+test "every round agrees with a plain model, whatever is done in the others" (
+  bo: HeadStart,
+  cy: HeadStart,
+  di: HeadStart,
+  regulars: [HeadStart; 4],
+  steps: RoundSteps,
+) {
+  set_time_limit(5m)
+  play(() => {
+    (scene, model) = new_book(["bo", "cy", "di", "ed", "flo", "gus", "hal"])
+    first = ModelRound { number: 1, scene: Scene { ..scene, may_move_on: true }, model }
+    var all = ModelRounds {
+      rounds: [first],
+      last_number: 1,
+      has_read: List.filled(7, false),
+      added: 3,
+    }
+
+    for step in opening(bo, cy, di) { all.step_in(0, step) }
+    all.start(0)
+
+    // Two more people read each of these rounds and no other, so that there are changes to compare.
+    for index, ratings in regulars {
+      who = 3 + index
+      edit round = all.rounds[index % 2]
+      for interest in ratings {
+        round.scene.open_next(edit round.model, who)
+        round.scene.react(edit round.model.testers[who], who, interest)
+      }
+
+      all.has_read[who] = not ratings.is_empty()
+      all.rounds[1 - index % 2].model.testers[who].is_returning = all.has_read[who]
+    }
+
+    for step in steps {
+      all.take_step(step)
+      for index, round in all.rounds {
+        expect scene.ann.send(Server.results.summary(round.scene.book)) == round.model.results()
+        for earlier in all.rounds[..index] { round.check_comparison(earlier) }
+      }
     }
   })
 }
