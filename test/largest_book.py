@@ -1,5 +1,7 @@
 #!/usr/bin/env python3
-"""Runs the largest book that's allowed through the built server, and through a restart."""
+"""Runs the largest book that's allowed through the built server, and through a restart.
+Then it does the same with the largest of which a second round can be started.
+"""
 
 import http.client
 import json
@@ -73,8 +75,9 @@ class Person:
         headers = {"Content-Type": "application/json", "Idempotency-Key": str(uuid.uuid4())}
         if self.cookie:
             headers["Cookie"] = self.cookie
+        request = json.dumps(arguments, ensure_ascii=False).encode()
         connection = http.client.HTTPConnection("127.0.0.1", PORT, timeout=60)
-        connection.request("POST", f"/_calls/{export}", json.dumps(arguments), headers)
+        connection.request("POST", f"/_calls/{export}", request, headers)
         reply = connection.getresponse()
         body = reply.read()
         assert reply.status == 200, (export, reply.status, body[:300])
@@ -82,22 +85,22 @@ class Person:
         return json.loads(body)
 
 
-def write_book(author):
+def write_book(author, all_lengths=LENGTHS, text=TEXT):
     book = author.call("books/add", details={"title": "Long", "blurb": ""})
     for done in range(0, CHAPTERS, CHAPTERS_PER_CALL):
-        lengths = LENGTHS[done : done + CHAPTERS_PER_CALL]
-        writings = [{"title": "", "text": TEXT[:length]} for length in lengths]
+        lengths = all_lengths[done : done + CHAPTERS_PER_CALL]
+        writings = [{"title": "", "text": text[:length]} for length in lengths]
         author.call("chapters/add", book_id=book, writings=writings)
     author.call("books/set_complete", book_id=book, is_complete=True)
     author.call("invitations/renew", book_id=book)
     return book
 
 
-def read_book(reader, book, code):
+def read_book(reader, book, code, fades_at=150):
     reader.call("invitations/join", book_id=book, code=code)
     for number in range(1, CHAPTERS + 1):
-        reader.call("reading/open", book_id=book, number=number)
-        interest = 5 if number < 150 else 2
+        reader.call("reading/open", book_id=book, number=number, may_move_on=True)
+        interest = 5 if number < fades_at else 2
         reader.call("reading/react", book_id=book, number=number, interest=interest, guess=GUESS)
 
 
@@ -113,3 +116,21 @@ with tempfile.TemporaryDirectory() as name:
         results = ann.call("results/summary", book_id=book)
         assert (results["standings"], results["biggest_drop"]) == (["finished"], 150)
         assert len(ann.call("feedback/by_chapter", book_id=book)) == CHAPTERS
+
+        # Half of the allowance, in characters of four bytes, is the most that a round can copy.
+        kim = Person("kim", folder)
+        first = write_book(kim, [50_000] * CHAPTERS, "😀" * 50_000)
+        second = kim.call("rounds/start", book_id=first)
+        kim.call("invitations/renew", book_id=second)
+        codes = {it: kim.call("invitations/current_code", book_id=it) for it in [first, second]}
+        for reader in [ann, bo]:
+            read_book(reader, first, codes[first])
+        for reader in [bo, Person("cy", folder), Person("di", folder)]:
+            read_book(reader, second, codes[second], fades_at=160)
+
+    with server(folder):
+        assert bo.call("reading/chapter_text", book_id=second, number=CHAPTERS) == "😀" * 50_000
+        compared = kim.call("comparison/with_earlier", book_id=second)
+        changes = [chapter["change_in_tenths"] for chapter in compared["chapters"]]
+        assert changes == [0] * 149 + [30] * 10 + [0] * 41
+        assert (compared["gained_most"], compared["later"]["results"]["returning"]) == (150, 1)
