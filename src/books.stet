@@ -4,6 +4,7 @@ import server/backend { Tx, User }
 import ./access { Author }
 import ./allowance
 import ./facts
+import ./invariants
 import ./rows { Book, Note, Title }
 import ./state { State }
 
@@ -65,6 +66,8 @@ export mutation update(
   book_id: Text,
   change: Edit<Details>,
 ) -> Details {
+  claim facts.spares_other_rounds(old db, db, book_id)
+
   book = access.author(db, user, book_id).book
   details = change.over(Details(book))
   db.books.put(book_id, Book { ..book, title: details.title, blurb: details.blurb })
@@ -73,11 +76,15 @@ export mutation update(
 
 // Says whether the book's last chapter is its ending, so that those who react to it have finished.
 export mutation set_complete(user: User, edit db: State, book_id: Text, is_complete: Bool) {
+  claim facts.spares_other_rounds(old db, db, book_id)
+
   book = access.author(db, user, book_id).book
   db.books.put(book_id, Book { ..book, is_complete })
 }
 
 export mutation delete(user: User, edit db: State, seen: Seen<OwnBook>) {
+  claim facts.spares_other_rounds(old db, db, seen.value.id)
+
   author = access.author(db, user, seen.value.id)
   seen.check_unchanged(OwnBook(db, author))
   id = author.book_id
@@ -90,8 +97,21 @@ export mutation delete(user: User, edit db: State, seen: Seen<OwnBook>) {
   _ = db.removals.remove_range(:under(id))
   _ = db.reactions.remove_range(:under(id))
   _ = db.marks.remove_range(:under(id))
-  if author.book.series_id is some(series_id) and db.rounds_in(series_id) == 0 {
-    db.series.remove(series_id)
-    _ = db.trails.remove_range(:under(series_id))
+  prove facts.spares_other_rounds(old db, db, id)
+  prove if invariants.hold(old db) { invariants.hold(db) }
+  if author.book.series_id is some(series_id) { forget_if_empty(edit db, series_id) }
+}
+
+// What a book's rounds share goes with the last of them.
+fn forget_if_empty(edit db: State, series_id: Str) {
+  claim if invariants.hold(old db) { invariants.hold(db) }
+  claim every book_id: Text {
+    every reader_id: Text {
+      facts.rounds_begun(db, book_id, reader_id) == old facts.rounds_begun(db, book_id, reader_id)
+    }
   }
+
+  if db.rounds_in(series_id) > 0 { return }
+  db.series.remove(series_id)
+  _ = db.trails.remove_range(:under(series_id))
 }

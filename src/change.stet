@@ -47,7 +47,17 @@ pub fn biggest(changes: [Change?], direction: Direction) -> Int? {
 
   var best: Int? = none, most = no_change
   for index, maybe in changes {
+    invariant is_biggest(best, changes[..index], direction)
+    invariant if best is some(number) { changes[number - 1] == most } else { most == no_change }
+
     if maybe is some(change) and direction.favors(change, most) {
+      proof beats_all_that_are_beaten(change, most, no_change, direction)
+      prove every it in changes[..index] {
+        if it is some(other) { goes_further(change, other, direction) }
+      } by {
+        beats_all_that_are_beaten(change, most, it else no_change, direction)
+      }
+
       (best, most) = (some(index + 1), change)
     }
   }
@@ -77,4 +87,9 @@ spec fn goes_further(a: Change, b: Change, direction: Direction) -> Bool {
     :gain => a.points * b.over > b.points * a.over
     :loss => a.points * b.over < b.points * a.over
   }
+}
+
+proof fn beats_all_that_are_beaten(a: Change, b: Change, c: Change, direction: Direction) {
+  require goes_further(a, b, direction)
+  claim if not goes_further(c, b, direction) { goes_further(a, c, direction) }
 }

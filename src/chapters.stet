@@ -94,6 +94,8 @@ export mutation add(
   book_id: Text,
   writings: List<Writing>,
 ) {
+  claim facts.spares_other_rounds(old db, db, book_id)
+
   var book = copy access.author(db, user, book_id).book
   if book.chapter_ids.size + writings.size > max_chapters {
     fail calls.invalid("A book can have at most {max_chapters} chapters.")
@@ -133,6 +135,7 @@ export mutation update(
   }
 
   claim db.chapters.differs_only_at(old db.chapters, (book_id, chapter_id))
+  claim facts.spares_other_rounds(old db, db, book_id)
 
   saved = access.author(db, user, book_id).chapter(db, chapter_id, chapter => copy chapter)
   writing = change.over(Writing(saved))
@@ -145,6 +148,8 @@ export mutation update(
 
 // Puts a chapter just ahead of the one that `before` names, or else at the end.
 export mutation move(user: User, edit db: State, book_id: Text, chapter_id: Text, before: Text?) {
+  claim facts.spares_other_rounds(old db, db, book_id)
+
   var book = copy access.author(db, user, book_id).book
   if before == chapter_id { return }
   furthest_opened = db.furthest_opened(book_id)
@@ -159,6 +164,8 @@ export mutation move(user: User, edit db: State, book_id: Text, chapter_id: Text
 }
 
 export mutation delete(user: User, edit db: State, book_id: Text, seen: Seen<Heading>) {
+  claim facts.spares_other_rounds(old db, db, book_id)
+
   (author, chapter_id) = (access.author(db, user, book_id), seen.value.id)
   seen.check_unchanged(heading(db, author, chapter_id))
   var book = copy author.book

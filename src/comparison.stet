@@ -3,6 +3,7 @@ import calls
 import server/backend { User }
 import ./access
 import ./change { Change }
+import ./facts
 import ./results { Results }
 import ./rounds { Round }
 import ./state { State }
@@ -24,6 +25,13 @@ pub data Comparison {
 
 // Compares this round with the one whose number is given, or else with the nearest earlier one.
 export query with_earlier(user: User, db: State, book_id: Text, round: Int? = none) -> Comparison {
+  claim if succeeds { facts.is_author(db, book_id, user.id) }
+  claim if succeeds {
+    db.books.row(book_id)?.round == result.later.round
+      and result.earlier.round < result.later.round
+      and (round is none or round == result.earlier.round)
+  }
+
   author = access.author(db, user, book_id)
   chosen = rounds.remaining(db, author)
       .last_where(it => it.number < author.book.round and (round is none or round == it.number))

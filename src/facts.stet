@@ -72,6 +72,50 @@ pub spec fn has_moved_on(db: State, book_id: Str, reader_id: Str) -> Bool {
   any index, id in begun { id == book_id and index + 1 < begun.size }
 }
 
+// Whether these are two different rounds of one book.
+pub spec fn is_other_round(db: State, book_id: Str, other_id: Str) -> Bool {
+  other_id != book_id
+    and db.books.row(book_id)?.series_id is some(series_id)
+    and db.books.row(other_id)?.series_id == series_id
+}
+
+// Whether they've opened no chapter of another round of this book, even one that has been deleted.
+pub spec fn has_read_no_other_round(db: State, book_id: Str, reader_id: Str) -> Bool {
+  (every other_id: Text {
+    if is_other_round(db, book_id, other_id) { opened(db, other_id, reader_id) == 0 }
+  }) and every id in rounds_begun(db, book_id, reader_id) { id == book_id }
+}
+
+// Whether every book and round but this one has the same chapters and results in `after`.
+pub spec fn spares_other_rounds(before: State, after: State, book_id: Str) -> Bool {
+  every id: Text {
+    if id != book_id and before.books.row(id) is not none { is_same_round(before, after, id) }
+  }
+}
+
+// This compares all that a round's chapters and results are worked out from.
+spec fn is_same_round(a: State, b: State, id: Str) -> Bool {
+  a.books.row(id)?.chapter_ids == b.books.row(id)?.chapter_ids
+    and a.books.row(id)?.is_complete == b.books.row(id)?.is_complete
+    and identical(a.twists.row(id), b.twists.row(id))
+    and (every chapter_id: Text {
+      identical(a.chapters.row((id, chapter_id)), b.chapters.row((id, chapter_id)))
+    })
+    and (every reader_id: Text {
+      identical(a.readings.row((id, reader_id)), b.readings.row((id, reader_id)))
+        and identical(a.quits.row((id, reader_id)), b.quits.row((id, reader_id)))
+        and identical(a.removals.row((id, reader_id)), b.removals.row((id, reader_id)))
+        and is_returning(a, id, reader_id) == is_returning(b, id, reader_id)
+        and has_moved_on(a, id, reader_id) == has_moved_on(b, id, reader_id)
+    })
+    and every key: (Text, Text, Int) {
+      if key.0 == id {
+        identical(a.reactions.row(key), b.reactions.row(key))
+          and identical(a.marks.row(key), b.marks.row(key))
+      }
+    }
+}
+
 pub spec fn chapter_count(db: State, book_id: Str) -> Int {
   db.books.row(book_id)?.chapter_ids.size else 0
 }

@@ -170,6 +170,7 @@ export mutation set_mark(user: User, edit db: State, guess: GuessId, book_id: Te
   }
 
   claim db.marks.differs_only_at(old db.marks, (book_id, guess.reader_id, guess.number))
+  claim facts.spares_other_rounds(old db, db, book_id)
 
   check_guess_exists(db, access.author(db, user, book_id), guess)
   key = (book_id, guess.reader_id, guess.number)
@@ -188,6 +189,8 @@ export mutation mark_rest_wrong(user: User, edit db: State, book_id: Text, guess
     (was, now) = (old facts.mark(db, key.0, key.1, key.2), facts.mark(db, key.0, key.1, key.2))
     now == was or (was is none and now == :wrong)
   }
+
+  claim facts.spares_other_rounds(old db, db, book_id)
 
   author = access.author(db, user, book_id)
   for guess in guesses {

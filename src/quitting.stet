@@ -32,6 +32,11 @@ export mutation give_up(
     facts.quit(db, book_id, user.id) == Quit { reason, comment, at: tx.now }
   }
 
+  claim if succeeds and invariants.hold(old db) {
+    facts.is_returning(db, book_id, user.id)
+      or old facts.has_read_no_other_round(db, book_id, user.id)
+  }
+
   claim facts.opened(db, book_id, user.id) == place.opened
 
   reader = access.reader(db, user, book_id)

@@ -64,6 +64,10 @@ spec fn shows_place(listed: ListedReader, db: State, book_id: Str) -> Bool {
   listed.opened == saved.opened
     and (listed.standing is :gave_up) == saved.has_given_up
     and listed.is_returning == facts.is_returning(db, book_id, listed.id)
+    and (if listed.standing is :moved_on { saved.has_moved_on })
+    and (if saved.has_moved_on {
+      listed.standing is :moved_on | :finished | :gave_up | :removed
+    })
     and listed.is_removed == saved.is_removed
 }
 
@@ -105,6 +109,7 @@ export mutation set_removed(
   }
 
   claim db.removals.differs_only_at(old db.removals, (book_id, reader_id))
+  claim facts.spares_other_rounds(old db, db, book_id)
 
   key = (access.author(db, user, book_id).book_id, reader_id)
   if not db.readings.has(key) { fail calls.not_found("That person hasn't joined this book.") }

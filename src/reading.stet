@@ -138,6 +138,21 @@ export mutation open(
       and (may_move_on or not would_leave_a_round(db, book_id, user.id)))
   claim if succeeds { facts.opened(db, book_id, user.id) >= number }
   claim facts.opened(db, book_id, user.id) <= max(old facts.opened(db, book_id, user.id), number)
+
+  // Opening a round's first chapter is what begins it, and nothing else does.
+  spec begun = old facts.rounds_begun(db, book_id, user.id)
+  claim if succeeds and db.books.row(book_id)?.series_id is not none {
+    facts.rounds_begun(db, book_id, user.id)
+      == if old facts.opened(db, book_id, user.id) == 0 { begun + [book_id] } else { begun }
+  }
+
+  claim if succeeds
+      and invariants.hold(old db)
+      and number > old facts.opened(db, book_id, user.id) {
+    facts.is_returning(db, book_id, user.id)
+      or old facts.has_read_no_other_round(db, book_id, user.id)
+  }
+
   claim never uses State.add_quit
 
   reader = access.reader(db, user, book_id)
@@ -195,6 +210,11 @@ export mutation react(
   claim if succeeds {
     facts.reaction(db, book_id, user.id, number)
       == Reaction { interest, guess, comment, at: tx.now }
+  }
+
+  claim if succeeds and invariants.hold(old db) {
+    facts.is_returning(db, book_id, user.id)
+      or old facts.has_read_no_other_round(db, book_id, user.id)
   }
 
   claim facts.opened(db, book_id, user.id) == place.opened

@@ -66,9 +66,7 @@ export query summary(user: User, db: State, book_id: Text) -> Results {
 
   author = access.author(db, user, book_id)
   (book, twist) = (author.book, twists.chapter_number(db, author))
-  var journeys = author.journeys(db)
-  returning = journeys.count(it => it.is_returning)
-  journeys.retain(it => not it.is_returning)
+  (journeys, returning) = fresh_journeys(db, author)
   prove if invariants.hold(db) and twist is some(number) {
     is_true_of_twist(twist_result(journeys, number), db, book_id)
   } by {
@@ -93,6 +91,26 @@ export query summary(user: User, db: State, book_id: Text) -> Results {
     twist: twist.map(number => twist_result(journeys, number)),
     unmarked: tally.unmarked(journeys, twist),
   }
+}
+
+// Returns the fresh readers' journeys, and how many others there were.
+fn fresh_journeys(db: State, author: access.Author) -> (List<Journey>, Int) {
+  spec id = author.book_id
+  claim if invariants.hold(db) and db.books.row(id) == author.book {
+    facts.are_the_fresh_journeys(result.0, db, id)
+      and result.1 == facts.readers(db, id).count(it => facts.is_returning(db, id, it))
+  }
+
+  var all = author.journeys(db)
+  prove if invariants.hold(db) and db.books.row(id) == author.book {
+    all.filter(it => not it.is_returning).map(it => it.reader_id) == facts.fresh_readers(db, id)
+  } by {
+    returning_are_saved(all, db, id)
+  }
+
+  returning = all.count(it => it.is_returning)
+  all.retain(it => not it.is_returning)
+  (all, returning)
 }
 
 fn chapter_result(

@@ -1,6 +1,19 @@
 // Lemmas that carry tally.stet's claims, which are about journeys, over to the saved rows.
 part of results
 
+proof fn returning_are_saved(journeys: [Journey], db: State, book_id: Str) {
+  require every it in journeys {
+    it.is_returning == facts.is_returning(db, book_id, it.reader_id)
+  }
+
+  claim journeys.filter(it => not it.is_returning).map(it => it.reader_id)
+    == journeys.map(it => it.reader_id).filter(id => not facts.is_returning(db, book_id, id))
+
+  if journeys.size > 0 {
+    returning_are_saved(journeys[..journeys.size - 1], db, book_id)
+  }
+}
+
 proof fn guesses_are_saved(it: Journey, db: State, book_id: Str, number: Int) {
   require invariants.hold(db) and facts.is_true_journey(it, db, book_id)
   claim tally.has_right_guess_by(it, number) == facts.guessed_by(db, book_id, it.reader_id, number)

@@ -7,9 +7,12 @@ import ./state { State }
 pub fn only_authors_change_books(before: State, after: State, user_id: Str) -> Bool {
   after.books.all_old_rows(before.books, book => book.author_id == user_id)
     and after.books.all_new_values(before.books, book => book.author_id, id => id == user_id)
-    and after.series.all_changes(before.series, (_, was, now) => {
-      (was is none or was?.author_id == user_id) and (now is none or now?.author_id == user_id)
-    })
+}
+
+pub fn only_authors_change_series(before: State, after: State, user_id: Str) -> Bool {
+  after.series.all_changes(before.series, (_, was, now) => {
+    (was is none or was?.author_id == user_id) and (now is none or now?.author_id == user_id)
+  })
 }
 
 // A new round comes with its chapters and its twist.

@@ -134,12 +134,6 @@ pub State is saved_state.Stored {
     )
     proved require kept_partway
 
-    kept_trails = tx.keeps_rule(
-      "the rounds that a reader has begun are remembered, in order",
-      rules.trails_follow_their_readers(before, after, tx.user_id),
-    )
-    proved require kept_trails
-
     kept_moves = tx.keeps_rule("moving on is final", rules.moving_on_is_final(before, after))
     proved require kept_moves
 
@@ -148,12 +142,6 @@ pub State is saved_state.Stored {
       rules.opened_chapters_keep_their_place(before, after),
     )
     proved require kept_places
-
-    kept_numbers = tx.keeps_rule(
-      "a round keeps its number, which is never used again",
-      rules.round_numbers_are_never_reused(before, after),
-    )
-    proved require kept_numbers
 
     kept_deletions = tx.keeps_rule(
       "nothing is left of a deleted book",
@@ -166,6 +154,22 @@ pub State is saved_state.Stored {
       rules.allowances_are_kept(before, after, tx.user_id),
     )
     proved require kept_allowance
+
+    kept_series = rules.only_authors_change_series(before, after, tx.user_id)
+    tx.guard_rule("only its author can add or delete a book's rounds", kept_series)
+
+    kept_numbers = rules.round_numbers_are_never_reused(before, after)
+    tx.guard_rule("a round keeps its number, which is never used again", kept_numbers)
+
+    kept_trails = rules.trails_follow_their_readers(before, after, tx.user_id)
+    tx.guard_rule("the rounds that a reader has begun are remembered, in order", kept_trails)
+
+    // The proofs of those three rest on the invariants.
+    if not tx.skips_proof {
+      proved require if invariants.hold(before) { kept_series }
+      proved require if invariants.hold(before) { kept_numbers }
+      proved require if invariants.hold(before) { kept_trails }
+    }
   }
 
   // A new release runs this on the rows that it starts with, as a change from an empty State. That
@@ -197,7 +201,11 @@ pub fn State.trail(self, book: Book, reader_id: Str) -> Trail {
 }
 
 // How many of a series' rounds haven't been deleted.
-pub fn State.rounds_in(self, series_id: Str) -> Int { @books.count_by(it => it.series, series_id) }
+pub fn State.rounds_in(self, series_id: Str) -> Int {
+  claim (result == 0) == every id: Text { @books.row(id)?.series_id != series_id }
+
+  @books.count_by(it => it.series, series_id)
+}
 
 // How many of a book's chapters have been opened by anyone. They're always its first ones.
 pub fn State.furthest_opened(self, book_id: Str) -> Size {

@@ -44,6 +44,8 @@ export mutation update(
     }
   }
 
+  claim facts.spares_other_rounds(old db, db, book_id)
+
   author = access.author(db, user, book_id)
   TwistNote { chapter_id, summary } = change.over(current_note(db, author))
   if chapter_id is some(id) and author.book.chapter_number(id) is none {
