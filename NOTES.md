@@ -73,3 +73,4 @@
 - The table has this round's chapters in order, and then those that are only in the earlier round, in its order. A chapter that's in both goes by its title in this round.
 - The change in a chapter's average is shown if both rounds have at least two ratings of it. It's worked out before rounding, and shown to one decimal, with halves away from zero. One that rounds to 0.0 has no sign.
 - The headline names the chapter that gained most and the one that lost most, if any did, by the unrounded change. A tie goes to the earlier chapter in this round.
+- For each round, it says how many finished, gave up and foresaw the twist, by which chapter that was obvious, and how many guesses are still to mark.
