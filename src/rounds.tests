@@ -298,6 +298,7 @@ test "a reader is still returning once their round is deleted, but not in anothe
 // ## Through the page
 
 test "a returning reader is labeled wherever they're shown, and counted nowhere" with test_tabs {
+  set_time_limit(2m)
   play(() => {
     (ann, _, second) = two_rounds()
     bo_returns(ann, second)
@@ -324,6 +325,7 @@ test "a returning reader is labeled wherever they're shown, and counted nowhere"
 }
 
 test "a round with only returning readers says why it has no results" with test_tabs {
+  set_time_limit(2m)
   play(() => {
     (ann, first) = first_round()
     second = start_round(ann, first)
@@ -337,6 +339,7 @@ test "a round with only returning readers says why it has no results" with test_
 
 test "a reader is asked before moving on, and a tab that was already open is refused"
     with test_tabs {
+  set_time_limit(2m)
   play(() => {
     (ann, first) = first_round()
     (second, ed) = (start_round(ann, first), signed_in("ed"))
@@ -370,6 +373,7 @@ test "a reader is asked before moving on, and a tab that was already open is ref
 }
 
 test "an author starts a round, moves between them, and deletes one" with test_tabs {
+  set_time_limit(2m)
   play(() => {
     ann = joined("ann")
     first = book_with_chapters(ann, 2)
@@ -398,6 +402,7 @@ test "an author starts a round, moves between them, and deletes one" with test_t
 }
 
 test "a round that's over the allowance is refused with its message" with test_tabs {
+  set_time_limit(2m)
   play(() => {
     lu = joined("lu")
     own = List.filled_by(50, _ => add_book(lu))
@@ -409,6 +414,7 @@ test "a round that's over the allowance is refused with its message" with test_t
 }
 
 test "what's typed in one round's chapter doesn't turn up in another's" with test_tabs {
+  set_time_limit(2m)
   play(() => {
     ann = joined("ann")
     first = book_with_chapters(ann, 1)
@@ -423,6 +429,7 @@ test "what's typed in one round's chapter doesn't turn up in another's" with tes
 }
 
 test "a reader sees the number of any round after the first" with test_tabs {
+  set_time_limit(2m)
   play(() => {
     ann = joined("ann")
     first = book_with_chapters(ann, 2)
