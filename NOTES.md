@@ -1,15 +1,14 @@
 # Notes
 
 ## Open questions
-- Should a reader who gave up, or was removed, be asked to confirm before opening another round? For now everyone is, unless the round that they had been reading has been deleted.
-- Has a reader who finished and then opened another round still finished, once a chapter is added to theirs? For now they show as "Moved on", as any finished reader goes back to reading. Likewise, one who was caught up has finished if the round is then marked as complete.
+- Should a parting note count as foresight if its reader opened the twist's chapter, and gave up there without reacting? The ticket dates a note from the last chapter reacted to, which would count it. But they may have just read the twist, and a twist is only foreseen if it's guessed before its chapter is opened. So for now such a note can be marked, and is too late to count.
 
 ## Rules that must always hold
 
 ### Who may see and do what
 - Anyone may make an account. The same person may write some books and read others.
-- **An author** sees everything about her own books. Only she can change a book, its chapters, its twist or its invitation link, mark its guesses, remove its readers, start or compare its rounds, or delete it. She can't be one of its readers.
-- **A reader** sees a book's title, blurb, author and number of chapters, the number of its round if that's after the first, the chapters that they have opened, and their own reactions. They never see a chapter that they haven't opened, not even its title. They never see the author's note on the twist, which chapter she says reveals it, how a guess was marked, anything about another reader, or anything of a round that they weren't invited to.
+- **An author** sees everything about her own books. Only she can change a book, its chapters, its twist or its invitation link, mark its guesses and parting notes, remove its readers, start or compare its rounds, or delete it. She can't be one of its readers.
+- **A reader** sees a book's title, blurb, author and number of chapters, the number of its round if that's after the first, the chapters that they have opened, and their own reactions. They never see a chapter that they haven't opened, not even its title. They never see the author's note on the twist, which chapter she says reveals it, how a guess was marked, whether a parting note was, anything about another reader, or anything of a round that they weren't invited to.
 - **Someone with the invitation link** sees the title, blurb, author, number of chapters and any round's number after the first, and may join as a reader.
 - **Anyone else** sees nothing of a book. That includes staff and admins, who only look after accounts.
 
@@ -20,7 +19,8 @@
 - Nobody can edit my reaction, not even me. It only goes if the whole book is deleted.
 - I can only give up once I've opened a chapter, and not after I've finished.
 - Once I've given up, that's final, and I can't open or react to anything more.
-- Once I open the first chapter of another round, my part in the round that I had been reading is over for good. I can't open, react or give up there any more. I'm asked to confirm that first.
+- Marking my parting note never changes what it says, or that I gave up, where or why.
+- Once I open the first chapter of another round, my part in the round that I had been reading is over for good. I can't open, react or give up there any more. I'm asked to confirm that first, even if I had finished, given up or been removed there, unless that round has been deleted.
 - A chapter that anyone has opened may be revised, but not moved or deleted. I can always reread one that I've opened, unless I'm removed or the book is deleted.
 
 ### Rounds
@@ -30,12 +30,12 @@
 
 ### Allowance
 - Nothing that I do takes my account over its allowance, or further over it.
-- An allowance never stops anyone from joining a book, reading, reacting or giving up, or an author from marking guesses.
+- An allowance never stops anyone from joining a book, reading, reacting or giving up, or an author from marking guesses or parting notes.
 
 ### Results
 - I count as having quit only if I said that I was giving up, however long I take. Moving on to another round never counts as quitting.
 - A round's results count only what I did before I opened a chapter of any other round, even one that has since been deleted.
-- I count as having foreseen the twist only if the author marked as right a guess that I made before I opened the twist's chapter.
+- I count as having foreseen the twist only if the author marked as right a guess or a parting note that I wrote before I opened the twist's chapter.
 
 ## Other rules that a user would notice
 - Interest is rated from 1 to 5. A guess is required, except after the last chapter of a book that the author has marked as complete. A note to the author is optional.
@@ -60,17 +60,27 @@
 - A pasted manuscript is split at a line that is "Chapter" and a number, "Prologue" or "Epilogue". It may have `#` marks before it, and a title after a colon or a dash, or after a number's period. After a number in digits, a space and a capital letter also begin a title. Such a number may have a decimal part, which is never part of the title. Any other line that begins with a single `# ` is a heading too, and no line of over 120 characters is one. Any text before its first heading becomes a chapter, and a heading with no text is left out. The preview lists each line that will be.
 - In a chapter, each line is a paragraph, `*stars*` make italics, and a line such as `***` is a scene break. A star in the middle of a word only pairs with another in that word, and a line whose stars don't all pair up is shown as it was typed.
 
+### Parting notes
+- A *parting note* is the one that a reader leaves on giving up. On the Reactions screen it has a "Right" button, and pressing that again takes the mark away. There's no "Wrong".
+- A blank note can't be marked, and nor can one from a reader who reacted to no chapter. They have no button, and trying is refused.
+- A marked note counts as a right guess made after the last chapter that its reader reacted to, in the twist's chart, headline and totals, on the Readers screen and in the comparison. A reader still counts once, from their earliest right guess.
+- It's too late to count if its reader had opened the twist's chapter, whether or not they reacted to that.
+- An unmarked note is never still to mark, and "Mark the rest wrong" leaves it alone.
+- A marked note stays under the chapter where its reader gave up. The "Right" tab lists and counts it. In the spreadsheet, the quit's row has the mark "right", or "right, but too late".
+
 ### Rounds
 - A new book is round 1. Its author starts the next round from the latest one that remains. That copies the title, blurb, chapters, twist and whether the book is complete, but no readers, reactions, marks or link.
 - Each round has its own card on a shelf. Being removed from one round doesn't keep a reader out of another.
 - A reader is *fresh* in the first round in which they open a chapter, and *returning* in every other, earlier or later, even one that they've only joined. Until they open a chapter, they're fresh in all. This is remembered until the book's last round is deleted.
 - Returning readers read by the usual rules. Their reactions and quits are shown, labeled "Returning" on the Reactions and Readers screens and in the spreadsheet's last column.
-- They're left out of every chart, headline, total and comparison, and the results and the author's shelf say how many were. Their guesses can be marked, but never foresee the twist, and don't count as still to mark. The "All" and "Right" tabs count what they list, which includes theirs.
+- They're left out of every chart, headline, total and comparison, and the results and the author's shelf say how many were. Their guesses and parting notes can be marked, but never foresee the twist, and don't count as still to mark. The "All" and "Right" tabs count what they list, which includes theirs.
 - A reader whose part in a round has ended can still reread there, and their results stay. Unless they finished, gave up or were removed, they show as "Moved on", and are charted as a removed reader is.
+- Whether they finished goes by the round as it is now. One who had finished shows as "Moved on" once a chapter is added to it, and one who was caught up has finished once it's marked as complete.
 
 ### Comparing rounds
 - A round can be compared with any earlier one, by default the nearest. A copied chapter is the same chapter in every round, however it's moved, retitled or rewritten, and an added one is new.
 - The table has this round's chapters in order, and then those that are only in the earlier round, in its order. A chapter that's in both goes by its title in this round.
 - The change in a chapter's average is shown if both rounds have at least two ratings of it. It's worked out before rounding, and shown to one decimal, with halves away from zero. One that rounds to 0.0 has no sign.
+- In the chart, this round's average is printed above its dot, or below it if the earlier round's ring is higher. It never covers any part of a ring.
 - The headline names the chapter that gained most and the one that lost most, if any did, by the unrounded change. A tie goes to the earlier chapter in this round.
 - For each round, it says how many finished, gave up and foresaw the twist, by which chapter that was obvious, and how many guesses are still to mark.
