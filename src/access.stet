@@ -53,6 +53,10 @@ pub fn Author.reaction(self, db: State, reader_id: Str, number: Int) -> Reaction
   copy unseal(try db.reactions.get((@book_id, reader_id, number)), @key)
 }
 
+pub fn Author.quit(self, db: State, reader_id: Str) -> Quit? {
+  copy unseal(try db.quits.get((@book_id, reader_id)), @key)
+}
+
 // One for each of the book's readers, in the order that their accounts were made.
 pub fn Author.journeys(self, db: State) -> List<Journey> {
   claim result.map(it => it.reader_id) == facts.readers(db, @book_id)
@@ -71,7 +75,8 @@ pub fn Author.journeys(self, db: State) -> List<Journey> {
     progress: progress_of(db, @book_id, @book, key.1, reading),
     active_at: reading.active_at,
     answers: @answers(db, key.1),
-    quit: db.quits.get(key).map(stored => copy unseal(stored, @key)),
+    quit: @quit(db, key.1),
+    is_note_right: db.note_marks.get(key) is some(stored) and unseal(stored, @key),
   })
 }
 

@@ -5,7 +5,7 @@ import ./account { joined, signed_in }
 import ./books { add_book }
 import ./chapters { Writing }
 import ./comparison
-import ./feedback { mark_right }
+import ./feedback { mark_right, note_of }
 import ./invitations { code_of }
 import ./main { play }
 import ./people { invited }
@@ -83,6 +83,9 @@ fn start_reading(reader: TestClient, author: TestClient, name: Str) -> Text {
 fn set_up_books(user: TestClient, friend: TestClient, name: Str) {
   book = start_reading(friend, user, name)
   mark_right(user, book, "friend-{name}", 1)
+  abandoned = start_reading(friend, user, name)
+  friend.send(Server.quitting.give_up(abandoned, 2, :predictable, "Twins, says friend-{name}"))
+  user.send(Server.feedback.mark_note(note_of(user, abandoned, "friend-{name}"), true))
   _ = user.send(Server.comparison.with_earlier(start_round(user, book)))
   _ = start_reading(user, friend, name)
   user.send(Server.quitting.give_up(start_reading(user, friend, name), 2, :other, "Why for {name}"))

@@ -95,6 +95,7 @@ export mutation delete(user: User, edit db: State, seen: Seen<OwnBook>) {
   _ = db.readings.remove_range(:under(id))
   db.remove_quits(id)
   _ = db.removals.remove_range(:under(id))
+  _ = db.note_marks.remove_range(:under(id))
   _ = db.reactions.remove_range(:under(id))
   _ = db.marks.remove_range(:under(id))
   prove facts.spares_other_rounds(old db, db, id)

@@ -105,6 +105,7 @@ spec fn is_same_round(a: State, b: State, id: Str) -> Bool {
       identical(a.readings.row((id, reader_id)), b.readings.row((id, reader_id)))
         and identical(a.quits.row((id, reader_id)), b.quits.row((id, reader_id)))
         and identical(a.removals.row((id, reader_id)), b.removals.row((id, reader_id)))
+        and identical(a.note_marks.row((id, reader_id)), b.note_marks.row((id, reader_id)))
         and is_returning(a, id, reader_id) == is_returning(b, id, reader_id)
         and has_moved_on(a, id, reader_id) == has_moved_on(b, id, reader_id)
     })
@@ -147,6 +148,18 @@ pub spec fn quit(db: State, book_id: Str, reader_id: Str) -> Quit? {
   inside(db.quits.row((book_id, reader_id)))
 }
 
+// Whether they gave up with a note that isn't blank, having reacted to a chapter. Reactions are to
+// a book's first chapters, so that includes chapter 1.
+pub spec fn has_note_to_mark(db: State, book_id: Str, reader_id: Str) -> Bool {
+  quit(db, book_id, reader_id) is some(saved)
+    and not saved.comment.is_blank()
+    and reaction(db, book_id, reader_id, 1) is not none
+}
+
+pub spec fn is_note_right(db: State, book_id: Str, reader_id: Str) -> Bool {
+  inside(db.note_marks.row((book_id, reader_id))) == true
+}
+
 pub spec fn invitation_code(db: State, book_id: Str) -> Text? {
   inside(db.invitations.row(book_id))
 }
@@ -185,6 +198,7 @@ pub spec fn is_true_journey(journey: Journey, db: State, book_id: Str) -> Bool {
   journey.progress == progress_of(db, book_id, journey.reader_id)
     and journey.is_returning == is_returning(db, book_id, journey.reader_id)
     and journey.quit == quit(db, book_id, journey.reader_id)
+    and journey.is_note_right == is_note_right(db, book_id, journey.reader_id)
     and are_answers_of(journey.answers, db, book_id, journey.reader_id)
 }
 

@@ -1,4 +1,4 @@
-// Readers' reactions as the author reads them, and her marks on their guesses.
+// Readers' reactions as the author reads them, and her marks on their guesses and parting notes.
 import calls
 import server/backend { User }
 import server/private_rows { Private }
@@ -27,6 +27,8 @@ pub data Farewell {
   reader: Text,
   is_returning: Bool,
   quit: ShownQuit,
+  can_be_marked: Bool,
+  is_right: Bool,
   is_to_earlier_draft: Bool,
 }
 
@@ -78,6 +80,8 @@ spec fn is_as_saved(feedback: ChapterFeedback, db: State, book_id: Str) -> Bool 
       facts.quit_at(db, book_id, it.reader_id, number)
         and it.is_returning == facts.is_returning(db, book_id, it.reader_id)
         and reading.shows_quit(it.quit, facts.quit(db, book_id, it.reader_id))
+        and it.can_be_marked == facts.has_note_to_mark(db, book_id, it.reader_id)
+        and it.is_right == facts.is_note_right(db, book_id, it.reader_id)
     })
     and feedback.responses.map(it => it.reader_id) == facts.readers(db, book_id)
       .filter(id => facts.reaction(db, book_id, id, number) is not none)
@@ -123,7 +127,15 @@ fn feedback_on(db: State, author: Author, journeys: [Journey], number: Int) -> C
     twists.chapter_number(db, author) is some(twist) and not journey.is_before_twist(number, twist)
   var feedback = ChapterFeedback { number, title: heading.title, is_too_late }
   spec ids = journeys.map(it => it.reader_id)
-  for done, Journey { reader_id, is_returning, progress, answers, quit, .. } in journeys {
+  for done, Journey {
+    reader_id,
+    is_returning,
+    progress,
+    answers,
+    quit,
+    is_note_right,
+    ..,
+  } in journeys {
     invariant if facts.are_the_journeys(journeys, db, author.book_id) {
       feedback.responses.map(it => it.reader_id)
           == ids[..done].filter(id => facts.reaction(db, author.book_id, id, number) is not none)
@@ -149,6 +161,8 @@ fn feedback_on(db: State, author: Author, journeys: [Journey], number: Int) -> C
         reader,
         is_returning,
         quit: ShownQuit(saved),
+        can_be_marked: not saved.comment.is_blank() and not answers.is_empty(),
+        is_right: is_note_right,
         is_to_earlier_draft: saved.at < heading.written_at,
       })
     }
@@ -190,6 +204,7 @@ export mutation mark_rest_wrong(user: User, edit db: State, book_id: Text, guess
     now == was or (was is none and now == :wrong)
   }
 
+  claim identical(db.note_marks, old db.note_marks)
   claim facts.spares_other_rounds(old db, db, book_id)
 
   author = access.author(db, user, book_id)
@@ -204,4 +219,34 @@ fn check_guess_exists(db: State, author: Author, guess: GuessId) {
   if author.reaction(db, guess.reader_id, guess.number)?.guess.is_blank() != false {
     fail calls.not_found("There's no such guess to mark.")
   }
+}
+
+pub data NoteId { book_id: Text, reader_id: Text }
+
+// Says whether the note that a reader left on giving up names the twist.
+export mutation mark_note(user: User, edit db: State, note: NoteId, is_right: Bool) {
+  claim succeeds
+    == old (facts.is_author(db, note.book_id, user.id)
+      and facts.has_note_to_mark(db, note.book_id, note.reader_id))
+  claim if succeeds {
+    facts.is_note_right(db, note.book_id, note.reader_id) == is_right
+  }
+
+  claim db.note_marks.differs_only_at(old db.note_marks, (note.book_id, note.reader_id))
+  claim facts.spares_other_rounds(old db, db, note.book_id)
+
+  // These say who gave up, where, why and in what words.
+  claim identical(db.quits, old db.quits) and identical(db.readings, old db.readings)
+
+  NoteId { book_id, reader_id } = note
+  author = access.author(db, user, book_id)
+  if author.quit(db, reader_id)?.comment.is_blank() != false {
+    fail calls.not_found("There's no such note to mark.")
+  }
+
+  if author.reaction(db, reader_id, 1) is none {
+    fail calls.forbidden("They reacted to no chapter, so their note can't count as a guess.")
+  }
+
+  db.note_marks.put((book_id, reader_id), Private(book_id, is_right))
 }

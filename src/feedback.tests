@@ -8,6 +8,7 @@ import ./reading { ann_and_bo, read_on }
 import ./twists { set_twist }
 import ./books
 import ./quitting
+import ./readers
 
 with scenarios
 
@@ -19,6 +20,15 @@ pub fn guess_of(author: TestClient, book: Str, reader: Str, number: Int) -> Gues
 
 pub fn mark_right(author: TestClient, book: Str, reader: Str, number: Int) {
   author.send(Server.feedback.set_mark(guess_of(author, book, reader, number), book, :right))
+}
+
+pub fn note_of(author: TestClient, book: Str, reader: Str) -> NoteId {
+  listed = author.send(Server.readers.list(book)).first_where(it => it.name == reader)
+  NoteId { book_id: book, reader_id: listed?.id else panic("they haven't joined") }
+}
+
+pub fn mark_note_right(author: TestClient, book: Str, reader: Str) {
+  author.send(Server.feedback.mark_note(note_of(author, book, reader), true))
 }
 
 fn marks_on(author: TestClient, book: Str, number: Int) -> List<Mark?> {

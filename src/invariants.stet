@@ -11,6 +11,7 @@ pub spec fn hold(db: State) -> Bool {
     and reactions_agree(db)
     and quits_agree(db)
     and marks_agree(db)
+    and note_marks_agree(db)
     and trails_agree(db)
     and owners_agree(db)
 }
@@ -52,6 +53,12 @@ spec fn marks_agree(db: State) -> Bool {
   }
 }
 
+spec fn note_marks_agree(db: State) -> Bool {
+  every key: (Text, Text) {
+    if db.note_marks.row(key) is not none { has_reacted_and_quit(db, key) }
+  }
+}
+
 spec fn trails_agree(db: State) -> Bool {
   every key: (Text, Text) {
     if db.trails.row(key) is not none { db.series.has(key.0) }
@@ -71,6 +78,9 @@ spec fn owners_agree(db: State) -> Bool {
     })
     and (every key: (Text, Text) {
       if db.quits.row(key) is some(row) { row.owner == key.0 }
+    })
+    and (every key: (Text, Text) {
+      if db.note_marks.row(key) is some(row) { row.owner == key.0 }
     })
     and (every key: (Text, Text, Int) {
       if db.reactions.row(key) is some(row) { row.owner == key.0 }
@@ -97,11 +107,13 @@ pub fn are_met(db: State) -> Bool {
     and db.reactions.all().keys().all(key => is_in_turn(db, key))
     and db.quits.all().keys().all(key => has_started(db, key))
     and db.marks.all().keys().all(key => db.reactions.has(key))
+    and db.note_marks.all().keys().all(key => has_reacted_and_quit(db, key))
     and db.trails.all().keys().all(key => db.series.has(key.0))
     and have_right_owners(db.twists, id => copy id)
     and have_right_owners(db.invitations, id => copy id)
     and have_right_owners(db.chapters, key => copy key.0)
     and have_right_owners(db.quits, key => copy key.0)
+    and have_right_owners(db.note_marks, key => copy key.0)
     and have_right_owners(db.reactions, key => copy key.0)
     and have_right_owners(db.marks, key => copy key.0)
 }
@@ -168,4 +180,8 @@ fn is_in_turn(db: State, key: (Text, Text, Int)) -> Bool {
 
 fn has_started(db: State, key: (Text, Text)) -> Bool {
   db.readings.get(key) is some(reading) and reading.opened >= 1
+}
+
+fn has_reacted_and_quit(db: State, key: (Text, Text)) -> Bool {
+  db.reactions.has((key.0, key.1, 1)) and db.quits.has(key)
 }

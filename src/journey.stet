@@ -12,6 +12,7 @@ pub data Journey {
   active_at: Moment,
   answers: List<Answer>,
   quit: Quit?,
+  is_note_right: Bool,  // whether the author has marked the note that they left on giving up
 }
 
 pub fn Journey.rating(self, number: Int) -> Int? {

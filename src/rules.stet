@@ -22,6 +22,10 @@ pub fn only_authors_change_contents(before: State, after: State, user_id: Str) -
     (key, _, _) => is_or_becomes_author(before, after, key.0, user_id),
   )
     and after.marks.all_changes(before.marks, (key, _, _) => is_author(before, key.0, user_id))
+    and after.note_marks.all_changes(
+      before.note_marks,
+      (key, _, _) => is_author(before, key.0, user_id),
+    )
     and after.removals.all_changes(
       before.removals,
       (key, _, _) => is_author(before, key.0, user_id),
@@ -203,6 +207,7 @@ fn has_no_rows(db: State, book_id: Str) -> Bool {
     readings,
     quits,
     removals,
+    note_marks,
     reactions,
     marks,
   } = db
@@ -213,6 +218,7 @@ fn has_no_rows(db: State, book_id: Str) -> Bool {
     and readings.count_under(book_id) == 0
     and quits.count_under(book_id) == 0
     and removals.count_under(book_id) == 0
+    and note_marks.count_under(book_id) == 0
     and reactions.count_under(book_id) == 0
     and marks.count_under(book_id) == 0
 }

@@ -5,7 +5,7 @@ import server/scenarios { TestClient, anonymous }
 import server/two_worlds { Worlds }
 import ./account { signed_in }
 import ./chapters { Writing, heading_of }
-import ./feedback { guess_of, mark_right }
+import ./feedback { guess_of, mark_right, note_of }
 import ./invitations { code_of, new_reader }
 import ./main { play }
 import ./reading { ann_and_bo, journal_of, read_on }
@@ -42,6 +42,18 @@ test "a reader can't tell how their guess was marked" {
     read_on(bo, book, [3])
     marking = Server.feedback.set_mark(guess_of(ann, book, "bo", 1), book, :right)
     _ = worlds.secretly(owner: ann, outsiders: [bo], () => ann.post_call(marking))
+  })
+}
+
+test "no reader can tell that a parting note was marked" {
+  set_time_limit(5m)
+  two_worlds.run(play, worlds => {
+    (ann, book, bo) = ann_and_bo()
+    cy = new_reader(ann, book, "cy")
+    for reader in [bo, cy] { read_on(reader, book, [3]) }
+    bo.send(Server.quitting.give_up(book, 1, :predictable, "Twins"))
+    marking = Server.feedback.mark_note(note_of(ann, book, "bo"), true)
+    _ = worlds.secretly(owner: ann, outsiders: [bo, cy], () => ann.post_call(marking))
   })
 }
 

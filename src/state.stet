@@ -41,6 +41,9 @@ pub type State {
   pub readonly quits: store.Table<(Text, Text), Private<Quit>> = store.Table(),  // see `add_quit`
   pub removals: store.Table<(Text, Text), Moment> = store.Table(),  // when the author shut them out
 
+  // By book id and reader id. It's true if the author says that their parting note names the twist.
+  pub note_marks: store.Table<(Text, Text), Private<Bool>> = store.Table(),
+
   // By book id, reader id and chapter number.
   pub reactions: store.Table<(Text, Text, Int), Private<Reaction>> = store.Table(),
   pub marks: store.Table<(Text, Text, Int), Private<Mark>> = store.Table(),
@@ -81,6 +84,7 @@ pub State is saved_state.Stored {
       readings: _,
       quits: _,
       removals: _,
+      note_marks: _,
       reactions: _,
       marks: _,
     } = after

@@ -38,6 +38,10 @@ fn give_up(edit db: State, reader_id: Str, comment: rows.Note = "") {
   db.quits.put(("b", reader_id), Private("b", Quit { reason: :other, comment, at: Moment.epoch() }))
 }
 
+fn mark_note(edit db: State, reader_id: Str, owner: Str = "b") {
+  db.note_marks.put(("b", reader_id), Private(owner, true))
+}
+
 fn delete_book(edit db: State) {
   db.books.remove("b")
   _ = db.chapters.remove_range(:all)
@@ -81,6 +85,7 @@ test "only its author can change what's in a book" {
   expect may == is_allowed(user_id, db => db.twists.put("b", Private("b", Twist {})))
   expect may == is_allowed(user_id, db => db.invitations.put("b", Private("b", "code")))
   expect may == is_allowed(user_id, db => db.marks.put(("b", "bo", 1), Private("b", Mark.right)))
+  expect may == is_allowed(user_id, db => mark_note(edit db, "rae"))
   expect may == is_allowed(user_id, db => db.removals.remove(("b", "mal")))
 }
 
@@ -152,6 +157,10 @@ test "a chapter that has been opened keeps its place" {
 test "nothing is left of a deleted book" {
   expect is_allowed("ann", db => delete_book(edit db))
   expect not is_allowed("ann", db => db.books.remove("b"))
+
+  var marked = sample_state()
+  mark_note(edit marked, "rae")
+  expect not is_allowed_from(marked, "ann", db => delete_book(edit db))
 }
 
 test "nobody adds a book past their 50th, and one who already has more may keep them" {
@@ -328,6 +337,11 @@ test "a quit is at a chapter, and a mark is on a reaction" {
     == agree_after(db => db.marks.put(("b", "cy", number), Private("b", Mark.right)))
 }
 
+test "a note is only marked for a reader who reacted and gave up" {
+  reader_id = each("rae", "quinn", "bo", "di")
+  expect (reader_id == "rae") == agree_after(db => mark_note(edit db, reader_id))
+}
+
 test "a private row's owner is its book" {
   owner = each("b", "other")
   (reaction, quit) = (
@@ -341,6 +355,7 @@ test "a private row's owner is its book" {
   expect may == agree_after(db => db.quits.put(("b", "bo"), Private(owner, quit)))
   expect may == agree_after(db => db.reactions.put(("b", "bo", 1), Private(owner, reaction)))
   expect may == agree_after(db => db.marks.put(("b", "bo", 1), Private(owner, Mark.right)))
+  expect may == agree_after(db => mark_note(edit db, "rae", owner))
 }
 
 test "the rows are tested when they follow an empty State, as they do at a start" {

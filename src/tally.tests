@@ -25,6 +25,7 @@ fn reader(given: [Interest], right: [Int] = [], has_given_up: Bool = false) -> J
     active_at: Moment.epoch(),
     answers,
     quit: none,
+    is_note_right: false,
   }
 }
 

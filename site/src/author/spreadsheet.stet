@@ -38,7 +38,15 @@ pub fn reactions_csv(feedback: [ChapterFeedback]) -> Text {
       ])
     }
 
-    for Farewell { reader_id: _, reader, is_returning, quit, is_to_earlier_draft } in farewells {
+    for Farewell {
+      reader_id: _,
+      reader,
+      is_returning,
+      quit,
+      can_be_marked: _,
+      is_right: _,
+      is_to_earlier_draft,
+    } in farewells {
       sheet.write_row([
         "{number}",
         title,

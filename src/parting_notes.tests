@@ -1,0 +1,101 @@
+// The author's marks on the notes that readers leave on giving up.
+import tasks
+import server/scenarios { TestClient, kill, start }
+import ./account { joined, signed_in }
+import ./chapters { book_with_chapters }
+import ./feedback { guess_of, mark_note_right, mark_right, note_of }
+import ./invitations { new_reader }
+import ./main { play }
+import ./reading { read_on }
+import ./rounds { delete_round }
+import ./twists { set_twist }
+import ./books
+import ./quitting
+
+with scenarios
+
+// The reader reacts to some chapters, and gives up with `opened` as the last that they opened.
+fn leave_note(reader: TestClient, book: Str, reacted: Size, opened: Int, note: Str) {
+  read_on(reader, book, List.filled(reacted, 3))
+  reader.send(Server.reading.open(book, opened))
+  reader.send(Server.quitting.give_up(book, opened, :predictable, note))
+}
+
+// Returns Ann and her complete book of six chapters, whose twist is in the fifth. Bo has finished,
+// and his guess after chapter 2 is marked as right. Cy reacted to two chapters and Di to three, and
+// both gave up at the third. Every other guess before the twist is marked as wrong.
+fn predictable_book() -> (TestClient, Text) {
+  ann = joined("ann")
+  book = book_with_chapters(ann, 6)
+  ann.send(Server.books.set_complete(book, true))
+  set_twist(ann, book, 5)
+  read_on(new_reader(ann, book, "bo"), book, [3; 6])
+  leave_note(new_reader(ann, book, "cy"), book, 2, 3, "He's her twin")
+  leave_note(new_reader(ann, book, "di"), book, 3, 3, "The twin, obviously")
+  mark_right(ann, book, "bo", 2)
+  for chapter in ann.send(Server.feedback.by_chapter(book))[..4] {
+    guesses = chapter.responses.map(it => guess_of(ann, book, it.reader, chapter.number))
+    ann.send(Server.feedback.mark_rest_wrong(book, guesses))
+  }
+
+  (ann, book)
+}
+
+fn farewells(author: TestClient, book: Str) -> List<feedback.Farewell> {
+  author.send(Server.feedback.by_chapter(book)).flat_map(it => copy it.farewells)
+}
+
+fn marked_names(author: TestClient, book: Str) -> List<Text> {
+  farewells(author, book).filter(it => it.is_right).map(it => copy it.reader)
+}
+
+test "a note's mark lasts until it's taken away, and changes nothing that its reader said" {
+  play(() => {
+    (ann, book) = predictable_book()
+    before = ann.send(Server.feedback.by_chapter(book))
+    expect marked_names(ann, book).is_empty()
+
+    mark_note_right(ann, book, "cy")
+    kill()
+    start([])
+    var expected = copy before
+    expected[2].farewells[0].is_right = true
+    expect ann.send(Server.feedback.by_chapter(book)) == expected
+
+    ann.send(Server.feedback.mark_note(note_of(ann, book, "cy"), false))
+    expect ann.send(Server.feedback.by_chapter(book)) == before
+    delete_round(ann, book)  // The rules would refuse this if it left a mark behind.
+  })
+}
+
+test "only the author marks a note, and only one with words, from a reader who reacted" {
+  play(() => {
+    (ann, book) = predictable_book()
+    leave_note(new_reader(ann, book, "ed"), book, 1, 1, "   ")
+    leave_note(new_reader(ann, book, "flo"), book, 0, 1, "Twins again?")
+    expect farewells(ann, book).filter(it => it.can_be_marked).map(it => copy it.reader)
+      == ["cy", "di"]
+
+    for name in ["ed", "bo"] {
+      expect mark_note_right(ann, book, name) fails e
+        and e.message == "There's no such note to mark."
+    }
+
+    expect mark_note_right(ann, book, "flo") fails e and e.message.contains("reacted to no chapter")
+    for name in ["cy", "bo", "admin"] {
+      marking = Server.feedback.mark_note(note_of(ann, book, "cy"), true)
+      expect signed_in(name).send(marking) fails e and e.kind is :not_found
+    }
+
+    expect marked_names(ann, book).is_empty()
+  })
+}
+
+test "notes that are marked at the same time all keep their marks" {
+  play(() => {
+    (ann, book) = predictable_book()
+    notes = ["cy", "di", "cy"].map(name => note_of(ann, book, name))
+    _ = tasks.map_index(3, index => ann.post_call(Server.feedback.mark_note(notes[index], true)))
+    expect marked_names(ann, book) == ["cy", "di"]
+  })
+}
