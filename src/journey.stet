@@ -31,16 +31,29 @@ pub fn is_before_twist(number: Int, twist: Int) -> Bool { number < twist }
 
 // The chapter after which the reader first guessed the twist, if they foresaw it.
 pub fn Journey.foresaw_after(self, twist: Int) -> Int? {
+  spec is_note_in_time = @is_note_right and @progress.opened < twist
   claim if result is some(number) {
-    1 <= number < twist and @answers.get(number - 1)?.mark == :right
+    1 <= number < twist
+      and (@answers.get(number - 1)?.mark == :right or (is_note_in_time and number == @answers.size))
   }
 
   claim every index, answer in @answers {
     if answer.mark == :right and index + 1 < twist { result is some(first) and first <= index + 1 }
   }
 
-  number = (try @answers.find_where(answer => answer.mark == :right)) + 1
+  claim if is_note_in_time and 1 <= @answers.size < twist { result is not none }
+
+  // A parting note is the last thing that they said, so any right guess comes before it.
+  first_right = @answers.find_where(answer => answer.mark == :right).map(index => index + 1)
+  number = first_right else try @note_counts_after(twist)
   if is_before_twist(number, twist) { number } else { none }
+}
+
+// A marked note counts as a guess after the last chapter that they reacted to. They may have opened
+// one more before they wrote it, though, and if that's the twist's, the note is hindsight.
+fn Journey.note_counts_after(self, twist: Int) -> Int? {
+  is_in_time = is_before_twist(@progress.opened, twist)
+  if @is_note_right and is_in_time and not @answers.is_empty() { @answers.size } else { none }
 }
 
 // How many of their guesses could still turn out to have foreseen the twist.

@@ -7,7 +7,7 @@ import ./account { joined }
 import ./books
 import ./chapters { Writing, book_with_chapters }
 import ./comparison { ComparedChapter }
-import ./feedback { GuessId }
+import ./feedback { GuessId, NoteId }
 import ./invitations { new_reader }
 import ./main { play }
 import ./progress { Standing }
@@ -26,8 +26,10 @@ type Number = Int where 1 <= it <= 4
 type Step =
   | open_next(Person)
   | read_next(Person, Interest, is_right: Bool)  // opens a chapter if they need one, and reacts
-  | give_up(Person)
+  | give_up(Person, has_note: Bool)
+  | leave_right_note(Person, opens_next: Bool)  // so that marked notes are common
   | mark(Person, Number, is_right: Bool)
+  | mark_note(Person, is_right: Bool)
   | set_removed(Person, Bool)
   | set_twist(Number)
   | set_complete(Bool)
@@ -46,6 +48,8 @@ data Tester {
   opened: Int = 0,
   said: List<Said> = [],
   has_quit: Bool = false,
+  has_note: Bool = false,
+  is_note_right: Bool = false,
   is_removed: Bool = false,
   is_returning: Bool = false,
   has_moved_on: Bool = false,
@@ -75,11 +79,21 @@ fn Tester.knew_by(self, number: Int) -> Bool {
   @said[..min(number, @said.size)].any(it => it.is_right == true)
 }
 
+// A marked note is a right guess after their last reaction, unless they had opened the twist.
+fn Tester.with_note_as_guess(self, twist: Int?) -> Tester {
+  var tester = copy self
+  if @is_note_right and twist is some(number) and @opened < number {
+    tester.said[@said.size - 1].is_right = true
+  }
+
+  tester
+}
+
 fn Model.chapter_result(self, number: Int, twist: Int?) -> ChapterResult {
   (raters, here) =
     (@testers.filter(it => it.said.size >= number), @testers.filter(it => it.opened == number))
   is_before_twist = twist is some(it) and number < it
-  knew = raters.count(it => it.knew_by(number))
+  knew = raters.count(it => it.with_note_as_guess(twist).knew_by(number))
   ChapterResult {
     number,
     title: @titles[number - 1],
@@ -117,7 +131,7 @@ fn Model.add_up(self, returning: Int) -> Results {
     quit_reasons: @testers.filter(it => it.has_quit).map(_ => :too_slow),
     twist: twist.map(number => TwistResult {
       number,
-      foresaw: @testers.count(it => it.knew_by(number - 1)),
+      foresaw: @testers.count(it => it.with_note_as_guess(number).knew_by(number - 1)),
       surprised: @testers.count(it => it.opened >= number and not it.knew_by(number - 1)),
       obvious_by: by_chapter.first_where(it => it.is_obvious)?.number,
     }),
@@ -163,13 +177,16 @@ fn Scene.react(self, edit tester: Tester, who: Int, interest: Interest) {
   if may { tester.said.push(Said { interest }) }
 }
 
-fn Scene.give_up(self, edit model: Model, who: Int) {
+fn Scene.give_up(self, edit model: Model, who: Int, has_note: Bool) {
   tester = copy model.testers[who]
   may = tester.may_act() and tester.opened > 0 and model.standing(tester) is not :finished
+  note: Str = if has_note { "Twins" } else { " " }
   expect may == is_accepted(
-    () => @readers[who].send(Server.quitting.give_up(@book, tester.opened, :too_slow))
+    () => @readers[who].send(Server.quitting.give_up(@book, tester.opened, :too_slow, note))
   )
-  if may { model.testers[who].has_quit = true }
+  if may {
+    model.testers[who] = Tester { ..tester, has_quit: true, has_note }
+  }
 }
 
 fn Scene.mark(self, edit tester: Tester, who: Int, number: Int, is_right: Bool) {
@@ -178,6 +195,13 @@ fn Scene.mark(self, edit tester: Tester, who: Int, number: Int, is_right: Bool) 
   may = 1 <= number <= tester.said.size
   expect may == is_accepted(() => @ann.send(marking))
   if may { tester.said[number - 1].is_right = is_right }
+}
+
+fn Scene.mark_note(self, edit tester: Tester, who: Int, is_right: Bool) {
+  note = NoteId { book_id: @book, reader_id: @reader_ids[who] }
+  may = tester.has_note and not tester.said.is_empty()
+  expect may == is_accepted(() => @ann.send(Server.feedback.mark_note(note, is_right)))
+  if may { tester.is_note_right = is_right }
 }
 
 // Moves a chapter to the end, or else deletes it.
@@ -207,9 +231,17 @@ fn Scene.take_step(self, edit model: Model, step: Step) {
       @react(edit tester, who, interest)
       if is_right { @mark(edit tester, who, tester.opened, true) }
     }
-    :give_up(person) => @give_up(edit model, Int(person))
+    :give_up(person, has_note) => @give_up(edit model, Int(person), has_note)
+    :leave_right_note(person, opens_next) => {
+      who = Int(person)
+      if opens_next { @open_next(edit model, who) }
+      @give_up(edit model, who, true)
+      @mark_note(edit model.testers[who], who, true)
+    }
     :mark(person, number, is_right) =>
       @mark(edit model.testers[Int(person)], Int(person), number, is_right)
+    :mark_note(person, is_right) =>
+      @mark_note(edit model.testers[Int(person)], Int(person), is_right)
     :set_removed(person, is_removed) => {
       @ann.send(Server.readers.set_removed(@book, @reader_ids[Int(person)], is_removed))
       model.testers[Int(person)].is_removed = is_removed

@@ -7,10 +7,13 @@ import ./feedback { guess_of, mark_note_right, mark_right, note_of }
 import ./invitations { new_reader }
 import ./main { play }
 import ./reading { read_on }
-import ./rounds { delete_round }
+import ./results { TwistResult }
+import ./rounds { delete_round, move_on, start_round }
 import ./twists { set_twist }
 import ./books
+import ./comparison
 import ./quitting
+import ./readers
 
 with scenarios
 
@@ -97,5 +100,83 @@ test "notes that are marked at the same time all keep their marks" {
     notes = ["cy", "di", "cy"].map(name => note_of(ann, book, name))
     _ = tasks.map_index(3, index => ann.post_call(Server.feedback.mark_note(notes[index], true)))
     expect marked_names(ann, book) == ["cy", "di"]
+  })
+}
+
+// ## What a marked note counts for
+
+fn twist_of(author: TestClient, book: Str) -> TwistResult {
+  author.send(Server.results.summary(book)).twist else panic("the book has no twist")
+}
+
+// The first three bars of the twist's chart.
+fn chart(author: TestClient, book: Str) -> List<Text> {
+  author.send(Server.results.summary(book)).chapters[..3]
+    .map(it => "{it.knew_twist else panic("the twist is out")} of {it.ratings.size}")
+}
+
+fn foresight(author: TestClient, book: Str) -> List<Int?> {
+  author.send(Server.readers.list(book)).map(it => it.foresaw_after)
+}
+
+test "a marked note is a right guess after its reader's last reaction, and a reader counts once" {
+  play(() => {
+    (ann, book) = predictable_book()
+    expect ann.send(Server.results.summary(book)).unmarked == 0
+    expect twist_of(ann, book)
+      == TwistResult { number: 5, foresaw: 1, surprised: 0, obvious_by: none }
+
+    mark_note_right(ann, book, "cy")
+    expect foresight(ann, book) == [some(2), some(2), none]
+    expect twist_of(ann, book) == TwistResult { number: 5, foresaw: 2, surprised: 0, obvious_by: 2 }
+    expect chart(ann, book) == ["0 of 3", "2 of 3", "1 of 2"]
+    expect ann.send(Server.results.summary(book)).chapters.map(it => it.quit) == [0, 0, 2, 0, 0, 0]
+
+    mark_note_right(ann, book, "di")
+    expect foresight(ann, book) == [some(2), some(2), some(3)] and twist_of(ann, book).foresaw == 3
+    expect chart(ann, book) == ["0 of 3", "2 of 3", "2 of 2"]
+    mark_right(ann, book, "di", 1)
+    expect foresight(ann, book) == [some(2), some(2), some(1)] and twist_of(ann, book).foresaw == 3
+    expect chart(ann, book) == ["1 of 3", "3 of 3", "2 of 2"]
+
+    before = ann.send(Server.results.summary(book))
+    kill()
+    start([])
+    expect ann.send(Server.results.summary(book)) == before
+    ann.send(Server.feedback.mark_note(note_of(ann, book, "cy"), false))
+    expect twist_of(ann, book).foresaw == 2 and chart(ann, book) == ["1 of 3", "2 of 3", "2 of 2"]
+  })
+}
+
+test "a note from a reader who has opened the twist's chapter is too late, unless the twist moves" {
+  play(() => {
+    (ann, book) = predictable_book()
+    reacted = each(Size(4), Size(5))
+    leave_note(new_reader(ann, book, "ed"), book, reacted, 5, "Twins? Really?")
+    before = ann.send(Server.results.summary(book))
+    mark_note_right(ann, book, "ed")
+    expect ann.send(Server.results.summary(book)) == before and foresight(ann, book)[3] is none
+
+    set_twist(ann, book, 6)
+    expect foresight(ann, book)[3] == reacted and twist_of(ann, book).foresaw == 2
+  })
+}
+
+test "a comparison counts a fresh reader's note, and not a returning reader's" {
+  play(() => {
+    (ann, first) = predictable_book()
+    mark_note_right(ann, first, "di")
+    mark_right(ann, first, "di", 1)
+    (second, cy) = (start_round(ann, first), signed_in("cy"))
+    leave_note(new_reader(ann, second, "gus"), second, 1, 2, "Twins")
+    move_on(cy, ann, second)
+    leave_note(cy, second, 1, 2, "Still twins")
+    for name in ["gus", "cy"] { mark_note_right(ann, second, name) }
+
+    expect marked_names(ann, second) == ["cy", "gus"] and marked_names(ann, first) == ["di"]
+    expect foresight(ann, second) == [none, some(1)]
+    compared = ann.send(Server.comparison.with_earlier(second))
+    expect compared.earlier.results.twist?.foresaw == 2
+    expect compared.later.results.twist?.foresaw == 1
   })
 }

@@ -83,7 +83,7 @@ spec fn shows_foresight(listed: ListedReader, db: State, book_id: Str) -> Bool {
   twist = facts.twist(db, book_id) else return has_no_verdict
   if listed.foresaw_after is some(first) {
     first < twist
-      and facts.mark(db, book_id, listed.id, first) == :right
+      and facts.guessed_after(db, book_id, listed.id, first)
       and not facts.guessed_by(db, book_id, listed.id, first - 1)
       and not listed.is_surprised
   } else {

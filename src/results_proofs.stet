@@ -14,9 +14,11 @@ proof fn returning_are_saved(journeys: [Journey], db: State, book_id: Str) {
   }
 }
 
-proof fn guesses_are_saved(it: Journey, db: State, book_id: Str, number: Int) {
+proof fn guesses_are_saved(it: Journey, db: State, book_id: Str, twist: Int, number: Int) {
   require invariants.hold(db) and facts.is_true_journey(it, db, book_id)
-  claim tally.has_right_guess_by(it, number) == facts.guessed_by(db, book_id, it.reader_id, number)
+  require facts.twist(db, book_id) == twist
+  claim tally.has_right_guess_by(it, twist, number)
+    == facts.guessed_by(db, book_id, it.reader_id, number)
   claim (1 <= number <= it.answers.size)
     == (facts.reaction(db, book_id, it.reader_id, number) is not none)
 }
@@ -39,16 +41,18 @@ proof fn ratings_are_saved(journeys: [Journey], number: Int, db: State, book_id:
 proof fn foresight_is_true(journeys: [Journey], twist: Int, number: Int, db: State, book_id: Str) {
   require invariants.hold(db)
     and facts.are_the_fresh_journeys(journeys, db, book_id)
+    and facts.twist(db, book_id) == twist
     and 1 <= number < twist
   claim tally.knew_by(journeys, twist, number) == knowing(db, book_id, number)
   claim tally.is_obvious_at(journeys, twist, number) == is_obvious(db, book_id, number)
 
   prove every it in journeys {
-    tally.has_right_guess_by(it, number) == facts.guessed_by(db, book_id, it.reader_id, number)
+    tally.has_right_guess_by(it, twist, number)
+        == facts.guessed_by(db, book_id, it.reader_id, number)
       and (number <= it.answers.size)
         == (facts.reaction(db, book_id, it.reader_id, number) is not none)
   } by {
-    guesses_are_saved(it, db, book_id, number)
+    guesses_are_saved(it, db, book_id, twist, number)
   }
 }
 
@@ -77,13 +81,14 @@ proof fn chapter_result_is_true(
 
 proof fn twist_result_is_true(journeys: [Journey], twist: Size, db: State, book_id: Str) {
   require invariants.hold(db) and facts.are_the_fresh_journeys(journeys, db, book_id)
+  require facts.twist(db, book_id) == twist
   claim is_true_of_twist(twist_result(journeys, twist), db, book_id)
 
   prove every it in journeys {
-    tally.has_right_guess_by(it, twist - 1)
+    tally.has_right_guess_by(it, twist, twist - 1)
       == facts.guessed_by(db, book_id, it.reader_id, twist - 1)
   } by {
-    guesses_are_saved(it, db, book_id, twist - 1)
+    guesses_are_saved(it, db, book_id, twist, twist - 1)
   }
 
   prove every number in 1..twist {

@@ -101,7 +101,7 @@ pub proof fn slow_readers_are_not_quitters(journeys: [Journey], book: Book, numb
 pub fn knew_by(journeys: [Journey], twist: Int, number: Int) -> Int {
   claim result <= reacted_to(journeys, number)
   claim result == journeys.count(
-    it => it.answers.size >= number and has_right_guess_by(it, min(number, twist - 1))
+    it => it.answers.size >= number and has_right_guess_by(it, twist, min(number, twist - 1))
   )
 
   journeys.count(
@@ -129,7 +129,10 @@ pub fn is_obvious_at(journeys: [Journey], twist: Int, number: Int) -> Bool {
 // A twist that at least two readers, and all who've got that far, have guessed is never missed.
 pub proof fn unanimous_guess_is_obvious(journeys: [Journey], twist: Size, number: Int) {
   require 1 <= number < twist and reacted_to(journeys, number) >= 2
-  require every it in journeys { it.answers.size < number or has_right_guess_by(it, number) }
+  require every it in journeys {
+    it.answers.size < number or has_right_guess_by(it, twist, number)
+  }
+
   claim obvious_by(journeys, twist) is some(first) and first <= number
 
   prove is_obvious_at(journeys, twist, number)
@@ -154,11 +157,14 @@ pub fn foresaw(journeys: [Journey], twist: Int) -> Int {
 }
 
 spec fn has_early_right_guess(reader: Journey, twist: Int) -> Bool {
-  has_right_guess_by(reader, twist - 1)
+  has_right_guess_by(reader, twist, twist - 1)
 }
 
-pub spec fn has_right_guess_by(reader: Journey, number: Int) -> Bool {
-  any index, answer in reader.answers { index + 1 <= number and answer.mark == :right }
+pub spec fn has_right_guess_by(reader: Journey, twist: Int, number: Int) -> Bool {
+  (any index, answer in reader.answers { index + 1 <= number and answer.mark == :right })
+    or (reader.is_note_right
+      and reader.progress.opened < twist
+      and 1 <= reader.answers.size <= number)
 }
 
 pub fn surprised(journeys: [Journey], twist: Int) -> Int {
