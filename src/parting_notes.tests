@@ -1,5 +1,6 @@
 // The author's marks on the notes that readers leave on giving up.
 import tasks
+import test_tabs { BrowserTab, css, role }
 import server/scenarios { TestClient, kill, start }
 import ./account { joined, signed_in }
 import ./chapters { book_with_chapters }
@@ -178,5 +179,94 @@ test "a comparison counts a fresh reader's note, and not a returning reader's" {
     compared = ann.send(Server.comparison.with_earlier(second))
     expect compared.earlier.results.twist?.foresaw == 2
     expect compared.later.results.twist?.foresaw == 1
+  })
+}
+
+// ## Through the page
+
+// Downloads the spreadsheet, and returns its rows for those who gave up.
+fn quit_rows(tab: BrowserTab) -> List<Text> {
+  tab.click("Download as a spreadsheet")
+  sheet = tab.downloads().last()?.text() else panic("nothing was downloaded")
+  sheet.replace("\"", "").lines().filter(row => row.contains("predictable")).map(row => Text(row))
+}
+
+test "the author marks a note, finds it under Right, and takes the mark away" with test_tabs {
+  set_time_limit(2m)
+  play(() => {
+    (ann, book) = predictable_book()
+    journal = signed_in("cy").open_tab("/read/{book}", browser: "phone")
+    cy_saw = journal.screen()
+    tab = ann.open_tab("/books/{book}/reactions")
+    expect tab.texts(role(:tab)) == ["All (13)", "To mark (0)", "Right (1)"]
+    expect tab.texts(css("li:has(.danger) button")) == ["Right", "Right"]
+
+    button = "cy's parting note was right"
+    tab.click(button)
+    expect tab.attribute(button, "aria-pressed") == "true"
+    expect tab.texts(role(:tab)) == ["All (13)", "To mark (0)", "Right (2)"]
+    tab.click("Right (2)")
+    expect tab.texts(css(".group h2, .said strong, .comment"))
+      == ["Chapter 2: Part 2", "bo", "Chapter 3: Part 3", "cy", "Note: He's her twin"]
+    expect quit_rows(tab) == [
+      "3,Part 3,cy,,,right,It's too predictable,He's her twin,,",
+      "3,Part 3,di,,,,It's too predictable,The twin, obviously,,",
+    ]
+    journal.reload()
+    expect journal.screen() == cy_saw
+
+    tab.click(button)
+    expect tab.texts(role(:tab)) == ["All (13)", "To mark (0)", "Right (1)"]
+    expect quit_rows(tab)[0] == "3,Part 3,cy,,,,It's too predictable,He's her twin,,"
+  })
+}
+
+test "the results and the table of readers follow a marked note" with test_tabs {
+  set_time_limit(2m)
+  play(() => {
+    (ann, book) = predictable_book()
+    tab = ann.open_tab("/books/{book}/reactions")
+    tab.click("cy's parting note was right")
+    tab.click("Readers")
+    expect tab.texts(css(".standing .badge")) == ["Finished", "Gave up", "Gave up"]
+    expect tab.texts(css(".foresight")) == ["After chapter 2", "After chapter 2", "–"]
+    tab.click("Results")
+    expect tab.texts(css(".panel h2"))[1..]
+      == ["2 readers gave up at chapter 3", "The twist was obvious by chapter 2"]
+    expect tab.texts(css("b.knew")) == ["0/3", "2/3", "1/2", "1/1"]
+    expect tab.is_visible(
+      "2 readers guessed it before opening chapter 5, and 0 got there without guessing it."
+    )
+  })
+}
+
+test "a note is never still to mark, and one that can't be marked has no button" with test_tabs {
+  set_time_limit(2m)
+  play(() => {
+    (ann, book) = predictable_book()
+    leave_note(new_reader(ann, book, "ed"), book, 1, 1, "   ")
+    leave_note(new_reader(ann, book, "flo"), book, 0, 1, "Twins again?")
+    leave_note(new_reader(ann, book, "gus"), book, 1, 1, "Twins")
+    tab = ann.open_tab("/books/{book}/reactions?chapter=1")
+    expect tab.texts(css("li:has(.danger) strong")) == ["ed", "flo", "gus"]
+    expect tab.texts(css("li:has(.danger):has(button) strong")) == ["gus"]
+    expect tab.texts(role(:tab)) == ["All (8)", "To mark (2)", "Right (0)"]
+
+    tab.click("Mark the rest wrong in chapter 1")
+    expect marked_names(ann, book).is_empty()
+    tab.click("gus's parting note was right")
+    expect tab.texts(role(:tab)) == ["All (8)", "To mark (0)", "Right (1)"]
+  })
+}
+
+test "a marked note from the twist's chapter is shown as too late" with test_tabs {
+  set_time_limit(2m)
+  play(() => {
+    (ann, book) = predictable_book()
+    leave_note(new_reader(ann, book, "ed"), book, 4, 5, "Twins?")
+    tab = ann.open_tab("/books/{book}/reactions?chapter=5")
+    tab.click("ed's parting note was right")
+    expect tab.is_visible("Twist is out, so these guesses don't count")
+    expect quit_rows(tab)[2] == "5,Part 5,ed,,,right, but too late,It's too predictable,Twins?,,"
   })
 }

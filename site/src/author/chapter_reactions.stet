@@ -1,7 +1,7 @@
-// One chapter's reactions, with buttons to mark each guess.
+// One chapter's reactions, with buttons to mark each guess and parting note.
 import avatar { Avatar }
 import icons { Icon }
-import ../../../src/feedback { ChapterFeedback, GuessId, Response }
+import ../../../src/feedback { ChapterFeedback, Farewell, GuessId, NoteId, Response }
 import ../../../src/rows { Mark }
 import ../reaction_parts { QuitText, Rating, ReactionText }
 import ../standing_badge { ReturningBadge }
@@ -40,19 +40,7 @@ pub view ChapterReactions(book_id: Text, feedback: ChapterFeedback) {
       for response in feedback.responses {
         <ResponseRow book_id={book_id} number={@number} response={response}/>
       }
-      for farewell in feedback.farewells {
-        <li>
-          <Avatar name={farewell.reader}/>
-          <div class="said">
-            <p class="row">
-              <strong>{farewell.reader}</strong><span class="badge danger">"Gave up here"</span>
-              if farewell.is_returning { <ReturningBadge/> }
-              if farewell.is_to_earlier_draft { <span class="badge">"Earlier draft"</span> }
-            </p>
-            <QuitText quit={farewell.quit}/>
-          </div>
-        </li>
-      }
+      for farewell in feedback.farewells { <FarewellRow book_id={book_id} farewell={farewell}/> }
     </ul>
   </div>
 }
@@ -101,5 +89,38 @@ view MarkButtons(book_id: Text, number: Int, response: Response) {
         }
       </button>
     }
+  </div>
+}
+
+view FarewellRow(book_id: Text, farewell: Farewell) {
+  <li>
+    <Avatar name={farewell.reader}/>
+    <div class="said">
+      <p class="row">
+        <strong>{farewell.reader}</strong><span class="badge danger">"Gave up here"</span>
+        if farewell.is_returning { <ReturningBadge/> }
+        if farewell.is_to_earlier_draft { <span class="badge">"Earlier draft"</span> }
+      </p>
+      <QuitText quit={farewell.quit}/>
+    </div>
+    if farewell.can_be_marked { <NoteButton book_id={book_id} farewell={farewell}/> }
+  </li>
+}
+
+// Most notes aren't guesses, so there's no "Wrong".
+view NoteButton(book_id: Text, farewell: Farewell) {
+  live note = NoteId { book_id, reader_id: farewell.reader_id }
+  live is_right = Server.feedback.mark_note.pending_for(@note)?.is_right else farewell.is_right
+
+  <div class="marks">
+    <button
+      class="small mark-right"
+      aria-label="{farewell.reader}'s parting note was right"
+      aria-pressed={@is_right}
+      on.click={Server.feedback.mark_note(@note, not @is_right)}
+    >
+      <Icon name={icons.check}/>
+      "Right"
+    </button>
   </div>
 }

@@ -88,7 +88,9 @@ fn narrowed(feedback: ChapterFeedback, showing: Showing) -> ChapterFeedback {
     :right => feedback.responses.filter(it => it.mark == :right)
   }
 
-  ChapterFeedback { ..feedback, responses, farewells: [] }
+  // A parting note is never still to mark.
+  farewells = feedback.farewells.filter(it => showing is :right and it.is_right)
+  ChapterFeedback { ..feedback, responses, farewells }
 }
 
 view TwistReminder(book_id: Text, twist: TwistNote) {

@@ -1,6 +1,7 @@
 // Every reaction to a book, as a file for a spreadsheet.
 import csv
 import ../../../src/feedback { ChapterFeedback, Farewell, Response }
+import ../../../src/rows { Mark }
 
 pub fn reactions_csv(feedback: [ChapterFeedback]) -> Text {
   var sheet = csv.Writer.for_people(',')
@@ -18,19 +19,13 @@ pub fn reactions_csv(feedback: [ChapterFeedback]) -> Text {
       mark,
       is_to_earlier_draft,
     } in responses {
-      verdict: Text = if mark == :right and is_too_late {
-        "right, but too late"
-      } else {
-        mark?.name else ""
-      }
-
       sheet.write_row([
         "{number}",
         title,
         reader,
         "{reaction.interest}",
         reaction.guess,
-        verdict,
+        verdict(mark, is_too_late),
         "",
         reaction.comment,
         draft(is_to_earlier_draft),
@@ -44,7 +39,7 @@ pub fn reactions_csv(feedback: [ChapterFeedback]) -> Text {
       is_returning,
       quit,
       can_be_marked: _,
-      is_right: _,
+      is_right,
       is_to_earlier_draft,
     } in farewells {
       sheet.write_row([
@@ -53,7 +48,7 @@ pub fn reactions_csv(feedback: [ChapterFeedback]) -> Text {
         reader,
         "",
         "",
-        "",
+        verdict(if is_right { :right } else { none }, is_too_late),
         quit.reason.label,
         quit.comment,
         draft(is_to_earlier_draft),
@@ -63,6 +58,10 @@ pub fn reactions_csv(feedback: [ChapterFeedback]) -> Text {
   }
 
   "\u{feff}{sheet.take_text()}"  // Excel needs this mark to read it as UTF-8.
+}
+
+fn verdict(mark: Mark?, is_too_late: Bool) -> Str {
+  if mark == :right and is_too_late { "right, but too late" } else { mark?.name else "" }
 }
 
 fn draft(is_earlier: Bool) -> Str {
