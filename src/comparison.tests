@@ -1,6 +1,7 @@
 import calls { Seen }
-import test_tabs { css }
+import test_tabs { BrowserTab, css }
 import server/scenarios { TestClient, kill, start }
+import ../share/responses { Interest }
 import ./account { joined, signed_in }
 import ./chapters { Writing, book_with_chapters, heading_of }
 import ./invitations { new_reader }
@@ -153,5 +154,54 @@ test "on a phone, a comparison fits, and a long one's chart says that it goes on
     expect not tab.overflows_horizontally(css("html"))
     expect tab.texts(css(".twist-line"))
       == List.filled(2, "No chapter is noted as revealing the twist.")
+  })
+}
+
+// Opens the comparison of two rounds, each with two readers. The lists give each chapter's two
+// ratings added up, so 9 is an average of 4.5.
+fn open_comparison(earlier: [Int], later: [Int]) -> BrowserTab {
+  ann = joined("ann")
+  first = book_with_chapters(ann, earlier.size)
+  second = start_round(ann, first)
+  for (book, name, sums) in [(first, "bo", earlier), (second, "cy", later)] {
+    for extra in 0..2 {
+      ratings = sums.map(sum => Interest.of((sum + extra) / 2) else panic("it's from 2 to 10"))
+      read_on(new_reader(ann, book, "{name}{extra}"), book, ratings)
+    }
+  }
+
+  ann.open_tab("/books/{second}/compare")
+}
+
+// On a laptop and on a phone, each average is inside the chart, and is clear of every ring, dot and
+// chapter's number.
+fn check_averages_are_clear(tab: BrowserTab, chapter_count: Int) {
+  for width in [1280, 390] {
+    tab.resize(width, 800)
+    (labels, chart) = (tab.bounding_boxes(css(".average span")), tab.bounding_box(css(".plot")))
+    shapes = tab.bounding_boxes(css(".was, .average, .tick"))
+    expect labels.size == chapter_count and shapes.size == 3 * chapter_count
+    for label in labels {
+      expect label.height >= 10.0 and label.y >= chart.y
+      expect not shapes.any(shape => shape.overlaps(label))
+    }
+  }
+}
+
+test "an average doesn't cover a ring that's half a point higher" with test_tabs {
+  set_time_limit(3m)
+  play(() => {
+    tab = open_comparison([9; 40], [8; 40])
+    expect tab.texts(css(".average")) == List.filled(40, "4.0")
+    check_averages_are_clear(tab, 40)
+  })
+}
+
+test "an average is whole and clear, wherever its ring and its neighbors' are" with test_tabs {
+  set_time_limit(3m)
+  play(() => {
+    // Every pair of averages from 1.0 to 5.0, in halves.
+    tab = open_comparison(List.filled_by(81, i => 2 + i % 9), List.filled_by(81, i => 2 + i / 9))
+    check_averages_are_clear(tab, 81)
   })
 }

@@ -1,4 +1,4 @@
-.chart { --top: 1.6rem; --bottom: 2.9rem; position: relative; display: flex; gap: .6rem; color: var(--muted-foreground); font-size: .8rem }
+.chart { --top: calc(1.6rem + var(--room-above, 0px)); --bottom: calc(2.9rem + var(--room-below, 0px)); position: relative; display: flex; gap: .6rem; color: var(--muted-foreground); font-size: .8rem }
 
 /* Each column has room for a count of all the readers, in bold. */
 .chart { --count-width: calc(var(--digits) * 1.2ch) }
@@ -21,7 +21,7 @@ a { position: relative; padding-top: var(--top); border-radius: 6px; color: inhe
 a:hover { background: color-mix(in srgb, var(--foreground) 5%, transparent) }
 a.reveals { background: var(--twist-wash) }
 .values { position: relative; container-type: inline-size; height: var(--chart-height, 8rem) }
-.tick { display: block; height: var(--bottom); padding-top: .75rem; text-align: center }
+.tick { --offset: calc(.75rem + var(--room-below, 0px)); display: block; height: calc(var(--bottom) - var(--offset)); margin-top: var(--offset); text-align: center }
 .flag { position: absolute; bottom: .1rem; left: 50%; font-size: .65rem; translate: -50% }
 .reveals .tick, .flag { color: var(--twist); font-weight: 700 }
 

@@ -9,12 +9,18 @@ polyline.earlier { stroke: var(--muted-foreground); stroke-width: 1.5; stroke-da
 .average, .key-average { background: var(--primary-text) }
 
 /* It's a ring that's wider than a dot, so both show where the rounds agree. */
-.was { width: 19px }
+.was { width: var(--ring) }
 .was, .key-was { border: 2px solid var(--muted-foreground); background: var(--card) }
 .average.drop { box-shadow: 0 0 0 3px var(--card), 0 0 0 5px var(--primary-text) }
 .average span, .quit span, .knew > span { position: absolute; bottom: calc(100% + .15rem); left: 50%; color: var(--foreground); font-weight: 600; line-height: 1.2; translate: -50% }
 .average span, .quit span { padding-inline: .15rem; border-radius: 4px; background: color-mix(in srgb, var(--card) 75%, transparent) }
 .average.drop span { bottom: calc(100% + .4rem) }
+
+/* An average is printed on the side of its dot that's away from the ring, and clears even a ring
+   that's around the dot. So it needs room above a 5 and below a 1. */
+.compared { --ring: 19px; --room-above: .25rem; --room-below: 1rem }
+.compared .average span { --clear: calc(50% + var(--ring) / 2 + 1px); bottom: var(--clear) }
+.compared .average.fell span { top: var(--clear); bottom: auto }
 
 .bar { display: flex; flex-direction: column-reverse; width: min(2.6rem, 76%); min-width: var(--count-width); height: 100%; margin-inline: auto }
 .bar b { position: relative; display: grid; place-content: center; min-height: 2px; border-radius: 3px; font-weight: 600; line-height: 1 }

@@ -57,9 +57,14 @@ view Ratings(chapter: ChapterResult, is_drop: Bool) {
   <Average chapter={chapter} is_drop={is_drop}/>
 }
 
-view Average(chapter: ChapterResult, is_drop: Bool = false) {
+view Average(chapter: ChapterResult, is_drop: Bool = false, earlier: F64? = none) {
   if average(chapter) is some(mean) {
-    <b class="average" class.drop={is_drop} style.bottom="{height_of(mean).round_to(1)}%">
+    <b
+      class="average"
+      class.drop={is_drop}
+      class.fell={earlier is some(was) and was > mean}
+      style.bottom="{height_of(mean).round_to(1)}%"
+    >
       <span>{mean.to_fixed(1)}</span>
     </b>
   }
@@ -139,7 +144,7 @@ fn describe_foresight(chapter: ChapterResult) -> Text {
 pub view ComparisonChart(book_id: Text, compared: Comparison) {
   live results = compared.later.results
 
-  <div class="interest">
+  <div class="interest compared">
     <Chart
       book_id={book_id}
       results={@results}
@@ -147,10 +152,11 @@ pub view ComparisonChart(book_id: Text, compared: Comparison) {
       describe={chapter => describe_rounds(compared, chapter)}
     >
       view column(chapter) {
-        if earlier_average(compared, chapter.number) is some(mean) {
+        earlier = earlier_average(compared, chapter.number)
+        if earlier is some(mean) {
           <i class="was" style.bottom="{height_of(mean).round_to(1)}%"></i>
         }
-        <Average chapter={chapter}/>
+        <Average chapter={chapter} earlier={earlier}/>
       }
       <svg viewBox="0 0 {@results.chapters.size} 100" preserveAspectRatio="none">
         // The earlier round's line breaks at a chapter that it has no ratings of.
