@@ -213,6 +213,29 @@ test "one who finished, gave up or was removed shows as that, but their part is 
   })
 }
 
+test "one who finished, gave up or was removed is asked before moving on too" {
+  play(() => {
+    (ann, first) = first_round()
+    (second, ed_id) = (start_round(ann, first), ann.send(Server.readers.list(first))[3].id)
+    ann.send(Server.readers.set_removed(first, ed_id, true))
+    for reader in ["bo", "di", "ed"].map(name => signed_in(name)) {
+      join_round(reader, ann, second)
+      expect reader.send(Server.reading.open(second, 1)) fails e and e.code == "would_move_on"
+    }
+  })
+}
+
+test "one who was caught up and moved on has finished, once that round is marked as complete" {
+  play(() => {
+    (ann, first) = first_round()
+    ann.send(Server.books.set_complete(first, false))
+    move_on(signed_in("bo"), ann, start_round(ann, first))
+    expect ann.send(Server.results.summary(first)).standings[0] is :moved_on
+    ann.send(Server.books.set_complete(first, true))
+    expect ann.send(Server.results.summary(first)).standings[0] is :finished
+  })
+}
+
 test "nobody is asked about leaving a round that they only joined, or that has been deleted" {
   play(() => {
     (ann, first) = first_round()
