@@ -178,8 +178,10 @@ pub spec fn quit_at(db: State, book_id: Str, reader_id: Str, number: Int) -> Boo
 // Whether the author marked as right their guess after this chapter, or a parting note that counts
 // as one. That takes a note from before they opened the twist's chapter.
 pub spec fn guessed_after(db: State, book_id: Str, reader_id: Str, number: Int) -> Bool {
-  is_last_reaction = reaction(db, book_id, reader_id, number) is not none
-    and reaction(db, book_id, reader_id, number + 1) is none
+  is_last_reaction = reaction(db, book_id, reader_id, number) is not none and every other: Int {
+    if reaction(db, book_id, reader_id, other) is not none { other <= number }
+  }
+
   is_in_time = twist(db, book_id) is some(revealed) and opened(db, book_id, reader_id) < revealed
   mark(db, book_id, reader_id, number) == :right
     or (is_note_right(db, book_id, reader_id) and is_last_reaction and is_in_time)

@@ -76,17 +76,19 @@ spec fn is_as_saved(feedback: ChapterFeedback, db: State, book_id: Str) -> Bool 
       and it.is_returning == facts.is_returning(db, book_id, it.reader_id)
       and it.mark == facts.mark(db, book_id, it.reader_id, number)
   })
-    and (every it in feedback.farewells {
-      facts.quit_at(db, book_id, it.reader_id, number)
-        and it.is_returning == facts.is_returning(db, book_id, it.reader_id)
-        and reading.shows_quit(it.quit, facts.quit(db, book_id, it.reader_id))
-        and it.can_be_marked == facts.has_note_to_mark(db, book_id, it.reader_id)
-        and it.is_right == facts.is_note_right(db, book_id, it.reader_id)
-    })
+    and (every it in feedback.farewells { is_farewell_at(number, it, db, book_id) })
     and feedback.responses.map(it => it.reader_id) == facts.readers(db, book_id)
       .filter(id => facts.reaction(db, book_id, id, number) is not none)
     and feedback.farewells.map(it => it.reader_id)
       == facts.readers(db, book_id).filter(id => facts.quit_at(db, book_id, id, number))
+}
+
+spec fn is_farewell_at(number: Int, it: Farewell, db: State, book_id: Str) -> Bool {
+  facts.quit_at(db, book_id, it.reader_id, number)
+    and it.is_returning == facts.is_returning(db, book_id, it.reader_id)
+    and reading.shows_quit(it.quit, facts.quit(db, book_id, it.reader_id))
+    and it.can_be_marked == facts.has_note_to_mark(db, book_id, it.reader_id)
+    and it.is_right == facts.is_note_right(db, book_id, it.reader_id)
 }
 
 // All that was said before the chapter's text was last changed is labeled, and nothing else is.
@@ -141,6 +143,10 @@ fn feedback_on(db: State, author: Author, journeys: [Journey], number: Int) -> C
           == ids[..done].filter(id => facts.reaction(db, author.book_id, id, number) is not none)
         and feedback.farewells.map(it => it.reader_id)
           == ids[..done].filter(id => facts.quit_at(db, author.book_id, id, number))
+    }
+
+    invariant if facts.are_the_journeys(journeys, db, author.book_id) {
+      every it in feedback.farewells { is_farewell_at(number, it, db, author.book_id) }
     }
 
     reader = account.name_of(db, reader_id)

@@ -34,7 +34,8 @@ pub fn Journey.foresaw_after(self, twist: Int) -> Int? {
   spec is_note_in_time = @is_note_right and @progress.opened < twist
   claim if result is some(number) {
     1 <= number < twist
-      and (@answers.get(number - 1)?.mark == :right or (is_note_in_time and number == @answers.size))
+      and (@answers.get(number - 1)?.mark == :right
+        or (is_note_in_time and number == @answers.size))
   }
 
   claim every index, answer in @answers {

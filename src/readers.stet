@@ -38,6 +38,16 @@ export query list(user: User, db: State, book_id: Text) -> List<ListedReader> {
     }
   }
 
+  // Nobody is credited for what they wrote once they could read the twist. So one who has opened
+  // its chapter needs a guess that they had to seal in order to get there.
+  claim if succeeds and invariants.hold(db) and facts.twist(db, book_id) is some(revealed) {
+    every listed in result {
+      if listed.foresaw_after is some(number) and facts.opened(db, book_id, listed.id) >= revealed {
+        number < revealed and facts.mark(db, book_id, listed.id, number) == :right
+      }
+    }
+  }
+
   author = access.author(db, user, book_id)
   twist = twists.chapter_number(db, author)
   author.journeys(db).map(reader => ListedReader {

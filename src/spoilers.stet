@@ -4,6 +4,7 @@
 import server/backend { Tx, User }
 import ../share/responses { Interest, QuitReason }
 import ./facts
+import ./feedback { NoteId }
 import ./invitations
 import ./quitting
 import ./reading
@@ -11,8 +12,9 @@ import ./rows { Note }
 import ./state { State }
 
 // Whether two States agree on all that this person may know of this book. They may differ in its
-// twist, its marks, its link, the chapters that they haven't opened and all about other readers.
-// Of its other rounds, they only agree on which this person has begun, and whether those remain.
+// twist, its marks on guesses and notes, its link, the chapters that they haven't opened and all
+// about other readers. Of its other rounds, they only agree on which this person has begun, and
+// whether those remain.
 spec fn look_alike(a: State, b: State, book_id: Str, user_id: Str) -> Bool {
   key = (book_id, user_id)
   identical(a.books.row(book_id), b.books.row(book_id))
@@ -169,4 +171,19 @@ pub fn joining_spoils_nothing(
   first = outcome(() => invitations.join(user, edit a, edit tx, book_id, code))
   second = outcome(() => invitations.join(user, edit b, edit tx, book_id, code))
   proof_only(identical(first, second) and look_alike(a, b, book_id, user.id))
+}
+
+// Marking a note changes nothing that anyone may know of any book. So by the proofs above, each of
+// their calls has the same outcome as if she hadn't.
+pub fn marking_a_note_spoils_nothing(
+  author: User,
+  edit db: State,
+  note: NoteId,
+  is_right: Bool,
+  book_id: Text,
+  reader_id: Text,
+) fails nothing {
+  claim look_alike(old db, db, book_id, reader_id)
+
+  _ = outcome(() => feedback.mark_note(author, edit db, note, is_right))
 }
