@@ -21,6 +21,7 @@ TEXT = ("She read the letter again. " * 8_000)[:200_000]
 # These add up to the whole allowance of 20,000,000 characters, and the last is as long as can be.
 LENGTHS = [50_000] * 2 + [100_000] * (CHAPTERS - 3) + [200_000]
 GUESS = "?" * 2_000
+NOTE = "😀" * 2_000
 PORT = int(os.environ["PORT"])
 
 
@@ -96,12 +97,25 @@ def write_book(author, all_lengths=LENGTHS, text=TEXT):
     return book
 
 
-def read_book(reader, book, code, fades_at=150):
+def read_book(reader, book, code, fades_at=150, stops_at=CHAPTERS):
     reader.call("invitations/join", book_id=book, code=code)
-    for number in range(1, CHAPTERS + 1):
+    for number in range(1, stops_at + 1):
         reader.call("reading/open", book_id=book, number=number, may_move_on=True)
         interest = 5 if number < fades_at else 2
         reader.call("reading/react", book_id=book, number=number, interest=interest, guess=GUESS)
+
+
+def mark_longest_note(author, reader, book):
+    """The twist is in the last chapter, and the reader gives up just before it."""
+    last = author.call("chapters/list", book_id=book)[-1]["heading"]["id"]
+    was = author.call("twists/note", book_id=book)
+    change = {"was": was, "now": {**was, "chapter_id": last}}
+    author.call("twists/update", book_id=book, change=change)
+    number = CHAPTERS - 1
+    read_book(reader, book, author.call("invitations/current_code", book_id=book), stops_at=number)
+    reader.call("quitting/give_up", book_id=book, number=number, reason="predictable", comment=NOTE)
+    note = {"book_id": book, "reader_id": author.call("readers/list", book_id=book)[-1]["id"]}
+    author.call("feedback/mark_note", note=note, is_right=True)
 
 
 with tempfile.TemporaryDirectory() as name:
@@ -117,6 +131,8 @@ with tempfile.TemporaryDirectory() as name:
         assert (results["standings"], results["biggest_drop"]) == (["finished"], 150)
         assert len(ann.call("feedback/by_chapter", book_id=book)) == CHAPTERS
 
+        mark_longest_note(ann, Person("ed", folder), book)
+
         # Half of the allowance, in characters of four bytes, is the most that a round can copy.
         kim = Person("kim", folder)
         first = write_book(kim, [50_000] * CHAPTERS, "😀" * 50_000)
@@ -130,6 +146,11 @@ with tempfile.TemporaryDirectory() as name:
 
     with server(folder):
         assert bo.call("reading/chapter_text", book_id=second, number=CHAPTERS) == "😀" * 50_000
+        [farewell] = ann.call("feedback/by_chapter", book_id=book)[-2]["farewells"]
+        assert (farewell["quit"]["comment"], farewell["is_right"]) == (NOTE, True)
+        assert ann.call("readers/list", book_id=book)[-1]["foresaw_after"] == CHAPTERS - 1
+        assert ann.call("results/summary", book_id=book)["twist"]["foresaw"] == 1
+
         compared = kim.call("comparison/with_earlier", book_id=second)
         changes = [chapter["change_in_tenths"] for chapter in compared["chapters"]]
         assert changes == [0] * 149 + [30] * 10 + [0] * 41
