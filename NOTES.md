@@ -1,7 +1,7 @@
 # Notes
 
 ## Open questions
-- Should a parting note count as foresight if its reader opened the twist's chapter, and gave up there without reacting? The ticket dates a note from the last chapter reacted to, which would count it. But they may have just read the twist, and a twist is only foreseen if it's guessed before its chapter is opened. So for now such a note can be marked, and is too late to count.
+None.
 
 ## Rules that must always hold
 
@@ -36,6 +36,7 @@
 - I count as having quit only if I said that I was giving up, however long I take. Moving on to another round never counts as quitting.
 - A round's results count only what I did before I opened a chapter of any other round, even one that has since been deleted.
 - I count as having foreseen the twist only if the author marked as right a guess or a parting note that I wrote before I opened the twist's chapter.
+- My parting note never counts as foresight if I had opened the twist's chapter, whether or not I reacted to that.
 
 ## Other rules that a user would notice
 - Interest is rated from 1 to 5. A guess is required, except after the last chapter of a book that the author has marked as complete. A note to the author is optional.
@@ -64,7 +65,7 @@
 - A *parting note* is the one that a reader leaves on giving up. On the Reactions screen it has a "Right" button, and pressing that again takes the mark away. There's no "Wrong".
 - A blank note can't be marked, and nor can one from a reader who reacted to no chapter. They have no button, and trying is refused.
 - A marked note counts as a right guess made after the last chapter that its reader reacted to, in the twist's chart, headline and totals, on the Readers screen and in the comparison. A reader still counts once, from their earliest right guess.
-- It's too late to count if its reader had opened the twist's chapter, whether or not they reacted to that.
+- One from a reader who had opened the twist's chapter can still be marked, though it's too late to count.
 - An unmarked note is never still to mark, and "Mark the rest wrong" leaves it alone.
 - A marked note stays under the chapter where its reader gave up. The "Right" tab lists and counts it. In the spreadsheet, the quit's row has the mark "right", or "right, but too late".
 
