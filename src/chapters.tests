@@ -3,6 +3,7 @@ import test_tabs { css, role }
 import server/scenarios { TestClient }
 import ./account { joined }
 import ./books { add_book }
+import ./invitations { new_reader }
 import ./main { play }
 import ./reading { ann_and_bo, read_on }
 
@@ -186,6 +187,30 @@ test "a pasted manuscript is previewed, and added once whatever the network does
     tab.click("Add 2 chapters")
     test_tabs.wait(45s)
     expect titles(ann, book) == ["Part 1", "Rain", ""]
+  })
+}
+
+test "a paste is split at headings with two hyphens, so chapter 1 spoils nothing" with test_tabs {
+  play(() => {
+    ann = joined("ann")
+    book = add_book(ann)
+    manuscript = """
+      Chapter 1
+      Rain.
+      Chapter 2 -- The Twin
+      He was her twin.
+      Epilogue -- A Year Later
+      They married.
+      """
+
+    tab = ann.open_tab("/books/{book}/chapters/paste")
+    tab.type("Manuscript", manuscript)
+    tab.click(css("form .primary"))
+    expect titles(ann, book) == ["", "The Twin", "Epilogue -- A Year Later"]
+
+    bo = new_reader(ann, book, "bo")
+    bo.send(Server.reading.open(book, 1))
+    expect bo.send(Server.reading.chapter_text(book, 1)) == "Rain."
   })
 }
 

@@ -157,3 +157,20 @@ test "without punctuation, only digits and then a capital make a heading" {
   is_heading = number[0].is_digit() and words == "Rain fell."
   expect is_heading == (title_in("Chapter {number} {words}") is not none)
 }
+
+test "hyphens may stand for the dash before a title" {
+  heading = each(
+    "Chapter 2--Home",
+    "Chapter 2- Home",
+    "Chapter 2 -Home",
+    "Chapter 2 --- Home",
+    "Chapter Twenty-One--Home",
+  )
+  expect title_in(heading) == "Home"
+}
+
+expect title_in("Chapter 2: Wait--what?") == "Wait--what?"
+expect title_in("Chapter 2 Wait--what?") == "Wait--what?"
+expect title_in("Chapter Twenty-One") == ""
+expect title_in("Chapter 11-style bankruptcy loomed.") is none
+expect title_in("Chapter - One") == "" and title_in("Chapter -- 1 - Home") == "Home"
