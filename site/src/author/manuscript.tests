@@ -174,3 +174,27 @@ expect title_in("Chapter 2 Wait--what?") == "Wait--what?"
 expect title_in("Chapter Twenty-One") == ""
 expect title_in("Chapter 11-style bankruptcy loomed.") is none
 expect title_in("Chapter - One") == "" and title_in("Chapter -- 1 - Home") == "Home"
+
+type HyphenCount = Int where 1 <= it <= 6
+
+test "a heading begins a chapter however its dash is typed, but a lone hyphen joins two words" (
+  hyphens: HyphenCount,
+  is_spaced_before: Bool,
+  is_spaced_after: Bool,
+) {
+  (before, after) =
+    (if is_spaced_before { " " } else { "" }, if is_spaced_after { " " } else { "" })
+  dash = "{before}{"-".repeat(hyphens)}{after}"
+  for name in ["Chapter 3", "## Chapter 2.5", "CHAPTER IV", "Chapter Twenty-One", "Epilogue"] {
+    for words in ["Rain", "rain", "Mr. Vane: Again", "Wait--what?", "Well-Known - Liar"] {
+      heading = "{name}{dash}{words}"
+      title = if name == "Epilogue" { heading[..] } else { words }
+      pieces = split("Before.\n{heading}\nAfter.").pieces
+      if dash == "-" {
+        expect pieces == [Piece { text: "Before.\n{heading}\nAfter." }]
+      } else {
+        expect pieces == [Piece { text: "Before." }, Piece { title, text: "After." }]
+      }
+    }
+  }
+}
