@@ -59,6 +59,7 @@ None.
 - A book has at most 200 chapters, each of up to 200,000 characters. One paste can add up to 8 MB, counted as it's sent, where a line break or a straight double quote takes two bytes. A larger one adds nothing and stays on the screen, and she's told to paste it in parts.
 - Chapters are numbered by their place, so a prologue is chapter 1.
 - A pasted manuscript is split at a line that is "Chapter" and a number, "Prologue" or "Epilogue". It may have `#` marks before it, and a title after a colon or a dash, or after a number's period. After a number in digits, a space and a capital letter also begin a title. Such a number may have a decimal part, which is never part of the title. Any other line that begins with a single `# ` is a heading too, and no line of over 120 characters is one. Any text before its first heading becomes a chapter, and a heading with no text is left out. The preview lists each line that will be.
+- A heading's dash may be typed as two or more hyphens, or as one with a space on either side or both.
 - In a chapter, each line is a paragraph, `*stars*` make italics, and a line such as `***` is a scene break. A star in the middle of a word only pairs with another in that word, and a line whose stars don't all pair up is shown as it was typed.
 
 ### Parting notes

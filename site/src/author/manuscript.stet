@@ -7,7 +7,9 @@ pub data Piece { title: Text = "", text: Text = "" }
 pub data Split { pieces: List<Piece>, left_out: List<Text> }
 
 const longest_heading = 120
-const title_separators: List<Text> = [":", " - ", "–", "—"]
+const title_separators: List<Text> = [":", "–", "—", "--", " -", "- "]
+const hyphen = ascii_set("-")
+const hyphen_or_space = ascii_set("- ")
 
 const number_words = """
   one two three four five six seven eight nine ten eleven twelve thirteen fourteen fifteen sixteen
@@ -96,12 +98,19 @@ fn starts_with_capital(text: Str) -> Bool {
   not capitals.is_empty()
 }
 
+// A separator that ends in a hyphen takes any more that follow it. Hyphens that the text begins
+// with separate nothing, as in "Chapter - One".
 fn cut_at_first(text: Str, separators: [Text]) -> (Str, Str) {
   from text
 
-  cuts = separators.map(separator => text.cut_text(separator))
-  (before, after) = cuts.min_by(cut => cut.0.size) else (text, none)
-  (before, after else "")
+  rest = text.trim_start_chars(hyphen_or_space)
+  separator = separators.min_by(it => rest.cut_text(it).0.size) else return (text, "")
+  (before, found) = rest.cut_text(separator)
+  after = found else return (text, "")
+  (
+    text[..text.size - rest.size + before.size],
+    if separator.ends_with("-") { after.trim_start_chars(hyphen) } else { after },
+  )
 }
 
 fn is_number(word: Str) -> Bool {
