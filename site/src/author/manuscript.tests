@@ -198,3 +198,23 @@ test "a heading begins a chapter however its dash is typed, but a lone hyphen jo
     }
   }
 }
+
+test "a heading that only looks right begins a chapter" {
+  heading = each(
+    "Chapter 2\u{200b}",
+    "\u{200b}Chapter 2",
+    "\u{200e}Chapter 2",
+    "Chap\u{ad}ter 2",
+    "Chapter Twenty\u{2010}One",
+    "Chapter Twenty\u{2011}One",
+  )
+  expect split("Rain.\n{heading}\nSun.").pieces == [Piece { text: "Rain." }, Piece { text: "Sun." }]
+}
+
+expect title_in("Chapter\u{200b} 4: Home") == "Home"
+expect title_in("Bonus Epilogue") is none
+
+test "a chapter's title and text keep their joiners and typographic hyphens" {
+  (title, text) = ("The \u{1f469}\u{200d}\u{1f373} Cook", "well\u{2011}known\u{200b} liar")
+  expect split("Chapter 3: {title}\n{text}").pieces == [Piece { title, text }]
+}
