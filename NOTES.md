@@ -23,6 +23,9 @@ None.
 - Once I open the first chapter of another round, my part in the round that I had been reading is over for good. I can't open, react or give up there any more. I'm asked to confirm that first, even if I had finished, given up or been removed there, unless that round has been deleted.
 - A chapter that anyone has opened may be revised, but not moved or deleted. I can always reread one that I've opened, unless I'm removed or the book is deleted.
 
+### Pasting
+- Every line of a paste that shows anything begins a chapter, is in one, or is listed as left out.
+
 ### Rounds
 - Each round is a book of its own, under every rule here, including the allowance.
 - Starting, editing or deleting a round never changes another round's chapters or results.
@@ -60,6 +63,7 @@ None.
 - Chapters are numbered by their place, so a prologue is chapter 1.
 - A pasted manuscript is split at a line that is "Chapter" and a number, "Prologue" or "Epilogue". It may have `#` marks before it, and a title after a colon or a dash, or after a number's period. After a number in digits, a space and a capital letter also begin a title. Such a number may have a decimal part, which is never part of the title. Any other line that begins with a single `# ` is a heading too, and no line of over 120 characters is one. Any text before its first heading becomes a chapter, and a heading with no text is left out. The preview lists each line that will be.
 - A heading's dash may be typed as two or more hyphens, or as one with a space on either side or both.
+- Characters that show nothing, such as a zero-width space or a direction mark, never decide whether a line is a heading, even by its length, and are no text by themselves. A typographic hyphen counts as a plain one. A chapter's text and the inside of its title keep both as typed. If that takes a title over 120 characters, the paste is refused, and she's told which title to type again.
 - In a chapter, each line is a paragraph, `*stars*` make italics, and a line such as `***` is a scene break. A star in the middle of a word only pairs with another in that word, and a line whose stars don't all pair up is shown as it was typed.
 
 ### Parting notes

@@ -225,6 +225,22 @@ test "the preview of a paste shows the lines that won't be in any chapter" with 
   })
 }
 
+test "a title that only its unseen characters make too long is named, and isn't cut"
+    with test_tabs {
+  play(() => {
+    ann = joined("ann")
+    book = add_book(ann)
+    title = "{"a\u{200b}".repeat(60)}a"
+    tab = ann.open_tab("/books/{book}/chapters/paste")
+    tab.type("Manuscript", "Rain.\nChapter 2: {title}\nSun.")
+    tab.click("Add 2 chapters")
+    expect tab.texts(role(:alert)) == [
+      "The title “{title}” is over 120 characters, counting some that show nothing. Type it again.",
+    ]
+    expect titles(ann, book).is_empty()
+  })
+}
+
 const paste_too_large = "One paste can add up to 8 MB. Paste it in parts."
 
 test "a paste of over 8 MB is refused in plain words, and stays on the screen" with test_tabs {

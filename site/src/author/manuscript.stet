@@ -21,7 +21,7 @@ const number_words = """
 pub fn split(manuscript: Str) -> Split {
   var found = Split { pieces: [], left_out: [] }
   for Section { heading, title, text } in sections(manuscript) {
-    if not text.is_blank() {
+    if text.chars.any(shows) {
       found.pieces.push(Piece { title, text: unicode.trim(text) })
     } else if heading is some(line) {
       found.left_out.push(line)
@@ -48,10 +48,53 @@ fn sections(manuscript: Str) -> List<Section> {
 }
 
 // Returns none unless the line is a heading. One such as "Chapter 3" has "" for its title.
-fn title_in(line: Str) -> Text? {
-  if unicode.trim(line).char_count() > longest_heading { return none }
+fn title_in(line: Str) -> Text? { as_typed(try title_by_marks(try as_seen(line)), line) }
 
-  heading = unicode.words(line).join(" ")  // A word processor may use tabs or no-break spaces.
+// Returns what the line looks like, with plain hyphens and single spaces, or none if that's too
+// long for a heading.
+fn as_seen(line: Str) -> Text? {
+  var seen = "", length = 0
+  for c in unicode.trim_where(line, it => not shows(it)).chars {
+    if is_unseen(c) { continue }
+    if length == longest_heading { return none }
+    seen.push_char(if is_typographic_hyphen(c) { '-' } else { c })
+    length += 1
+  }
+
+  with_single_spaces(seen)
+}
+
+// Returns the end of the line that looks like `title`. Its last character is kept whole, since an
+// emoji may end in parts that show nothing by themselves.
+fn as_typed(title: Str, line: Str) -> Text {
+  if title.is_empty() { return "" }
+
+  var places = List<Int>()
+  for (at, c) in unicode.char_indices(line) {
+    if shows(c) { places.push(at) }
+  }
+
+  (first, last) = (places[places.size - title.char_list().count(shows)], places[places.size - 1])
+  with_single_spaces(line[first..last] + unicode.first_graphemes(line[last..], 1))
+}
+
+// A word processor may use tabs or no-break spaces. `unicode.words` would also split at U+FEFF,
+// which leaves no gap.
+fn with_single_spaces(text: Str) -> Text {
+  unicode.split_where(text, c => c.is_space()).filter(word => not word.is_empty()).join(" ")
+}
+
+fn shows(c: Char) -> Bool { not c.is_space() and not is_unseen(c) }
+
+// Whether it shows nothing, not even a gap.
+fn is_unseen(c: Char) -> Bool {
+  unicode.is_default_ignorable(c) or (unicode.category(c) is :control and not c.is_space())
+}
+
+fn is_typographic_hyphen(c: Char) -> Bool { c is '\u{2010}' | '\u{2011}' | '\u{fe63}' | '\u{ff0d}' }
+
+// The title that this returns is always the end of `heading`, which `as_typed` relies on.
+fn title_by_marks(heading: Str) -> Text? {
   (marks, rest) = heading.cut(' ')
   if rest is some(marked) and marks.bytes.all(mark => mark == '#') {
     // Deeper marks may be on a part of a chapter, so those need a chapter's name after them.

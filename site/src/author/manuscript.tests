@@ -105,7 +105,7 @@ test "a heading reads the same with any kind of space" {
 }
 
 test "nothing that looks empty becomes a chapter" {
-  blank = each("", "\t", "\u{a0}", "\u{200b}", "\u{200d}", "\u{2060}", "\u{feff}")
+  blank = each("", "\t", "\u{a0}", "\u{200b}", "\u{200d}", "\u{2060}", "\u{feff}", "\u{200e}")
   expect split("{blank}\nChapter 1\n{blank}\nChapter 2\nRain.")
     == Split { pieces: [Piece { text: "Rain." }], left_out: ["Chapter 1"] }
 }
@@ -281,4 +281,10 @@ test "a chapter's text and the inside of its title are as they were typed" (
   for name in ["Chapter 3:", "Chapter 3", "\u{200e}Chapter Twenty\u{2011}One --", "#"] {
     expect split("{name} {words}\n{words}").pieces == [Piece { title: words, text: words }]
   }
+}
+
+test "a title loses what shows nothing at its ends, but not part of its last emoji" {
+  expect title_in("Chapter 2: \u{200e} Home \u{200b}") == "Home"
+  expect title_in("\u{200e}Prologue\u{200e}") == "Prologue"
+  expect title_in("Chapter 2: Love \u{2764}\u{fe0f}\u{200b}") == "Love \u{2764}\u{fe0f}"
 }
