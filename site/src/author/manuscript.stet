@@ -11,6 +11,10 @@ const title_separators: List<Text> = [":", "–", "—", "--", " -", "- "]
 const hyphen = ascii_set("-")
 const hyphen_or_space = ascii_set("- ")
 
+// A paste is split again at each key, so lines that begin with anything else are passed over
+// quickly.
+const heading_initials = ascii_set("#CcEePp")
+
 const number_words = """
   one two three four five six seven eight nine ten eleven twelve thirteen fourteen fifteen sixteen
   seventeen eighteen nineteen twenty thirty forty fifty sixty seventy eighty ninety hundred
@@ -48,13 +52,17 @@ fn sections(manuscript: Str) -> List<Section> {
 }
 
 // Returns none unless the line is a heading. One such as "Chapter 3" has "" for its title.
-fn title_in(line: Str) -> Text? { as_typed(try title_by_marks(try as_seen(line)), line) }
+fn title_in(line: Str) -> Text? {
+  trimmed = unicode.trim_where(line, c => not shows(c))
+  if not heading_initials.has(try trimmed.get(0)) { return none }
+  as_typed(try title_by_marks(try as_seen(trimmed)), line)
+}
 
 // Returns what the line looks like, with plain hyphens and single spaces, or none if that's too
 // long for a heading.
 fn as_seen(line: Str) -> Text? {
   var seen = "", length = 0
-  for c in unicode.trim_where(line, it => not shows(it)).chars {
+  for c in line.chars {
     if is_unseen(c) { continue }
     if length == longest_heading { return none }
     seen.push_char(if is_typographic_hyphen(c) { '-' } else { c })

@@ -5,6 +5,7 @@ expect title_in("Chapter 3 - Low tide") == "Low tide"
 expect title_in("# The Letter") == "The Letter"
 expect title_in("# Chapter 2. Rain") == "Rain"
 expect title_in("Epilogue") == "Epilogue"
+expect ["chapter 3", "prologue", "epilogue"].all(line => title_in(line) is not none)
 
 test "prose and scene breaks aren't headings" {
   line = each(
