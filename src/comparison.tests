@@ -1,5 +1,5 @@
 import calls { Seen }
-import test_tabs { BrowserTab, css }
+import test_tabs { BrowserTab, css, role }
 import server/scenarios { TestClient, kill, start }
 import ../share/responses { Interest }
 import ./account { joined, signed_in }
@@ -138,6 +138,73 @@ test "the author picks an earlier round, and sees no change from one rating" wit
     tab.type("Compare with", "Round 1")
     expect tab.texts(css("tbody tr:has(td.later b) b")) == ["1.7", "5.0"]
     expect tab.texts(css("td.change"))[0] == "Too few ratings"
+    expect tab.texts(css(".panel h2")) == ["It's too early to say what changed"]
+  })
+}
+
+const advice =
+  "An added chapter is never compared with an old one. To revise a chapter, edit its copy instead."
+
+fn two_readers_rate_all(author: TestClient, book: Str, names: [Str; 2]) {
+  for name in names { read_on(new_reader(author, book, name), book, [3; 3]) }
+}
+
+test "only in a later round is she warned before she pastes or deletes" with test_tabs {
+  play(() => {
+    ann = joined("ann")
+    first = book_with_chapters(ann, 3)
+    second = start_round(ann, first)
+    third = start_round(ann, second)
+    for book in [first, second, third] {
+      tab = ann.open_tab("/books/{book}/chapters")
+      tab.click("Delete chapter 1")
+      expect tab.has_text(role(:dialog), advice) == (book != first)
+      tab.click("Cancel")
+      tab.click("Paste a manuscript")
+      expect tab.is_visible(advice) == (book != first)
+    }
+  })
+}
+
+test "rounds with no chapter in common are said to be, before and after they're read"
+    with test_tabs {
+  set_time_limit(2m)
+  play(() => {
+    ann = joined("ann")
+    first = book_with_chapters(ann, 3)
+    two_readers_rate_all(ann, first, ["bo", "cy"])
+    second = start_round(ann, first)
+    tab = ann.open_tab("/books/{second}/chapters")
+    for _ in 0..3 {
+      tab.click("Delete chapter 1")
+      tab.click("Delete")
+    }
+
+    tab.click("Paste a manuscript")
+    tab.type("Manuscript", "# Part 1\nRain.\n# Part 2\nSun.\n# Part 3\nSnow.")
+    tab.click("Add 3 chapters")
+    if each(false, true) { two_readers_rate_all(ann, second, ["di", "ed"]) }
+    tab.click("Compare rounds")
+    expect tab.texts(css(".panel :is(h2, .detail)"))
+      == ["These rounds have no chapters in common", advice]
+    expect tab.texts(css("td.change"))
+      == List.filled(3, Text("Only in round 2")) + List.filled(3, Text("Only in round 1"))
+  })
+}
+
+test "with one copy kept and not yet rated, it's only too early" with test_tabs {
+  set_time_limit(2m)
+  play(() => {
+    ann = joined("ann")
+    first = book_with_chapters(ann, 3)
+    two_readers_rate_all(ann, first, ["bo", "cy"])
+    second = start_round(ann, first)
+    for number in [3, 1] {
+      ann.send(Server.chapters.delete(second, Seen.of(heading_of(ann, second, number))))
+    }
+
+    ann.send(Server.chapters.add(second, [Writing { title: "Part 3", text: "Snow." }]))
+    tab = ann.open_tab("/books/{second}/compare")
     expect tab.texts(css(".panel h2")) == ["It's too early to say what changed"]
   })
 }
