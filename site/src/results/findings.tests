@@ -87,3 +87,37 @@ test "the comparison's headline names only a gain or a loss that there was" {
 
   expect revision(compared).headline == headline
 }
+
+type Fate = kept | added | cut
+
+// Every chapter has the same ratings, so one that's in both rounds hasn't changed once they're in.
+fn compared_by(fates: [Fate], is_fully_rated: Bool) -> Comparison {
+  var chapters = List<ComparedChapter>(), later: Size = 0, earlier: Size = 0
+  for fate in fates {
+    if fate is not :cut { later += 1 }
+    if fate is not :added { earlier += 1 }
+    chapters.push(ComparedChapter {
+      number: if fate is :cut { none } else { later },
+      earlier_number: if fate is :added { none } else { earlier },
+      change_in_tenths: if fate is :kept and is_fully_rated { 0 } else { none },
+    })
+  }
+
+  Comparison {
+    later: RoundResults { round: 2, results: with_quits(List.filled(later, 0)) },
+    earlier: RoundResults { round: 1, results: with_quits(List.filled(earlier, 0)) },
+    chapters,
+    gained_most: none,
+    lost_most: none,
+  }
+}
+
+test "she's told that it's too early only if more ratings would change the headline" (
+  fates: List<Fate>,
+) {
+  unrated = revision(compared_by(fates, false)).headline
+  rated = revision(compared_by(fates, true)).headline
+  expect not rated.contains("too early")
+  expect unrated.contains("too early") == (unrated != rated)
+  expect (unrated == "These rounds have no chapters in common") == not fates.has(:kept)
+}
