@@ -84,7 +84,9 @@ None.
 - Whether they finished goes by the round as it is now. One who had finished shows as "Moved on" once a chapter is added to it, and one who was caught up has finished once it's marked as complete.
 
 ### Comparing rounds
-- A round can be compared with any earlier one, by default the nearest. A copied chapter is the same chapter in every round, however it's moved, retitled or rewritten, and an added one is new.
+- A round can be compared with any earlier one, by default the nearest. A copied chapter is the same chapter in every round, however it's moved, retitled or rewritten, and an added one is new, whatever its title.
+- In any round after the first, the paste screen and the question before deleting a chapter say that an added chapter is never compared with an old one, and that to revise one she should edit its copy.
+- If two rounds share no chapter, as when either is empty, the headline is "These rounds have no chapters in common", with that advice under it.
 - The table has this round's chapters in order, and then those that are only in the earlier round, in its order. A chapter that's in both goes by its title in this round.
 - The change in a chapter's average is shown if both rounds have at least two ratings of it. It's worked out before rounding, and shown to one decimal, with halves away from zero. One that rounds to 0.0 has no sign.
 - In the chart, this round's average is printed above its dot, or below it if the earlier round's ring is higher. It never covers any part of a ring.

@@ -5,7 +5,7 @@ import extra/sortable { Sortable }
 import widgets/dialog
 import ../../../src/books { OwnBook }
 import ../../../src/chapters { ListedChapter }
-import ../wording { chapter_name }
+import ../wording { chapter_name, revising_advice }
 import ./book_layout { BookLayout }
 import ./twist_form { TwistForm }
 import ../../../src/twists
@@ -43,14 +43,14 @@ view Chapters(book_id: Text) at "/books/{book_id}/chapters" in BookLayout {
             for chapter in @opened key chapter.heading.id {
               <li>
                 <Icon name={icons.book_open}/>
-                <ChapterRow book_id={book_id} chapter={chapter}/>
+                <ChapterRow book={@book} chapter={chapter}/>
               </li>
             }
           </ol>
         }
         if not @unopened.is_empty() {
           <p class="eyebrow">"Not opened yet, so you can drag them into order"</p>
-          <MovableChapters book_id={book_id} listed={@unopened}/>
+          <MovableChapters book={@book} listed={@unopened}/>
         }
       </div>
       <div class="stack">
@@ -65,7 +65,7 @@ fn words(count: Int) -> Text {
   if count == 1 { "1 word" } else { "{count.with_commas()} words" }
 }
 
-view MovableChapters(book_id: Text, listed: List<ListedChapter>) {
+view MovableChapters(book: OwnBook, listed: List<ListedChapter>) {
   // A chapter stays where it was dropped while the move is being saved.
   live shown = {
     var rows = copy listed
@@ -81,9 +81,9 @@ view MovableChapters(book_id: Text, listed: List<ListedChapter>) {
     id={chapter => chapter.heading.id}
     name={chapter => chapter_name(chapter.number, chapter.heading.title)}
     label="Chapters that can be moved"
-    on.move={Server.chapters.move(book_id, value.id, value.before)}
+    on.move={Server.chapters.move(book.id, value.id, value.before)}
   >
-    view row(chapter) { <ChapterRow book_id={book_id} chapter={chapter}/> }
+    view row(chapter) { <ChapterRow book={book} chapter={chapter}/> }
   </Sortable>
 }
 
@@ -92,13 +92,13 @@ fn move_row(edit rows: List<ListedChapter>, id: Str, before: Text?) {
   rows.insert(rows.find_where(it => before == it.heading.id) else rows.size, row)
 }
 
-view ChapterRow(book_id: Text, chapter: ListedChapter) {
+view ChapterRow(book: OwnBook, chapter: ListedChapter) {
   live name = chapter_name(chapter.number, chapter.heading.title)
   live decision = calls.deciding_on(chapter.heading)
 
   <div class="chapter">
     <div class="name">
-      <a href="/books/{book_id}/chapters/edit/{chapter.heading.id}">{@name}</a>
+      <a href="/books/{book.id}/chapters/edit/{chapter.heading.id}">{@name}</a>
       <small class="muted">{words(chapter.heading.word_count)}</small>
     </div>
     if chapter.has_twist { <span class="badge twist">"Twist"</span> }
@@ -107,8 +107,9 @@ view ChapterRow(book_id: Text, chapter: ListedChapter) {
         class="ghost icon"
         aria-label="Delete chapter {chapter.number}"
         on.click={
-          if await dialog.confirm("Delete {@name}?", accept: "Delete", is_destructive: true) {
-            await Server.chapters.delete(book_id, @decision.seen)
+          detail = if book.round > 1 { revising_advice } else { "" }
+          if await dialog.confirm("Delete {@name}?", detail: detail, accept: "Delete", is_destructive: true) {
+            await Server.chapters.delete(book.id, @decision.seen)
           }
         }
       >

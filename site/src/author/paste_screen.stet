@@ -7,7 +7,7 @@ import ../../../src/books
 import ../../../src/chapters { Writing }
 import ../../../src/rows { ChapterTitle, Prose }
 import ../layout { TextArea }
-import ../wording { chapter_name }
+import ../wording { chapter_name, revising_advice }
 import ./book_layout { BookLayout }
 import ./manuscript { Piece }
 
@@ -29,6 +29,7 @@ view PasteManuscript(book_id: Text) at "/books/{book_id}/chapters/paste" in Book
     }
   >
     <h2>"Paste a manuscript"</h2>
+    if @book.round > 1 { <p class="alert warning">{revising_advice}</p> }
     <TextArea
       label="Manuscript"
       class="manuscript"

@@ -2,6 +2,7 @@
 import locale
 import ../../../src/comparison { Comparison }
 import ../../../src/results { ChapterResult, Results, TwistResult }
+import ../wording { revising_advice }
 
 pub data Finding { headline: Text, detail: Text }
 
@@ -72,6 +73,10 @@ pub fn change_text(tenths: Int) -> Text {
 }
 
 pub fn revision(compared: Comparison) -> Finding {
+  if compared.chapters.all(it => it.number is none or it.earlier_number is none) {
+    return Finding { headline: "These rounds have no chapters in common", detail: revising_advice }
+  }
+
   chapters = compared.later.results.chapters
   headline: Text = match (compared.gained_most, compared.lost_most) {
     (some(gained), some(lost)) => "Chapter {label(chapters[gained - 1])} gained most, and chapter {label(chapters[lost - 1])} lost most"
