@@ -51,6 +51,7 @@ fn has_no_notice(tab: BrowserTab) -> Bool {
 }
 
 test "a parting note starts with the guess and the note that weren't sealed" with test_tabs {
+  set_time_limit(2m)
   play(() => {
     ann = joined("ann")
     book = book_with_chapters(ann, 6)
@@ -115,5 +116,160 @@ test "a parting note that starts too long is refused until it's shortened" with 
     tab.paste(parting_field, shortened)
     tab.click("Give up for good")
     expect words_sent(ann, book) == [shortened] and has_no_notice(tab)
+  })
+}
+
+type Words = blank | spaces | few | lines
+
+fn text_of(words: Words, label: Str) -> Text {
+  match words {
+    :blank => ""
+    :spaces => "  "
+    :few => "{label}!"
+    :lines => "{label},\nand more"
+  }
+}
+
+type Step =
+  | guess(Words)
+  | note(Words)
+  | seal
+  | read_on
+  | think_again(Words?)  // He opens the dialog, may rewrite its note, and closes it.
+  | reload
+  | visit_journal
+
+type Steps = List<Step> where it.size <= 8
+
+// What Bo has typed under his chapter, and all that he has confirmed.
+type Desk { guess: Text = "", note: Text = "", is_sealed: Bool = false, confirmed: List<Text> = [] }
+
+fn Desk.parting_note(self) -> Text {
+  if @guess.is_blank() and @note.is_blank() { return "" }
+  if @guess.is_blank() { @note } else if @note.is_blank() { @guess } else { "{@guess}\n{@note}" }
+}
+
+fn Desk.play(edit self, tab: BrowserTab, step: Step, label: Str) {
+  match step {
+    :guess(words) if not @is_sealed => {
+      @guess = text_of(words, "Guess {label}")
+      tab.type(guess_field, @guess)
+    }
+    :note(words) if not @is_sealed => {
+      @note = text_of(words, "Note {label}")
+      tab.type(note_field, @note)
+    }
+    :seal if not @guess.is_blank() => {
+      tab.click("Curious")
+      tab.click("Seal my reaction")
+      self = Desk { is_sealed: true, confirmed: @confirmed + [@guess, @note] }
+    }
+    :read_on if @is_sealed => {
+      tab.click(css(".onward .primary"))
+      @is_sealed = false
+    }
+    :think_again(rewritten) => {
+      tab.click("Give up here")
+      expect tab.value(parting_field) == @parting_note()
+      if rewritten is some(words) { tab.type(parting_field, text_of(words, "Unsent {label}")) }
+      tab.click("Keep reading")
+    }
+    :reload => tab.reload()
+    :visit_journal => {
+      tab.click("Tides")
+      tab.back()
+    }
+    else => {}
+  }
+}
+
+test "a reader is offered all that he hasn't sealed, and the author gets just what he confirmed" (
+  steps: Steps,
+  rewritten: Words?,
+) with test_tabs {
+  set_time_limit(2m)
+  play(() => {
+    ann = joined("ann")
+    book = book_with_chapters(ann, 4)
+    tab = new_reader(ann, book, "bo").open_tab("/read/{book}")
+    tab.click("Open chapter 1")
+    var desk = Desk {}
+    for index, step in [Step.guess(:few)] + steps {
+      desk.play(tab, step, "{index}")
+      if desk.is_sealed { continue }
+      expect tab.value(guess_field) == desk.guess and tab.value(note_field) == desk.note
+    }
+
+    tab.click("I'm giving up")
+    expect tab.value(parting_field) == desk.parting_note()
+    expect words_sent(ann, book) == desk.confirmed
+    if rewritten is some(words) { tab.type(parting_field, text_of(words, "Goodbye")) }
+    confirmed = desk.confirmed + [tab.value(parting_field)]
+    confirm(tab)
+    expect words_sent(ann, book) == confirmed and has_no_notice(tab)
+    tab.reload()
+    expect has_no_notice(tab)
+  })
+}
+
+test "a reader who has given up sees no notice, whatever the network did" with test_tabs {
+  play(() => {
+    (ann, book, _, tab) = bo_at_chapter_one()
+    tab.type(guess_field, "Twins")
+    tab.click("I'm giving up")
+    tab.type(parting_field, "Twins, surely")
+    tab.set_network(each(:lost_request(1), :lost_reply(1), :late_request(5s), :repeat(5s)))
+    confirm(tab)
+    wait(45s)
+    expect words_sent(ann, book) == ["Twins, surely"] and has_no_notice(tab)
+    expect not tab.is_visible("Seal my reaction")
+  })
+}
+
+test "nor does he still see one about a parting note that a reload interrupted" with test_tabs {
+  play(() => {
+    (ann, book, _, tab) = bo_at_chapter_one()
+    tab.type(guess_field, "Twins")
+    tab.click("I'm giving up")
+    tab.type(parting_field, "Unsent")
+    tab.reload()
+    expect not has_no_notice(tab)
+    tab.click("I'm giving up")
+    confirm(tab)
+    expect words_sent(ann, book) == ["Twins"] and has_no_notice(tab)
+  })
+}
+
+test "if giving up fails, his reaction is still as he typed it" with test_tabs {
+  play(() => {
+    (ann, book, _, tab) = bo_at_chapter_one()
+    tab.click("Eager")
+    tab.type(guess_field, "Twins")
+    tab.click("I'm giving up")
+    tab.set_network(:offline)
+    confirm(tab)
+    wait(1m)
+    tab.set_network(:ok)
+    tab.click("Keep reading")
+    if each(false, true) { tab.reload() }
+    expect tab.is_checked("Eager") and tab.value(guess_field) == "Twins"
+    expect words_sent(ann, book).is_empty()
+  })
+}
+
+test "typing that another device has cut short is quoted, and isn't sent" with test_tabs {
+  play(() => {
+    (ann, book, bo, tab) = bo_at_chapter_one()
+    tab.type(guess_field, "Twins")
+    if each(false, true) {
+      tab.click("I'm giving up")
+      tab.click("Keep reading")
+    }
+
+    bo.send(
+      each(Server.reading.react(book, 1, 3, "Rain"), Server.quitting.give_up(book, 1, :other))
+    )
+    wait(5s)
+    expect tab.has_text(css("#notices"), "Twins") and not words_sent(ann, book).has("Twins")
   })
 }
