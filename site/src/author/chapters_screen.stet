@@ -108,7 +108,12 @@ view ChapterRow(book: OwnBook, chapter: ListedChapter) {
         aria-label="Delete chapter {chapter.number}"
         on.click={
           detail = if book.round > 1 { revising_advice } else { "" }
-          if await dialog.confirm("Delete {@name}?", detail: detail, accept: "Delete", is_destructive: true) {
+          if await dialog.confirm(
+            "Delete {@name}?",
+            detail: detail,
+            accept: "Delete",
+            is_destructive: true,
+          ) {
             await Server.chapters.delete(book.id, @decision.seen)
           }
         }

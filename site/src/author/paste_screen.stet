@@ -85,8 +85,9 @@ fn add_chapters(book_id: Text, pieces: List<Piece>) {
 
 fn as_writing(piece: Piece) -> Writing {
   // A heading's length goes by what shows, but a title's limit counts every character.
-  title = ChapterTitle.of(piece.title)
-    else fail calls.invalid("The title “{piece.title}” is over 120 characters, counting some that show nothing. Type it again.")
+  title = ChapterTitle.of(piece.title) else fail calls.invalid(
+    "The title “{piece.title}” is over 120 characters, counting some that show nothing. Type it again."
+  )
   text = Prose.of(piece.text)
     else fail calls.invalid("A chapter is over 200,000 characters. Add a heading to split it.")
 
