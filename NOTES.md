@@ -16,6 +16,7 @@ None.
 - I can't open a chapter until I've reacted to the one before it.
 - Nobody can react, open a chapter or give up in my name.
 - I can only react to the last chapter that I opened, so no reaction is colored by a later chapter.
+- My words reach the author only as they stood when I confirmed them.
 - Nobody can edit my reaction, not even me. It only goes if the whole book is deleted.
 - I can only give up once I've opened a chapter, and not after I've finished.
 - Once I've given up, that's final, and I can't open or react to anything more.
@@ -68,6 +69,9 @@ None.
 
 ### Parting notes
 - A *parting note* is the one that a reader leaves on giving up. On the Reactions screen it has a "Right" button, and pressing that again takes the mark away. There's no "Wrong".
+- If a reader gives up, by either button, with a reaction typed and not sealed, their parting note starts with its guess and then its note, each beginning on its own line, leaving out a blank one. They may change or clear it. One of over 2,000 characters is refused until they shorten it, and is never cut. No rating or reaction is saved.
+- "Keep reading" leaves their reaction as they had typed it, and forgets the parting note, which starts afresh each time.
+- Once they've given up, that screen doesn't say that their text may not have been saved. Another tab or device that they had typed in still quotes what was there.
 - A blank note can't be marked, and nor can one from a reader who reacted to no chapter. They have no button, and trying is refused.
 - A marked note counts as a right guess made after the last chapter that its reader reacted to, in the twist's chart, headline and totals, on the Readers screen and in the comparison. A reader still counts once, from their earliest right guess.
 - One from a reader who had opened the twist's chapter can still be marked, though it's too late to count.

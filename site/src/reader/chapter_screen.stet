@@ -13,6 +13,10 @@ view ReadChapter(book_id: Text, number: Int) at "/read/{book_id}/{number}" in Sh
   live journal = await Server.reading.journal(book_id)
   live bookmark = @journal.bookmark
   live is_latest = number == @bookmark.progress.opened
+  var guess = ""
+  var comment = ""
+  live typed = [@guess, @comment].filter(it => not it.is_blank()).join("\n")
+  live unsealed: Text = if @bookmark.progress.has_reacted { "" } else { @typed }
 
   chapter = @journal.chapters.first_where(it => it.number == number) else return
 
@@ -24,7 +28,9 @@ view ReadChapter(book_id: Text, number: Int) at "/read/{book_id}/{number}" in Sh
         {@bookmark.jacket.title}
       </a>
       if @is_latest {
-        <div class="end"><GiveUpButton bookmark={@bookmark} label="Give up here"/></div>
+        <div class="end">
+          <GiveUpButton bookmark={@bookmark} unsealed={@unsealed} label="Give up here"/>
+        </div>
       }
     </div>
     <article>
@@ -42,11 +48,18 @@ view ReadChapter(book_id: Text, number: Int) at "/read/{book_id}/{number}" in Sh
     if chapter.reaction is some(reaction) {
       <SealedReaction reaction={reaction}/>
     } else if @bookmark.standing is :reading {
-      <ReactionForm bookmark={@bookmark} number={number}/>
+      <ReactionForm
+        bookmark={@bookmark}
+        number={number}
+        guess={edit @guess}
+        comment={edit @comment}
+      />
     }
     <div class="onward" role="status"><Onward bookmark={@bookmark} number={number}/></div>
     if @is_latest {
-      <div class="onward"><GiveUpButton bookmark={@bookmark} label="I'm giving up"/></div>
+      <div class="onward">
+        <GiveUpButton bookmark={@bookmark} unsealed={@unsealed} label="I'm giving up"/>
+      </div>
     }
   </div>
 }
