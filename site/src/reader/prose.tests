@@ -34,3 +34,31 @@ test "stars only go from a line where they were around italics" (phrases: List<P
     expect italics == meant
   }
 }
+
+test "two starred-out words with no space between them are shown as they were typed" {
+  line = each(
+    "“Oh, f*ck—sh*t—the oven!”",
+    "F*ck…sh*t",
+    "F*ck...sh*t",
+    "f*ck/sh*t",
+    "bat-sh*t-f*cking-crazy",
+  )
+  expect spans(line) == [Span { text: line, is_italic: false }]
+}
+
+fn italics_in(line: Str) -> List<Text> {
+  spans(line).filter(span => span.is_italic).map(span => copy span.text)
+}
+
+test "italics may be inside one word, or around several" {
+  (line, italic) = each(
+    ("abso*lute*ly", "lute"),
+    ("“Abso*lutely!*”", "lutely!"),
+    ("could*n't*", "n't"),
+    ("a *well-known* liar", "well-known"),
+    ("I—*never*—did", "never"),
+    ("*Wait…what?*", "Wait…what?"),
+    ("m*therf*cker", "therf"),
+  )
+  expect italics_in(line) == [italic]
+}
