@@ -62,3 +62,40 @@ test "italics may be inside one word, or around several" {
   )
   expect italics_in(line) == [italic]
 }
+
+table Gap  | typed: Str {
+  space    | " "
+  dash     | "—"
+  hyphen   | "-"
+  ellipsis | "…"
+  period   | "."
+  comma    | ","
+  slash    | "/"
+  bang     | "!"
+  quote    | "”"
+  bracket  | "("
+  plus     | "+"
+}
+
+test "a star in the middle of a word never pairs with one in another, whatever parts them" (
+  first_gap: Gap,
+  more_gaps: List<Gap>,
+) {
+  gap = ([first_gap] + more_gaps).map(it => it.typed).join("")
+  (first, second) = each(
+    ("f*ck", "sh*t"),
+    ("f*ckin’", "m*rdé"),
+    ("f*ck", "*ss"),
+    ("f*ck", "shi*"),
+    ("*ss", "sh*t"),
+    ("shi*", "f*ck"),
+  )
+  line = "Oh, {first}{gap}{second}!"
+  expect spans(line) == [Span { text: line, is_italic: false }]
+  expect italics_in("Oh, *no{gap}never*!") == ["no{gap}never"]
+}
+
+test "a word is still one with an apostrophe or an unseen character in it, or punctuation after it" {
+  inside = each("n't", "n’t", "n\u{ad}t", "n\u{200d}t", "e\u{301}t", "nt!’", "nt\u{2764}\u{fe0f}")
+  expect italics_in("could*{inside}*") == [inside]
+}
