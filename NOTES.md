@@ -65,7 +65,7 @@ None.
 - A pasted manuscript is split at a line that is "Chapter" and a number, "Prologue" or "Epilogue". It may have `#` marks before it, and a title after a colon or a dash, or after a number's period. After a number in digits, a space and a capital letter also begin a title. Such a number may have a decimal part, which is never part of the title. Any other line that begins with a single `# ` is a heading too, and no line of over 120 characters is one. Any text before its first heading becomes a chapter, and a heading with no text is left out. The preview lists each line that will be.
 - A heading's dash may be typed as two or more hyphens, or as one with a space on either side or both.
 - Characters that show nothing, such as a zero-width space or a direction mark, never decide whether a line is a heading, even by its length, and are no text by themselves. A typographic hyphen counts as a plain one. A chapter's text and the inside of its title keep both as typed. If that takes a title over 120 characters, the paste is refused, and she's told which title to type again.
-- In a chapter, each line is a paragraph, `*stars*` make italics, and a line such as `***` is a scene break. A star in the middle of a word only pairs with another in that word, and a line whose stars don't all pair up is shown as it was typed.
+- In a chapter, each line is a paragraph, `*stars*` make italics, and a line such as `***` is a scene break. A star in the middle of a word only pairs with another in that word, and a line whose stars don't all pair up is shown as it was typed. Two words with only punctuation or symbols between them, other than an apostrophe, are still two words.
 
 ### Parting notes
 - A *parting note* is the one that a reader leaves on giving up. On the Reactions screen it has a "Right" button, and pressing that again takes the mark away. There's no "Wrong".

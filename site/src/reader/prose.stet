@@ -46,7 +46,20 @@ fn spans(line: Str) -> List<Span> {
 // with another in that word, since it may stand for a letter.
 fn is_emphasis(before: Str, inside: Str, after: Str) -> Bool {
   if inside.is_empty() or unicode.trim(inside) != inside { return false }
-  is_mid_word = not unicode.split_suffix_where(before, unicode.is_word_char).1.is_empty()
-    or not unicode.split_prefix_where(after, unicode.is_word_char).0.is_empty()
-  not is_mid_word or unicode.words(inside).size == 1
+  (_, word_start) = unicode.split_suffix_where(before, is_in_word)
+  (word_end, _) = unicode.split_prefix_where(after, is_in_word)
+  if word_start.is_empty() and word_end.is_empty() { return true }
+  unicode.words(inside).size == 1 and is_one_word(word_start + inside + word_end)
+}
+
+// Punctuation may come before or after a word, but only an apostrophe can be inside it.
+fn is_one_word(text: Str) -> Bool {
+  unicode
+    .trim_where(text, c => not is_in_word(c)).chars
+    .all(c => c is '\'' | '’' or not unicode.is_punctuation_or_symbol(c))
+}
+
+// An emoji may end in an unseen mark, which Unicode counts as part of a word.
+fn is_in_word(c: Char) -> Bool {
+  unicode.is_word_char(c) and not unicode.is_default_ignorable(c)
 }
