@@ -34,7 +34,7 @@ test "a manuscript is split at its headings, and loses no text" {
   expect split(" \n").pieces.is_empty()
 }
 
-type Line = prose | blank | numbered | marked
+type Line = prose | blank | numbered | marked | disguised
 
 test "each line of a paste is a title, is in a chapter, or is listed as left out" (
   lines: List<Line>,
@@ -46,6 +46,7 @@ test "each line of a paste is a title, is in a chapter, or is listed as left out
       :blank => "\n"
       :numbered => "Chapter 1: Line {index}!\n"
       :marked => "# Line {index}!\n"
+      :disguised => "\u{200e}Chapter\u{200b} 1\u{2011}\u{2011}Line {index}!\n"
     })
   }
 
