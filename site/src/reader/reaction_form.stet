@@ -8,7 +8,7 @@ import ../../../src/reading { Bookmark }
 import ../layout { TextArea }
 
 const ratings: [Interest] = [1, 2, 3, 4, 5]
-const carried_over = "This starts with what you had typed. You can change or clear it."
+const carried_over = "This starts as what you had typed. Change it as you like."
 
 // It copies what's typed to `guess` and `comment`, for a reader who gives up instead.
 pub view ReactionForm(bookmark: Bookmark, number: Int, edit guess: Text, edit comment: Text) {
