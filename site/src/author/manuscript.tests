@@ -1,27 +1,4 @@
-expect title_in("Chapter 12") == ""
-expect title_in("  CHAPTER TWENTY-ONE: Mr. Vane. Again ") == "Mr. Vane. Again"
-expect title_in("Chapter IV — Café") == "Café"
-expect title_in("Chapter 3 - Low tide") == "Low tide"
-expect title_in("# The Letter") == "The Letter"
-expect title_in("# Chapter 2. Rain") == "Rain"
-expect title_in("Epilogue") == "Epilogue"
-expect ["chapter 3", "prologue", "epilogue"].all(line => title_in(line) is not none)
-
-test "prose and scene breaks aren't headings" {
-  line = each(
-    "Chapter one was the worst.",
-    "Chapter and verse.",
-    "Chapter .",
-    "# # #",
-    "#",
-    "",
-    "Chapter one and two. Both dull.",
-    "Prologue. That's all it was.",
-    "Prologues: who needs them?",
-    "## Later that night",
-  )
-  expect title_in(line) is none
-}
+// ## Splitting
 
 test "a manuscript is split at its headings, and loses no text" {
   found = split("For Jo\r\nChapter 1\nChapter 1: Rain\n\nIt rained.\n\nStill.\nChapter 2\nSun.\n")
@@ -65,7 +42,42 @@ test "an epilogue with a title isn't run into the last chapter" {
 }
 
 expect split("# Tides\n## Chapter 1\nRain.\n## Chapter 2\nSun.").pieces.size == 2
-expect title_in("Chapter One Hundred and One") == ""
+expect split("\u{200b}\nChapter 1\nRain.").pieces == [Piece { text: "Rain." }]
+
+test "nothing that looks empty becomes a chapter" {
+  blank = each("", "\t", "\u{a0}", "\u{200b}", "\u{200d}", "\u{2060}", "\u{feff}", "\u{200e}")
+  expect split("{blank}\nChapter 1\n{blank}\nChapter 2\nRain.")
+    == Split { pieces: [Piece { text: "Rain." }], left_out: ["Chapter 1"] }
+}
+
+// ## Names and marks
+
+expect title_in("Chapter 12") == ""
+expect title_in("# The Letter") == "The Letter"
+expect title_in("# Chapter 2. Rain") == "Rain"
+expect title_in("Epilogue") == "Epilogue"
+expect ["chapter 3", "prologue", "epilogue"].all(line => title_in(line) is not none)
+expect title_in("Chapter 2: Chapter 2") == "Chapter 2"
+
+expect title_in("Bonus Epilogue") is none
+expect title_in("# Bonus Epilogue") == "Bonus Epilogue"
+expect title_in("## Bonus Epilogue") is none
+
+test "prose and scene breaks aren't headings" {
+  line = each(
+    "Chapter one was the worst.",
+    "Chapter and verse.",
+    "Chapter .",
+    "# # #",
+    "#",
+    "",
+    "Chapter one and two. Both dull.",
+    "Prologue. That's all it was.",
+    "Prologues: who needs them?",
+    "## Later that night",
+  )
+  expect title_in(line) is none
+}
 
 test "a heading begins a chapter, however its marks, name and title are combined" {
   marks = each("", "# ", "## ", "### ")
@@ -90,27 +102,11 @@ test "a heading begins a chapter, however its marks, name and title are combined
     == [Piece { text: "Before." }, Piece { title, text: "After." }]
 }
 
-expect title_in("Chapter\u{a0}2") == ""
-expect split("\u{200b}\nChapter 1\nRain.").pieces == [Piece { text: "Rain." }]
+// ## Numbers
 
-test "a heading reads the same with any kind of space" {
-  space = each(" ", "  ", "\t", "\u{a0}", "\u{202f}", "\u{2003}", "\u{3000}")
-  heading = each(
-    "Chapter 3",
-    " Chapter Twenty One : Low tide ",
-    "Chapter 3 - Rain",
-    "# The Letter",
-    "## Prologue - Rain",
-  )
-  expect title_in(heading) is not none
-  expect title_in(heading.replace(" ", space)) == title_in(heading)
-}
-
-test "nothing that looks empty becomes a chapter" {
-  blank = each("", "\t", "\u{a0}", "\u{200b}", "\u{200d}", "\u{2060}", "\u{feff}", "\u{200e}")
-  expect split("{blank}\nChapter 1\n{blank}\nChapter 2\nRain.")
-    == Split { pieces: [Piece { text: "Rain." }], left_out: ["Chapter 1"] }
-}
+expect title_in("  CHAPTER TWENTY-ONE: Mr. Vane. Again ") == "Mr. Vane. Again"
+expect title_in("Chapter Twenty-One") == ""
+expect title_in("Chapter One Hundred and One") == ""
 
 test "a title needs no punctuation after digits, and doesn't take their decimal part" {
   manuscript = """
@@ -160,6 +156,19 @@ test "without punctuation, only digits and then a capital make a heading" {
   expect is_heading == (title_in("Chapter {number} {words}") is not none)
 }
 
+// ## Dashes
+
+expect title_in("Chapter IV — Café") == "Café"
+expect title_in("Chapter 3 - Low tide") == "Low tide"
+expect title_in("Chapter 2 -") == ""
+expect title_in("Chapter Twenty - One") == "One"
+expect title_in("Chapter 11-style bankruptcy loomed.") is none
+expect title_in("Chapter - One") == "" and title_in("Chapter -- 1 - Home") == "Home"
+
+expect title_in("Chapter 2: Wait--what?") == "Wait--what?"
+expect title_in("Chapter 2 Wait--what?") == "Wait--what?"
+expect title_in("Chapter 2: --Home") == "--Home"
+
 test "hyphens may stand for the dash before a title" {
   heading = each(
     "Chapter 2--Home",
@@ -171,11 +180,11 @@ test "hyphens may stand for the dash before a title" {
   expect title_in(heading) == "Home"
 }
 
-expect title_in("Chapter 2: Wait--what?") == "Wait--what?"
-expect title_in("Chapter 2 Wait--what?") == "Wait--what?"
-expect title_in("Chapter Twenty-One") == ""
-expect title_in("Chapter 11-style bankruptcy loomed.") is none
-expect title_in("Chapter - One") == "" and title_in("Chapter -- 1 - Home") == "Home"
+test "so may typographic hyphens, and one between no-break spaces" {
+  dash = each("\u{a0}-\u{a0}", "\u{ff0d}\u{ff0d}", " \u{fe63} ")
+  expect split("Rain.\nChapter 2{dash}Home\nSun.").pieces
+    == [Piece { text: "Rain." }, Piece { title: "Home", text: "Sun." }]
+}
 
 type HyphenCount = Int where 1 <= it <= 6
 
@@ -201,6 +210,24 @@ test "a heading begins a chapter however its dash is typed, but a lone hyphen jo
   }
 }
 
+// ## Spaces, and characters that show nothing
+
+expect title_in("Chapter\u{a0}2") == ""
+expect title_in("Chapter\u{200b} 4: Home") == "Home"
+
+test "a heading reads the same with any kind of space" {
+  space = each(" ", "  ", "\t", "\u{a0}", "\u{202f}", "\u{2003}", "\u{3000}")
+  heading = each(
+    "Chapter 3",
+    " Chapter Twenty One : Low tide ",
+    "Chapter 3 - Rain",
+    "# The Letter",
+    "## Prologue - Rain",
+  )
+  expect title_in(heading) is not none
+  expect title_in(heading.replace(" ", space)) == title_in(heading)
+}
+
 test "a heading that only looks right begins a chapter" {
   heading = each(
     "Chapter 2\u{200b}",
@@ -213,12 +240,15 @@ test "a heading that only looks right begins a chapter" {
   expect split("Rain.\n{heading}\nSun.").pieces == [Piece { text: "Rain." }, Piece { text: "Sun." }]
 }
 
-expect title_in("Chapter\u{200b} 4: Home") == "Home"
-expect title_in("Bonus Epilogue") is none
-
 test "a chapter's title and text keep their joiners and typographic hyphens" {
   (title, text) = ("The \u{1f469}\u{200d}\u{1f373} Cook", "well\u{2011}known\u{200b} liar")
   expect split("Chapter 3: {title}\n{text}").pieces == [Piece { title, text }]
+}
+
+test "a title loses what shows nothing at its ends, but not part of its last emoji" {
+  expect title_in("Chapter 2: \u{200e} Home \u{200b}") == "Home"
+  expect title_in("\u{200e}Prologue\u{200e}") == "Prologue"
+  expect title_in("Chapter 2: Love \u{2764}\u{fe0f}\u{200b}") == "Love \u{2764}\u{fe0f}"
 }
 
 // Joiners, direction marks, a soft hyphen, a byte order mark, a variation selector, a filler that
@@ -283,10 +313,4 @@ test "a chapter's text and the inside of its title are as they were typed" (
   for name in ["Chapter 3:", "Chapter 3", "\u{200e}Chapter Twenty\u{2011}One --", "#"] {
     expect split("{name} {words}\n{words}").pieces == [Piece { title: words, text: words }]
   }
-}
-
-test "a title loses what shows nothing at its ends, but not part of its last emoji" {
-  expect title_in("Chapter 2: \u{200e} Home \u{200b}") == "Home"
-  expect title_in("\u{200e}Prologue\u{200e}") == "Prologue"
-  expect title_in("Chapter 2: Love \u{2764}\u{fe0f}\u{200b}") == "Love \u{2764}\u{fe0f}"
 }
