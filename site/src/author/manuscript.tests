@@ -107,6 +107,7 @@ test "a heading begins a chapter, however its marks, name and title are combined
 expect title_in("  CHAPTER TWENTY-ONE: Mr. Vane. Again ") == "Mr. Vane. Again"
 expect title_in("Chapter Twenty-One") == ""
 expect title_in("Chapter One Hundred and One") == ""
+expect title_in("Chapter One Hundred and -- Home") is none
 
 test "a title needs no punctuation after digits, and doesn't take their decimal part" {
   manuscript = """
