@@ -62,7 +62,10 @@ fn title_after_marks(text: Str) -> Int? {
   if not marks.bytes.all(mark => mark == '#') { return none }
 
   after_marks = marks.size + 1
-  if form_of(marked) != :marked and title_start(marked) is some(start) { return after_marks + start }
+  if form_of(marked) != :marked and title_start(marked) is some(start) {
+    return after_marks + start
+  }
+
   if marks == "#" and marked.chars.any(unicode.is_word_char) { after_marks } else { none }
 }
 
@@ -83,9 +86,8 @@ fn title_after_number(text: Str) -> Int? {
 // Where any digits that the text begins with end, including their decimal part.
 fn end_of_digits(text: Str) -> Int {
   whole_end = text.bytes.skip(0, digit)
-  has_decimals = whole_end > 0
-    and text.get(whole_end) == '.'
-    and text.get(whole_end + 1)?.is_digit() == true
+  has_decimals =
+    whole_end > 0 and text.get(whole_end) == '.' and text.get(whole_end + 1)?.is_digit() == true
   if has_decimals { text.bytes.skip(whole_end + 1, digit) } else { whole_end }
 }
 
