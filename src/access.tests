@@ -2,15 +2,14 @@ import server/access_test { Customer }
 import server/scenarios { TestClient, anonymous }
 import server/two_worlds
 import ./account { joined, signed_in }
-import ./books { add_book }
 import ./chapters { Writing }
 import ./comparison
-import ./feedback { mark_right, note_of }
-import ./invitations { code_of }
+import ./feedback
+import ./helpers { add_book, code_of, mark_right, note_of, start_round }
+import ./invitations
 import ./main { play }
 import ./people { invited }
 import ./reading
-import ./rounds { start_round }
 import ./quitting
 
 // This fails if a user can see or change what's another's, or use what's only for staff. It finds

@@ -9,13 +9,12 @@ import server/saved_state
 import server/scenarios { TestClient, kill, run_command, start }
 import server/store
 import ./account { UserName, joined, signed_in }
-import ./books { Details, add_book }
-import ./chapters { Writing, heading_of }
-import ./feedback { mark_right }
-import ./invitations { code_of, new_reader }
+import ./books { Details }
+import ./chapters { Writing }
+import ./helpers { add_book, code_of, heading_of, mark_right, new_reader, read_on, start_round }
+import ./invitations
 import ./main { play }
-import ./reading { read_on }
-import ./rounds { start_round }
+import ./rounds
 import ./rows { Book, BookIndexes, Chapter, Prose }
 import ./quitting
 

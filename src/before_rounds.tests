@@ -5,8 +5,9 @@ import server/saved_state
 import server/scenarios { kill, run_command, start }
 import server/store
 import ./account { UserName, signed_in }
+import ./helpers { delete_round, join_round, start_round }
 import ./main
-import ./rounds { delete_round, join_round, move_on, start_round }
+import ./rounds
 import ./rows { Chapter, Note, Reaction, Reading, Title }
 import ./readers
 import ./results

@@ -1,16 +1,13 @@
 import test_tabs { css, open_tab }
 import server/scenarios { TestClient, anonymous }
 import ./account { join_by_form, joined, signed_in }
-import ./invitations { code_of, new_reader }
+import ./helpers { add_book, code_of, new_reader }
+import ./invitations
 import ./main { play }
-import ./reading { ann_and_bo }
-import ./results { tested_book }
+import ./reading
+import ./samples { ann_and_bo, tested_book }
 
 with scenarios
-
-pub fn add_book(author: TestClient, title: Title = "Tides") -> Text {
-  author.send(Server.books.add(Details { title, blurb: "" }))
-}
 
 test "a newcomer starts a book, renames it, and finds it on her shelf" with test_tabs {
   play(() => {

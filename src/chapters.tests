@@ -2,28 +2,13 @@ import tasks
 import test_tabs { css, role }
 import server/scenarios { TestClient }
 import ./account { joined }
-import ./books { add_book }
-import ./invitations { new_reader }
+import ./books
+import ./helpers { add_book, book_with_chapters, heading_of, new_reader, read_on, titles }
 import ./main { play }
-import ./reading { ann_and_bo, read_on }
+import ./reading
+import ./samples { ann_and_bo }
 
 with scenarios
-
-// Adds a book whose chapters are called "Part 1" and so on, and returns its id.
-pub fn book_with_chapters(author: TestClient, count: Int) -> Text {
-  book = add_book(author)
-  writings = List.filled_by(count, i => Writing { title: "Part {i + 1}", text: "Text of {i + 1}." })
-  author.send(Server.chapters.add(book, writings))
-  book
-}
-
-pub fn heading_of(author: TestClient, book: Str, number: Int) -> Heading {
-  copy author.send(Server.chapters.list(book))[number - 1].heading
-}
-
-fn titles(author: TestClient, book: Str) -> List<Text> {
-  author.send(Server.chapters.list(book)).map(chapter => copy chapter.heading.title)
-}
 
 expect count_words("She left — again.\n\n* * *\nCafé  closed") == 5
 expect count_words("Mr.\u{a0}Vane") == 2

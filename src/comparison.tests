@@ -3,11 +3,10 @@ import test_tabs { BrowserTab, css, role }
 import server/scenarios { TestClient, kill, start }
 import ../share/responses { Interest }
 import ./account { joined, signed_in }
-import ./chapters { Writing, book_with_chapters, heading_of }
-import ./invitations { new_reader }
+import ./chapters { Writing }
+import ./helpers { book_with_chapters, delete_round, heading_of, new_reader, read_on, start_round }
 import ./main { play }
-import ./reading { read_on }
-import ./rounds { bo_returns, delete_round, start_round, two_rounds }
+import ./samples { bo_returns, two_rounds }
 
 with scenarios
 

@@ -1,35 +1,15 @@
 import calls { Edit }
 import test_tabs { css, role }
 import server/scenarios { TestClient, becomes_true, wait }
-import ./chapters { Writing, heading_of }
-import ./invitations { new_reader }
+import ./chapters { Writing }
+import ./helpers { guess_of, heading_of, mark_right, new_reader, read_on, set_twist }
 import ./main { play }
-import ./reading { ann_and_bo, read_on }
-import ./twists { set_twist }
+import ./reading
 import ./books
 import ./quitting
-import ./readers
+import ./samples { ann_and_bo }
 
 with scenarios
-
-pub fn guess_of(author: TestClient, book: Str, reader: Str, number: Int) -> GuessId {
-  responses = author.send(Server.feedback.by_chapter(book))[number - 1].responses
-  response = responses.first_where(it => it.reader == reader) else panic("they haven't reacted")
-  GuessId { reader_id: response.reader_id, number }
-}
-
-pub fn mark_right(author: TestClient, book: Str, reader: Str, number: Int) {
-  author.send(Server.feedback.set_mark(guess_of(author, book, reader, number), book, :right))
-}
-
-pub fn note_of(author: TestClient, book: Str, reader: Str) -> NoteId {
-  listed = author.send(Server.readers.list(book)).first_where(it => it.name == reader)
-  NoteId { book_id: book, reader_id: listed?.id else panic("they haven't joined") }
-}
-
-pub fn mark_note_right(author: TestClient, book: Str, reader: Str) {
-  author.send(Server.feedback.mark_note(note_of(author, book, reader), true))
-}
 
 fn marks_on(author: TestClient, book: Str, number: Int) -> List<Mark?> {
   author.send(Server.feedback.by_chapter(book))[number - 1].responses.map(it => it.mark)

@@ -1,27 +1,12 @@
 import test_tabs { css, open_tab }
 import server/scenarios { TestClient, anonymous }
 import ./account { join_by_form, joined }
-import ./books { add_book }
-import ./chapters { book_with_chapters }
+import ./helpers { add_book, book_with_chapters, code_of, first_reader_id, new_reader }
 import ./main { play }
-import ./readers { first_reader_id }
-import ./reading { ann_and_bo }
+import ./readers
+import ./samples { ann_and_bo }
 
 with scenarios
-
-// Returns the book's code, and first makes a link if there's none.
-pub fn code_of(author: TestClient, book: Str) -> Text {
-  if author.send(Server.invitations.current_code(book)) is some(code) { return code }
-  author.send(Server.invitations.renew(book))
-  code_of(author, book)
-}
-
-// Has someone make an account, and join the book by its link.
-pub fn new_reader(author: TestClient, book: Str, name: Str) -> TestClient {
-  reader = joined(name)
-  reader.send(Server.invitations.join(book, code_of(author, book)))
-  reader
-}
 
 test "the link shows a book's jacket to anyone, and lets in all but its author" {
   play(() => {

@@ -5,15 +5,15 @@ import server/scenarios { TestClient, kill, start }
 import ../share/responses { Interest }
 import ./account { joined }
 import ./books
-import ./chapters { Writing, book_with_chapters }
+import ./chapters { Writing }
 import ./comparison { ComparedChapter }
 import ./feedback { GuessId, NoteId }
-import ./invitations { new_reader }
+import ./helpers {
+  book_with_chapters, delete_round, heading_of, join_round, new_reader, set_twist, start_round,
+}
 import ./main { play }
 import ./progress { Standing }
 import ./results { ChapterResult, Results, TwistResult }
-import ./rounds { delete_round, join_round, start_round }
-import ./twists { set_twist }
 import ./reading
 import ./readers
 import ./quitting
@@ -207,7 +207,7 @@ fn Scene.mark_note(self, edit tester: Tester, who: Int, is_right: Bool) {
 // Moves a chapter to the end, or else deletes it.
 fn Scene.take_out(self, edit model: Model, number: Int, is_moved: Bool) {
   if number > model.titles.size { return }
-  heading = chapters.heading_of(@ann, @book, number)
+  heading = heading_of(@ann, @book, number)
   call = if is_moved {
     Server.chapters.move(@book, heading.id, none)
   } else {

@@ -3,14 +3,14 @@ import tasks
 import test_tabs { BrowserTab, css, role }
 import server/scenarios { TestClient, kill, start }
 import ./account { joined, signed_in }
-import ./chapters { book_with_chapters }
-import ./feedback { guess_of, mark_note_right, mark_right, note_of }
-import ./invitations { new_reader }
+import ./feedback
+import ./helpers {
+  book_with_chapters, delete_round, guess_of, mark_note_right, mark_right, move_on, new_reader,
+  note_of, read_on, set_twist, start_round,
+}
 import ./main { play }
-import ./reading { read_on }
+import ./reading
 import ./results { TwistResult }
-import ./rounds { delete_round, move_on, start_round }
-import ./twists { set_twist }
 import ./books
 import ./comparison
 import ./quitting

@@ -1,12 +1,11 @@
 import test_tabs { BrowserTab, css, role }
 import server/scenarios { TestClient, served_routes, wait }
 import ./account { joined }
-import ./chapters { book_with_chapters }
-import ./invitations { new_reader }
+import ./helpers { book_with_chapters, journal_of, new_reader, read_on, set_twist }
 import ./main { play }
-import ./reading { ann_and_bo, journal_of, read_on }
-import ./twists { set_twist }
+import ./reading
 import ./feedback
+import ./samples { ann_and_bo }
 
 with scenarios
 

@@ -1,18 +1,15 @@
 import test_tabs { css }
 import server/scenarios { TestClient, becomes_true }
-import ./feedback { guess_of }
-import ./invitations { code_of, new_reader }
+import ./feedback
+import ./helpers { code_of, first_reader_id, guess_of, journal_of, new_reader, read_on, set_twist }
+import ./invitations
 import ./main { play }
-import ./reading { ann_and_bo, journal_of, read_on }
-import ./results { tested_book }
-import ./twists { set_twist }
+import ./reading
+import ./results
 import ./quitting
+import ./samples { ann_and_bo, tested_book }
 
 with scenarios
-
-pub fn first_reader_id(author: TestClient, book: Str) -> Text {
-  copy author.send(Server.readers.list(book))[0].id
-}
 
 test "a removed reader is shut out but hasn't quit, and comes back to the same place" {
   play(() => {

@@ -2,34 +2,15 @@ import tasks
 import test_tabs { BrowserTab, css }
 import server/scenarios { TestClient, becomes_true, kill, start, wait }
 import ./account { joined }
-import ./chapters { Writing, book_with_chapters }
-import ./invitations { code_of, new_reader }
+import ./chapters { Writing }
+import ./helpers { add_book, code_of, journal_of, new_reader, read_on }
+import ./invitations
 import ./main { play }
-import ./books { add_book }
+import ./books
 import ./quitting
+import ./samples { ann_and_bo }
 
 with scenarios
-
-// Opens each next chapter and gives it the next of these ratings.
-pub fn read_on(reader: TestClient, book: Str, ratings: [Interest]) {
-  for interest in ratings {
-    number = journal_of(reader, book).chapters.count(it => it.reaction is not none) + 1
-    reader.send(Server.reading.open(book, number))
-    reader.send(Server.reading.react(book, number, interest, "Guess {number}"))
-  }
-}
-
-pub fn journal_of(reader: TestClient, book: Str) -> Journal {
-  reader.send(Server.reading.journal(book))
-}
-
-// Returns Ann, her book of three chapters, and Bo, who has joined it.
-pub fn ann_and_bo() -> (TestClient, Text, TestClient) {
-  ann = joined("ann")
-  book = book_with_chapters(ann, 3)
-  bo = new_reader(ann, book, "bo")
-  (ann, book, bo)
-}
 
 test "each chapter stays locked until the one before it has a reaction" {
   play(() => {

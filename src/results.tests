@@ -1,47 +1,13 @@
 import test_tabs { BrowserTab, css }
 import server/scenarios { TestClient, becomes_true, wait }
 import ./account { joined, signed_in }
-import ./chapters { book_with_chapters }
-import ./feedback { mark_right }
-import ./invitations { new_reader }
+import ./helpers { book_with_chapters, new_reader, read_on, set_twist }
 import ./main { play }
-import ./reading { ann_and_bo, read_on }
-import ./twists { set_twist }
-import ./books
+import ./reading
 import ./quitting
+import ./samples { ann_and_bo, tested_book }
 
 with scenarios
-
-// Returns Ann and her complete book of five chapters, whose twist is in the fourth. A star is a
-// guess that she has marked as right.
-//
-//     bo    5   4*  2   5   5   finished
-//     cy    4   4   3*  5   4   finished
-//     di    4   5   2   4*      has opened chapter 5
-//     ed    3   2               opened chapter 3, and gave up
-//     flo   5*                  hasn't opened chapter 2
-//     gus                       hasn't started
-pub fn tested_book() -> (TestClient, Text) {
-  ann = joined("ann")
-  book = book_with_chapters(ann, 5)
-  ann.send(Server.books.set_complete(book, true))
-  set_twist(ann, book, 4)
-  [bo, cy, di, ed, flo, _] =
-    ["bo", "cy", "di", "ed", "flo", "gus"].map(name => new_reader(ann, book, name)) else never
-  read_on(bo, book, [5, 4, 2, 5, 5])
-  read_on(cy, book, [4, 4, 3, 5, 4])
-  read_on(di, book, [4, 5, 2, 4])
-  di.send(Server.reading.open(book, 5))
-  read_on(ed, book, [3, 2])
-  ed.send(Server.reading.open(book, 3))
-  ed.send(Server.quitting.give_up(book, 3, :too_slow))
-  read_on(flo, book, [5])
-  for (name, number) in [("bo", 2), ("cy", 3), ("di", 4), ("flo", 1)] {
-    mark_right(ann, book, name, number)
-  }
-
-  (ann, book)
-}
 
 test "the results match figures that were worked out by hand" {
   play(() => {

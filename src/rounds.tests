@@ -3,82 +3,23 @@ import tasks
 import test_tabs { css }
 import server/scenarios { TestClient, becomes_true, kill }
 import ./account { joined, signed_in }
-import ./books { Details, add_book }
-import ./chapters { Writing, book_with_chapters, heading_of }
-import ./feedback { mark_right }
-import ./invitations { code_of, new_reader }
+import ./books { Details }
+import ./chapters { Writing }
+import ./feedback
+import ./helpers {
+  add_book, book_with_chapters, code_of, delete_round, heading_of, join_round, journal_of, move_on,
+  new_reader, read_on, start_round, titles,
+}
+import ./invitations
 import ./main { play }
-import ./reading { journal_of, read_on }
+import ./reading
 import ./readers
-import ./twists { set_twist }
+import ./samples { bo_returns, first_round, reshape_round, two_rounds }
+import ./twists
 import ./quitting
 import ./results { Results }
 
 with scenarios
-
-pub fn start_round(author: TestClient, book: Str) -> Text { author.send(Server.rounds.start(book)) }
-
-pub fn delete_round(author: TestClient, book: Str) {
-  author.send(Server.books.delete(Seen.of(author.send(Server.books.one(book)))))
-}
-
-fn titles(author: TestClient, book: Str) -> List<Text> {
-  author.send(Server.chapters.list(book)).map(it => copy it.heading.title)
-}
-
-// Returns Ann and her complete book, with chapters A to D and the twist in D. A star is a guess
-// that she has marked as right.
-//
-//     bo    4*  2   3   5   finished
-//     cy    5   2*  3   4   finished
-//     di    4   1           gave up at B
-//     ed    5               has opened B
-pub fn first_round() -> (TestClient, Text) {
-  ann = joined("ann")
-  book = add_book(ann)
-  writings = ["A", "B", "C", "D"].map(it => Writing { title: it, text: "Text of {it}." })
-  ann.send(Server.chapters.add(book, writings))
-  ann.send(Server.books.set_complete(book, true))
-  set_twist(ann, book, 4)
-  [bo, cy, di, ed] = ["bo", "cy", "di", "ed"].map(name => new_reader(ann, book, name)) else never
-  read_on(bo, book, [4, 2, 3, 5])
-  read_on(cy, book, [5, 2, 3, 4])
-  read_on(di, book, [4, 1])
-  di.send(Server.quitting.give_up(book, 2, :too_slow))
-  read_on(ed, book, [5])
-  ed.send(Server.reading.open(book, 2))
-  mark_right(ann, book, "bo", 1)
-  mark_right(ann, book, "cy", 2)
-  (ann, book)
-}
-
-// Deletes C, moves B first, rewrites it as "New B", and adds N before D.
-fn revise(ann: TestClient, book: Str) {
-  [a, b, c, d] = [1, 2, 3, 4].map(number => heading_of(ann, book, number)) else never
-  ann.send(Server.chapters.delete(book, Seen.of(c)))
-  ann.send(Server.chapters.move(book, b.id, a.id))
-  was = ann.send(Server.chapters.one(book, b.id)).writing
-  now = Writing { title: "New B", text: "Faster." }
-  _ = ann.send(Server.chapters.update(book, b.id, Edit.of(was, now)))
-  ann.send(Server.chapters.add(book, [Writing { title: "N", text: "Text of N." }]))
-  ann.send(Server.chapters.move(book, heading_of(ann, book, 4).id, d.id))
-}
-
-// Returns Ann, her first round, and the second, whose chapters are B, A, N and D.
-//
-//     flo   4   4   3*  5   finished
-//     gus   5   3   4   4   finished
-//     hal   4
-pub fn two_rounds() -> (TestClient, Text, Text) {
-  (ann, first) = first_round()
-  second = start_round(ann, first)
-  revise(ann, second)
-  read_on(new_reader(ann, second, "flo"), second, [4, 4, 3, 5])
-  read_on(new_reader(ann, second, "gus"), second, [5, 3, 4, 4])
-  read_on(new_reader(ann, second, "hal"), second, [4])
-  mark_right(ann, second, "flo", 3)
-  (ann, first, second)
-}
 
 test "a new round copies the book, but no readers, reactions, marks or link" {
   play(() => {
@@ -108,7 +49,7 @@ test "starting, editing or deleting a round leaves the other as it was" {
     (ann, first) = first_round()
     before = ann.send(Server.results.summary(first))
     second = start_round(ann, first)
-    revise(ann, second)
+    reshape_round(ann, second)
     expect titles(ann, second) == ["New B", "A", "N", "D"]
     expect ann.send(Server.results.summary(first)) == before
     expect signed_in("ed").send(Server.reading.chapter_text(first, 2)) == "Text of B."
@@ -124,7 +65,7 @@ test "only the author starts a round, only from the latest, and with a number th
   play(() => {
     (ann, first) = first_round()
     second = start_round(ann, first)
-    revise(ann, second)
+    reshape_round(ann, second)
     expect start_round(ann, first) fails e and e.message.contains("a later round")
     flo = new_reader(ann, second, "flo")
     expect start_round(flo, second) fails e and e.kind is :not_found
@@ -156,16 +97,6 @@ test "of three calls at once to start the next round, one does" {
 }
 
 // ## Moving on
-
-pub fn join_round(reader: TestClient, author: TestClient, book: Str) {
-  reader.send(Server.invitations.join(book, code_of(author, book)))
-}
-
-// Has someone who has read another round join this one, and confirm that they're opening it.
-pub fn move_on(reader: TestClient, author: TestClient, book: Str) {
-  join_round(reader, author, book)
-  reader.send(Server.reading.open(book, 1, true))
-}
 
 test "a reader who opens another round can only reread the last, and hasn't quit" {
   play(() => {
@@ -261,15 +192,6 @@ test "of two rounds that a reader opens at once, one has to be confirmed" {
 }
 
 // ## Returning readers
-
-// Bo rates the second round's B and A 1 each and gives up, and Ann marks his first guess as right.
-pub fn bo_returns(ann: TestClient, second: Str) {
-  bo = signed_in("bo")
-  move_on(bo, ann, second)
-  read_on(bo, second, [1, 1])
-  bo.send(Server.quitting.give_up(second, 2, :predictable))
-  mark_right(ann, second, "bo", 1)
-}
 
 fn returning_names(author: TestClient, book: Str) -> List<Text> {
   author.send(Server.readers.list(book)).filter(it => it.is_returning).map(it => copy it.name)

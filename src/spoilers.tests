@@ -4,14 +4,18 @@ import calls { Edit }
 import server/scenarios { TestClient, anonymous }
 import server/two_worlds { Worlds }
 import ./account { signed_in }
-import ./chapters { Writing, heading_of }
-import ./feedback { guess_of, mark_right, note_of }
-import ./invitations { code_of, new_reader }
+import ./chapters { Writing }
+import ./feedback
+import ./helpers {
+  code_of, first_reader_id, guess_of, heading_of, journal_of, mark_right, new_reader, note_of,
+  read_on, set_twist, start_round,
+}
+import ./invitations
 import ./main { play }
-import ./reading { ann_and_bo, journal_of, read_on }
-import ./readers { first_reader_id }
-import ./rounds { start_round }
-import ./twists { TwistNote, set_twist }
+import ./reading
+import ./readers
+import ./samples { ann_and_bo }
+import ./twists { TwistNote }
 import ./books
 
 with scenarios

@@ -2,17 +2,11 @@ import calls { Seen }
 import test_tabs { css }
 import server/scenarios { TestClient }
 import ./account { joined }
-import ./chapters { book_with_chapters, heading_of }
+import ./chapters
+import ./helpers { book_with_chapters, heading_of, set_twist }
 import ./main { play }
 
 with scenarios
-
-pub fn set_twist(author: TestClient, book: Str, number: Int, summary: Note = "He's the landlord.") {
-  chosen = TwistNote { chapter_id: heading_of(author, book, number).id, summary }
-  _ = author.send(
-    Server.twists.update(book, Edit.of(author.send(Server.twists.note(book)), chosen))
-  )
-}
 
 test "the twist follows its chapter when that's moved" with test_tabs {
   play(() => {
