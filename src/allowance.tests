@@ -11,7 +11,9 @@ import server/store
 import ./account { UserName, joined, signed_in }
 import ./books { Details }
 import ./chapters { Writing }
-import ./helpers { add_book, code_of, heading_of, mark_right, new_reader, read_on, start_round }
+import ./helpers {
+  add_book, code_of, heading_of, mark_right, new_reader, read_on, revise, start_round,
+}
 import ./invitations
 import ./main { play }
 import ./rounds
@@ -46,12 +48,6 @@ fn nearly_full_account() -> (TestClient, Text) {
   book = add_book(ann)
   add_full_chapters(ann, book, 1)
   (ann, book)
-}
-
-fn revise(author: TestClient, book: Str, number: Int, now: Writing) {
-  id = heading_of(author, book, number).id
-  was = author.send(Server.chapters.one(book, id)).writing
-  _ = author.send(Server.chapters.update(book, id, Edit.of(was, now)))
 }
 
 fn chapter_count(author: TestClient, book: Str) -> Int {

@@ -3,7 +3,9 @@ import test_tabs { css, role }
 import server/scenarios { TestClient }
 import ./account { joined }
 import ./books
-import ./helpers { add_book, book_with_chapters, heading_of, new_reader, read_on, titles }
+import ./helpers {
+  add_book, book_with_chapters, heading_of, new_reader, read_on, revise, revision, titles,
+}
 import ./main { play }
 import ./reading
 import ./samples { ann_and_bo }
@@ -41,15 +43,10 @@ test "a chapter that was rewritten elsewhere isn't overwritten or deleted unseen
     ann = joined("ann")
     book = book_with_chapters(ann, 1)
     seen = heading_of(ann, book, 1)
-    was = ann.send(Server.chapters.one(book, seen.id)).writing
-    _ = ann.send(Server.chapters.update(book, seen.id, Edit.of(was, Writing {
-      ..was,
-      text: "New",
-    })))
+    late = revision(ann, book, 1, Writing { title: "Part 1", text: "Other" })
+    revise(ann, book, 1, Writing { title: "Part 1", text: "New" })
 
-    late = Edit.of(was, Writing { ..was, text: "Other" })
-    expect ann.send(Server.chapters.update(book, seen.id, late)) fails e
-      and e.code == "changed_elsewhere"
+    expect ann.send(late) fails e and e.code == "changed_elsewhere"
     expect ann.send(Server.chapters.delete(book, Seen.of(seen))) fails e
       and e.code == "changed_elsewhere"
   })

@@ -2,7 +2,7 @@ import calls { Edit }
 import test_tabs { css, role }
 import server/scenarios { TestClient, becomes_true, wait }
 import ./chapters { Writing }
-import ./helpers { guess_of, heading_of, mark_right, new_reader, read_on, set_twist }
+import ./helpers { guess_of, mark_right, new_reader, read_on, revise, set_twist }
 import ./main { play }
 import ./reading
 import ./books
@@ -50,13 +50,11 @@ test "a reaction is to an earlier draft once the text has changed, but not the t
     (ann, book, bo) = ann_and_bo()
     read_on(bo, book, [3])
     wait(1m)
-    id = heading_of(ann, book, 1).id
-    was = ann.send(Server.chapters.one(book, id)).writing
-    now = Writing { title: "New", text: each(was.text, "Rewritten") }
-    _ = ann.send(Server.chapters.update(book, id, Edit.of(was, now)))
+    text = each("Text of 1.", "Rewritten")
+    revise(ann, book, 1, Writing { title: "New", text })
     read_on(new_reader(ann, book, "cy"), book, [3])
     responses = ann.send(Server.feedback.by_chapter(book))[0].responses
-    expect responses.map(it => it.is_to_earlier_draft) == [now.text != was.text, false]
+    expect responses.map(it => it.is_to_earlier_draft) == [text == "Rewritten", false]
   })
 }
 
@@ -134,9 +132,7 @@ test "a quit from before a rewrite is labeled, and so are the spreadsheet's rows
     read_on(bo, book, [1])
     bo.send(Server.quitting.give_up(book, 1, :confusing))
     wait(1m)
-    id = heading_of(ann, book, 1).id
-    was = ann.send(Server.chapters.one(book, id)).writing
-    _ = ann.send(Server.chapters.update(book, id, Edit.of(was, Writing { ..was, text: "Clearer" })))
+    revise(ann, book, 1, Writing { title: "Part 1", text: "Clearer" })
     cy = new_reader(ann, book, "cy")
     read_on(cy, book, [4])
     cy.send(Server.quitting.give_up(book, 1, :no_time))

@@ -1,6 +1,6 @@
 // The steps that scenes share. Those for accounts are in account.tests and people.tests, and
 // samples.tests has books that are ready to use.
-import calls { Edit, Seen }
+import calls { Edit, ExportCall, Seen }
 import server/scenarios { TestClient }
 import ../share/responses { Interest }
 import ./account { joined }
@@ -36,6 +36,17 @@ pub fn titles(author: TestClient, book: Str) -> List<Text> {
   author.send(Server.chapters.list(book)).map(chapter => copy chapter.heading.title)
 }
 
+// The call that would replace a chapter, as it stands now, with this.
+pub fn revision(author: TestClient, book: Str, number: Int, now: Writing) -> ExportCall<Writing> {
+  id = heading_of(author, book, number).id
+  was = author.send(Server.chapters.one(book, id)).writing
+  Server.chapters.update(book, id, Edit.of(was, now))
+}
+
+pub fn revise(author: TestClient, book: Str, number: Int, now: Writing) {
+  _ = author.send(revision(author, book, number, now))
+}
+
 pub fn set_twist(author: TestClient, book: Str, number: Int, summary: Note = "He's the landlord.") {
   chosen = TwistNote { chapter_id: heading_of(author, book, number).id, summary }
   _ = author.send(
@@ -59,8 +70,13 @@ pub fn new_reader(author: TestClient, book: Str, name: Str) -> TestClient {
   reader
 }
 
-pub fn first_reader_id(author: TestClient, book: Str) -> Text {
-  copy author.send(Server.readers.list(book))[0].id
+pub fn reader_id(author: TestClient, book: Str, name: Str) -> Text {
+  listed = author.send(Server.readers.list(book)).first_where(it => it.name == name)
+  listed?.id else panic("they haven't joined")
+}
+
+pub fn set_removed(author: TestClient, book: Str, name: Str, is_removed: Bool) {
+  author.send(Server.readers.set_removed(book, reader_id(author, book, name), is_removed))
 }
 
 // Opens each next chapter and gives it the next of these ratings.
@@ -79,9 +95,7 @@ pub fn journal_of(reader: TestClient, book: Str) -> Journal {
 // ## Marking
 
 pub fn guess_of(author: TestClient, book: Str, reader: Str, number: Int) -> GuessId {
-  responses = author.send(Server.feedback.by_chapter(book))[number - 1].responses
-  response = responses.first_where(it => it.reader == reader) else panic("they haven't reacted")
-  GuessId { reader_id: response.reader_id, number }
+  GuessId { reader_id: reader_id(author, book, reader), number }
 }
 
 pub fn mark_right(author: TestClient, book: Str, reader: Str, number: Int) {
@@ -89,8 +103,7 @@ pub fn mark_right(author: TestClient, book: Str, reader: Str, number: Int) {
 }
 
 pub fn note_of(author: TestClient, book: Str, reader: Str) -> NoteId {
-  listed = author.send(Server.readers.list(book)).first_where(it => it.name == reader)
-  NoteId { book_id: book, reader_id: listed?.id else panic("they haven't joined") }
+  NoteId { book_id: book, reader_id: reader_id(author, book, reader) }
 }
 
 pub fn mark_note_right(author: TestClient, book: Str, reader: Str) {

@@ -1,9 +1,8 @@
 import test_tabs { css, open_tab }
 import server/scenarios { TestClient, anonymous }
 import ./account { join_by_form, joined }
-import ./helpers { add_book, book_with_chapters, code_of, first_reader_id, new_reader }
+import ./helpers { add_book, book_with_chapters, code_of, new_reader, set_removed }
 import ./main { play }
-import ./readers
 import ./samples { ann_and_bo }
 
 with scenarios
@@ -94,12 +93,12 @@ test "a link that was turned off while its page was open says so" with test_tabs
 test "the link tells a removed reader so, until they're let back in" with test_tabs {
   play(() => {
     (ann, book, bo) = ann_and_bo()
-    ann.send(Server.readers.set_removed(book, first_reader_id(ann, book), true))
+    set_removed(ann, book, "bo", true)
     tab = bo.open_tab("/join/{book}/{code_of(ann, book)}")
     expect tab.texts(css(".card h2")) == ["The author has removed you from this book."]
     expect tab.count(css("main :is(button, .button)")) == 0
 
-    ann.send(Server.readers.set_removed(book, first_reader_id(ann, book), false))
+    set_removed(ann, book, "bo", false)
     tab.reload()
     expect tab.texts(css(".card h2")) == ["You've already joined"]
     expect tab.texts(css("main :is(button, .button)")) == ["Go to the book"]

@@ -1,7 +1,9 @@
 import test_tabs { css }
 import server/scenarios { TestClient, becomes_true }
 import ./feedback
-import ./helpers { code_of, first_reader_id, guess_of, journal_of, new_reader, read_on, set_twist }
+import ./helpers {
+  code_of, guess_of, journal_of, new_reader, read_on, reader_id, set_removed, set_twist,
+}
 import ./invitations
 import ./main { play }
 import ./reading
@@ -16,7 +18,7 @@ test "a removed reader is shut out but hasn't quit, and comes back to the same p
     (ann, book, bo) = ann_and_bo()
     read_on(bo, book, [4])
     bo.send(Server.reading.open(book, 2))
-    ann.send(Server.readers.set_removed(book, first_reader_id(ann, book), true))
+    set_removed(ann, book, "bo", true)
 
     expect bo.send(Server.reading.shelf()).is_empty()
     expect bo.send(Server.reading.chapter_text(book, 1)) fails e and e.kind is :forbidden
@@ -32,7 +34,7 @@ test "a removed reader is shut out but hasn't quit, and comes back to the same p
     expect results.standings == [:removed] and results.chapters[0].ratings == [4]
     expect results.chapters.all(it => it.quit == 0 and it.resting == 0)
 
-    ann.send(Server.readers.set_removed(book, first_reader_id(ann, book), false))
+    set_removed(ann, book, "bo", false)
     expect journal_of(bo, book).chapters.size == 2
   })
 }
@@ -40,7 +42,7 @@ test "a removed reader is shut out but hasn't quit, and comes back to the same p
 test "a reader can't list the others, remove one, or let themselves back in" {
   play(() => {
     (ann, book, bo) = ann_and_bo()
-    (cy, bo_id) = (new_reader(ann, book, "cy"), first_reader_id(ann, book))
+    (cy, bo_id) = (new_reader(ann, book, "cy"), reader_id(ann, book, "bo"))
     expect cy.send(Server.readers.list(book)) fails e and e.kind is :not_found
     expect cy.send(Server.readers.set_removed(book, bo_id, true)) fails e and e.kind is :not_found
     ann.send(Server.readers.set_removed(book, bo_id, true))

@@ -8,7 +8,7 @@ import ./chapters { Writing }
 import ./feedback
 import ./helpers {
   add_book, book_with_chapters, code_of, delete_round, heading_of, join_round, journal_of, move_on,
-  new_reader, read_on, start_round, titles,
+  new_reader, read_on, set_removed, start_round, titles,
 }
 import ./invitations
 import ./main { play }
@@ -130,13 +130,13 @@ test "a reader who opens another round can only reread the last, and hasn't quit
 test "one who finished, gave up or was removed shows as that, but their part is over too" {
   play(() => {
     (ann, first) = first_round()
-    (second, ed_id) = (start_round(ann, first), ann.send(Server.readers.list(first))[3].id)
-    ann.send(Server.readers.set_removed(first, ed_id, true))
+    second = start_round(ann, first)
+    set_removed(ann, first, "ed", true)
     for name in ["bo", "di", "ed"] { move_on(signed_in(name), ann, second) }
     expect ann.send(Server.results.summary(first)).standings
       == [:finished, :finished, :gave_up, :removed]
 
-    ann.send(Server.readers.set_removed(first, ed_id, false))
+    set_removed(ann, first, "ed", false)
     ann.send(Server.chapters.add(first, [Writing { title: "E", text: "More." }]))
     expect ann.send(Server.results.summary(first)).standings
       == [:moved_on, :reading, :gave_up, :moved_on]
@@ -147,8 +147,8 @@ test "one who finished, gave up or was removed shows as that, but their part is 
 test "one who finished, gave up or was removed is asked before moving on too" {
   play(() => {
     (ann, first) = first_round()
-    (second, ed_id) = (start_round(ann, first), ann.send(Server.readers.list(first))[3].id)
-    ann.send(Server.readers.set_removed(first, ed_id, true))
+    second = start_round(ann, first)
+    set_removed(ann, first, "ed", true)
     for reader in ["bo", "di", "ed"].map(name => signed_in(name)) {
       join_round(reader, ann, second)
       expect reader.send(Server.reading.open(second, 1)) fails e and e.code == "would_move_on"

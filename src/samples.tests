@@ -5,8 +5,8 @@ import ./account { joined, signed_in }
 import ./books
 import ./chapters { Writing }
 import ./helpers {
-  add_book, book_with_chapters, heading_of, mark_right, move_on, new_reader, read_on, set_twist,
-  start_round,
+  add_book, book_with_chapters, heading_of, mark_right, move_on, new_reader, read_on, revise,
+  set_twist, start_round,
 }
 import ./quitting
 import ./reading
@@ -81,9 +81,7 @@ pub fn reshape_round(ann: TestClient, book: Str) {
   [a, b, c, d] = [1, 2, 3, 4].map(number => heading_of(ann, book, number)) else never
   ann.send(Server.chapters.delete(book, Seen.of(c)))
   ann.send(Server.chapters.move(book, b.id, a.id))
-  was = ann.send(Server.chapters.one(book, b.id)).writing
-  now = Writing { title: "New B", text: "Faster." }
-  _ = ann.send(Server.chapters.update(book, b.id, Edit.of(was, now)))
+  revise(ann, book, 1, Writing { title: "New B", text: "Faster." })
   ann.send(Server.chapters.add(book, [Writing { title: "N", text: "Text of N." }]))
   ann.send(Server.chapters.move(book, heading_of(ann, book, 4).id, d.id))
 }

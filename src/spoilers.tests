@@ -7,18 +7,19 @@ import ./account { signed_in }
 import ./chapters { Writing }
 import ./feedback
 import ./helpers {
-  code_of, first_reader_id, guess_of, heading_of, journal_of, mark_right, new_reader, note_of,
-  read_on, set_twist, start_round,
+  code_of, guess_of, heading_of, journal_of, mark_right, new_reader, note_of, read_on, revise,
+  revision, set_removed, set_twist, start_round,
 }
 import ./invitations
 import ./main { play }
 import ./reading
-import ./readers
 import ./samples { ann_and_bo }
 import ./twists { TwistNote }
 import ./books
 
 with scenarios
+
+const wedding = Writing { title: "Wedding", text: "Reader, she married him." }
 
 test "a reader can't tell what the twist is, or which chapter has it" {
   set_time_limit(5m)
@@ -66,12 +67,12 @@ test "neither a reader nor an admin can tell what's in a locked chapter" {
   two_worlds.run(play, worlds => {
     (ann, book, bo) = ann_and_bo()
     bo.send(Server.reading.open(book, 1))
-    last = heading_of(ann, book, 3).id
-    was = ann.send(Server.chapters.one(book, last)).writing
-    rewrite = Edit.of(was, Writing { title: "Wedding", text: "Reader, she married him." })
-    _ = worlds.secretly(owner: ann, outsiders: [bo, signed_in("admin")], () => {
-      ann.post_call(Server.chapters.update(book, last, rewrite))
-    })
+    revising = revision(ann, book, 3, wedding)
+    _ = worlds.secretly(
+      owner: ann,
+      outsiders: [bo, signed_in("admin")],
+      () => ann.post_call(revising),
+    )
   })
 }
 
@@ -97,7 +98,7 @@ test "a reader can't tell that there's another round, or what happens in it" {
     read_on(bo, book, [3])
     _ = worlds.secretly(owner: ann, outsiders: [bo, anonymous()], () => {
       second = start_round(ann, book)
-      rewrite_chapter(ann, second, 1)
+      revise(ann, second, 1, wedding)
       cy.send(Server.invitations.join(second, code_of(ann, second)))
 
       // The outsiders try every code that they overhear, and one that works is an invitation.
@@ -124,7 +125,7 @@ fn keep_secrets_from(
   _ = worlds.secretly(owner: ann, outsiders: [bo], () => {
     set_twist(ann, book, 2)
     mark_right(ann, book, "bo", 1)
-    for number in hidden { rewrite_chapter(ann, book, number) }
+    for number in hidden { revise(ann, book, number, wedding) }
     cy.send(Server.reading.react(book, 1, 1, "Twins"))
     cy.post_call(Server.quitting.give_up(book, 1, :predictable))
   })
@@ -156,14 +157,7 @@ test "a reader who has been removed learns no secret, and nothing of any chapter
   two_worlds.run(play, worlds => {
     (ann, book, bo) = ann_and_bo()
     read_on(bo, book, [3])
-    ann.send(Server.readers.set_removed(book, first_reader_id(ann, book), true))
+    set_removed(ann, book, "bo", true)
     keep_secrets_from(edit worlds, bo, ann, book, [1, 2, 3])
   })
-}
-
-fn rewrite_chapter(author: TestClient, book: Str, number: Int) {
-  id = heading_of(author, book, number).id
-  was = author.send(Server.chapters.one(book, id)).writing
-  now = Writing { title: "Wedding", text: "Reader, she married him." }
-  _ = author.send(Server.chapters.update(book, id, Edit.of(was, now)))
 }
