@@ -3,21 +3,20 @@ import error
 import tasks
 import test_tabs
 import server/backend
-import server/members
 import server/private_rows { Private }
 import server/saved_state
-import server/scenarios { TestClient, kill, run_command, start }
-import server/store
-import ./account { UserName, joined, signed_in }
+import server/scenarios { TestClient, kill, start }
+import ./account { joined, signed_in }
 import ./books { Details }
 import ./chapters { Writing }
+import ./earlier_release { OldBook, play_after_upgrade }
 import ./helpers {
   add_book, code_of, heading_of, mark_right, new_reader, read_on, revise, start_round,
 }
 import ./invitations
 import ./main { play }
 import ./rounds
-import ./rows { Book, BookIndexes, Chapter, Prose }
+import ./rows { Book, Chapter, Prose }
 import ./quitting
 
 with scenarios
@@ -192,60 +191,20 @@ test "a chapter, a paste or a revision that's refused stays on the screen" with 
 
 // ## Data from before the allowance
 
-// The tables as they were, with no index of characters and no rules.
-type EarlierState {
-  names: store.Table<Text, UserName> = store.Table(),
-  books: store.Table<Text, Book, store.InMemory, BookIndexes> = store.Table(),
-  chapters: store.Table<(Text, Text), Private<Chapter>> = store.Table(),
-}
-
-EarlierState is store.Tables
-
-EarlierState is saved_state.Stored {
-  keeps_members = true
-  keeps_jobs = true
-
-  fn rules(_before: EarlierState, _after: EarlierState, edit _tx: saved_state.Tx) {}
-}
-
-fn earlier_release(_name: Str) -> u8 {
-  save_too_much() catch e { panic("the earlier release failed: {e}") }
-  0
-}
-
-// Adds an account with 101 chapters of 200,000 characters. It's staff, since adding any other takes
-// a server, and the allowance is the same for every role.
-fn save_too_much() {
-  database = saved_state.Database<EarlierState>.new()
-  with saved_state.Store = database.open(state.store_options) {
-    members.add_admin_from_env_with("EMAIL", "PASSWORD", database, (draft, user) => {
-      chapter_ids = List.filled_by(101, index => "{index}")
-      book = Book { author_id: user.id, title: "Long", blurb: "", chapter_ids }
-      draft.state.books.put("long", book)
-      for id in chapter_ids {
-        draft.state.chapters.put(("long", id), Private("long", chapter_of(200_000)))
-      }
-    })
-  }
-}
-
+// Ann is staff here, but the allowance is the same for every role.
 test "an account that was already over keeps everything, and may do what doesn't add text" {
   set_time_limit(2m)
-  scenarios.run(main.main, autostart: false, other_programs: earlier_release, () => {
-    earlier = run_command("EMAIL=ed@example.com PASSWORD=a-password", program: "earlier")
-    expect earlier.exit_code == 0
-    start([])
-
-    ed = signed_in("ed")
-    listed = ed.send(Server.chapters.list("long"))
+  play_after_upgrade(OldBook { chapter_count: 101, text: writing(200_000).text }, () => {
+    ann = signed_in("ann")
+    listed = ann.send(Server.chapters.list("long"))
     expect listed.size == 101
     for it in listed {
-      expect ed.send(Server.chapters.one("long", it.heading.id)).writing == writing(200_000)
+      expect ann.send(Server.chapters.one("long", it.heading.id)).writing == writing(200_000)
     }
 
-    revise(ed, "long", 1, writing(199_999))
-    expect revise(ed, "long", 1, writing(200_000)) fails e and e.message == too_much_text
-    _ = add_book(ed)
+    revise(ann, "long", 1, writing(199_999))
+    expect revise(ann, "long", 1, writing(200_000)) fails e and e.message == too_much_text
+    _ = add_book(ann)
   })
 }
 

@@ -1,5 +1,5 @@
 import test_tabs { css, open_tab }
-import server/scenarios { TestClient, anonymous }
+import server/scenarios { anonymous }
 import ./account { join_by_form, joined, signed_in }
 import ./helpers { add_book, code_of, new_reader }
 import ./invitations

@@ -1,6 +1,6 @@
 import tasks
 import test_tabs { css, role }
-import server/scenarios { TestClient }
+import server/scenarios
 import ./account { joined }
 import ./books
 import ./helpers {

@@ -1,4 +1,3 @@
-import calls { Edit }
 import test_tabs { css, role }
 import server/scenarios { TestClient, becomes_true, wait }
 import ./chapters { Writing }

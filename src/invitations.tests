@@ -1,5 +1,5 @@
 import test_tabs { css, open_tab }
-import server/scenarios { TestClient, anonymous }
+import server/scenarios { anonymous }
 import ./account { join_by_form, joined }
 import ./helpers { add_book, book_with_chapters, code_of, new_reader, set_removed }
 import ./main { play }

@@ -1,5 +1,5 @@
 import test_tabs { css }
-import server/scenarios { TestClient, becomes_true }
+import server/scenarios { becomes_true }
 import ./feedback
 import ./helpers {
   code_of, guess_of, journal_of, new_reader, read_on, reader_id, set_removed, set_twist,

@@ -1,6 +1,6 @@
 import tasks
 import test_tabs { BrowserTab, css }
-import server/scenarios { TestClient, becomes_true, kill, start, wait }
+import server/scenarios { becomes_true, kill, start, wait }
 import ./account { joined }
 import ./chapters { Writing }
 import ./helpers { add_book, code_of, journal_of, new_reader, read_on }

@@ -1,5 +1,5 @@
 // The books that several files' scenes start from, with their readers.
-import calls { Edit, Seen }
+import calls { Seen }
 import server/scenarios { TestClient }
 import ./account { joined, signed_in }
 import ./books

@@ -1,6 +1,6 @@
 import calls { Seen }
 import test_tabs { css }
-import server/scenarios { TestClient }
+import server/scenarios
 import ./account { joined }
 import ./chapters
 import ./helpers { book_with_chapters, heading_of, set_twist }
