@@ -18,6 +18,43 @@ test "no route is served beside the one for giving up" {
   })
 }
 
+test "giving up is final, and a screen that's behind can't do it" {
+  play(() => {
+    (_, book, bo) = ann_and_bo()
+    expect bo.send(Server.quitting.give_up(book, 0, :other)) fails e and e.kind is :forbidden
+    read_on(bo, book, [3])
+    bo.send(Server.reading.open(book, 2))
+    expect bo.send(Server.quitting.give_up(book, 1, :other)) fails e
+      and e.message.contains("You're on chapter 2 now")
+
+    bo.send(Server.quitting.give_up(book, 2, :too_slow))
+    for call in [
+      Server.reading.react(book, 2, 3, "Rain"),
+      Server.reading.open(book, 3),
+      Server.quitting.give_up(book, 2, :no_time),
+    ] {
+      expect bo.send(call) fails e and e.message.contains("that's final")
+    }
+
+    expect bo.send(Server.reading.chapter_text(book, 2)) == "Text of 2."
+  })
+}
+
+test "a reader gives up partway through a chapter" with test_tabs {
+  play(() => {
+    (_, book, bo) = ann_and_bo()
+    tab = bo.open_tab("/read/{book}")
+    tab.click("Open chapter 1")
+    tab.click("Give up here")
+    tab.click("It's too slow")
+    tab.click("Give up for good")
+    expect tab.is_visible("You gave up at chapter 1. Thank you for being honest.")
+    expect not tab.is_visible("Seal my reaction")
+    tab.click("Tides")
+    expect tab.texts(css(".guess")) == ["It's too slow"] and tab.is_visible("2 unopened chapters")
+  })
+}
+
 // ## Giving up with a reaction half typed
 
 const guess_field = "What do you think is coming?"

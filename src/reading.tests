@@ -67,28 +67,6 @@ test "only the ending needs no guess, and only reacting to it finishes a book" {
   })
 }
 
-test "giving up is final, and a screen that's behind can't do it" {
-  play(() => {
-    (_, book, bo) = ann_and_bo()
-    expect bo.send(Server.quitting.give_up(book, 0, :other)) fails e and e.kind is :forbidden
-    read_on(bo, book, [3])
-    bo.send(Server.reading.open(book, 2))
-    expect bo.send(Server.quitting.give_up(book, 1, :other)) fails e
-      and e.message.contains("You're on chapter 2 now")
-
-    bo.send(Server.quitting.give_up(book, 2, :too_slow))
-    for call in [
-      Server.reading.react(book, 2, 3, "Rain"),
-      Server.reading.open(book, 3),
-      Server.quitting.give_up(book, 2, :no_time),
-    ] {
-      expect bo.send(call) fails e and e.message.contains("that's final")
-    }
-
-    expect bo.send(Server.reading.chapter_text(book, 2)) == "Text of 2."
-  })
-}
-
 test "neither the author nor a stranger can read as a reader" {
   play(() => {
     (ann, book, _) = ann_and_bo()
@@ -172,21 +150,6 @@ test "typing a locked chapter's address shows none of it" with test_tabs {
     tab.visit("/read/{book}/2")
     expect tab.is_visible("You haven't opened chapter 2 yet.")
     expect not tab.received_text().contains("Part 2") and not tab.received_text().contains("of 2.")
-  })
-}
-
-test "a reader gives up partway through a chapter" with test_tabs {
-  play(() => {
-    (_, book, bo) = ann_and_bo()
-    tab = bo.open_tab("/read/{book}")
-    tab.click("Open chapter 1")
-    tab.click("Give up here")
-    tab.click("It's too slow")
-    tab.click("Give up for good")
-    expect tab.is_visible("You gave up at chapter 1. Thank you for being honest.")
-    expect not tab.is_visible("Seal my reaction")
-    tab.click("Tides")
-    expect tab.texts(css(".guess")) == ["It's too slow"] and tab.is_visible("2 unopened chapters")
   })
 }
 
