@@ -1,7 +1,9 @@
 import test_tabs { css, role }
 import server/scenarios { TestClient, becomes_true, wait }
 import ./chapters { Writing }
-import ./helpers { guess_of, mark_right, new_reader, read_on, revise, set_twist }
+import ./helpers {
+  guess_of, mark_right, move_on, new_reader, read_on, revise, set_twist, start_round,
+}
 import ./main { play }
 import ./reading
 import ./books
@@ -142,5 +144,33 @@ test "a quit from before a rewrite is labeled, and so are the spreadsheet's rows
     tab.click("Download as a spreadsheet")
     expect tab.downloads()[0].text().lines().map(row => Text(row.split(',').list()[8]))
       == ["Draft", "earlier", "", "earlier", ""]
+  })
+}
+
+test "a returning reader's reaction and quit have all their labels, in order" with test_tabs {
+  set_time_limit(2m)
+  play(() => {
+    (ann, first, bo) = ann_and_bo()
+    set_twist(ann, first, 3)
+    bo.send(Server.reading.open(first, 1))
+    second = start_round(ann, first)
+    move_on(bo, ann, second)
+    read_on(bo, second, [2])
+    bo.send(Server.quitting.give_up(second, 1, :predictable, "Twins"))
+    wait(1m)
+    revise(ann, second, 1, Writing { title: "Part 1", text: "Clearer" })
+
+    tab = ann.open_tab("/books/{second}/reactions")
+    tab.click("bo was wrong after chapter 1")
+    tab.click("bo's parting note was right")
+    expect tab.texts(css("li:has(.rating) .badge")) == ["Returning", "Earlier draft"]
+    expect tab.texts(css("li:has(.danger) .badge"))
+      == ["Gave up here", "Returning", "Earlier draft"]
+    tab.click("Download as a spreadsheet")
+    expect tab.downloads()[0].text().trim_prefix("\u{feff}").lines() == [
+      "Chapter,Title,Reader,Interest,Guess,Mark,Gave up because,Note,Draft,Returning",
+      "1,Part 1,bo,2,Guess 1,wrong,,,earlier,Returning",
+      "1,Part 1,bo,,,right,It's too predictable,Twins,earlier,Returning",
+    ]
   })
 }

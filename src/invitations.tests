@@ -77,6 +77,27 @@ test "a visitor follows a copied link, makes an account, and starts the book" wi
   })
 }
 
+test "a new link is only made once she confirms, and those who joined read on" with test_tabs {
+  play(() => {
+    (ann, book, bo) = ann_and_bo()
+    code = code_of(ann, book)
+    desk = ann.open_tab("/books/{book}/readers")
+    link = desk.value("Invitation link")
+    desk.click("New link")
+    desk.click("Cancel")
+    expect desk.value("Invitation link") == link and code_of(ann, book) == code
+
+    desk.click("New link")
+    desk.click("Replace it")
+    expect desk.value("Invitation link").ends_with("/join/{book}/{code_of(ann, book)}")
+    expect open_tab("/join/{book}/{code}", browser: "phone")
+      .is_visible("That invitation no longer works. Ask the author for a new one.")
+    tab = bo.open_tab("/read/{book}", browser: "tablet")
+    tab.click("Open chapter 1")
+    expect tab.is_visible("Text of 1.")
+  })
+}
+
 test "a link that was turned off while its page was open says so" with test_tabs {
   play(() => {
     ann = joined("ann")

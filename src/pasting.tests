@@ -74,6 +74,20 @@ test "a title that only its unseen characters make too long is named, and isn't 
   })
 }
 
+test "a paste with a chapter that's too long adds nothing, and stays on the screen" with test_tabs {
+  play(() => {
+    ann = joined("ann")
+    book = add_book(ann)
+    manuscript = "Chapter 1\nRain.\nChapter 2\n{"a".repeat(200_001)}"
+    tab = ann.open_tab("/books/{book}/chapters/paste")
+    tab.paste("Manuscript", manuscript)
+    tab.click("Add 2 chapters")
+    expect tab.texts(role(:alert))
+      == ["A chapter is over 200,000 characters. Add a heading to split it."]
+    expect tab.value("Manuscript") == manuscript and titles(ann, book).is_empty()
+  })
+}
+
 const paste_too_large = "One paste can add up to 8 MB. Paste it in parts."
 
 test "a paste of over 8 MB is refused in plain words, and stays on the screen" with test_tabs {

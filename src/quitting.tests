@@ -5,6 +5,7 @@ import ./helpers { book_with_chapters, journal_of, new_reader, read_on, set_twis
 import ./main { play }
 import ./reading
 import ./feedback
+import ./books
 import ./samples { ann_and_bo }
 
 with scenarios
@@ -52,6 +53,21 @@ test "a reader gives up partway through a chapter" with test_tabs {
     expect not tab.is_visible("Seal my reaction")
     tab.click("Tides")
     expect tab.texts(css(".guess")) == ["It's too slow"] and tab.is_visible("2 unopened chapters")
+  })
+}
+
+test "the dialog and both buttons go once another device has opened the next chapter"
+    with test_tabs {
+  play(() => {
+    (_, book, bo) = ann_and_bo()
+    read_on(bo, book, [3])
+    tab = bo.open_tab("/read/{book}/1")
+    tab.click(each("Give up here", "I'm giving up"))
+    expect tab.is_visible("Give up at chapter 1?")
+    bo.send(Server.reading.open(book, 2))
+    wait(5s)
+    expect tab.is_visible("On to chapter 2") and tab.count(css(".page button")) == 0
+    expect not tab.is_visible("Give up at chapter 1?")
   })
 }
 
@@ -120,6 +136,55 @@ test "a parting note starts with the guess and the note that weren't sealed" wit
     anns.click("bo's parting note was right")
     anns.click("Readers")
     expect anns.is_visible("After chapter 1")
+  })
+}
+
+fn hints(tab: BrowserTab) -> List<Text> { tab.texts(css("dialog small")) }
+
+test "at the ending, a parting note has a hint once it starts with his note" with test_tabs {
+  play(() => {
+    ann = joined("ann")
+    book = book_with_chapters(ann, 2)
+    ann.send(Server.books.set_complete(book, true))
+    bo = new_reader(ann, book, "bo")
+    read_on(bo, book, [3])
+    tab = bo.open_tab("/read/{book}")
+    tab.click("Open chapter 2")
+    expect not tab.is_visible(guess_field)
+    tab.click("Give up here")
+    expect tab.value(parting_field) == "" and hints(tab).is_empty()
+
+    tab.click("Keep reading")
+    tab.type(note_field, "I saw it coming")
+    tab.click("I'm giving up")
+    expect tab.value(parting_field) == "I saw it coming"
+    expect hints(tab) == ["This starts as what you had typed. Change it as you like."]
+    confirm(tab)
+
+    anns = ann.open_tab("/books/{book}")
+    expect anns.texts(css(".panel h2"))[1] == "1 reader gave up at chapter 2"
+    expect anns.texts(css(".stats :is(dt, dd)"))[..2] == ["Finished", "0"]
+  })
+}
+
+test "a reader who is caught up gives up with an empty note, which has no button" with test_tabs {
+  play(() => {
+    ann = joined("ann")
+    book = book_with_chapters(ann, 1)
+    tab = new_reader(ann, book, "bo").open_tab("/read/{book}")
+    tab.click("Open chapter 1")
+    tab.click("Curious")
+    tab.type(guess_field, "Twins")
+    tab.click("Seal my reaction")
+    expect tab.is_visible("You're caught up. ann has more to come.")
+    tab.click("I'm giving up")
+    expect tab.value(parting_field) == "" and hints(tab).is_empty()
+    tab.click("I don't have the time")
+    tab.click("Give up for good")
+
+    anns = ann.open_tab("/books/{book}/reactions")
+    expect anns.texts(css(".group li :is(.guess, .badge, button)"))
+      == ["Twins", "Right", "Wrong", "Gave up here", "I don't have the time"]
   })
 }
 

@@ -7,14 +7,14 @@ import ./books { Details }
 import ./chapters { Writing }
 import ./feedback
 import ./helpers {
-  add_book, book_with_chapters, code_of, delete_round, heading_of, join_round, journal_of, move_on,
-  new_reader, read_on, set_removed, start_round, titles,
+  add_book, book_with_chapters, code_of, delete_round, heading_of, join_round, journal_of,
+  mark_right, move_on, new_reader, read_on, set_removed, set_twist, start_round, titles,
 }
 import ./invitations
 import ./main { play }
 import ./reading
 import ./readers
-import ./samples { bo_returns, first_round, reshape_round, two_rounds }
+import ./samples { ann_and_bo, bo_returns, first_round, reshape_round, two_rounds }
 import ./twists
 import ./quitting
 import ./results { Results }
@@ -266,6 +266,38 @@ test "a returning reader is labeled wherever they're shown, and counted nowhere"
 
     tab.click("Shelf")
     expect tab.is_visible("Round 2 · 4 chapters · 3 readers · 1 returning")
+  })
+}
+
+test "only a fresh reader's guess is still to mark, or gets a verdict" with test_tabs {
+  set_time_limit(2m)
+  play(() => {
+    (ann, first, bo) = ann_and_bo()
+    set_twist(ann, first, 3)
+    bo.send(Server.reading.open(first, 1))
+    second = start_round(ann, first)
+    move_on(bo, ann, second)
+    for reader in [bo, new_reader(ann, second, "cy")] {
+      read_on(reader, second, [3, 3])
+      reader.send(Server.reading.open(second, 3))
+    }
+
+    tab = ann.open_tab("/books/{second}/reactions")
+    tab.click("cy was wrong after chapter 1")
+    expect tab.is_visible("All (4)") and tab.is_visible("To mark (1)")
+    tab.click("Results")
+    expect tab.texts(css(".panel .alert"))
+      == ["This may change, with 1 guess still to mark. Mark guesses"]
+    tab.click("Compare rounds")
+    expect tab.texts(css(".twist-line"))[1]
+      == "The twist isn't obvious. This may change, with 1 guess still to mark."
+
+    verdicts = css("tbody a, .foresight")
+    tab.click("Readers")
+    expect tab.texts(verdicts) == ["bo", "–", "cy", "Not marked yet"]
+    mark_right(ann, second, "bo", 1)
+    tab.reload()
+    expect tab.texts(verdicts) == ["bo", "–", "cy", "Not marked yet"]
   })
 }
 
