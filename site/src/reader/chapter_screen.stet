@@ -4,19 +4,16 @@ import ../../../src/reading { Bookmark, ShownReaction }
 import ../layout { Shell }
 import ../reaction_parts { Rating, ReactionText }
 import ../wording { chapter_name }
+import ./giving_up { GiveUpShortcut, GivingUp }
 import ./next_step { NextStep }
 import ./prose { Prose }
-import ./reaction_form { GiveUpButton, ReactionForm }
+import ./reaction_form { ReactionForm }
 
 view ReadChapter(book_id: Text, number: Int) at "/read/{book_id}/{number}" in Shell {
   live text = await Server.reading.chapter_text(book_id, number)
   live journal = await Server.reading.journal(book_id)
   live bookmark = @journal.bookmark
-  live is_latest = number == @bookmark.progress.opened
-  var guess = ""
-  var comment = ""
-  live typed = [@guess, @comment].filter(it => not it.is_blank()).join("\n")
-  live unsealed: Text = if @bookmark.progress.has_reacted { "" } else { @typed }
+  var unsealed = ""
 
   chapter = @journal.chapters.first_where(it => it.number == number) else return
 
@@ -27,11 +24,7 @@ view ReadChapter(book_id: Text, number: Int) at "/read/{book_id}/{number}" in Sh
         <Icon name={icons.arrow_left}/>
         {@bookmark.jacket.title}
       </a>
-      if @is_latest {
-        <div class="end">
-          <GiveUpButton bookmark={@bookmark} unsealed={@unsealed} label="Give up here"/>
-        </div>
-      }
+      <GiveUpShortcut bookmark={@bookmark} number={number}/>
     </div>
     <article>
       <div class="chapter-head">
@@ -48,19 +41,10 @@ view ReadChapter(book_id: Text, number: Int) at "/read/{book_id}/{number}" in Sh
     if chapter.reaction is some(reaction) {
       <SealedReaction reaction={reaction}/>
     } else if @bookmark.standing is :reading {
-      <ReactionForm
-        bookmark={@bookmark}
-        number={number}
-        guess={edit @guess}
-        comment={edit @comment}
-      />
+      <ReactionForm bookmark={@bookmark} number={number} unsealed={edit @unsealed}/>
     }
     <div class="onward" role="status"><Onward bookmark={@bookmark} number={number}/></div>
-    if @is_latest {
-      <div class="onward">
-        <GiveUpButton bookmark={@bookmark} unsealed={@unsealed} label="I'm giving up"/>
-      </div>
-    }
+    <GivingUp bookmark={@bookmark} number={number} unsealed={@unsealed}/>
   </div>
 }
 

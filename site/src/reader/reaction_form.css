@@ -19,4 +19,3 @@
 .ratings label:hover { border-color: var(--primary) }
 .ratings label:has(:focus-visible) { outline: 2px solid var(--ring); outline-offset: 2px }
 .ratings label:has(:checked) { border-color: var(--primary); background: var(--primary); color: var(--primary-foreground) }
-.reasons { display: grid; gap: .5rem }
