@@ -7,6 +7,7 @@ import ./access
 import ./account
 import ./facts
 import ./invariants
+import ./journey { Journey }
 import ./progress { Standing }
 import ./state { State }
 import ./twists
@@ -50,23 +51,42 @@ export query list(user: User, db: State, book_id: Text) -> List<ListedReader> {
 
   author = access.author(db, user, book_id)
   twist = twists.chapter_number(db, author)
-  author.journeys(db).map(reader => ListedReader {
-    id: reader.reader_id,
-    name: account.name_of(db, reader.reader_id),
-    is_returning: reader.is_returning,
-    standing: reader.progress.standing(author.book),
-    opened: reader.progress.opened,
-    ratings: reader.answers.map(answer => answer.reaction.interest),
-    foresaw_after: if not reader.is_returning and twist is some(number) {
-      reader.foresaw_after(number)
-    } else {
-      none
-    },
-    is_surprised: not reader.is_returning and twist is some(number) and reader.is_surprised(number),
-    has_unmarked_guess: not reader.is_returning and reader.unmarked(twist) > 0,
-    active_at: reader.active_at,
-    is_removed: reader.progress.is_removed,
+  author.journeys(db).map(reader => {
+    Foresight { foresaw_after, is_surprised, has_unmarked_guess } = foresight_of(reader, twist)
+    ListedReader {
+      id: reader.reader_id,
+      name: account.name_of(db, reader.reader_id),
+      is_returning: reader.is_returning,
+      standing: reader.progress.standing(author.book),
+      opened: reader.progress.opened,
+      ratings: reader.answers.map(answer => answer.reaction.interest),
+      foresaw_after,
+      is_surprised,
+      has_unmarked_guess,
+      active_at: reader.active_at,
+      is_removed: reader.progress.is_removed,
+    }
   })
+}
+
+// What the table says about a reader and the twist. By default, that's nothing.
+data Foresight {
+  foresaw_after: Int? = none,
+  is_surprised: Bool = false,
+  has_unmarked_guess: Bool = false,
+}
+
+fn foresight_of(reader: Journey, twist: Int?) -> Foresight {
+  // They may have read the twist in another round.
+  if reader.is_returning { return Foresight {} }
+
+  has_unmarked_guess = reader.unmarked(twist) > 0
+  number = twist else return Foresight { has_unmarked_guess }
+  Foresight {
+    foresaw_after: reader.foresaw_after(number),
+    is_surprised: reader.is_surprised(number),
+    has_unmarked_guess,
+  }
 }
 
 spec fn shows_place(listed: ListedReader, db: State, book_id: Str) -> Bool {
