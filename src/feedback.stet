@@ -9,10 +9,11 @@ import ./facts
 import ./invariants
 import ./journey { Journey }
 import ./reading { ShownQuit, ShownReaction }
-import ./rows { Mark }
+import ./rows { Mark, Quit }
 import ./state { State }
 import ./twists
 
+// A saved `Reaction` as the author sees it, with her mark on its guess.
 pub data Response {
   key reader_id: Text,
   reader: Text,
@@ -22,6 +23,8 @@ pub data Response {
   is_to_earlier_draft: Bool,
 }
 
+// A saved `Quit` as the author sees it. `can_be_marked` and `is_right` are about its parting note,
+// which is `quit.comment`.
 pub data Farewell {
   key reader_id: Text,
   reader: Text,
@@ -127,54 +130,76 @@ fn feedback_on(db: State, author: Author, journeys: [Journey], number: Int) -> C
   heading = chapters.heading(db, author, author.book.chapter_ids[number - 1])
   is_too_late =
     twists.chapter_number(db, author) is some(twist) and not journey.is_before_twist(number, twist)
-  var feedback = ChapterFeedback { number, title: heading.title, is_too_late }
-  spec ids = journeys.map(it => it.reader_id)
-  for done, Journey {
-    reader_id,
-    is_returning,
-    progress,
-    answers,
-    quit,
-    is_note_right,
-    ..,
-  } in journeys {
-    invariant if facts.are_the_journeys(journeys, db, author.book_id) {
-      feedback.responses.map(it => it.reader_id)
-          == ids[..done].filter(id => facts.reaction(db, author.book_id, id, number) is not none)
-        and feedback.farewells.map(it => it.reader_id)
-          == ids[..done].filter(id => facts.quit_at(db, author.book_id, id, number))
-    }
-
-    invariant if facts.are_the_journeys(journeys, db, author.book_id) {
-      every it in feedback.farewells { is_farewell_at(number, it, db, author.book_id) }
-    }
-
-    reader = account.name_of(db, reader_id)
-    if answers.get(number - 1) is some(answer) {
-      feedback.responses.push(Response {
-        reader_id,
-        reader,
-        is_returning,
-        reaction: ShownReaction(answer.reaction),
-        mark: answer.mark,
-        is_to_earlier_draft: answer.reaction.at < heading.written_at,
-      })
-    }
-
-    if quit is some(saved) and progress.opened == number {
-      feedback.farewells.push(Farewell {
-        reader_id,
-        reader,
-        is_returning,
-        quit: ShownQuit(saved),
-        can_be_marked: not saved.comment.is_blank() and not answers.is_empty(),
-        is_right: is_note_right,
-        is_to_earlier_draft: saved.at < heading.written_at,
-      })
+  responses = journeys.filter_map(it => response_to(db, it, number, heading.written_at))
+  farewells = journeys.filter_map(it => farewell_at(db, it, number, heading.written_at))
+  prove if facts.are_the_journeys(journeys, db, author.book_id) {
+    every it in journeys {
+      it.answers.is_empty() == (facts.reaction(db, author.book_id, it.reader_id, 1) is none)
     }
   }
 
-  feedback
+  proof readers_are_in_order(journeys, number, heading.written_at, db, author.book_id)
+  ChapterFeedback { number, title: heading.title, is_too_late, responses, farewells }
+}
+
+// Each reader who reacted to the chapter, or gave up there, is listed once.
+proof fn readers_are_in_order(
+  journeys: [Journey],
+  number: Int,
+  written_at: Moment,
+  db: State,
+  book_id: Str,
+) {
+  spec ids = journeys.map(it => it.reader_id)
+  spec are_true = every it in journeys { facts.is_true_journey(it, db, book_id) }
+  claim if are_true {
+    journeys.filter_map(it => response_to(db, it, number, written_at)).map(it => it.reader_id)
+      == ids.filter(id => facts.reaction(db, book_id, id, number) is not none)
+  }
+
+  claim if are_true {
+    journeys.filter_map(it => farewell_at(db, it, number, written_at)).map(it => it.reader_id)
+      == ids.filter(id => facts.quit_at(db, book_id, id, number))
+  }
+
+  if journeys.size > 0 {
+    readers_are_in_order(journeys[..journeys.size - 1], number, written_at, db, book_id)
+  }
+}
+
+// `written_at` is when the chapter's text last changed.
+fn response_to(db: State, reader: Journey, number: Int, written_at: Moment) -> Response? {
+  answer = try reader.answers.get(number - 1)
+  Response {
+    reader_id: reader.reader_id,
+    reader: account.name_of(db, reader.reader_id),
+    is_returning: reader.is_returning,
+    reaction: ShownReaction(answer.reaction),
+    mark: answer.mark,
+    is_to_earlier_draft: answer.reaction.at < written_at,
+  }
+}
+
+fn farewell_at(db: State, reader: Journey, number: Int, written_at: Moment) -> Farewell? {
+  if reader.progress.opened != number { return none }
+  quit = try reader.quit
+  Farewell {
+    reader_id: reader.reader_id,
+    reader: account.name_of(db, reader.reader_id),
+    is_returning: reader.is_returning,
+    quit: ShownQuit(quit),
+    can_be_marked: note_status(reader.quit, not reader.answers.is_empty()) is :markable,
+    is_right: reader.is_note_right,
+    is_to_earlier_draft: quit.at < written_at,
+  }
+}
+
+type NoteStatus = markable | no_note | no_reaction
+
+// A marked parting note counts as a guess after its reader's last reaction, so it takes both.
+fn note_status(quit: Quit?, has_any_reaction: Bool) -> NoteStatus {
+  if quit?.comment.is_blank() != false { return :no_note }
+  if has_any_reaction { :markable } else { :no_reaction }
 }
 
 pub data GuessId { reader_id: Text, number: Int }
@@ -246,13 +271,10 @@ export mutation mark_note(user: User, edit db: State, note: NoteId, is_right: Bo
 
   NoteId { book_id, reader_id } = note
   author = access.author(db, user, book_id)
-  if author.quit(db, reader_id)?.comment.is_blank() != false {
-    fail calls.not_found("There's no such note to mark.")
+  match note_status(author.quit(db, reader_id), author.reaction(db, reader_id, 1) is not none) {
+    :markable => db.note_marks.put((book_id, reader_id), Private(book_id, is_right))
+    :no_note => fail calls.not_found("There's no such note to mark.")
+    :no_reaction =>
+      fail calls.forbidden("They reacted to no chapter, so their note can't count as a guess.")
   }
-
-  if author.reaction(db, reader_id, 1) is none {
-    fail calls.forbidden("They reacted to no chapter, so their note can't count as a guess.")
-  }
-
-  db.note_marks.put((book_id, reader_id), Private(book_id, is_right))
 }

@@ -89,7 +89,9 @@ pub fn Trail.has_left(self, book_id: Str) -> Bool {
 
 pub data Reaction { interest: Interest, guess: Note, comment: Note, at: Moment }
 
-// A reader's word that they're giving up, at the last chapter that they opened.
+// A reader's word that they're giving up, at the last chapter that they opened. Its `comment` is
+// their *parting note*, whose mark is saved apart, in `note_marks`. The author is shown the two
+// together as a `feedback.Farewell`.
 pub data Quit { reason: QuitReason, comment: Note, at: Moment }
 
 // What the author made of a guess.
