@@ -37,29 +37,59 @@ pub view ChapterReactions(book_id: Text, feedback: ChapterFeedback) {
       }
     </div>
     <ul>
-      for response in feedback.responses {
-        <ResponseRow book_id={book_id} number={@number} response={response}/>
+      for it in feedback.responses {
+        <Row
+          reader={it.reader}
+          is_returning={it.is_returning}
+          is_to_earlier_draft={it.is_to_earlier_draft}
+        >
+          view verdict() { <Rating interest={it.reaction.interest}/> }
+          view words() { <ReactionText reaction={it.reaction}/> }
+          view buttons() {
+            if not it.reaction.guess.is_blank() {
+              <MarkButtons book_id={book_id} number={@number} response={it}/>
+            }
+          }
+        </Row>
       }
-      for farewell in feedback.farewells { <FarewellRow book_id={book_id} farewell={farewell}/> }
+      for it in feedback.farewells {
+        <Row
+          reader={it.reader}
+          is_returning={it.is_returning}
+          is_to_earlier_draft={it.is_to_earlier_draft}
+        >
+          view verdict() { <span class="badge danger">"Gave up here"</span> }
+          view words() { <QuitText quit={it.quit}/> }
+          view buttons() {
+            if it.can_be_marked { <NoteButton book_id={book_id} farewell={it}/> }
+          }
+        </Row>
+      }
     </ul>
   </div>
 }
 
-view ResponseRow(book_id: Text, number: Int, response: Response) {
+// The frame for all that one reader said at once, whether in a reaction or on giving up.
+view Row(
+  reader: Text,
+  is_returning: Bool,
+  is_to_earlier_draft: Bool,
+  verdict: view(),
+  words: view(),
+  buttons: view(),
+) {
   <li>
-    <Avatar name={response.reader}/>
+    <Avatar name={reader}/>
     <div class="said">
       <p class="row">
-        <strong>{response.reader}</strong>
-        <Rating interest={response.reaction.interest}/>
-        if response.is_returning { <ReturningBadge/> }
-        if response.is_to_earlier_draft { <span class="badge">"Earlier draft"</span> }
+        <strong>{reader}</strong>
+        verdict()
+        if is_returning { <ReturningBadge/> }
+        if is_to_earlier_draft { <span class="badge">"Earlier draft"</span> }
       </p>
-      <ReactionText reaction={response.reaction}/>
+      words()
     </div>
-    if not response.reaction.guess.is_blank() {
-      <MarkButtons book_id={book_id} number={number} response={response}/>
-    }
+    buttons()
   </li>
 }
 
@@ -90,21 +120,6 @@ view MarkButtons(book_id: Text, number: Int, response: Response) {
       </button>
     }
   </div>
-}
-
-view FarewellRow(book_id: Text, farewell: Farewell) {
-  <li>
-    <Avatar name={farewell.reader}/>
-    <div class="said">
-      <p class="row">
-        <strong>{farewell.reader}</strong><span class="badge danger">"Gave up here"</span>
-        if farewell.is_returning { <ReturningBadge/> }
-        if farewell.is_to_earlier_draft { <span class="badge">"Earlier draft"</span> }
-      </p>
-      <QuitText quit={farewell.quit}/>
-    </div>
-    if farewell.can_be_marked { <NoteButton book_id={book_id} farewell={farewell}/> }
-  </li>
 }
 
 // Most notes aren't guesses, so there's no "Wrong".
