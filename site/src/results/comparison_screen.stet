@@ -49,18 +49,7 @@ view Totals(side: RoundResults) {
         <div><dt>"Foresaw the twist"</dt><dd>"{twist.foresaw}"</dd></div>
       }
     </dl>
-    <p class="twist-line">
-      if side.results.twist is none {
-        "No chapter is noted as revealing the twist."
-      } else if side.results.twist?.obvious_by is some(number) {
-        "The twist was obvious by chapter {number}."
-      } else {
-        "The twist isn't obvious."
-      }
-      if side.results.twist is not none and side.results.unmarked > 0 {
-        " This may change, with {side.results.unmarked.with_noun("guess", "guesses")} still to mark."
-      }
-    </p>
+    <p class="twist-line">{findings.foresight_in_brief(side.results)}</p>
     <LeftOut count={side.results.returning}/>
   </div>
 }

@@ -53,7 +53,7 @@ pub fn quitting(results: Results) -> Finding {
 
 pub fn foresight(twist: TwistResult) -> Finding {
   headline: Text = if twist.obvious_by is some(number) {
-    "The twist was obvious by chapter {number}"
+    was_obvious_by(number)
   } else if twist.foresaw > 0 {
     "The twist was guessed, but isn't obvious"
   } else {
@@ -64,6 +64,21 @@ pub fn foresight(twist: TwistResult) -> Finding {
     headline,
     detail: "{readers(twist.foresaw)} guessed it before opening chapter {twist.number}, and {twist.surprised} got there without guessing it.",
   }
+}
+
+// The same verdict in a line, for a round's totals, which already say how many foresaw it.
+pub fn foresight_in_brief(results: Results) -> Text {
+  twist = results.twist else return "No chapter is noted as revealing the twist."
+  verdict = twist.obvious_by.map(was_obvious_by) else "The twist isn't obvious"
+  if still_to_mark(results) is some(caveat) { "{verdict}. {caveat}" } else { "{verdict}." }
+}
+
+fn was_obvious_by(number: Int) -> Text { "The twist was obvious by chapter {number}" }
+
+// What goes with a verdict on the twist while there are guesses that could change it.
+pub fn still_to_mark(results: Results) -> Text? {
+  if results.unmarked == 0 { return none }
+  "This may change, with {results.unmarked.with_noun("guess", "guesses")} still to mark."
 }
 
 // Gives "+2.7", "−1.0" or "0.0".

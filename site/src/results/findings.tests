@@ -38,6 +38,17 @@ test "a twist that only some have guessed is neither obvious nor unforeseen" {
   expect foresight(twist).headline == "The twist was guessed, but isn't obvious"
 }
 
+test "a round's line on the twist has its verdict, and any guesses that could change it" {
+  twist = TwistResult { number: 9, foresaw: 2, surprised: 0, obvious_by: none }
+  (found, unmarked, line) = each(
+    (none, 3, "No chapter is noted as revealing the twist."),
+    (some(twist), 0, "The twist isn't obvious."),
+    (some(TwistResult { ..twist, obvious_by: 4 }), 0, "The twist was obvious by chapter 4."),
+    (some(twist), 2, "The twist isn't obvious. This may change, with 2 guesses still to mark."),
+  )
+  expect foresight_in_brief(Results { ..with_quits([]), twist: found, unmarked }) == line
+}
+
 // Results in which this many readers rated two chapters, and the second lost this many points.
 fn with_drop(raters: Int, points_lost: Int) -> Results {
   var results = with_quits([0, 0])

@@ -64,10 +64,10 @@ view QuitReasons(given: List<QuitReason>) {
 view TwistPanel(book_id: Text, summary: Results) {
   if summary.twist is some(twist) {
     <Panel topic="When the twist was guessed" finding={findings.foresight(twist)}>
-      if summary.unmarked > 0 {
+      if findings.still_to_mark(summary) is some(caveat) {
         <p class="alert warning">
           <span>
-            "This may change, with {summary.unmarked.with_noun("guess", "guesses")} still to mark. "
+            "{caveat} "
             <a href="/books/{book_id}/reactions?show=unmarked">"Mark guesses"</a>
           </span>
         </p>
