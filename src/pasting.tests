@@ -52,9 +52,9 @@ test "the preview of a paste shows the lines that won't be in any chapter" with 
     ann = joined("ann")
     tab = ann.open_tab("/books/{add_book(ann)}/chapters/paste")
     tab.type("Manuscript", "Chapter 1\nShe read his list.\n# of dates: 3\nChapter 2\nSun.")
-    expect tab.texts(css(".left-out li")) == ["# of dates: 3"]
+    expect tab.texts(css(".lines-left-out li")) == ["# of dates: 3"]
     tab.type("Manuscript", "Chapter 1\nShe read his list.\nDates: 3\nChapter 2\nSun.")
-    expect tab.count(css(".left-out")) == 0
+    expect tab.count(css(".lines-left-out")) == 0
   })
 }
 

@@ -36,7 +36,7 @@ view PasteManuscript(book_id: Text) at "/books/{book_id}/chapters/paste" in Book
       hint="It's split at lines such as “Chapter 3”, “Chapter Three: The Letter”, “Prologue” or “# The Letter”."
       value={edit @pasted}
     />
-    if not @split.left_out.is_empty() { <LeftOut lines={@split.left_out}/> }
+    if not @split.left_out.is_empty() { <LinesLeftOut lines={@split.left_out}/> }
     <ol class="list found" aria-label="Chapters found">
       for index, piece in @pieces key index {
         <li>
@@ -54,8 +54,8 @@ view PasteManuscript(book_id: Text) at "/books/{book_id}/chapters/paste" in Book
   </form>
 }
 
-view LeftOut(lines: List<Text>) {
-  <div class="alert warning left-out">
+view LinesLeftOut(lines: List<Text>) {
+  <div class="alert warning lines-left-out">
     <div>
       <p>
         "These lines will be left out, since they look like headings with no text under them. To keep one, put something before it, such as a quotation mark."

@@ -42,7 +42,7 @@ view Readers(book_id: Text) at "/books/{book_id}/readers" in BookLayout {
           </span>
           "standing" => <StandingBadge standing={reader.standing}/>
           "opened" => <span class="place">"{reader.opened} of {@book.chapter_count}"</span>
-          "ratings" => <Ratings reader={reader}/>
+          "ratings" => <RatingStrip reader={reader}/>
           "foresaw_after" => <Foresight reader={reader}/>
           "active_at" => <RelativeTime at={reader.active_at} is_past={true}/>
           else => <RemoveButton book_id={book_id} reader={reader}/>
@@ -52,7 +52,7 @@ view Readers(book_id: Text) at "/books/{book_id}/readers" in BookLayout {
   </div>
 }
 
-view Ratings(reader: ListedReader) {
+view RatingStrip(reader: ListedReader) {
   <span class="strip">
     for index, interest in reader.ratings key index {
       <span class="score heat-{interest}" title="Chapter {index + 1}">"{interest}"</span>

@@ -31,7 +31,7 @@ pub view InterestChart(book_id: Text, results: Results) {
       describe={chapter => describe_interest(chapter)}
     >
       view column(chapter) {
-        <Ratings chapter={chapter} is_drop={results.biggest_drop == chapter.number}/>
+        <RatingDots chapter={chapter} is_drop={results.biggest_drop == chapter.number}/>
       }
       <svg viewBox="0 0 {results.chapters.size} 100" preserveAspectRatio="none">
         <polyline points={@points.join(" ")}/>
@@ -47,7 +47,7 @@ pub view InterestChart(book_id: Text, results: Results) {
   </div>
 }
 
-view Ratings(chapter: ChapterResult, is_drop: Bool) {
+view RatingDots(chapter: ChapterResult, is_drop: Bool) {
   for rating in 1..=5 {
     count = chapter.ratings.count(it => it == rating)
     if count == 0 { continue }

@@ -6,8 +6,8 @@ import ../author/book_layout { BookLayout }
 import ./charts { ComparisonChart }
 import ./comparison_table { ComparisonTable }
 import ./findings
-import ./left_out { LeftOut }
-import ./results_screen { Panel }
+import ./panel { Panel }
+import ./readers_left_out { ReadersLeftOut }
 
 view ComparisonScreen(
   book_id: Text,
@@ -50,6 +50,6 @@ view Totals(side: RoundResults) {
       }
     </dl>
     <p class="twist-line">{findings.foresight_in_brief(side.results)}</p>
-    <LeftOut count={side.results.returning}/>
+    <ReadersLeftOut count={side.results.returning}/>
   </div>
 }

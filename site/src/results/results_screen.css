@@ -1,5 +1,3 @@
-.panel h2 { margin-block: .15rem .2rem; font-size: 1.6rem; overflow-wrap: anywhere }
-.detail { max-width: none; margin: 0 }
 .stats { display: grid; grid-auto-columns: minmax(0, 1fr); grid-auto-flow: column; grid-template-columns: none; gap: .5rem; margin-bottom: 1.25rem; text-align: center }
 .stats > div { justify-content: center; padding: 0; border: 0 }
 dt { font-size: clamp(.78rem, 3vw, 1rem) }

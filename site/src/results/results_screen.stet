@@ -5,21 +5,22 @@ import ../../../src/progress { Standing }
 import ../../../src/results { Results }
 import ../author/book_layout { BookLayout }
 import ./charts { ForesightChart, InterestChart, QuitChart }
-import ./findings { Finding }
+import ./findings
 import ./getting_started { GettingStarted }
-import ./left_out { LeftOut }
+import ./panel { Panel }
+import ./readers_left_out { ReadersLeftOut }
 
 view ResultsScreen(book_id: Text) at "/books/{book_id}" in BookLayout {
   live summary = await Server.results.summary(book_id)
 
   if @summary.chapters.all(it => it.ratings.is_empty() and it.resting + it.quit == 0) {
     <GettingStarted book_id={book_id} results={@summary}/>
-    <LeftOut count={@summary.returning}/>
+    <ReadersLeftOut count={@summary.returning}/>
     return
   }
 
   <ReaderCounts standings={@summary.standings}/>
-  <LeftOut count={@summary.returning}/>
+  <ReadersLeftOut count={@summary.returning}/>
   <Panel topic="Interest by chapter" finding={findings.interest(@summary)}>
     <InterestChart book_id={book_id} results={@summary}/>
   </Panel>
@@ -81,15 +82,4 @@ view TwistPanel(book_id: Text, summary: Results) {
       </a>
     </p>
   }
-}
-
-pub view Panel(topic: Str, finding: Finding, children: view()) {
-  <div class="card stack panel" role="region" aria-label={topic}>
-    <div>
-      <p class="eyebrow">{topic}</p>
-      <h2>{finding.headline}</h2>
-      <p class="muted detail">{finding.detail}</p>
-    </div>
-    children()
-  </div>
 }

@@ -1,7 +1,7 @@
 // Says how many returning readers a round's figures leave out.
-pub view LeftOut(count: Int) {
+pub view ReadersLeftOut(count: Int) {
   if count > 0 {
-    <p class="muted left-out">
+    <p class="muted">
       "{count.with_noun("returning reader is", "returning readers are")} left out, having read another round first."
     </p>
   }
