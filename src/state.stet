@@ -70,7 +70,8 @@ pub State is saved_state.Stored {
   staff_role = Role.staff.rank()  // The lowest rank for an export that takes `Staff`.
 
   // This runs after every change, whichever mutation, job or sign-up made it. If a rule is broken,
-  // nothing is saved. Each `proved require` has `stet prove` show that no mutation breaks one.
+  // nothing is saved. Each `proved require` has `stet prove` show that no mutation breaks one, and
+  // names that rule's function in rules.stet.
   fn rules(before: State, after: State, edit tx: saved_state.Tx) {
     // A new table won't compile until it's listed here, so that it isn't left without a rule.
     State {
@@ -95,84 +96,96 @@ pub State is saved_state.Stored {
       only_own_name or tx.role >= Role.staff.rank(),
     )
 
-    kept_authorship = tx.keeps_rule(
+    only_authors_change_books = tx.keeps_rule(
       "only its author can change a book",
       rules.only_authors_change_books(before, after, tx.user_id),
     )
-    proved require kept_authorship
+    proved require only_authors_change_books
 
-    kept_contents = tx.keeps_rule(
+    only_authors_change_contents = tx.keeps_rule(
       "only its author can change what's in a book",
       rules.only_authors_change_contents(before, after, tx.user_id),
     )
-    proved require kept_contents
+    proved require only_authors_change_contents
 
-    kept_own_name = tx.keeps_rule(
+    readers_act_for_themselves = tx.keeps_rule(
       "readers act only for themselves, and not on their own book or one that they're removed from",
       rules.readers_act_for_themselves(before, after, tx.user_id),
     )
-    proved require kept_own_name
+    proved require readers_act_for_themselves
 
-    kept_order = tx.keeps_rule(
+    chapters_open_in_order = tx.keeps_rule(
       "a chapter is only opened after a reaction to the one before it",
       rules.chapters_open_in_order(before, after),
     )
-    proved require kept_order
+    proved require chapters_open_in_order
 
-    kept_impressions = tx.keeps_rule(
+    reactions_are_first_impressions = tx.keeps_rule(
       "a reaction is to the last chapter that its reader opened",
       rules.reactions_are_first_impressions(before, after),
     )
-    proved require kept_impressions
+    proved require reactions_are_first_impressions
 
-    kept_reactions =
+    reactions_are_final =
       tx.keeps_rule("a reaction is never edited", rules.reactions_are_final(before, after))
-    proved require kept_reactions
+    proved require reactions_are_final
 
-    kept_quits = tx.keeps_rule("giving up is final", rules.giving_up_is_final(before, after))
-    proved require kept_quits
+    giving_up_is_final =
+      tx.keeps_rule("giving up is final", rules.giving_up_is_final(before, after))
+    proved require giving_up_is_final
 
-    kept_partway = tx.keeps_rule(
+    quits_come_partway = tx.keeps_rule(
       "a reader only gives up after starting, and before finishing",
       rules.quits_come_partway(before, after),
     )
-    proved require kept_partway
+    proved require quits_come_partway
 
-    kept_moves = tx.keeps_rule("moving on is final", rules.moving_on_is_final(before, after))
-    proved require kept_moves
+    moving_on_is_final =
+      tx.keeps_rule("moving on is final", rules.moving_on_is_final(before, after))
+    proved require moving_on_is_final
 
-    kept_places = tx.keeps_rule(
+    opened_chapters_keep_their_place = tx.keeps_rule(
       "a chapter that has been opened keeps its place",
       rules.opened_chapters_keep_their_place(before, after),
     )
-    proved require kept_places
+    proved require opened_chapters_keep_their_place
 
-    kept_deletions = tx.keeps_rule(
+    deleted_books_leave_nothing = tx.keeps_rule(
       "nothing is left of a deleted book",
       rules.deleted_books_leave_nothing(before, after),
     )
-    proved require kept_deletions
+    proved require deleted_books_leave_nothing
 
-    kept_allowance = tx.keeps_rule(
+    allowances_are_kept = tx.keeps_rule(
       "nothing takes an account over its allowance, or further over it",
       rules.allowances_are_kept(before, after, tx.user_id),
     )
-    proved require kept_allowance
+    proved require allowances_are_kept
 
-    kept_series = rules.only_authors_change_series(before, after, tx.user_id)
-    tx.guard_rule("only its author can add or delete a book's rounds", kept_series)
+    // `keeps_rule` proves a rule of a change to any rows at all, but the proofs of these three need
+    // rows that agree with one another. So each is a plain guard, and is proved below given the
+    // invariants.
+    only_authors_change_series = rules.only_authors_change_series(before, after, tx.user_id)
+    tx.guard_rule("only its author can add or delete a book's rounds", only_authors_change_series)
 
-    kept_numbers = rules.round_numbers_are_never_reused(before, after)
-    tx.guard_rule("a round keeps its number, which is never used again", kept_numbers)
+    round_numbers_are_never_reused = rules.round_numbers_are_never_reused(before, after)
+    tx.guard_rule(
+      "a round keeps its number, which is never used again",
+      round_numbers_are_never_reused,
+    )
 
-    kept_trails = rules.trails_follow_their_readers(before, after, tx.user_id)
-    tx.guard_rule("the rounds that a reader has begun are remembered, in order", kept_trails)
+    trails_follow_their_readers = rules.trails_follow_their_readers(before, after, tx.user_id)
+    tx.guard_rule(
+      "the rounds that a reader has begun are remembered, in order",
+      trails_follow_their_readers,
+    )
 
-    // The proofs of those three rest on the invariants.
+    // `keeps_rule` has this test built in. It lets off the tests that break a rule on purpose, and
+    // package.stet stops any mutation from setting it.
     if not tx.skips_proof {
-      proved require if invariants.hold(before) { kept_series }
-      proved require if invariants.hold(before) { kept_numbers }
-      proved require if invariants.hold(before) { kept_trails }
+      proved require if invariants.hold(before) { only_authors_change_series }
+      proved require if invariants.hold(before) { round_numbers_are_never_reused }
+      proved require if invariants.hold(before) { trails_follow_their_readers }
     }
   }
 
