@@ -153,8 +153,6 @@ export mutation open(
       or old facts.has_read_no_other_round(db, book_id, user.id)
   }
 
-  claim never uses State.add_quit
-
   reader = access.reader(db, user, book_id)
   if 1 <= number <= reader.progress.opened { return }
   reader.progress.check_may_open(reader.book, number)
@@ -218,7 +216,6 @@ export mutation react(
   }
 
   claim facts.opened(db, book_id, user.id) == place.opened
-  claim never uses State.add_quit
 
   reader = access.reader(db, user, book_id)
   reader.progress.check_may_react(number)
