@@ -1,2 +1,2 @@
-#giving-up { display: grid; justify-items: center; margin: 0 }
+#giving-up button { justify-self: center }
 .reasons { display: grid; gap: .5rem }
