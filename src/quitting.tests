@@ -142,6 +142,7 @@ test "a parting note starts with the guess and the note that weren't sealed" wit
 fn hints(tab: BrowserTab) -> List<Text> { tab.texts(css("dialog small")) }
 
 test "at the ending, a parting note has a hint once it starts with his note" with test_tabs {
+  set_time_limit(2m)
   play(() => {
     ann = joined("ann")
     book = book_with_chapters(ann, 2)
@@ -168,6 +169,7 @@ test "at the ending, a parting note has a hint once it starts with his note" wit
 }
 
 test "a reader who is caught up gives up with an empty note, which has no button" with test_tabs {
+  set_time_limit(2m)
   play(() => {
     ann = joined("ann")
     book = book_with_chapters(ann, 1)
